@@ -1,0 +1,45 @@
+// Keeps an order book for each instrument of a sequenced feed, and resyncs it from a snapshot when
+// it can't be trusted. Any number of replicas can share the database. NOTES.md lists the rules that
+// must always hold.
+import cores
+import settings
+import system
+import server/config
+import server/db { Db }
+import server/http
+import ./access
+import ./database
+import ./operators
+
+fn add_routes(edit router: http.Router<Text>) {
+  operators.add_routes(edit router)
+  router.health("/healthz", () => true)
+}
+
+pub fn main() {
+  system.private_file_modes()
+  host = settings.host("HOST") else "127.0.0.1"
+  port = settings.port("PORT") else 8080
+  tokens = access.tokens_from_settings()
+  http_config = http.Config { max_body: 65_536 }
+
+  // Check the settings first, since a migration can't be undone.
+  http_config.validate(host)
+
+  // Every write locks its book's row first, so a book's changes take turns without being run again.
+  var opened = db.open_from_settings(db.all_read_committed())
+  opened.migrate<database.Migrations>()
+
+  cores.each(config.core_count(port), _ => {
+    with Db = opened {
+      http.serve(
+        host,
+        port,
+        http_config,
+        request => access.sign_in(request, tokens),
+        http.json_errors,
+        add_routes,
+      )
+    }
+  })
+}
