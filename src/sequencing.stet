@@ -1,0 +1,98 @@
+// Applies messages to a book in the order of their sequence numbers, and finds where it has to
+// stop.
+import ./book { Book, Change, Fault, Order, OrderId }
+
+// 0 comes before an instrument's first message.
+pub type Sequence = Int where 0 <= it <= book.max_amount
+
+// Keyed by sequence, so neither the order that they came in nor a repeat can matter.
+pub type Messages = Map<Sequence, Change>
+
+// A book as it stands after every message up to `sequence`.
+pub data Image { book: Book, sequence: Sequence }
+
+// Why the next message can't be applied: it's missing though later ones aren't, or it doesn't fit.
+pub type Obstacle = gap | fault(Fault)
+
+// One order, after the messages that follow `start` have each been applied once, up to `last`.
+spec fn replayed(start: Image, messages: Messages, last: Int, id: OrderId) -> Order? {
+  if last <= start.sequence { return start.book.orders.get(id) }
+  change = try messages.get(try Sequence.of(last))
+  book.order_after(replayed(start, messages, last - 1, id), id, change)
+}
+
+// Whether this message is there, and makes sense after the ones before it.
+spec fn follows_on(start: Image, messages: Messages, sequence: Sequence) -> Bool {
+  change = messages.get(sequence) else return false
+  match change {
+    :add(id, _) => replayed(start, messages, sequence - 1, id) is none
+    :modify(id, delta) =>
+      replayed(start, messages, sequence - 1, id) is some(order) and order.quantity + delta >= 0
+    :delete(id) => replayed(start, messages, sequence - 1, id) is not none
+  }
+}
+
+// Whether `end` is `start` plus an unbroken run of messages, with none repeated or passed over.
+spec fn is_replay(start: Image, messages: Messages, end: Image) -> Bool {
+  start.sequence <= end.sequence
+    and (every sequence: Sequence {
+      if start.sequence < sequence <= end.sequence { follows_on(start, messages, sequence) }
+    })
+    and every id: OrderId {
+      end.book.orders.get(id) == replayed(start, messages, end.sequence, id)
+    }
+}
+
+// Applies the messages above the image's sequence for as long as it can. If any is left over, it
+// says why, and the book mustn't be reported as live.
+pub fn Image.catch_up(edit self, messages: Messages) -> Obstacle? {
+  claim is_replay(old self, messages, self)
+  claim (result is none) == messages.all((sequence, _) => sequence <= @sequence)
+
+  // It never stops without cause.
+  claim if result is some(obstacle) {
+    match messages.get(@sequence + 1) {
+      some(change) => obstacle is :fault(fault) and book.fault_of(@book, change) == fault
+      none => obstacle is :gap
+    }
+  }
+
+  while Sequence.of(@sequence + 1) is some(next) and messages.get(next) is some(change) {
+    invariant is_replay(old self, messages, self)
+
+    if @book.apply(change) is some(fault) { return :fault(fault) }
+    @sequence = next
+  }
+
+  if messages.any((sequence, _) => sequence > @sequence) { :gap } else { none }
+}
+
+// Why a snapshot can't end a resync.
+pub type Refusal = behind_book | blocked(at: Int, obstacle: Obstacle)
+
+// Returns the snapshot with the buffered messages above it replayed. `applied` is the sequence that
+// the book had reached. It's all or nothing, so the buffer can be kept whole for the next snapshot.
+pub fn resync(snapshot: Image, applied: Sequence, buffered: Messages) -> Image {
+  claim if succeeds { is_replay(snapshot, buffered, result) }
+
+  // Nothing that the service has received is left out.
+  claim if succeeds {
+    result.sequence >= applied and buffered.all((sequence, _) => sequence <= result.sequence)
+  }
+
+  // A snapshot that covers everything received is always accepted.
+  claim if snapshot.sequence >= applied
+      and buffered.all((sequence, _) => sequence <= snapshot.sequence) {
+    succeeds
+  }
+
+  // The messages between it and the book were applied and not kept, so they can't be replayed.
+  if snapshot.sequence < applied { fail Refusal.behind_book }
+
+  var image = copy snapshot
+  if image.catch_up(buffered) is some(obstacle) {
+    fail Refusal.blocked(at: image.sequence + 1, obstacle: obstacle)
+  }
+
+  image
+}
