@@ -1,5 +1,6 @@
 // One instrument's resting orders, and the total quantity at each of their prices.
 import maps
+import sql { Row }
 
 // Prices and quantities stay below 2^53, so that any JSON reader gets them exactly.
 pub const max_amount = 1_000_000_000_000_000
@@ -10,6 +11,8 @@ pub type Quantity = Int where 1 <= it <= max_amount
 pub type Delta = Int where -max_amount <= it <= max_amount
 
 pub type Side = bid | ask
+pub Side is Row
+
 pub data Level { side: Side, price: Price }
 pub data Order { level: Level, quantity: Quantity }
 

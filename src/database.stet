@@ -1,5 +1,6 @@
 // The tables, and the rules that Postgres checks on them.
 import server/db
+import server/db_rules
 
 pub type Migrations {}
 
@@ -18,5 +19,41 @@ pub Migrations is db.Schema {
           failed_fetches bigint not null default 0)
         """,
     ),
+    db.step(
+      "create_orders_and_buffer",
+      """
+        create table price_level (
+          instrument text not null references book,
+          side text not null check (side in ('bid', 'ask')),
+          price bigint not null,
+          quantity bigint not null check (quantity > 0),
+          primary key (instrument, side, price));
+        create table resting_order (
+          instrument text not null,
+          order_id bigint not null,
+          side text not null,
+          price bigint not null,
+          quantity bigint not null check (quantity > 0),
+          primary key (instrument, order_id),
+          foreign key (instrument, side, price) references price_level);
+        create index resting_order_by_level on resting_order (instrument, side, price);
+        create table buffered_message (
+          instrument text not null references book,
+          sequence bigint not null,
+          message text not null,
+          primary key (instrument, sequence))
+        """,
+    ),
+    db_rules.always(
+      "level_is_sum_of_orders",
+      "price_level",
+      """
+        quantity = (
+          select sum(resting.quantity) from resting_order resting
+          where resting.instrument = price_level.instrument
+            and resting.side = price_level.side and resting.price = price_level.price)
+        """,
+    ),
+    db_rules.on_update("sequence_never_falls", "book", "new.sequence >= old.sequence"),
   ]
 }

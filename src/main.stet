@@ -9,9 +9,14 @@ import server/db { Db }
 import server/http
 import ./access
 import ./database
+import ./feed
 import ./operators
 
 fn add_routes(edit router: http.Router<Text>) {
+  // A message's sequence already makes it safe to send again.
+  router.ignore_idempotency_keys()
+
+  feed.add_routes(edit router)
   operators.add_routes(edit router)
   router.health("/healthz", () => true)
 }

@@ -1,36 +1,174 @@
 // These tests run the real server beside an empty database, on a simulated network and clock.
+import json
 import keys { FakeKeys }
 import sql
+import tasks
 import server/db { Schema }
-import server/scenarios { TestClient, anonymous, as_user }
+import server/scenarios { Reply, TestClient, anonymous, as_user }
 import server/test_db
+import ./book { Delta, OrderId, Price, Quantity, Side }
+import ./wire { Add, Delete, Message, MessageSequence, Modify }
 
 with scenarios
 
 // The test database accepts any client, so its password is empty.
 with Keys, KeyChecks = FakeKeys.with_keys([("DATABASE_URL", "".bytes)])
 
-fn with_server(inserts: [Sql] = [], scene: fn()) {
+fn with_server(scene: fn()) {
   environment: [Str] = [
     "TRADER_TOKENS=trader:test-token-of-trader",
     "OPERATOR_TOKENS=operator:test-token-of-operator",
     "FEED_TOKENS=feed:test-token-of-feed",
   ]
 
-  test_db.run(main, database.Migrations.steps, settings: environment, inserts: inserts, scene)
+  test_db.run(main, database.Migrations.steps, settings: environment, scene)
 }
 
 fn client(name: Str) -> TestClient {
   as_user(name).with_header("authorization", "Bearer test-token-of-{name}")
 }
 
-test "only operators see the books that are resyncing" {
-  books: Sql = "insert into book (instrument, resyncing_since) values ('A', now()), ('B', null)"
-  with_server([books], () => {
+fn add(
+  sequence: MessageSequence,
+  order_id: OrderId,
+  quantity: Quantity,
+  side: Side = :bid,
+  price: Price = 10,
+) -> Message {
+  :add(Add { sequence, order_id, side, price, quantity })
+}
+
+fn modify(sequence: MessageSequence, order_id: OrderId, quantity_change: Delta) -> Message {
+  :modify(Modify { sequence, order_id, quantity_change })
+}
+
+fn delete(sequence: MessageSequence, order_id: OrderId) -> Message {
+  :delete(Delete { sequence, order_id })
+}
+
+fn post(messages: [Message], instrument: Str = "ACME") -> Reply {
+  body = json.object().put("messages", messages).finish()
+  client("feed").post("/books/{instrument}/messages", body)
+}
+
+// Returns the book's status and sequence, as in "live at 3".
+fn send(messages: [Message], instrument: Str = "ACME") -> Text {
+  reply = post(messages, instrument)
+  "{reply.text_at("status")} at {reply.int_at("sequence")}"
+}
+
+fn stored(query: Sql) -> List<Text> {
+  test_db.rows(query).map(row => row.map(cell => cell else "null").join(" "))
+}
+
+fn stored_levels() -> List<Text> {
+  stored("select instrument, side, price, quantity from price_level order by 1, 2, 3")
+}
+
+fn buffered() -> List<Text> { stored("select sequence from buffered_message order by 1") }
+
+// ## The feed
+
+test "messages build each instrument's own book, and repeats change nothing" {
+  with_server(() => {
+    expect send([add(2, 2, 7), add(1, 1, 5), add(3, 3, 4, :ask, 12)]) == "live at 3"
+    expect send([add(1, 1, 9)], "BRK.B") == "live at 1"
+    expect send([add(3, 3, 4, :ask, 12), modify(4, 1, -2), modify(4, 1, -1)]) == "live at 4"
+    expect send([modify(4, 1, -2)]) == "live at 4" and send([]) == "live at 4"
+    expect stored_levels() == ["ACME ask 12 4", "ACME bid 10 10", "BRK.B bid 10 9"]
+
+    expect send([delete(5, 3), add(6, 3, 1, :bid, -3), modify(7, 2, -7)]) == "live at 7"
+    expect stored_levels() == ["ACME bid -3 1", "ACME bid 10 3", "BRK.B bid 10 9"]
+    expect buffered().is_empty()
+  })
+}
+
+test "a gap sends only its own book to resync, which buffers from then on" {
+  with_server(() => {
+    expect send([add(1, 1, 5), add(3, 3, 1)]) == "resyncing at 1"
+    expect send([add(1, 1, 5), add(2, 2, 1), add(3, 3, 1), add(4, 4, 1)]) == "resyncing at 1"
+    expect send([add(1, 1, 9)], "OTHER") == "live at 1"
+    expect buffered() == ["2", "3", "4"]
+    expect stored_levels() == ["ACME bid 10 5", "OTHER bid 10 9"]
+
     listed = client("operator").get("/resyncs")
-    expect listed.int_at("books.size") == 1 and listed.text_at("books.0.instrument") == "A"
-    expect client("trader").get("/resyncs").status() == 403
-    expect client("stranger").get("/resyncs").status() == 401
-    expect anonymous().get("/resyncs").status() == 401
+    expect listed.int_at("books.size") == 1 and listed.text_at("books.0.instrument") == "ACME"
+  })
+}
+
+test "a message that doesn't fit sends its book to resync" {
+  misfit = each(
+    modify(2, 1, -6),
+    modify(2, 9, 1),
+    delete(2, 9),
+    add(2, 1, 5, :ask, 99),
+    add(2, 2, book.max_amount),
+  )
+
+  with_server(() => {
+    expect send([add(1, 1, 5)]) == "live at 1"
+    expect send([misfit, add(3, 3, 1)]) == "resyncing at 1"
+    expect buffered() == ["2", "3"] and stored_levels() == ["ACME bid 10 5"]
+  })
+}
+
+test "a malformed batch is refused whole" {
+  with_server(() => {
+    malformed: [Str] = [
+      `{"type":"delete","sequence":0,"order_id":1}`,
+      `{"type":"delete","sequence":1000000000000001,"order_id":1}`,
+      `{"type":"trade","sequence":2,"order_id":1}`,
+      `{"type":"modify","sequence":2,"order_id":1,"quantity_change":1,"price":11}`,
+      `{"type":"add","sequence":2,"order_id":2,"side":"bid","price":10,"quantity":0}`,
+    ]
+
+    for message in malformed {
+      body = "\{\"messages\":[{json.encode(add(1, 1, 5))},{message}]}"
+      expect client("feed").post("/books/ACME/messages", body).status() == 400
+    }
+
+    expect post(List.filled(1_001, add(1, 1, 5))).status() == 400
+    for name in [".ACME", "A%20B"] { expect post([add(1, 1, 5)], name).status() == 404 }
+    expect stored("select instrument from book").is_empty()
+  })
+}
+
+test "a batch that several connections send at once is applied once" {
+  with_server(() => {
+    batch = [add(1, 1, 5), modify(2, 1, 10)]
+    replies = simulate(only: [], () => tasks.map_index(3, _ => send(batch)))
+    expect replies.all(reply => reply == "live at 2")
+    expect stored_levels() == ["ACME bid 10 15"]
+  })
+}
+
+test "the database refuses a level that isn't the sum of its orders" {
+  with_server(() => {
+    _ = send([add(1, 1, 5), add(2, 2, 7)])
+    with db.Pool = db.new_pool(), db.Db = test_db.of_scene() {
+      expect db.execute("update price_level set quantity = 11") fails _
+      expect db.execute("delete from price_level") fails _
+      expect db.execute("update resting_order set quantity = 5") fails _
+      expect db.execute("delete from resting_order") fails _
+      expect db.execute("update book set sequence = 1") fails _
+      _ = db.execute("update resting_order set quantity = 6")
+    }
+  })
+}
+
+// ## Access
+
+test "each route needs its role" {
+  with_server(() => {
+    callers = [
+      anonymous(),
+      client("stranger"),
+      client("trader"),
+      client("operator"),
+      client("feed"),
+    ]
+    sending = callers.map(who => who.post("/books/ACME/messages", `{"messages":[]}`).status())
+    expect sending == [401, 401, 403, 403, 200]
+    expect callers.map(who => who.get("/resyncs").status()) == [401, 401, 403, 200, 200]
   })
 }

@@ -1,14 +1,39 @@
-// All of the service's SQL.
+// All of the service's SQL. Lock a book's row before you change its orders, levels or buffer.
+import json
 import sql { Row }
 import server/db { Tx }
+import server/row
 import server/tables
+import ./book { Book, Level, OrderId, Price, Quantity, Side }
+import ./sequencing { Messages, Sequence }
+import ./wire { Message, RestingOrder }
 
-// A book's own row. `sequence` is that of the last message applied. The book is live unless
-// `resyncing_since` is set.
-pub data BookRow { instrument: Text, sequence: Int, resyncing_since: Moment?, failed_fetches: Int }
+// ## Books
+
+// `sequence` is that of the last message applied. The book is live unless `resyncing_since` is set.
+pub data BookRow {
+  instrument: Text,
+  sequence: Sequence,
+  resyncing_since: Moment?,
+  failed_fetches: Int,
+}
 
 pub BookRow is Row { keyed_by = ["instrument"] }
 BookRow is tables.Shared { name = "book" }
+
+pub fn BookRow.is_live(self) -> Bool { @resyncing_since is none }
+
+// A new instrument gets an empty, live book at sequence 0.
+pub fn lock_or_add_book(edit tx: Tx, instrument: Str) -> BookRow {
+  tx.execute(
+    "insert into {BookRow.rows()} (instrument) values ({instrument}) on conflict do nothing"
+  )
+  row.required(tx.find_for_update<BookRow>(BookRow.rows(), instrument))
+}
+
+pub fn save_book(edit tx: Tx, before: BookRow, after: BookRow) {
+  tx.save(BookRow.rows(), before, after)
+}
 
 // The longest wait comes first.
 pub fn resyncing_books(edit tx: Tx) -> List<BookRow> {
@@ -16,4 +41,101 @@ pub fn resyncing_books(edit tx: Tx) -> List<BookRow> {
     select * from {BookRow.rows()} where resyncing_since is not null
     order by resyncing_since, instrument
     """)
+}
+
+// ## Orders and levels
+
+data OrderRow is Row { instrument: Text, order: RestingOrder }
+OrderRow is tables.Shared { name = "resting_order" }
+
+data LevelRow is Row { instrument: Text, side: Side, price: Price, quantity: Quantity }
+LevelRow is tables.Shared { name = "price_level" }
+
+// Loads the part of a book that these messages can affect: each level that they add to or name an
+// order of, with all of its orders. So a batch's cost doesn't grow with the rest of the book.
+pub fn load_affected_levels(edit tx: Tx, instrument: Str, messages: Messages) -> Book {
+  var ids = List<OrderId>(), added_to = List<Level>()
+  for _, change in messages {
+    match change {
+      :add(id, order) => {
+        ids.push(id)
+        added_to.push(order.level)
+      }
+      :modify(id, _) | :delete(id) => ids.push(id)
+    }
+  }
+
+  (sides, prices) = columns_of(added_to)
+  orders = tx.all<RestingOrder>("""
+    select order_id, side, price, quantity from {OrderRow.rows()}
+    where instrument = {instrument} and (side, price) in (
+      select side, price from {OrderRow.rows()}
+      where instrument = {instrument} and order_id = any({ids})
+      union select * from unnest({sides}::text[], {prices}::bigint[]))
+    """)
+
+  wire.book_of(orders) catch fault { panic("the stored orders don't make a book: {fault}") }
+}
+
+// Writes what differs between the levels as they were loaded and as they are now. An order refers
+// to its level, so levels are added first and removed last.
+pub fn save_levels(edit tx: Tx, instrument: Str, before: Book, after: Book) {
+  levels = after.levels.filter_map((level, quantity) => {
+    if before.levels.get(level) == quantity { return none }
+    LevelRow { instrument, side: level.side, price: level.price, quantity }
+  })
+
+  _ = tx.insert_all(
+    LevelRow.rows(),
+    levels,
+    "(instrument, side, price) do update set quantity = excluded.quantity",
+  )
+
+  save_orders(edit tx, instrument, before, after)
+
+  emptied = before.levels.keys().filter(level => not after.levels.has(level))
+  if emptied.is_empty() { return }
+  (sides, prices) = columns_of(emptied)
+  tx.execute("""
+    delete from {LevelRow.rows()} where instrument = {instrument}
+      and (side, price) in (select * from unnest({sides}::text[], {prices}::bigint[]))
+    """)
+}
+
+fn save_orders(edit tx: Tx, instrument: Str, before: Book, after: Book) {
+  orders = after.orders.filter_map((order_id, order) => {
+    if before.orders.get(order_id) == order { return none }
+    Level { side, price } = order.level
+    OrderRow { instrument, order: RestingOrder { order_id, side, price, quantity: order.quantity } }
+  })
+
+  // An id that's deleted and added again in one batch may have moved to another level.
+  _ = tx.insert_all(OrderRow.rows(), orders, """
+    (instrument, order_id) do update
+    set side = excluded.side, price = excluded.price, quantity = excluded.quantity
+    """)
+
+  removed = before.orders.keys().filter(id => not after.orders.has(id))
+  if removed.is_empty() { return }
+  tx.execute(
+    "delete from {OrderRow.rows()} where instrument = {instrument} and order_id = any({removed})"
+  )
+}
+
+fn columns_of(levels: [Level]) -> (List<Side>, List<Price>) {
+  (levels.map(level => level.side), levels.map(level => level.price))
+}
+
+// ## Buffers
+
+data BufferRow is Row { instrument: Text, sequence: Sequence, message: json.AsText<Message> }
+BufferRow is tables.Shared { name = "buffered_message" }
+
+// Buffers the messages above `applied`. If a sequence comes twice, the first counts.
+pub fn buffer(edit tx: Tx, instrument: Str, messages: [Message], applied: Sequence) {
+  rows = messages.filter(message => message.sequence() > applied).map(message => {
+    BufferRow { instrument, sequence: message.sequence(), message: json.AsText(message) }
+  })
+
+  _ = tx.insert_all(BufferRow.rows(), rows, "(instrument, sequence) do nothing")
 }

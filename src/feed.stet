@@ -1,0 +1,43 @@
+// Takes in the feed's messages.
+import json { Json }
+import server/db { Tx }
+import server/http
+import server/verbs { Verbs }
+import ./access { Feed }
+import ./sequencing { Image, Sequence }
+import ./store { BookRow }
+import ./wire { Instrument, Message }
+
+pub fn add_routes(edit router: http.Router<Text>) {
+  router.with(http.Options { max_body: 1 << 20 }, group => {
+    group.change("POST /books/:instrument/messages", receive)
+  })
+}
+
+type Batched = List<Message> where it.size <= 1_000
+data Batch is Json { messages: Batched }
+
+type Status = live | resyncing
+data Receipt is Json { status: Status, sequence: Sequence }
+
+// By the time of the reply, each message has been applied or buffered, or was a repeat.
+fn receive(_: Feed, edit tx: Tx, instrument: Instrument, batch: Batch) -> Receipt {
+  before = store.lock_or_add_book(edit tx, instrument)
+  after = if before.is_live() { apply(edit tx, before, batch.messages) } else { copy before }
+  store.save_book(edit tx, before, after)
+  store.buffer(edit tx, instrument, batch.messages, after.sequence)
+  Receipt { status: if after.is_live() { :live } else { :resyncing }, sequence: after.sequence }
+}
+
+// Applies what it can to a live book, and returns the book's new row.
+fn apply(edit tx: Tx, row: BookRow, batch: [Message]) -> BookRow {
+  messages = wire.by_sequence(batch)
+  loaded = store.load_affected_levels(edit tx, row.instrument, messages)
+  var image = Image { book: copy loaded, sequence: row.sequence }
+  obstacle = image.catch_up(messages)
+  store.save_levels(edit tx, row.instrument, loaded, image.book)
+
+  advanced = BookRow { ..copy row, sequence: image.sequence }
+  if obstacle is none { return advanced }
+  BookRow { ..advanced, resyncing_since: Clock.now() }
+}
