@@ -11,12 +11,14 @@ import ./access
 import ./database
 import ./feed
 import ./operators
+import ./traders
 
 fn add_routes(edit router: http.Router<Text>) {
   // A message's sequence already makes it safe to send again.
   router.ignore_idempotency_keys()
 
   feed.add_routes(edit router)
+  traders.add_routes(edit router)
   operators.add_routes(edit router)
   router.health("/healthz", () => true)
 }

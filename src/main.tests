@@ -156,6 +156,40 @@ test "the database refuses a level that isn't the sum of its orders" {
   })
 }
 
+// ## Traders
+
+fn ask_for(view: Str, instrument: Str = "ACME") -> Reply {
+  client("trader").get("/books/{instrument}/{view}")
+}
+
+test "traders get the best levels first" {
+  with_server(() => {
+    _ = send([add(1, 1, 5, :bid, 9), add(2, 2, 7, :bid, 10), add(3, 3, 1, :bid, 10)])
+    expect ask_for("best").body
+      == `{"instrument":"ACME","sequence":3,"bid":{"price":10,"quantity":8},"ask":null}`
+
+    _ = send([add(4, 4, 2, :ask, 100), add(5, 5, 3, :ask, 11), add(6, 6, 4, :bid, -1)])
+    expect ask_for("best").json_at("ask") == `{"price":11,"quantity":3}`
+
+    depth = ask_for("depth?levels=2")
+    expect depth.int_at("sequence") == 6
+    expect depth.json_at("bids") == `[{"price":10,"quantity":8},{"price":9,"quantity":5}]`
+    expect depth.json_at("asks") == `[{"price":11,"quantity":3},{"price":100,"quantity":2}]`
+    expect ask_for("depth").int_at("bids.size") == 3
+    expect ask_for("depth?levels=0").status() == 400
+  })
+}
+
+test "traders get no levels for a book that's unknown or resyncing" {
+  view = each("best", "depth")
+  with_server(() => {
+    expect ask_for(view).status() == 404
+    _ = send([add(1, 1, 5), add(3, 3, 1)])
+    refusal = ask_for(view)
+    expect refusal.status() == 409 and refusal.contains(`"resyncing"`)
+  })
+}
+
 // ## Access
 
 test "each route needs its role" {
@@ -170,5 +204,8 @@ test "each route needs its role" {
     sending = callers.map(who => who.post("/books/ACME/messages", `{"messages":[]}`).status())
     expect sending == [401, 401, 403, 403, 200]
     expect callers.map(who => who.get("/resyncs").status()) == [401, 401, 403, 200, 200]
+    for path in ["/books/ACME/best", "/books/ACME/depth"] {
+      expect callers.map(who => who.get(path).status()) == [401, 401, 200, 200, 200]
+    }
   })
 }

@@ -23,6 +23,10 @@ BookRow is tables.Shared { name = "book" }
 
 pub fn BookRow.is_live(self) -> Bool { @resyncing_since is none }
 
+pub fn find_book(edit tx: Tx, instrument: Str) -> BookRow? {
+  tx.find<BookRow>(BookRow.rows(), instrument)
+}
+
 // A new instrument gets an empty, live book at sequence 0.
 pub fn lock_or_add_book(edit tx: Tx, instrument: Str) -> BookRow {
   tx.execute(
@@ -50,6 +54,21 @@ OrderRow is tables.Shared { name = "resting_order" }
 
 data LevelRow is Row { instrument: Text, side: Side, price: Price, quantity: Quantity }
 LevelRow is tables.Shared { name = "price_level" }
+
+pub data Quote is Row { price: Price, quantity: Quantity }
+
+// The highest bids or the lowest asks, best first.
+pub fn best_levels(edit tx: Tx, instrument: Str, side: Side, count: Int) -> List<Quote> {
+  best_first: sql.Fragment<Quote> = match side {
+    :bid => "price desc"
+    :ask => "price"
+  }
+
+  tx.all<Quote>("""
+    select price, quantity from {LevelRow.rows()} where instrument = {instrument} and side = {side}
+    order by {best_first} limit {count}
+    """)
+}
 
 // Loads the part of a book that these messages can affect: each level that they add to or name an
 // order of, with all of its orders. So a batch's cost doesn't grow with the rest of the book.

@@ -1,0 +1,43 @@
+// What traders see. Each reply is read at one moment, so its levels match its sequence.
+import error
+import json { Json }
+import server/db { Tx }
+import server/http
+import server/verbs { Verbs }
+import ./access { Trader }
+import ./sequencing { Sequence }
+import ./store { Quote }
+import ./wire { Instrument }
+
+pub fn add_routes(edit router: http.Router<Text>) {
+  router.query("GET /books/:instrument/best", show_best)
+  router.query("GET /books/:instrument/depth", show_depth)
+}
+
+type LevelCount = Int where 1 <= it <= 10_000
+
+data Wanted is http.Query { levels: LevelCount = 10 }
+data Depth is Json { instrument: Text, sequence: Sequence, bids: List<Quote>, asks: List<Quote> }
+
+// Only a live book has a depth, so nobody can take a stale or an empty list for the market.
+fn show_depth(_: Trader, edit tx: Tx, instrument: Instrument, wanted: Wanted) -> Depth {
+  row = error.found(store.find_book(edit tx, instrument))
+  if not row.is_live() {
+    fail error.conflict("The book is resyncing.", code: "resyncing")
+  }
+
+  Depth {
+    instrument,
+    sequence: row.sequence,
+    bids: store.best_levels(edit tx, instrument, :bid, wanted.levels),
+    asks: store.best_levels(edit tx, instrument, :ask, wanted.levels),
+  }
+}
+
+data Best { instrument: Text, sequence: Sequence, bid: Quote?, ask: Quote? }
+Best is Json { writes_null = true }
+
+fn show_best(trader: Trader, edit tx: Tx, instrument: Instrument) -> Best {
+  top = show_depth(trader, edit tx, instrument, Wanted { levels: 1 })
+  Best { instrument, sequence: top.sequence, bid: top.bids.first(), ask: top.asks.first() }
+}
