@@ -1,6 +1,7 @@
 // The tables, and the rules that Postgres checks on them.
 import server/db
 import server/db_rules
+import server/jobs_sql
 
 pub type Migrations {}
 
@@ -55,5 +56,25 @@ pub Migrations is db.Schema {
         """,
     ),
     db_rules.on_update("sequence_never_falls", "book", "new.sequence >= old.sequence"),
+    jobs_sql.create_calls_table,
+    db.step(
+      "schedule_fetches",
+      """
+        alter table book
+          add resyncs bigint not null default 0,
+          add next_fetch_at timestamptz,
+          add last_failure text;
+        update book set next_fetch_at = resyncing_since where resyncing_since is not null;
+        create index book_by_next_fetch on book (next_fetch_at, instrument)
+          where next_fetch_at is not null
+        """,
+    ),
+    db.step(
+      "require_fetch_while_resyncing",
+      """
+        alter table book add constraint resyncing_book_has_a_fetch
+          check ((resyncing_since is null) = (next_fetch_at is null))
+        """,
+    ),
   ]
 }

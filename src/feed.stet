@@ -4,6 +4,7 @@ import server/db { Tx }
 import server/http
 import server/verbs { Verbs }
 import ./access { Feed }
+import ./resync
 import ./sequencing { Image, Sequence }
 import ./store { BookRow }
 import ./wire { Instrument, Message }
@@ -38,6 +39,5 @@ fn apply(edit tx: Tx, row: BookRow, batch: [Message]) -> BookRow {
   store.save_levels(edit tx, row.instrument, loaded, image.book)
 
   advanced = BookRow { ..copy row, sequence: image.sequence }
-  if obstacle is none { return advanced }
-  BookRow { ..advanced, resyncing_since: Clock.now() }
+  if obstacle is none { advanced } else { resync.started(advanced, Clock.now()) }
 }

@@ -4,7 +4,10 @@ import keys { FakeKeys }
 import sql
 import tasks
 import server/db { Schema }
-import server/scenarios { Reply, TestClient, anonymous, as_user }
+import server/scenarios {
+  FakeResponse, PeerRequest, Peers, Reply, TestClient, anonymous, as_user, becomes_true, kill,
+  peer_address, set_peer, start, wait,
+}
 import server/test_db
 import ./book { Delta, OrderId, Price, Quantity, Side }
 import ./wire { Add, Delete, Message, MessageSequence, Modify }
@@ -14,8 +17,21 @@ with scenarios
 // The test database accepts any client, so its password is empty.
 with Keys, KeyChecks = FakeKeys.with_keys([("DATABASE_URL", "".bytes)])
 
+// It answers 503 until a test gives it a snapshot.
+shared type RecoveryServer { snapshot: Text? = none, fetched_at: List<Moment> = [] }
+
+RecoveryServer is Peers {
+  fn respond(edit self, request: PeerRequest) -> FakeResponse {
+    @fetched_at.push(request.at)
+    FakeResponse { body: @snapshot else return FakeResponse { status: 503 } }
+  }
+}
+
+with Peers = RecoveryServer {}
+
 fn with_server(scene: fn()) {
   environment: [Str] = [
+    "RECOVERY_URL={peer_address("recovery")}",
     "TRADER_TOKENS=trader:test-token-of-trader",
     "OPERATOR_TOKENS=operator:test-token-of-operator",
     "FEED_TOKENS=feed:test-token-of-feed",
@@ -142,7 +158,7 @@ test "a batch that several connections send at once is applied once" {
   })
 }
 
-test "the database refuses a level that isn't the sum of its orders" {
+test "the database refuses a write that breaks a rule" {
   with_server(() => {
     _ = send([add(1, 1, 5), add(2, 2, 7)])
     with db.Pool = db.new_pool(), db.Db = test_db.of_scene() {
@@ -151,6 +167,7 @@ test "the database refuses a level that isn't the sum of its orders" {
       expect db.execute("update resting_order set quantity = 5") fails _
       expect db.execute("delete from resting_order") fails _
       expect db.execute("update book set sequence = 1") fails _
+      expect db.execute("update book set resyncing_since = now()") fails _
       _ = db.execute("update resting_order set quantity = 6")
     }
   })
@@ -187,6 +204,110 @@ test "traders get no levels for a book that's unknown or resyncing" {
     _ = send([add(1, 1, 5), add(3, 3, 1)])
     refusal = ask_for(view)
     expect refusal.status() == 409 and refusal.contains(`"resyncing"`)
+  })
+}
+
+// ## Resyncs
+// In these, message n adds 10^n to order 1, so the digits of the best bid's quantity count how
+// often each message was applied.
+
+fn numbered(sequences: [MessageSequence]) -> List<Message> {
+  sequences.map(sequence => modify(sequence, 1, 10.pow(sequence)))
+}
+
+// Offers a snapshot whose only order is number 1.
+fn offer(sequence: Int, quantity: Quantity) {
+  orders = [wire.RestingOrder { order_id: 1, side: :bid, price: 10, quantity }]
+  snapshot = json.object().put("instrument", "ACME").put("sequence", sequence).put("orders", orders)
+  Peers.snapshot = snapshot.finish()
+}
+
+fn expect_live(sequence: Int, quantity: Int, within: Duration = 1m) {
+  expect becomes_true(within, () => ask_for("best").status() == 200)
+  expect ask_for("best").int_at("sequence") == sequence
+  expect stored_levels() == ["ACME bid 10 {quantity}"] and buffered().is_empty()
+  expect resyncs().int_at("books.size") == 0
+}
+
+fn resyncs() -> Reply { client("operator").get("/resyncs") }
+
+fn await_failures(count: Int) -> Text {
+  expect becomes_true(1m, () => resyncs().int_at("books.0.failed_fetches") == count)
+  resyncs().text_at("books.0.last_failure")
+}
+
+test "a snapshot replaces the book, and only the messages above it are replayed" {
+  (sequence, end, quantity) = each((2, 5, 111_007), (4, 5, 100_007), (5, 5, 7), (6, 6, 7))
+  with_server(() => {
+    offer(sequence, 7)
+    expect send([add(1, 8, 3, :ask, 12)] + numbered([3, 4, 5])) == "resyncing at 1"
+    expect_live(end, quantity, within: 2s)
+    expect send([modify(end, 1, 1), modify(end + 1, 1, 1)]) == "live at {end + 1}"
+    expect_live(end + 1, quantity + 1)
+    expect Peers.fetched_at.size == 1
+  })
+}
+
+test "messages that come during a fetch are replayed too" {
+  with_server(() => {
+    offer(2, 1)
+    set_peer("recovery", :slow(5s))
+    _ = send(numbered([2]))
+    wait(2s)
+    expect send(numbered([4])) == "resyncing at 0" and send(numbered([3, 4])) == "resyncing at 0"
+    expect_live(4, 11_001)
+  })
+}
+
+test "a snapshot that doesn't join up with the buffer is fetched again" {
+  with_server(() => {
+    offer(0, 1)
+    _ = send([add(1, 1, 1), delete(4, 9)] + numbered([3, 5]))
+    expect await_failures(1) == "the snapshot at 0 is older than the book"
+    offer(1, 1)
+    expect await_failures(2) == "the snapshot at 1 needs message 2, which is missing"
+    offer(2, 1)
+    expect await_failures(3) == "the snapshot at 2 doesn't fit message 4: unknown_order"
+    expect buffered() == ["3", "4", "5"]
+    offer(4, 1)
+    expect_live(5, 100_001)
+  })
+}
+
+test "failed fetches back off, operators see them, and the next resync starts afresh" {
+  with_server(() => {
+    _ = send(numbered([2]))
+    wait(100s)
+    times = copy Peers.fetched_at
+    expect times.size == 8
+    for at, pause in [1s, 2s, 4s, 8s, 16s, 30s, 30s] {
+      expect pause <= times[at + 1] - times[at] <= pause + 1s
+    }
+
+    expect await_failures(8) == "the recovery server answered 503"
+    expect 100_000 <= resyncs().int_at("books.0.waiting_ms") < 101_000
+    offer(1, 1)
+    expect_live(2, 101)
+
+    _ = send(numbered([4]))
+    expect resyncs().int_at("books.0.waiting_ms") < 1_000
+    _ = await_failures(1)
+    offer(3, 1)
+    expect_live(4, 10_001, within: 3s)
+  })
+}
+
+test "a fetch outlasts a kill" {
+  with_server(() => {
+    set_peer("recovery", :stall)
+    _ = send(numbered([2, 3]))
+    wait(2s)
+    kill()
+    start([])
+    expect await_failures(1) == "the attempt was interrupted"
+    set_peer("recovery", :ok)
+    offer(2, 1)
+    expect_live(3, 1_001)
   })
 }
 

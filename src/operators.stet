@@ -9,7 +9,14 @@ import ./store { BookRow }
 pub fn add_routes(edit router: http.Router<Text>) { router.query("GET /resyncs", list_resyncs) }
 
 data Resyncs is Json { books: List<Resync> }
-data Resync { instrument: Text, since: Moment, waiting_ms: Int, failed_fetches: Int }
+
+data Resync {
+  instrument: Text,
+  since: Moment,
+  waiting_ms: Int,
+  failed_fetches: Int,
+  last_failure: Text?,
+}
 
 fn list_resyncs(_: Operator, edit tx: Tx) -> Resyncs {
   rows = store.resyncing_books(edit tx)
@@ -24,5 +31,6 @@ fn describe(row: BookRow, now: Moment) -> Resync {
     since,
     waiting_ms: (now - since).ms(),
     failed_fetches: row.failed_fetches,
+    last_failure: row.last_failure,
   }
 }

@@ -11,11 +11,15 @@ import ./wire { Message, RestingOrder }
 // ## Books
 
 // `sequence` is that of the last message applied. The book is live unless `resyncing_since` is set.
+// `resyncs` counts those that it has ever begun. The fields after it are about the current one.
 pub data BookRow {
   instrument: Text,
   sequence: Sequence,
+  resyncs: Int,
   resyncing_since: Moment?,
+  next_fetch_at: Moment?,
   failed_fetches: Int,
+  last_failure: Text?,
 }
 
 pub BookRow is Row { keyed_by = ["instrument"] }
@@ -45,6 +49,10 @@ pub fn resyncing_books(edit tx: Tx) -> List<BookRow> {
     select * from {BookRow.rows()} where resyncing_since is not null
     order by resyncing_since, instrument
     """)
+}
+
+pub fn books_to_fetch() -> sql.Writable<BookRow, sql.Everyone> {
+  BookRow.rows().where("next_fetch_at is not null")
 }
 
 // ## Orders and levels
@@ -157,4 +165,22 @@ pub fn buffer(edit tx: Tx, instrument: Str, messages: [Message], applied: Sequen
   })
 
   _ = tx.insert_all(BufferRow.rows(), rows, "(instrument, sequence) do nothing")
+}
+
+// Returns none if there are more than `most`.
+pub fn buffered_above(edit tx: Tx, instrument: Str, sequence: Sequence, most: Int) -> Messages? {
+  rows = tx.all<json.AsText<Message>>("""
+    select message from {BufferRow.rows()} where instrument = {instrument} and sequence > {sequence}
+    limit {most + 1}
+    """)
+
+  if rows.size > most { return none }
+  wire.by_sequence(rows.map(message => message.value))
+}
+
+// Makes way for a snapshot.
+pub fn clear_levels_and_buffer(edit tx: Tx, instrument: Str) {
+  tx.execute("delete from {BufferRow.rows()} where instrument = {instrument}")
+  tx.execute("delete from {OrderRow.rows()} where instrument = {instrument}")
+  tx.execute("delete from {LevelRow.rows()} where instrument = {instrument}")
 }
