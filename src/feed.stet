@@ -4,6 +4,7 @@ import server/db { Tx }
 import server/http
 import server/verbs { Verbs }
 import ./access { Feed }
+import ./events
 import ./resync
 import ./sequencing { Image, Sequence }
 import ./store { BookRow }
@@ -35,9 +36,11 @@ fn apply(edit tx: Tx, row: BookRow, batch: [Message]) -> BookRow {
   messages = wire.by_sequence(batch)
   loaded = store.load_affected_levels(edit tx, row.instrument, messages)
   var image = Image { book: copy loaded, sequence: row.sequence }
-  obstacle = image.catch_up(messages)
+  stopped_by = image.catch_up(messages)
   store.save_levels(edit tx, row.instrument, loaded, image.book)
 
   advanced = BookRow { ..copy row, sequence: image.sequence }
-  if obstacle is none { advanced } else { resync.started(advanced, Clock.now()) }
+  obstacle = stopped_by else return advanced
+  events.resync_started(edit tx, advanced, obstacle)
+  resync.started(advanced, Clock.now())
 }

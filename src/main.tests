@@ -5,8 +5,8 @@ import sql
 import tasks
 import server/db { Schema }
 import server/scenarios {
-  FakeResponse, PeerRequest, Peers, Reply, TestClient, anonymous, as_user, becomes_true, kill,
-  peer_address, set_peer, start, wait,
+  FakeResponse, PeerRequest, Peers, Reply, TestClient, anonymous, as_user, becomes_true, checkpoint,
+  kill, peer_address, set_peer, start, wait,
 }
 import server/test_db
 import ./book { Delta, OrderId, Price, Quantity, Side }
@@ -294,6 +294,27 @@ test "failed fetches back off, operators see them, and the next resync starts af
     _ = await_failures(1)
     offer(3, 1)
     expect_live(4, 10_001, within: 3s)
+  })
+}
+
+test "the log has each resync's cause, failures and duration" {
+  with_server(() => {
+    since = checkpoint()
+    _ = send([add(1, 1, 1)] + numbered([3, 4]))
+    _ = await_failures(1)
+    offer(3, 1)
+    expect_live(4, 10_001)
+    _ = send([delete(5, 9)])
+
+    lines = since.log_lines().filter(line => line.contains(`instrument="ACME"`))
+    expect lines.size == 4
+    expect lines[0].ends_with(`resync started instrument="ACME" cause="gap" at_sequence=2`)
+    expect lines[1].ends_with(`reason="the recovery server answered 503" failed_fetches=1`)
+    expect lines[2].ends_with("failed_fetches=1 snapshot_sequence=3 replayed=1")
+    expect lines[2].cut_text("duration_ms=").1?.cut(' ').0 is some(digits)
+      and digits.to_int() is some(ms)
+      and 1_000 <= ms <= 3_000
+    expect lines[3].ends_with(`cause="unknown_order" at_sequence=5`)
   })
 }
 

@@ -12,7 +12,7 @@ data Resyncs is Json { books: List<Resync> }
 
 data Resync {
   instrument: Text,
-  since: Moment,
+  sequence: Int,
   waiting_ms: Int,
   failed_fetches: Int,
   last_failure: Text?,
@@ -25,11 +25,10 @@ fn list_resyncs(_: Operator, edit tx: Tx) -> Resyncs {
 }
 
 fn describe(row: BookRow, now: Moment) -> Resync {
-  since = row.resyncing_since else panic("only resyncing books are listed")
   Resync {
     instrument: row.instrument,
-    since,
-    waiting_ms: (now - since).ms(),
+    sequence: row.sequence,
+    waiting_ms: row.waited(now).ms(),
     failed_fetches: row.failed_fetches,
     last_failure: row.last_failure,
   }

@@ -4,6 +4,7 @@ import server/db { Tx }
 import server/jobs
 import server/jobs_sql
 import ./book { Book }
+import ./events
 import ./recovery { Fetched, Recovery }
 import ./sequencing { Image, Refusal }
 import ./store { BookRow }
@@ -65,6 +66,8 @@ fn restore(edit tx: Tx, row: BookRow, snapshot: Image) {
     failed_fetches: 0,
     last_failure: none,
   })
+
+  events.resync_finished(edit tx, row, snapshot.sequence, replayed: buffered.size)
 }
 
 fn explain(refusal: Refusal, snapshot: Image) -> Text {
@@ -78,12 +81,15 @@ fn explain(refusal: Refusal, snapshot: Image) -> Text {
 }
 
 fn retry_later(edit tx: Tx, row: BookRow, reason: Str) {
+  failed_fetches = row.failed_fetches + 1
   store.save_book(edit tx, row, BookRow {
     ..copy row,
-    failed_fetches: row.failed_fetches + 1,
+    failed_fetches,
     last_failure: reason,
     next_fetch_at: Clock.now() + backoff(row.failed_fetches),
   })
+
+  events.fetch_failed(edit tx, row.instrument, reason, failed_fetches)
 }
 
 table backoff(earlier_failures: Int) -> Duration {

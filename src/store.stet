@@ -27,6 +27,10 @@ BookRow is tables.Shared { name = "book" }
 
 pub fn BookRow.is_live(self) -> Bool { @resyncing_since is none }
 
+pub fn BookRow.waited(self, now: Moment) -> Duration {
+  now - (@resyncing_since else panic("only a resyncing book is waiting"))
+}
+
 pub fn find_book(edit tx: Tx, instrument: Str) -> BookRow? {
   tx.find<BookRow>(BookRow.rows(), instrument)
 }
