@@ -1,6 +1,7 @@
 // These tests run the real server beside an empty database, on a simulated network and clock.
 import json
 import keys { FakeKeys }
+import random
 import sql
 import tasks
 import server/db { Schema }
@@ -10,7 +11,7 @@ import server/scenarios {
 }
 import server/test_db
 import ./book { Delta, OrderId, Price, Quantity, Side }
-import ./wire { Add, Delete, Message, MessageSequence, Modify }
+import ./wire { Add, Delete, Message, MessageSequence, Modify, RestingOrder }
 
 with scenarios
 
@@ -217,7 +218,10 @@ fn numbered(sequences: [MessageSequence]) -> List<Message> {
 
 // Offers a snapshot whose only order is number 1.
 fn offer(sequence: Int, quantity: Quantity) {
-  orders = [wire.RestingOrder { order_id: 1, side: :bid, price: 10, quantity }]
+  offer_orders(sequence, [RestingOrder { order_id: 1, side: :bid, price: 10, quantity }])
+}
+
+fn offer_orders(sequence: Int, orders: [RestingOrder]) {
   snapshot = json.object().put("instrument", "ACME").put("sequence", sequence).put("orders", orders)
   Peers.snapshot = snapshot.finish()
 }
@@ -329,6 +333,119 @@ test "a fetch outlasts a kill" {
     set_peer("recovery", :ok)
     offer(2, 1)
     expect_live(3, 1_001)
+  })
+}
+
+test "a message that races the end of a resync is applied once" {
+  with_server(() => {
+    offer(1, 1)
+    _ = send(numbered([2]))
+    simulate(only: [], () => {
+      _ = tasks.map_index(2, _ => {
+        // The feed is busy from the moment that the snapshot is asked for.
+        while Peers.fetched_at.is_empty() { wait(1ms) }
+        for sequence in 3..=6 { _ = send(numbered([sequence])) }
+      })
+    })
+
+    expect_live(6, 1_111_101)
+  })
+}
+
+test "whatever fails, a resync ends with each acknowledged message applied once" {
+  set_time_limit(5m)
+  with_server(() => {
+    offer(3, 7)
+    batches = [[add(1, 1, 1)] + numbered([3, 4]), numbered([5])].map(batch => copy batch)
+    unanswered = simulate(() => {
+      left = batches.filter(batch => post(batch).end is not :status(200))
+      wait(1s)
+      left
+    })
+
+    for batch in unanswered {
+      expect becomes_true(1m, () => post(batch).end is :status(200))
+    }
+
+    expect_live(5, 110_007, within: 2m)
+  })
+}
+
+// ## Against a model
+// The exchange keeps its orders in a plain list, and remembers that list at each sequence.
+
+type Exchange { messages: List<Message> = [], history: List<List<RestingOrder>> = [[]] }
+
+// With six ids and three prices, ids are used again and levels empty and fill.
+fn Exchange.trade(edit self, edit rng: random.Rng) {
+  var orders = copy @history[@messages.size]
+  (sequence, order_id) = (@messages.size + 1, rng.below(6))
+  if orders.find_where(order => order.order_id == order_id) is some(at) {
+    var order = orders.remove(at)
+    if rng.below(2) == 0 {
+      @messages.push(delete(sequence, order_id))
+    } else {
+      quantity = rng.below(4)
+      @messages.push(modify(sequence, order_id, quantity - order.quantity))
+      if quantity > 0 { orders.push(RestingOrder { ..order, quantity }) }
+    }
+  } else {
+    (side, price, quantity) = (Side.all[rng.below(2)], rng.below(3), 1 + rng.below(9))
+    @messages.push(add(sequence, order_id, quantity, side, price))
+    orders.push(RestingOrder { order_id, side, price, quantity })
+  }
+
+  @history.push(orders)
+}
+
+fn Exchange.ladder(self, sequence: Int, side: Side, prices: [Int]) -> Text {
+  levels = prices.filter_map(price => {
+    resting = @history[sequence].filter(order => order.side == side and order.price == price)
+    if resting.is_empty() { return none }
+    json.object()
+      .put("price", price)
+      .put("quantity", resting.sum(order => Int(order.quantity)))
+      .finish()
+  })
+
+  "[{levels.join(",")}]"
+}
+
+fn Exchange.expect_shown(self, depth: Reply) {
+  sequence = depth.int_at("sequence")
+  expect depth.json_at("bids") == @ladder(sequence, :bid, [2, 1, 0])
+  expect depth.json_at("asks") == @ladder(sequence, :ask, [0, 1, 2])
+}
+
+test "a live book is the exchange's, though messages are lost or repeated and snapshots lag" {
+  set_time_limit(2m)
+  var rng = random.new(each(1, 2, 3)), exchange = Exchange {}, times_live = 0
+  with_server(() => {
+    for _ in 0..80 {
+      first = max(exchange.messages.size - rng.below(3), 0)
+      for _ in 0..=rng.below(6) { exchange.trade(edit rng) }
+      var batch = exchange.messages[first..].filter(_ => rng.below(20) > 0)
+      rng.shuffle(edit batch)
+      _ = send(batch)
+
+      lagging = max(exchange.messages.size - rng.below(8), 0)
+      offer_orders(lagging, exchange.history[lagging])
+      wait(500ms)
+
+      depth = ask_for("depth")
+      if depth.status() == 409 { continue }
+      exchange.expect_shown(depth)
+      expect batch.all(message => message.sequence() <= depth.int_at("sequence"))
+      times_live += 1
+    }
+
+    last = exchange.messages.size
+    offer_orders(last, exchange.history[last])
+    _ = send(exchange.messages[last - 1..])
+    expect becomes_true(1m, () => ask_for("depth").status() == 200)
+    expect ask_for("depth").int_at("sequence") == last
+    exchange.expect_shown(ask_for("depth"))
+    expect times_live >= 20 and Peers.fetched_at.size >= 3
   })
 }
 
