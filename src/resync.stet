@@ -3,7 +3,6 @@
 import server/db { Tx }
 import server/jobs
 import server/jobs_sql
-import ./book { Book }
 import ./events
 import ./recovery { Fetched, Recovery }
 import ./sequencing { Image, Refusal }
@@ -56,8 +55,10 @@ fn restore(edit tx: Tx, row: BookRow, snapshot: Image) {
     return retry_later(edit tx, row, explain(refusal, snapshot))
   }
 
-  store.clear_levels_and_buffer(edit tx, row.instrument)
-  store.save_levels(edit tx, row.instrument, Book.new(), image.book)
+  // Most orders outlast a gap, so writing only the difference holds the feed up for less time.
+  stale = store.load_all_levels(edit tx, row.instrument)
+  store.save_levels(edit tx, row.instrument, stale, image.book)
+  store.clear_buffer(edit tx, row.instrument)
   store.save_book(edit tx, row, BookRow {
     ..copy row,
     sequence: image.sequence,

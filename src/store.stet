@@ -105,6 +105,16 @@ pub fn load_affected_levels(edit tx: Tx, instrument: Str, messages: Messages) ->
       union select * from unnest({sides}::text[], {prices}::bigint[]))
     """)
 
+  stored_book(orders)
+}
+
+pub fn load_all_levels(edit tx: Tx, instrument: Str) -> Book {
+  stored_book(tx.all<RestingOrder>("""
+    select order_id, side, price, quantity from {OrderRow.rows()} where instrument = {instrument}
+    """))
+}
+
+fn stored_book(orders: [RestingOrder]) -> Book {
   wire.book_of(orders) catch fault { panic("the stored orders don't make a book: {fault}") }
 }
 
@@ -182,9 +192,6 @@ pub fn buffered_above(edit tx: Tx, instrument: Str, sequence: Sequence, most: In
   wire.by_sequence(rows.map(message => message.value))
 }
 
-// Makes way for a snapshot.
-pub fn clear_levels_and_buffer(edit tx: Tx, instrument: Str) {
+pub fn clear_buffer(edit tx: Tx, instrument: Str) {
   tx.execute("delete from {BufferRow.rows()} where instrument = {instrument}")
-  tx.execute("delete from {OrderRow.rows()} where instrument = {instrument}")
-  tx.execute("delete from {LevelRow.rows()} where instrument = {instrument}")
 }
