@@ -13,7 +13,7 @@ pub type Delta = Int where -max_amount <= it <= max_amount
 pub type Side = bid | ask
 pub Side is Row
 
-pub data Level { side: Side, price: Price }
+pub data Level is Row { side: Side, price: Price }
 pub data Order { level: Level, quantity: Quantity }
 
 pub type Change = add(OrderId, Order) | modify(OrderId, Delta) | delete(OrderId)

@@ -1,7 +1,18 @@
 // The tables, and the rules that Postgres checks on them.
+import settings
 import server/db
 import server/db_rules
 import server/jobs_sql
+
+pub fn open() -> db.Database {
+  url = settings.postgres("DATABASE_URL") else fail settings.invalid("DATABASE_URL", "it isn't set")
+
+  // One snapshot can make a table a thousand times larger, so a cached plan can't be trusted.
+  replanning = url.with_setting("plan_cache_mode", "force_custom_plan")
+
+  // Every write locks its book's row first, so a book's changes take turns without being run again.
+  db.open(replanning, db.all_read_committed())
+}
 
 pub type Migrations {}
 
@@ -20,11 +31,13 @@ pub Migrations is db.Schema {
           failed_fetches bigint not null default 0)
         """,
     ),
+    // Orders and levels have no foreign keys or db_rules. Those are checked row by row, which takes
+    // a large snapshot past the 30 seconds that a job has to save its answer.
     db.step(
       "create_orders_and_buffer",
       """
         create table price_level (
-          instrument text not null references book,
+          instrument text not null,
           side text not null check (side in ('bid', 'ask')),
           price bigint not null,
           quantity bigint not null check (quantity > 0),
@@ -35,24 +48,13 @@ pub Migrations is db.Schema {
           side text not null,
           price bigint not null,
           quantity bigint not null check (quantity > 0),
-          primary key (instrument, order_id),
-          foreign key (instrument, side, price) references price_level);
+          primary key (instrument, order_id));
         create index resting_order_by_level on resting_order (instrument, side, price);
         create table buffered_message (
           instrument text not null references book,
           sequence bigint not null,
           message text not null,
           primary key (instrument, sequence))
-        """,
-    ),
-    db_rules.always(
-      "level_is_sum_of_orders",
-      "price_level",
-      """
-        quantity = (
-          select sum(resting.quantity) from resting_order resting
-          where resting.instrument = price_level.instrument
-            and resting.side = price_level.side and resting.price = price_level.price)
         """,
     ),
     db_rules.on_update("sequence_never_falls", "book", "new.sequence >= old.sequence"),

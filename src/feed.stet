@@ -11,7 +11,8 @@ import ./store { BookRow }
 import ./wire { Instrument, Message }
 
 pub fn add_routes(edit router: http.Router<Text>) {
-  router.with(http.Options { max_body: 1 << 20 }, group => {
+  // A batch loads every order at the levels that it affects, which may be a whole book.
+  router.with(http.Options { max_body: 1 << 20, cpu: 2s }, group => {
     group.change("POST /books/:instrument/messages", receive)
   })
 }

@@ -38,8 +38,7 @@ pub fn main() {
   // Check the settings first, since a migration can't be undone.
   http_config.validate(host)
 
-  // Every write locks its book's row first, so a book's changes take turns without being run again.
-  var opened = db.open_from_settings(db.all_read_committed())
+  var opened = database.open()
   opened.migrate<database.Migrations>()
 
   with Given = settings.give(recovery_server) {

@@ -159,17 +159,13 @@ test "a batch that several connections send at once is applied once" {
   })
 }
 
-test "the database refuses a write that breaks a rule" {
+test "the database refuses a sequence that falls, or a resync that has no fetch" {
   with_server(() => {
     _ = send([add(1, 1, 5), add(2, 2, 7)])
     with db.Pool = db.new_pool(), db.Db = test_db.of_scene() {
-      expect db.execute("update price_level set quantity = 11") fails _
-      expect db.execute("delete from price_level") fails _
-      expect db.execute("update resting_order set quantity = 5") fails _
-      expect db.execute("delete from resting_order") fails _
       expect db.execute("update book set sequence = 1") fails _
       expect db.execute("update book set resyncing_since = now()") fails _
-      _ = db.execute("update resting_order set quantity = 6")
+      _ = db.execute("update book set sequence = 3")
     }
   })
 }
@@ -431,6 +427,11 @@ test "a live book is the exchange's, though messages are lost or repeated and sn
       lagging = max(exchange.messages.size - rng.below(8), 0)
       offer_orders(lagging, exchange.history[lagging])
       wait(500ms)
+
+      expect stored_levels() == stored("""
+        select instrument, side, price, sum(quantity) from resting_order
+        group by 1, 2, 3 order by 1, 2, 3
+        """)
 
       depth = ask_for("depth")
       if depth.status() == 409 { continue }

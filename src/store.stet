@@ -85,27 +85,26 @@ pub fn best_levels(edit tx: Tx, instrument: Str, side: Side, count: Int) -> List
 // Loads the part of a book that these messages can affect: each level that they add to or name an
 // order of, with all of its orders. So a batch's cost doesn't grow with the rest of the book.
 pub fn load_affected_levels(edit tx: Tx, instrument: Str, messages: Messages) -> Book {
-  var ids = List<OrderId>(), added_to = List<Level>()
+  var ids = List<OrderId>(), levels = List<Level>()
   for _, change in messages {
     match change {
       :add(id, order) => {
         ids.push(id)
-        added_to.push(order.level)
+        levels.push(order.level)
       }
       :modify(id, _) | :delete(id) => ids.push(id)
     }
   }
 
-  (sides, prices) = columns_of(added_to)
-  orders = tx.all<RestingOrder>("""
-    select order_id, side, price, quantity from {OrderRow.rows()}
-    where instrument = {instrument} and (side, price) in (
-      select side, price from {OrderRow.rows()}
-      where instrument = {instrument} and order_id = any({ids})
-      union select * from unnest({sides}::text[], {prices}::bigint[]))
-    """)
+  levels.extend(tx.all<Level>("""
+    select side, price from {OrderRow.rows()}
+    where instrument = {instrument} and order_id = any({ids})
+    """))
 
-  stored_book(orders)
+  stored_book(tx.all<RestingOrder>("""
+    select order_id, side, price, quantity from {OrderRow.rows()}
+    where instrument = {instrument} and {is_one_of(levels)}
+    """))
 }
 
 pub fn load_all_levels(edit tx: Tx, instrument: Str) -> Book {
@@ -118,9 +117,13 @@ fn stored_book(orders: [RestingOrder]) -> Book {
   wire.book_of(orders) catch fault { panic("the stored orders don't make a book: {fault}") }
 }
 
-// Writes what differs between the levels as they were loaded and as they are now. An order refers
-// to its level, so levels are added first and removed last.
+// Writes what differs between the levels as they were loaded and as they are now.
 pub fn save_levels(edit tx: Tx, instrument: Str, before: Book, after: Book) {
+  save_orders(edit tx, instrument, before, after)
+  save_totals(edit tx, instrument, before, after)
+}
+
+fn save_totals(edit tx: Tx, instrument: Str, before: Book, after: Book) {
   levels = after.levels.filter_map((level, quantity) => {
     if before.levels.get(level) == quantity { return none }
     LevelRow { instrument, side: level.side, price: level.price, quantity }
@@ -132,15 +135,11 @@ pub fn save_levels(edit tx: Tx, instrument: Str, before: Book, after: Book) {
     "(instrument, side, price) do update set quantity = excluded.quantity",
   )
 
-  save_orders(edit tx, instrument, before, after)
-
   emptied = before.levels.keys().filter(level => not after.levels.has(level))
   if emptied.is_empty() { return }
-  (sides, prices) = columns_of(emptied)
-  tx.execute("""
-    delete from {LevelRow.rows()} where instrument = {instrument}
-      and (side, price) in (select * from unnest({sides}::text[], {prices}::bigint[]))
-    """)
+  tx.execute(
+    "delete from {LevelRow.rows()} where instrument = {instrument} and {is_one_of(emptied)}"
+  )
 }
 
 fn save_orders(edit tx: Tx, instrument: Str, before: Book, after: Book) {
@@ -163,8 +162,11 @@ fn save_orders(edit tx: Tx, instrument: Str, before: Book, after: Book) {
   )
 }
 
-fn columns_of(levels: [Level]) -> (List<Side>, List<Price>) {
-  (levels.map(level => level.side), levels.map(level => level.price))
+// This isn't a join, which Postgres may plan as a nested loop while it takes a book to be small.
+fn is_one_of(levels: [Level]) -> sql.Fragment<Level> {
+  bids = levels.filter(level => level.side is :bid).map(level => level.price)
+  asks = levels.filter(level => level.side is :ask).map(level => level.price)
+  "(side = 'bid' and price = any({bids}) or side = 'ask' and price = any({asks}))"
 }
 
 // ## Buffers

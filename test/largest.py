@@ -1,0 +1,44 @@
+#!/usr/bin/env python3
+"""Runs the largest snapshot, batch and depth through the built program."""
+import time
+
+from harness import Replica, recovery_server, wait_for
+
+ORDERS = 500_000  # This snapshot is just under 32 MiB.
+snapshots = {}
+
+
+def offer(instrument, sequence, prices):
+    orders = [
+        {"order_id": order_id, "side": "bid", "price": price, "quantity": 1}
+        for order_id, price in enumerate(prices)
+    ]
+    snapshots[instrument] = {"instrument": instrument, "sequence": sequence, "orders": orders}
+
+
+def batch(first):
+    return [
+        {"type": "modify", "sequence": first + at, "order_id": at, "quantity_change": 1}
+        for at in range(1_000)
+    ]
+
+
+def await_live(replica, what):
+    began = time.monotonic()
+    wait_for(what, lambda: not replica.resyncs())
+    print(f"{what}: {time.monotonic() - began:.1f} s")
+
+
+with recovery_server(snapshots.get) as url, Replica(0, url) as replica:
+    offer("BIG", 1, range(ORDERS))
+    replica.send("BIG", batch(2))
+    await_live(replica, "a level for each order")
+    assert replica.send("BIG", batch(1_002)) == {"status": "live", "sequence": 2_001}
+    bids = replica.depth("BIG", 10_000)[1]["bids"]
+    assert bids == [{"price": ORDERS - 1 - at, "quantity": 1} for at in range(10_000)]
+
+    offer("BIG", 2_002, [-1] * ORDERS)
+    replica.send("BIG", batch(2_003))
+    await_live(replica, "every order moved to one level")
+    assert replica.send("BIG", batch(3_003)) == {"status": "live", "sequence": 4_002}
+    assert replica.depth("BIG")[1]["bids"] == [{"price": -1, "quantity": ORDERS + 2_000}]
