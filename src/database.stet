@@ -28,11 +28,12 @@ pub Migrations is db.Schema {
           instrument text primary key,
           sequence bigint not null default 0 check (sequence >= 0),
           resyncing_since timestamptz,
-          failed_fetches bigint not null default 0)
+          failed_fetches bigint not null default 0,
+          last_failure text)
         """,
     ),
-    // Orders and levels have no foreign keys or db_rules. Those are checked row by row, which takes
-    // a large snapshot past the 30 seconds that a job has to save its answer.
+    // Orders and levels have no foreign keys or db_rules. Those are checked row by row, which makes
+    // a large snapshot several times slower to load, while its book is locked.
     db.step(
       "create_orders_and_buffer",
       """
@@ -59,24 +60,5 @@ pub Migrations is db.Schema {
     ),
     db_rules.on_update("sequence_never_falls", "book", "new.sequence >= old.sequence"),
     jobs_sql.create_calls_table,
-    db.step(
-      "schedule_fetches",
-      """
-        alter table book
-          add resyncs bigint not null default 0,
-          add next_fetch_at timestamptz,
-          add last_failure text;
-        update book set next_fetch_at = resyncing_since where resyncing_since is not null;
-        create index book_by_next_fetch on book (next_fetch_at, instrument)
-          where next_fetch_at is not null
-        """,
-    ),
-    db.step(
-      "require_fetch_while_resyncing",
-      """
-        alter table book add constraint resyncing_book_has_a_fetch
-          check ((resyncing_since is null) = (next_fetch_at is null))
-        """,
-    ),
   ]
 }

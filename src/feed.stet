@@ -4,7 +4,6 @@ import server/db { Tx }
 import server/http
 import server/verbs { Verbs }
 import ./access { Feed }
-import ./events
 import ./resync
 import ./sequencing { Image, Sequence }
 import ./store { BookRow }
@@ -42,6 +41,5 @@ fn apply(edit tx: Tx, row: BookRow, batch: [Message]) -> BookRow {
 
   advanced = BookRow { ..copy row, sequence: image.sequence }
   obstacle = stopped_by else return advanced
-  events.resync_started(edit tx, advanced, obstacle)
-  resync.started(advanced, Clock.now())
+  resync.start(edit tx, advanced, obstacle)
 }

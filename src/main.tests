@@ -7,7 +7,7 @@ import tasks
 import server/db { Schema }
 import server/scenarios {
   FakeResponse, PeerRequest, Peers, Reply, TestClient, anonymous, as_user, becomes_true, checkpoint,
-  kill, peer_address, set_peer, start, wait,
+  day, kill, move_clock, peer_address, set_peer, start, wait,
 }
 import server/test_db
 import ./book { Delta, OrderId, Price, Quantity, Side }
@@ -159,12 +159,11 @@ test "a batch that several connections send at once is applied once" {
   })
 }
 
-test "the database refuses a sequence that falls, or a resync that has no fetch" {
+test "the database refuses a sequence that falls" {
   with_server(() => {
     _ = send([add(1, 1, 5), add(2, 2, 7)])
     with db.Pool = db.new_pool(), db.Db = test_db.of_scene() {
       expect db.execute("update book set sequence = 1") fails _
-      expect db.execute("update book set resyncing_since = now()") fails _
       _ = db.execute("update book set sequence = 3")
     }
   })
@@ -304,6 +303,7 @@ test "the log has each resync's cause, failures and duration" {
     _ = await_failures(1)
     offer(3, 1)
     expect_live(4, 10_001)
+    set_peer("recovery", :stall)  // So the next resync logs only its start.
     _ = send([delete(5, 9)])
 
     lines = since.log_lines().filter(line => line.contains(`instrument="ACME"`))
@@ -325,10 +325,46 @@ test "a fetch outlasts a kill" {
     wait(2s)
     kill()
     start([])
-    expect await_failures(1) == "the attempt was interrupted"
+    expect resyncs().int_at("books.0.waiting_ms") >= 2_000
     set_peer("recovery", :ok)
     offer(2, 1)
     expect_live(3, 1_001)
+  })
+}
+
+test "a fetch is never given up" {
+  with_server(() => {
+    _ = send(numbered([2]))
+    _ = await_failures(1)
+    move_clock(day * 100)
+    _ = await_failures(3)
+    offer(1, 1)
+    expect_live(2, 101)
+  })
+}
+
+test "a snapshot that can't be saved counts as a failure, and loses nothing" {
+  with_server(() => {
+    with db.Pool = db.new_pool(), db.Db = test_db.of_scene() {
+      _ = db.execute("alter table price_level add constraint broken check (quantity < 100)")
+      offer(1, 1)
+      _ = send(numbered([2]))
+      expect await_failures(1).starts_with("the snapshot couldn't be saved") and buffered() == ["2"]
+      _ = db.execute("alter table price_level drop constraint broken")
+    }
+
+    expect_live(2, 101)
+  })
+}
+
+test "whatever the recovery server sends, operators get a short reason" {
+  side = each("\\u0000", "x".repeat(5_000))
+  with_server(() => {
+    offer(1, 1)
+    Peers.snapshot = Peers.snapshot?.replace("bid", side)
+    _ = send(numbered([2]))
+    reason = await_failures(1)
+    expect reason.starts_with("the snapshot is malformed") and reason.size < 500
   })
 }
 

@@ -1,74 +1,84 @@
-// The job that brings a resyncing book back. Its state is in the book's row, so any replica can
-// take it over, and a book never has two fetches under way.
+// The job that brings a resyncing book back. It's kept in the database, so any replica can take it
+// over.
+import error
 import server/db { Tx }
 import server/jobs
 import server/jobs_sql
 import ./events
-import ./recovery { Fetched, Recovery }
-import ./sequencing { Image, Refusal }
+import ./recovery { Recovery }
+import ./sequencing { Image, Obstacle, Refusal }
 import ./store { BookRow }
 
 // A replay is done in memory. A snapshot that's further behind than this has to be fetched again.
 const max_replayed = 500_000
 
-// Returns the row of a book that starts to resync now. Saving it queues the fetch.
-pub fn started(row: BookRow, now: Moment) -> BookRow {
-  BookRow { ..copy row, resyncs: row.resyncs + 1, resyncing_since: now, next_fetch_at: now }
+// Each job's owner and value are its instrument.
+data Fetches {}
+Fetches is jobs_sql.Queue<Text> { name = "snapshot_fetches" }
+
+// Queues a fetch for a live book that has met an obstacle, and returns the row to save with it.
+pub fn start(edit tx: Tx, row: BookRow, obstacle: Obstacle) -> BookRow {
+  Fetches {}.add(edit tx, row.instrument, row.instrument)
+  events.resync_started(edit tx, row, obstacle)
+  BookRow { ..copy row, resyncing_since: Clock.now() }
 }
 
 pub fn run(server: Recovery) {
-  jobs_sql.run_due(
-    "snapshot fetches",
-    store.books_to_fetch,
-    "next_fetch_at",
-    once_per: "resyncs",
-    begin,
-    job => server.fetch(job.value),
-    finish,
-    jobs.Options { max_concurrent: 8 },
-    key: "instrument",
+  options = jobs.Options {
+    waits: jobs.doubling(1s, 30s),
+    give_up: :not_ever,
+    max_concurrent: 8,
+    try_timeout: 10m,
+  }
+
+  // A try saves its own snapshot. A queue's `save` step gets only 30 seconds, which may be too few
+  // to load a large book and clear the buffer of a long outage.
+  Fetches {}.run_calls(
+    :exact,
+    (_: Text, job: jobs.Job<Text>) => attempt(server, job.value),
+    options,
   )
 }
 
-// Returns the instrument to fetch. An attempt that never finished counts as a failure, so that
-// operators see it, and a snapshot that can't be saved is backed off from too.
-fn begin(edit tx: Tx, row: BookRow, was_cut_short: Bool) -> Text? {
-  if not was_cut_short { return copy row.instrument }
-  retry_later(edit tx, row, "the attempt was interrupted")
-  none
+// It only succeeds, and so ends the job, once it has found the book live or made it so.
+fn attempt(server: Recovery, instrument: Str) {
+  reason = fetch_and_restore(server, instrument) else return
+  db.transaction(tx => count_failure(edit tx, instrument, reason))
+  fail error.unavailable("the book has no usable snapshot yet")
 }
 
-// The row is locked, so no message can arrive between reading the buffer and going live.
-fn finish(edit tx: Tx, found: BookRow?, fetched: Fetched) {
-  row = found else panic("a book is never deleted")
-  match fetched {
-    :snapshot(snapshot) => restore(edit tx, row, snapshot)
-    :failed(reason) => retry_later(edit tx, row, reason)
+// Returns why it failed, or none if the book is now live.
+fn fetch_and_restore(server: Recovery, instrument: Str) -> Text? {
+  match server.fetch(instrument) {
+    :snapshot(snapshot) => db.transaction(tx => restore(edit tx, instrument, snapshot)) catch e {
+      "the snapshot couldn't be saved: {e.operator_message()}"
+    }
+    :failed(reason) => reason
   }
 }
 
-fn restore(edit tx: Tx, row: BookRow, snapshot: Image) {
-  buffered = store.buffered_above(edit tx, row.instrument, snapshot.sequence, max_replayed)
-    else return retry_later(edit tx, row, "the snapshot leaves too many messages to replay")
+// Returns why the snapshot can't be used, or none if the book is now live. The row is locked, so no
+// message can arrive between reading the buffer and going live.
+fn restore(edit tx: Tx, instrument: Str, snapshot: Image) -> Text? {
+  row = store.lock_book(edit tx, instrument)
+
+  // A job is run again if its replica dies between this commit and the job's end.
+  if row.is_live() { return none }
+
+  buffered = store.buffered_above(edit tx, instrument, snapshot.sequence, max_replayed)
+    else return "the snapshot leaves too many messages to replay"
 
   image = sequencing.resync(snapshot, row.sequence, buffered) catch refusal {
-    return retry_later(edit tx, row, explain(refusal, snapshot))
+    return explain(refusal, snapshot)
   }
 
   // Most orders outlast a gap, so writing only the difference holds the feed up for less time.
-  stale = store.load_all_levels(edit tx, row.instrument)
-  store.save_levels(edit tx, row.instrument, stale, image.book)
-  store.clear_buffer(edit tx, row.instrument)
-  store.save_book(edit tx, row, BookRow {
-    ..copy row,
-    sequence: image.sequence,
-    resyncing_since: none,
-    next_fetch_at: none,
-    failed_fetches: 0,
-    last_failure: none,
-  })
-
+  stale = store.load_all_levels(edit tx, instrument)
+  store.save_levels(edit tx, instrument, stale, image.book)
+  store.clear_buffer(edit tx, instrument)
+  store.save_book(edit tx, row, BookRow { instrument, sequence: image.sequence })
   events.resync_finished(edit tx, row, snapshot.sequence, replayed: buffered.size)
+  none
 }
 
 fn explain(refusal: Refusal, snapshot: Image) -> Text {
@@ -81,23 +91,11 @@ fn explain(refusal: Refusal, snapshot: Image) -> Text {
   "the snapshot at {snapshot.sequence} {why}"
 }
 
-fn retry_later(edit tx: Tx, row: BookRow, reason: Str) {
+fn count_failure(edit tx: Tx, instrument: Str, reason: Str) {
+  row = store.lock_book(edit tx, instrument)
+  if row.is_live() { return }
+
   failed_fetches = row.failed_fetches + 1
-  store.save_book(edit tx, row, BookRow {
-    ..copy row,
-    failed_fetches,
-    last_failure: reason,
-    next_fetch_at: Clock.now() + backoff(row.failed_fetches),
-  })
-
-  events.fetch_failed(edit tx, row.instrument, reason, failed_fetches)
-}
-
-table backoff(earlier_failures: Int) -> Duration {
-  0    => 1s
-  1    => 2s
-  2    => 4s
-  3    => 8s
-  4    => 16s
-  else => 30s
+  store.save_book(edit tx, row, BookRow { ..copy row, failed_fetches, last_failure: reason })
+  events.fetch_failed(edit tx, instrument, reason, failed_fetches)
 }

@@ -11,15 +11,13 @@ import ./wire { Message, RestingOrder }
 // ## Books
 
 // `sequence` is that of the last message applied. The book is live unless `resyncing_since` is set.
-// `resyncs` counts those that it has ever begun. The fields after it are about the current one.
+// The failures are those of the current resync.
 pub data BookRow {
   instrument: Text,
   sequence: Sequence,
-  resyncs: Int,
-  resyncing_since: Moment?,
-  next_fetch_at: Moment?,
-  failed_fetches: Int,
-  last_failure: Text?,
+  resyncing_since: Moment? = none,
+  failed_fetches: Int = 0,
+  last_failure: Text? = none,
 }
 
 pub BookRow is Row { keyed_by = ["instrument"] }
@@ -40,6 +38,10 @@ pub fn lock_or_add_book(edit tx: Tx, instrument: Str) -> BookRow {
   tx.execute(
     "insert into {BookRow.rows()} (instrument) values ({instrument}) on conflict do nothing"
   )
+  lock_book(edit tx, instrument)
+}
+
+pub fn lock_book(edit tx: Tx, instrument: Str) -> BookRow {
   row.required(tx.find_for_update<BookRow>(BookRow.rows(), instrument))
 }
 
@@ -53,10 +55,6 @@ pub fn resyncing_books(edit tx: Tx) -> List<BookRow> {
     select * from {BookRow.rows()} where resyncing_since is not null
     order by resyncing_since, instrument
     """)
-}
-
-pub fn books_to_fetch() -> sql.Writable<BookRow, sql.Everyone> {
-  BookRow.rows().where("next_fetch_at is not null")
 }
 
 // ## Orders and levels
