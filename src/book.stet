@@ -1,4 +1,6 @@
 // One instrument's resting orders, and the total quantity at each of their prices.
+must only panic explicitly
+
 import maps
 import sql { Row }
 

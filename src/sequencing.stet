@@ -1,5 +1,7 @@
 // Applies messages to a book in the order of their sequence numbers, and finds where it has to
 // stop.
+must only panic explicitly
+
 import ./book { Book, Change, Fault, Order, OrderId }
 
 // 0 comes before an instrument's first message.

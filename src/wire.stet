@@ -52,6 +52,13 @@ fn Message.change(self) -> Change {
 
 // If several have the same sequence, the first counts.
 pub fn by_sequence(messages: [Message]) -> Messages {
+  claim every message in messages { result.has(message.sequence()) }
+  claim every sequence, change in result {
+    any message in messages {
+      message.sequence() == sequence and message.change() == change
+    }
+  }
+
   var changes = Messages()
   for message in messages {
     if not changes.has(message.sequence()) { changes[message.sequence()] = message.change() }
@@ -70,6 +77,15 @@ pub data RestingOrder is Json, Row {
 
 // Fails with a Fault if an id is repeated or a level is too large.
 pub fn book_of(orders: [RestingOrder]) -> Book {
+  claim if succeeds {
+    result.orders.size == orders.size and every listed in orders {
+      result.orders.get(listed.order_id) is some(order)
+        and order.level.side == listed.side
+        and order.level.price == listed.price
+        and order.quantity == listed.quantity
+    }
+  }
+
   var built = Book.new()
   for listed in orders {
     level = Level { side: listed.side, price: listed.price }
