@@ -15,3 +15,18 @@ SPEC.md leaves the feed's format open. These are the answers that the program as
 4. A modify that would make a quantity negative, or a delete of an unknown order, sends the book to resync. It's never silently ignored.
 5. A resyncing book is never forgotten: its fetch is retried with backoff until it works, even if a replica restarts.
 6. A message that the service has acknowledged is never lost, and one that's sent again is never applied twice.
+
+## Other rules
+- An instrument's first message makes an empty book at sequence 0, so a feed that's joined midway begins with a resync.
+- An instrument's name has 1 to 64 letters, digits, dots, hyphens and underscores, and doesn't begin with a dot. Case matters.
+- Prices are whole ticks, and may be zero or negative. Prices, quantities, a level's total and sequences go up to 10^15. Order ids are integers from 0, and one may be used again once its order has gone.
+- A batch may be in any order. If any message in it is malformed, the whole batch gets 400.
+- A message whose sequence has been applied or buffered is dropped as a repeat, even if its content differs.
+- A modify of an unknown order, an add of an id that's resting, and a change that takes a level past 10^15 also send the book to resync.
+- A gap only shows when a later message comes. Only a snapshot ends a resync, even if the missing message turns up.
+- Bids and asks may cross. The service mirrors the feed, and matches nothing.
+- A snapshot is used whole or not at all. It's a failed fetch if it's older than the book, if the messages above it have a gap or one that doesn't fit, or if there are over 500,000 of them. So is one that's over 32 MiB, takes over 10 seconds to arrive, is malformed or can't be saved.
+- The buffer has no limit, and is kept until its resync ends.
+- The first fetch starts at once. The waits after failures double from 1 second to 30, and never end. A replica makes up to eight fetches at once.
+- Failures are counted for each resync, from 0. A try that a crash cuts short isn't counted, and is made again about 20 seconds later.
+- Operators may also do what traders may, and the feed what operators may.
