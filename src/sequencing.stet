@@ -60,6 +60,7 @@ pub fn Image.catch_up(edit self, messages: Messages) -> Obstacle? {
   }
 
   while Sequence.of(@sequence + 1) is some(next) and messages.get(next) is some(change) {
+    // Each turn lengthens the run by one message, so it can stop anywhere.
     invariant is_replay(old self, messages, self)
 
     if @book.apply(change) is some(fault) { return :fault(fault) }
