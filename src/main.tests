@@ -18,13 +18,14 @@ with scenarios
 // The test database accepts any client, so its password is empty.
 with Keys, KeyChecks = FakeKeys.with_keys([("DATABASE_URL", "".bytes)])
 
-// It answers 503 until a test gives it a snapshot.
-shared type RecoveryServer { snapshot: Text? = none, fetched_at: List<Moment> = [] }
+// It answers 503 for an instrument until a test gives it a snapshot.
+shared type RecoveryServer { snapshots: Map<Text, Text> = Map(), fetched_at: List<Moment> = [] }
 
 RecoveryServer is Peers {
   fn respond(edit self, request: PeerRequest) -> FakeResponse {
     @fetched_at.push(request.at)
-    FakeResponse { body: @snapshot else return FakeResponse { status: 503 } }
+    ["GET", "snapshots", instrument] = request.route else return FakeResponse { status: 404 }
+    FakeResponse { body: @snapshots.get(instrument) else return FakeResponse { status: 503 } }
   }
 }
 
@@ -100,6 +101,23 @@ test "messages build each instrument's own book, and repeats change nothing" {
   })
 }
 
+test "emptying a level leaves another book's order of that id, and level at that price" {
+  with_server(() => {
+    for instrument in ["ACME", "OTHER"] {
+      _ = send([add(1, 1, 5), add(2, 2, 7, :ask, 12)], instrument)
+    }
+
+    expect send([delete(3, 1), modify(4, 2, -7)]) == "live at 4"
+    expect stored_levels() == ["OTHER ask 12 7", "OTHER bid 10 5"]
+    expect send([modify(3, 1, 1), delete(4, 2)], "OTHER") == "live at 4"
+    expect stored_levels() == ["OTHER bid 10 6"]
+    expect ask_for("depth").json_at("bids") == "[]"
+
+    // Order 1 now rests in the other book alone.
+    expect send([delete(5, 1)]) == "resyncing at 4"
+  })
+}
+
 test "a gap sends only its own book to resync, which buffers from then on" {
   with_server(() => {
     expect send([add(1, 1, 5), add(3, 3, 1)]) == "resyncing at 1"
@@ -107,9 +125,7 @@ test "a gap sends only its own book to resync, which buffers from then on" {
     expect send([add(1, 1, 9)], "OTHER") == "live at 1"
     expect buffered() == ["2", "3", "4"]
     expect stored_levels() == ["ACME bid 10 5", "OTHER bid 10 9"]
-
-    listed = client("operator").get("/resyncs")
-    expect listed.int_at("books.size") == 1 and listed.text_at("books.0.instrument") == "ACME"
+    expect listed("instrument") == [`"ACME"`]
   })
 }
 
@@ -212,13 +228,14 @@ fn numbered(sequences: [MessageSequence]) -> List<Message> {
 }
 
 // Offers a snapshot whose only order is number 1.
-fn offer(sequence: Int, quantity: Quantity) {
-  offer_orders(sequence, [RestingOrder { order_id: 1, side: :bid, price: 10, quantity }])
+fn offer(sequence: Int, quantity: Quantity, instrument: Str = "ACME") {
+  order = RestingOrder { order_id: 1, side: :bid, price: 10, quantity }
+  offer_orders(sequence, [order], instrument)
 }
 
-fn offer_orders(sequence: Int, orders: [RestingOrder]) {
-  snapshot = json.object().put("instrument", "ACME").put("sequence", sequence).put("orders", orders)
-  Peers.snapshot = snapshot.finish()
+fn offer_orders(sequence: Int, orders: [RestingOrder], instrument: Str = "ACME") {
+  snapshot = json.object().put("instrument", instrument).put("sequence", sequence)
+  Peers.snapshots[instrument] = snapshot.put("orders", orders).finish()
 }
 
 fn expect_live(sequence: Int, quantity: Int, within: Duration = 1m) {
@@ -229,6 +246,12 @@ fn expect_live(sequence: Int, quantity: Int, within: Duration = 1m) {
 }
 
 fn resyncs() -> Reply { client("operator").get("/resyncs") }
+
+// One field of each book in the operators' list, as JSON.
+fn listed(field: Str) -> List<Text> {
+  reply = resyncs()
+  List.filled_by(reply.int_at("books.size"), at => reply.json_at("books.{at}.{field}"))
+}
 
 fn await_failures(count: Int) -> Text {
   expect becomes_true(1m, () => resyncs().int_at("books.0.failed_fetches") == count)
@@ -255,6 +278,56 @@ test "messages that come during a fetch are replayed too" {
     wait(2s)
     expect send(numbered([4])) == "resyncing at 0" and send(numbered([3, 4])) == "resyncing at 0"
     expect_live(4, 11_001)
+  })
+}
+
+test "a resync neither reads nor changes another book's orders, levels or buffer" {
+  with_server(() => {
+    _ = send([add(1, 2, 3, :ask, 12), add(2, 1, 4)], "LIVE")
+    _ = send([add(1, 2, 3, :ask, 12)] + numbered([4, 5]), "WAITING")
+    _ = send([add(1, 2, 3, :ask, 12)] + numbered([3]))
+    offer(2, 7)
+    expect becomes_true(1m, () => ask_for("best").status() == 200)
+    expect stored_levels()
+      == ["ACME bid 10 1007", "LIVE ask 12 3", "LIVE bid 10 4", "WAITING ask 12 3"]
+    expect send([delete(3, 2)], "LIVE") == "live at 3"
+
+    // This snapshot has an order just like one of LIVE's, and it has to be saved all the same.
+    offer(5, 4, "WAITING")
+    expect buffered() == ["4", "5"]
+    expect becomes_true(1m, () => ask_for("best", "WAITING").status() == 200)
+    expect stored_levels() == ["ACME bid 10 1007", "LIVE bid 10 4", "WAITING bid 10 4"]
+  })
+}
+
+test "of a buffered sequence's copies, the first is replayed" {
+  with_server(() => {
+    expect send([modify(2, 1, 100), modify(2, 1, 200)]) == "resyncing at 0"
+    _ = send([modify(3, 1, 1_000), modify(2, 1, 300), modify(3, 1, 2_000)])
+    _ = send([delete(3, 1)])
+    offer(1, 1)
+    expect_live(3, 1_101)
+  })
+}
+
+test "operators see the longest wait first, and each book's own failures" {
+  with_server(() => {
+    // The waits follow neither the names nor the order in which the books were made.
+    for instrument in ["C", "A", "B"] { _ = send([add(1, 1, 1)], instrument) }
+    for instrument in ["B", "C", "A"] {
+      _ = send(numbered([3]), instrument)
+      wait(5s)
+    }
+
+    wait(2s)
+    expect listed("instrument") == [`"B"`, `"C"`, `"A"`]
+    expect listed("failed_fetches") == ["5", "4", "3"] and listed("sequence") == ["1", "1", "1"]
+
+    // A book that resyncs again goes to the back.
+    offer(3, 1, "B")
+    expect becomes_true(1m, () => listed("instrument") == [`"C"`, `"A"`])
+    _ = send(numbered([5]), "B")
+    expect listed("instrument") == [`"C"`, `"A"`, `"B"`]
   })
 }
 
@@ -361,7 +434,8 @@ test "whatever the recovery server sends, operators get a short reason" {
   side = each("\\u0000", "x".repeat(5_000))
   with_server(() => {
     offer(1, 1)
-    Peers.snapshot = Peers.snapshot?.replace("bid", side)
+    snapshot = Peers.snapshots["ACME"].replace("bid", side)
+    Peers.snapshots["ACME"] = snapshot
     _ = send(numbered([2]))
     reason = await_failures(1)
     expect reason.starts_with("the snapshot is malformed") and reason.size < 500
