@@ -50,13 +50,15 @@ fn Message.change(self) -> Change {
   }
 }
 
+spec fn first_with(messages: [Message], sequence: Sequence) -> Message? {
+  messages.first_where(message => message.sequence() == sequence)
+}
+
 // If several have the same sequence, the first counts.
 pub fn by_sequence(messages: [Message]) -> Messages {
   claim every message in messages { result.has(message.sequence()) }
-  claim every sequence, change in result {
-    any message in messages {
-      message.sequence() == sequence and message.change() == change
-    }
+  claim every sequence: Sequence {
+    result.get(sequence) == first_with(messages, sequence)?.change()
   }
 
   var changes = Messages()
