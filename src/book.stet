@@ -20,6 +20,12 @@ pub data Order { level: Level, quantity: Quantity }
 
 pub type Change = add(OrderId, Order) | modify(OrderId, Delta) | delete(OrderId)
 
+pub fn Change.order_id(self) -> OrderId {
+  match self {
+    :add(id, _) | :modify(id, _) | :delete(id) => id
+  }
+}
+
 // Why a change doesn't fit a book.
 pub type Fault = duplicate_order | unknown_order | negative_quantity | level_too_large
 
@@ -67,6 +73,13 @@ pub spec fn order_after(before: Order?, id: OrderId, change: Change) -> Order? {
   }
 }
 
+// How much this order adds to this level.
+pub spec fn share(order: Order?, level: Level) -> Int {
+  if order is some(resting) and resting.level == level { resting.quantity } else { 0 }
+}
+
+pub spec fn Book.total(self, level: Level) -> Int { @levels.get(level) else 0 }
+
 pub fn Book.new() -> Book { Book {} }
 
 // Makes the change, or else leaves the book as it was and says why.
@@ -77,6 +90,13 @@ pub fn Book.apply(edit self, change: Change) -> Fault? {
     every id: OrderId {
       @orders.get(id) == order_after((old @orders).get(id), id, change)
     }
+  }
+
+  // A level moves by just as much as the order does.
+  claim every level: Level {
+    @total(level) - (old self).total(level)
+      == share(@orders.get(change.order_id()), level)
+        - share((old @orders).get(change.order_id()), level)
   }
 
   match change {

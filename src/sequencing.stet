@@ -2,7 +2,7 @@
 // stop.
 must only panic explicitly
 
-import ./book { Book, Change, Fault, Order, OrderId }
+import ./book { Book, Change, Fault, Level, Order, OrderId }
 
 // 0 comes before an instrument's first message.
 pub type Sequence = Int where 0 <= it <= book.max_amount
@@ -23,14 +23,31 @@ spec fn replayed(start: Image, messages: Messages, last: Int, id: OrderId) -> Or
   book.order_after(replayed(start, messages, last - 1, id), id, change)
 }
 
+// One level's quantity after those messages.
+spec fn replayed_total(start: Image, messages: Messages, last: Int, level: Level) -> Int {
+  if last <= start.sequence { return start.book.total(level) }
+  sequence = Sequence.of(last) else return 0
+  change = messages.get(sequence) else return 0
+  replayed_total(start, messages, last - 1, level)
+    + book.share(replayed(start, messages, last, change.order_id()), level)
+    - book.share(replayed(start, messages, last - 1, change.order_id()), level)
+}
+
 // Whether this message is there, and makes sense after the ones before it.
 spec fn follows_on(start: Image, messages: Messages, sequence: Sequence) -> Bool {
   change = messages.get(sequence) else return false
   match change {
     :add(id, _) => replayed(start, messages, sequence - 1, id) is none
-    :modify(id, delta) =>
-      replayed(start, messages, sequence - 1, id) is some(order) and order.quantity + delta >= 0
+    :modify(id, delta) => replayed(start, messages, sequence - 1, id) is some(order)
+      and 0 <= order.quantity + delta <= book.max_amount
     :delete(id) => replayed(start, messages, sequence - 1, id) is not none
+  }
+}
+
+// Whether it follows on, and leaves every level within the limit.
+spec fn fits(start: Image, messages: Messages, sequence: Sequence) -> Bool {
+  follows_on(start, messages, sequence) and every level: Level {
+    replayed_total(start, messages, sequence, level) <= book.max_amount
   }
 }
 
@@ -38,10 +55,13 @@ spec fn follows_on(start: Image, messages: Messages, sequence: Sequence) -> Bool
 spec fn is_replay(start: Image, messages: Messages, end: Image) -> Bool {
   start.sequence <= end.sequence
     and (every sequence: Sequence {
-      if start.sequence < sequence <= end.sequence { follows_on(start, messages, sequence) }
+      if start.sequence < sequence <= end.sequence { fits(start, messages, sequence) }
     })
-    and every id: OrderId {
+    and (every id: OrderId {
       end.book.orders.get(id) == replayed(start, messages, end.sequence, id)
+    })
+    and every level: Level {
+      end.book.total(level) == replayed_total(start, messages, end.sequence, level)
     }
 }
 
@@ -52,6 +72,7 @@ pub fn Image.catch_up(edit self, messages: Messages) -> Obstacle? {
   claim (result is none) == messages.all((sequence, _) => sequence <= @sequence)
 
   // It never stops without cause.
+  claim if Sequence.of(@sequence + 1) is some(next) { not fits(old self, messages, next) }
   claim if result is some(obstacle) {
     match messages.get(@sequence + 1) {
       some(change) => obstacle is :fault(fault) and book.fault_of(@book, change) == fault
@@ -73,6 +94,15 @@ pub fn Image.catch_up(edit self, messages: Messages) -> Obstacle? {
 // Why a snapshot can't end a resync.
 pub type Refusal = behind_book | blocked(at: Int, obstacle: Obstacle)
 
+// Whether the messages above the snapshot are an unbroken run, in which each fits.
+spec fn joins_up(snapshot: Image, buffered: Messages) -> Bool {
+  every last, _ in buffered {
+    every sequence: Sequence {
+      if snapshot.sequence < sequence <= last { fits(snapshot, buffered, sequence) }
+    }
+  }
+}
+
 // Returns the snapshot with the buffered messages above it replayed. `applied` is the sequence that
 // the book had reached. It's all or nothing, so the buffer can be kept whole for the next snapshot.
 pub fn resync(snapshot: Image, applied: Sequence, buffered: Messages) -> Image {
@@ -83,7 +113,10 @@ pub fn resync(snapshot: Image, applied: Sequence, buffered: Messages) -> Image {
     result.sequence >= applied and buffered.all((sequence, _) => sequence <= result.sequence)
   }
 
-  // A snapshot that covers everything received is always accepted.
+  // No snapshot is refused without cause.
+  claim succeeds == (snapshot.sequence >= applied and joins_up(snapshot, buffered))
+
+  // So one that covers everything received is always accepted.
   claim if snapshot.sequence >= applied
       and buffered.all((sequence, _) => sequence <= snapshot.sequence) {
     succeeds
