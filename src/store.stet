@@ -4,7 +4,8 @@ import sql { Row }
 import server/db { Tx }
 import server/row
 import server/tables
-import ./book { Book, Level, OrderId, Price, Quantity, Side }
+import ./book { Book, Level, Order, OrderId, Price, Quantity, Side }
+import ./patch { Patch }
 import ./sequencing { Messages, Sequence }
 import ./wire { Message, RestingOrder }
 
@@ -117,47 +118,44 @@ fn stored_book(orders: [RestingOrder]) -> Book {
 
 // Writes what differs between the levels as they were loaded and as they are now.
 pub fn save_levels(edit tx: Tx, instrument: Str, before: Book, after: Book) {
-  save_orders(edit tx, instrument, before, after)
-  save_totals(edit tx, instrument, before, after)
+  save_orders(edit tx, instrument, patch.between(before.orders, after.orders))
+  save_totals(edit tx, instrument, patch.between(before.levels, after.levels))
 }
 
-fn save_totals(edit tx: Tx, instrument: Str, before: Book, after: Book) {
-  levels = after.levels.filter_map((level, quantity) => {
-    if before.levels.get(level) == quantity { return none }
+fn save_totals(edit tx: Tx, instrument: Str, totals: Patch<Level, Quantity>) {
+  rows = totals.written.map((level, quantity) => {
     LevelRow { instrument, side: level.side, price: level.price, quantity }
   })
 
   _ = tx.insert_all(
     LevelRow.rows(),
-    levels,
+    rows,
     "(instrument, side, price) do update set quantity = excluded.quantity",
   )
 
-  emptied = before.levels.keys().filter(level => not after.levels.has(level))
-  if emptied.is_empty() { return }
-  tx.execute(
-    "delete from {LevelRow.rows()} where instrument = {instrument} and {is_one_of(emptied)}"
-  )
+  if totals.removed.is_empty() { return }
+  tx.execute("""
+    delete from {LevelRow.rows()} where instrument = {instrument} and {is_one_of(totals.removed)}
+    """)
 }
 
-fn save_orders(edit tx: Tx, instrument: Str, before: Book, after: Book) {
-  orders = after.orders.filter_map((order_id, order) => {
-    if before.orders.get(order_id) == order { return none }
+fn save_orders(edit tx: Tx, instrument: Str, orders: Patch<OrderId, Order>) {
+  rows = orders.written.map((order_id, order) => {
     Level { side, price } = order.level
     OrderRow { instrument, order: RestingOrder { order_id, side, price, quantity: order.quantity } }
   })
 
   // An id that's deleted and added again in one batch may have moved to another level.
-  _ = tx.insert_all(OrderRow.rows(), orders, """
+  _ = tx.insert_all(OrderRow.rows(), rows, """
     (instrument, order_id) do update
     set side = excluded.side, price = excluded.price, quantity = excluded.quantity
     """)
 
-  removed = before.orders.keys().filter(id => not after.orders.has(id))
-  if removed.is_empty() { return }
-  tx.execute(
-    "delete from {OrderRow.rows()} where instrument = {instrument} and order_id = any({removed})"
-  )
+  if orders.removed.is_empty() { return }
+  tx.execute("""
+    delete from {OrderRow.rows()}
+    where instrument = {instrument} and order_id = any({orders.removed})
+    """)
 }
 
 // This isn't a join, which Postgres may plan as a nested loop while it takes a book to be small.
