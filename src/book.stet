@@ -129,3 +129,30 @@ fn Book.set_quantity(edit self, id: OrderId, level: Level, quantity: Int) -> Fau
   if total == 0 { @levels.swap_remove(level) } else { @levels[level] = total }
   none
 }
+
+// A level's quantity depends on nothing but the orders that rest there.
+pub proof fn same_orders_same_total(a: Book, b: Book, level: Level) {
+  require every id: OrderId {
+    share(a.orders.get(id), level) == share(b.orders.get(id), level)
+  }
+
+  claim a.total(level) == b.total(level)
+
+  same_shares_same_sum(SpecMap.of(a.orders), SpecMap.of(b.orders), level)
+}
+
+// The two may list their orders differently, so this takes one id out of both at a time.
+proof fn same_shares_same_sum(
+  a: SpecMap<OrderId, Order>,
+  b: SpecMap<OrderId, Order>,
+  level: Level,
+) {
+  require every id: OrderId { share(a.get(id), level) == share(b.get(id), level) }
+  decreases a.size() + b.size()
+  claim a.entry_list().sum(entry => share(entry.value, level))
+    == b.entry_list().sum(entry => share(entry.value, level))
+
+  if (a.keys().first() else b.keys().first()) is some(id) {
+    same_shares_same_sum(a.without(id), b.without(id), level)
+  }
+}

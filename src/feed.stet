@@ -4,6 +4,7 @@ import server/db { Tx }
 import server/http
 import server/verbs { Verbs }
 import ./access { Feed }
+import ./affected
 import ./resync
 import ./sequencing { Image, Sequence }
 import ./store { BookRow }
@@ -35,11 +36,11 @@ fn receive(_: Feed, edit tx: Tx, instrument: Instrument, batch: Batch) -> Receip
 fn apply(edit tx: Tx, row: BookRow, batch: [Message]) -> BookRow {
   messages = wire.by_sequence(batch)
   loaded = store.load_affected_levels(edit tx, row.instrument, messages)
-  var image = Image { book: copy loaded, sequence: row.sequence }
-  stopped_by = image.catch_up(messages)
-  store.save_levels(edit tx, row.instrument, loaded, image.book)
+  start = Image { book: loaded, sequence: row.sequence }
+  outcome = affected.caught_up(start, messages)
+  store.save_levels(edit tx, row.instrument, start.book, outcome.image.book)
 
-  advanced = BookRow { ..copy row, sequence: image.sequence }
-  obstacle = stopped_by else return advanced
+  advanced = BookRow { ..copy row, sequence: outcome.image.sequence }
+  obstacle = outcome.obstacle else return advanced
   resync.start(edit tx, advanced, obstacle)
 }

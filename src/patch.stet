@@ -3,6 +3,12 @@ must only panic explicitly
 
 pub data Patch<K: Key, V> { written: Map<K, V>, removed: List<K> }
 
+// What the table holds for this key afterward, if it held `stored`.
+pub spec fn Patch.applied<K: Key, V: Copy>(self, key: K, stored: V?) -> V? {
+  if @removed.has(key) { return none }
+  @written.get(key) else stored
+}
+
 pub fn between<K: Key + Copy, V: Key + Copy>(before: Map<K, V>, after: Map<K, V>) -> Patch<K, V> {
   // A row that differs is written or removed, and no other is touched.
   claim every key: K {

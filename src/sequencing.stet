@@ -17,14 +17,14 @@ pub data Image { book: Book, sequence: Sequence }
 pub type Obstacle = gap | fault(Fault)
 
 // One order, after the messages that follow `start` have each been applied once, up to `last`.
-spec fn replayed(start: Image, messages: Messages, last: Int, id: OrderId) -> Order? {
+pub spec fn replayed(start: Image, messages: Messages, last: Int, id: OrderId) -> Order? {
   if last <= start.sequence { return start.book.orders.get(id) }
   change = try messages.get(try Sequence.of(last))
   book.order_after(replayed(start, messages, last - 1, id), id, change)
 }
 
 // One level's quantity after those messages.
-spec fn replayed_total(start: Image, messages: Messages, last: Int, level: Level) -> Int {
+pub spec fn replayed_total(start: Image, messages: Messages, last: Int, level: Level) -> Int {
   if last <= start.sequence { return start.book.total(level) }
   sequence = Sequence.of(last) else return 0
   change = messages.get(sequence) else return 0
@@ -34,7 +34,7 @@ spec fn replayed_total(start: Image, messages: Messages, last: Int, level: Level
 }
 
 // Whether this message is there, and makes sense after the ones before it.
-spec fn follows_on(start: Image, messages: Messages, sequence: Sequence) -> Bool {
+pub spec fn follows_on(start: Image, messages: Messages, sequence: Sequence) -> Bool {
   change = messages.get(sequence) else return false
   match change {
     :add(id, _) => replayed(start, messages, sequence - 1, id) is none
@@ -45,14 +45,14 @@ spec fn follows_on(start: Image, messages: Messages, sequence: Sequence) -> Bool
 }
 
 // Whether it follows on, and leaves every level within the limit.
-spec fn fits(start: Image, messages: Messages, sequence: Sequence) -> Bool {
+pub spec fn fits(start: Image, messages: Messages, sequence: Sequence) -> Bool {
   follows_on(start, messages, sequence) and every level: Level {
     replayed_total(start, messages, sequence, level) <= book.max_amount
   }
 }
 
 // Whether `end` is `start` plus an unbroken run of messages, with none repeated or passed over.
-spec fn is_replay(start: Image, messages: Messages, end: Image) -> Bool {
+pub spec fn is_replay(start: Image, messages: Messages, end: Image) -> Bool {
   start.sequence <= end.sequence
     and (every sequence: Sequence {
       if start.sequence < sequence <= end.sequence { fits(start, messages, sequence) }

@@ -4,6 +4,7 @@ import sql { Row }
 import server/db { Tx }
 import server/row
 import server/tables
+import ./affected
 import ./book { Book, Level, Order, OrderId, Price, Quantity, Side }
 import ./patch { Patch }
 import ./sequencing { Messages, Sequence }
@@ -83,22 +84,13 @@ pub fn best_levels(edit tx: Tx, instrument: Str, side: Side, count: Int) -> List
 
 // Loads the part of a book that these messages can affect: each level that they add to or name an
 // order of, with all of its orders. So a batch's cost doesn't grow with the rest of the book.
+// affected.part_is_enough assumes that it does, as `is_loaded` there says.
 pub fn load_affected_levels(edit tx: Tx, instrument: Str, messages: Messages) -> Book {
-  var ids = List<OrderId>(), levels = List<Level>()
-  for _, change in messages {
-    match change {
-      :add(id, order) => {
-        ids.push(id)
-        levels.push(order.level)
-      }
-      :modify(id, _) | :delete(id) => ids.push(id)
-    }
-  }
-
-  levels.extend(tx.all<Level>("""
+  named = affected.named_by(messages)
+  levels = named.levels + tx.all<Level>("""
     select side, price from {OrderRow.rows()}
-    where instrument = {instrument} and order_id = any({ids})
-    """))
+    where instrument = {instrument} and order_id = any({named.ids})
+    """)
 
   stored_book(tx.all<RestingOrder>("""
     select order_id, side, price, quantity from {OrderRow.rows()}
@@ -118,8 +110,9 @@ fn stored_book(orders: [RestingOrder]) -> Book {
 
 // Writes what differs between the levels as they were loaded and as they are now.
 pub fn save_levels(edit tx: Tx, instrument: Str, before: Book, after: Book) {
-  save_orders(edit tx, instrument, patch.between(before.orders, after.orders))
-  save_totals(edit tx, instrument, patch.between(before.levels, after.levels))
+  writes = affected.writes_between(before, after)
+  save_orders(edit tx, instrument, writes.orders)
+  save_totals(edit tx, instrument, writes.levels)
 }
 
 fn save_totals(edit tx: Tx, instrument: Str, totals: Patch<Level, Quantity>) {

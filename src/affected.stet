@@ -1,0 +1,100 @@
+// A batch is applied to just the levels that it affects. That's proved to leave the tables as if
+// the whole book had been loaded, so the stored levels stay the sums of the stored orders.
+must only panic explicitly
+
+part proofs/affected
+
+import ./book { Book, Level, Order, OrderId, Quantity }
+import ./patch { Patch }
+import ./sequencing { Image, Messages, Obstacle, Sequence }
+
+// The orders that some messages are about, and the levels that they add to.
+pub data Named { ids: List<OrderId>, levels: List<Level> }
+
+pub fn named_by(messages: Messages) -> Named {
+  claim every _, change in messages {
+    result.ids.has(change.order_id())
+      and if change is :add(_, order) { result.levels.has(order.level) }
+  }
+
+  var ids = List<OrderId>(), levels = List<Level>()
+  for _, change in messages {
+    ids.push(change.order_id())
+    if change is :add(_, order) { levels.push(order.level) }
+  }
+
+  Named { ids, levels }
+}
+
+// What store.load_affected_levels has to return: `part` has all of the orders at `levels` and no
+// others, and those include each level that's named or where a named order rests.
+spec fn is_loaded(part: Book, whole: Book, named: Named, levels: [Level]) -> Bool {
+  has_just(part, whole, levels)
+    and (every level in named.levels { levels.has(level) })
+    and every id in named.ids {
+      if whole.orders.get(id) is some(order) { levels.has(order.level) }
+    }
+}
+
+spec fn has_just(part: Book, whole: Book, levels: [Level]) -> Bool {
+  every id: OrderId {
+    part.orders.get(id)
+      == if is_at(whole.orders.get(id), levels) { whole.orders.get(id) } else { none }
+  }
+}
+
+spec fn is_at(order: Order?, levels: [Level]) -> Bool {
+  order is some(resting) and levels.has(resting.level)
+}
+
+// What to write to the tables of orders and of levels.
+pub data Writes { orders: Patch<OrderId, Order>, levels: Patch<Level, Quantity> }
+
+pub fn writes_between(before: Book, after: Book) -> Writes {
+  // Tables that held `before` then hold `after`.
+  claim turns_into(before, result, after)
+
+  Writes {
+    orders: patch.between(before.orders, after.orders),
+    levels: patch.between(before.levels, after.levels),
+  }
+}
+
+spec fn turns_into(stored: Book, writes: Writes, wanted: Book) -> Bool {
+  (every id: OrderId {
+    writes.orders.applied(id, stored.orders.get(id)) == wanted.orders.get(id)
+  })
+    and every level: Level {
+      writes.levels.applied(level, stored.levels.get(level)) == wanted.levels.get(level)
+    }
+}
+
+pub data Outcome { image: Image, obstacle: Obstacle? }
+
+pub fn caught_up(start: Image, messages: Messages) -> Outcome {
+  var image = copy start
+  obstacle = image.catch_up(messages)
+  Outcome { image, obstacle }
+}
+
+// The part stops where the whole book would, for the same cause. Saving what changed in it turns
+// the stored book into the one that the whole would have become.
+pub proof fn part_is_enough(part: Image, whole: Image, messages: Messages, levels: [Level]) {
+  require part.sequence == whole.sequence
+  require is_loaded(part.book, whole.book, named_by(messages), levels)
+
+  claim caught_up(part, messages).image.sequence == caught_up(whole, messages).image.sequence
+  claim caught_up(part, messages).obstacle == caught_up(whole, messages).obstacle
+  claim turns_into(
+    whole.book,
+    writes_between(part.book, caught_up(part, messages).image.book),
+    caught_up(whole, messages).image.book,
+  )
+
+  spec part_end = caught_up(part, messages).image
+  spec whole_end = caught_up(whole, messages).image
+  prove covers(levels, whole.book, messages)
+  stops_alike(part, whole, messages, levels, part_end, whole_end)
+  replays_agree(part, whole, messages, levels, part_end.sequence)
+  totals_agree(part.book, whole.book, levels)
+}
