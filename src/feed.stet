@@ -25,10 +25,26 @@ data Receipt is Json { status: Status, sequence: Sequence }
 
 // By the time of the reply, each message has been applied or buffered, or was a repeat.
 fn receive(_: Feed, edit tx: Tx, instrument: Instrument, batch: Batch) -> Receipt {
+  // The receipt tells of the row that was saved.
+  claim if succeeds {
+    any store.save_book(_, _, saved) returned _ {
+      result.sequence == saved.sequence and (result.status is :live) == saved.is_live()
+    }
+  }
+
+  // It's this batch that's applied, and what lies above the book is buffered.
+  claim before affected.caught_up(_, messages) {
+    wire.by_sequence(batch.messages) returned messages
+  }
+
+  claim if succeeds {
+    store.buffer(_, _, batch.messages, result.sequence) returned _
+  }
+
   before = store.lock_or_add_book(edit tx, instrument)
   after = if before.is_live() { apply(edit tx, before, batch.messages) } else { copy before }
   store.save_book(edit tx, before, after)
-  store.buffer(edit tx, instrument, batch.messages, after.sequence)
+  store.buffer(edit tx, after.instrument, batch.messages, after.sequence)
   Receipt { status: if after.is_live() { :live } else { :resyncing }, sequence: after.sequence }
 }
 

@@ -9,11 +9,14 @@ import server/config
 import server/db { Db }
 import server/http
 import ./access
+import ./affected
 import ./database
 import ./feed
 import ./operators
 import ./recovery { Recovery }
 import ./resync
+import ./sequencing
+import ./store { BookRow }
 import ./traders
 
 fn add_routes(edit router: http.Router<Text>) {
@@ -56,3 +59,105 @@ pub fn main() {
     })
   }
 }
+
+// ## Rules for every route and job
+// Each is about one transaction, so what it requires is saved together or not at all. A proof knows
+// which of store.stet's functions were called, and with what, but not what their SQL does.
+
+// A book's row is only saved over the one that was locked.
+claim before store.save_book(_, before, after) inside db.change, db.transaction {
+  store.lock_book returned before and after.instrument == before.instrument
+}
+
+// A live book goes as far as its messages took it, and stays live only if none was left over.
+claim before store.save_book(_, before, after) inside db.change, db.transaction {
+  if before.is_live() {
+    any affected.caught_up(start, messages) returned outcome {
+      start.sequence == before.sequence
+        and store.load_affected_levels(_, before.instrument, messages) returned start.book
+        and after.sequence == outcome.image.sequence
+        and after.is_live() == (outcome.obstacle is none)
+        and store.save_levels(_, before.instrument, start.book, outcome.image.book) returned _
+    }
+  }
+}
+
+// A book is never sent to resync without a fetch for it.
+claim before store.save_book(_, before, after) inside db.change, db.transaction {
+  if before.is_live() and not after.is_live() { resync.start returned after }
+}
+
+// A resyncing book stands still, until it's replaced by a snapshot with its buffer replayed.
+claim before store.save_book(_, before, after) inside db.change, db.transaction {
+  if not before.is_live() {
+    if after.is_live() { is_restored(before, after) } else { after.sequence == before.sequence }
+  }
+}
+
+spec fn is_restored(before: BookRow, after: BookRow) -> Bool {
+  any sequencing.resync(snapshot, applied, buffered) returned image {
+    applied == before.sequence
+      and after.sequence == image.sequence
+      and store.buffered_above(_, before.instrument, snapshot.sequence) returned some(buffered)
+      and store.clear_buffer(_, before.instrument) returned _
+      and any store.load_all_levels(_, instrument) returned stale {
+        instrument == before.instrument
+          and store.save_levels(_, instrument, stale, image.book) returned _
+      }
+  }
+}
+
+// Nothing is added to a live book's buffer.
+claim before store.buffer(_, instrument, messages, applied) inside db.change, db.transaction {
+  last store.save_book(_, _, saved) returned _
+    and saved.instrument == instrument
+    and if saved.is_live() {
+      every message in messages { message.sequence() <= applied }
+    }
+}
+
+// A buffer is kept until it has been replayed.
+claim before store.clear_buffer(_, instrument) inside db.change, db.transaction {
+  any sequencing.resync(snapshot, _, buffered) returned _ {
+    store.buffered_above(_, instrument, snapshot.sequence) returned some(buffered)
+  }
+}
+
+// What a write depends on is read under its book's lock.
+claim before store.load_affected_levels(_, instrument) inside db.change, db.transaction {
+  is_locked(instrument)
+}
+
+claim before store.load_all_levels(_, instrument) inside db.change, db.transaction {
+  is_locked(instrument)
+}
+
+claim before store.buffered_above(_, instrument) inside db.change, db.transaction {
+  is_locked(instrument)
+}
+
+spec fn is_locked(instrument: Str) -> Bool {
+  any store.lock_book returned row { row.instrument == instrument }
+}
+
+// Levels are saved as a difference from those that were loaded.
+claim before store.save_levels(_, instrument, loaded) inside db.change, db.transaction {
+  (store.load_affected_levels(_, instrument) returned loaded)
+    or store.load_all_levels(_, instrument) returned loaded
+}
+
+// Levels are only shown of a book that's live in the same snapshot of the database.
+claim before store.best_levels(_, instrument) inside db.snapshot {
+  any store.find_book(_, asked) returned some(row) { asked == instrument and row.is_live() }
+}
+
+// There's no other way to write.
+claim never uses Db.write except [
+  store.lock_or_add_book,
+  store.lock_book,
+  store.save_book,
+  store.save_levels,
+  store.buffer,
+  store.clear_buffer,
+  database.open,
+]

@@ -18,6 +18,10 @@ Fetches is jobs_sql.Queue<Text> { name = "snapshot_fetches" }
 
 // Queues a fetch for a live book that has met an obstacle, and returns the row to save with it.
 pub fn start(edit tx: Tx, row: BookRow, obstacle: Obstacle) -> BookRow {
+  claim if succeeds {
+    jobs_sql.Queue.add<Fetches, Text>(owner: result.instrument) returned _
+  }
+
   Fetches {}.add(edit tx, row.instrument, row.instrument)
   events.resync_started(edit tx, row, obstacle)
   BookRow { ..copy row, resyncing_since: Clock.now() }
@@ -42,6 +46,8 @@ pub fn run(server: Recovery) {
 
 // It only succeeds, and so ends the job, once it has found the book live or made it so.
 fn attempt(server: Recovery, instrument: Str) {
+  claim if succeeds { restore(instrument: instrument) returned none }
+
   reason = fetch_and_restore(server, instrument) else return
   db.transaction(tx => count_failure(edit tx, instrument, reason))
   fail error.unavailable("the book has no usable snapshot yet")
@@ -60,12 +66,24 @@ fn fetch_and_restore(server: Recovery, instrument: Str) -> Text? {
 // Returns why the snapshot can't be used, or none if the book is now live. The row is locked, so no
 // message can arrive between reading the buffer and going live.
 fn restore(edit tx: Tx, instrument: Str, snapshot: Image) -> Text? {
+  claim if succeeds and result is none {
+    (any store.lock_book(_, _) returned found { found.is_live() })
+      or any store.save_book(_, _, saved) returned _ { saved.is_live() }
+  }
+
+  // A snapshot that's refused changes nothing.
+  claim if succeeds and result is not none {
+    store.save_levels never called
+      and store.clear_buffer never called
+      and store.save_book never called
+  }
+
   row = store.lock_book(edit tx, instrument)
 
   // A job is run again if its replica dies between this commit and the job's end.
   if row.is_live() { return none }
 
-  buffered = store.buffered_above(edit tx, instrument, snapshot.sequence, max_replayed)
+  buffered = store.buffered_above(edit tx, row.instrument, snapshot.sequence, max_replayed)
     else return "the snapshot leaves too many messages to replay"
 
   image = sequencing.resync(snapshot, row.sequence, buffered) catch refusal {
@@ -73,10 +91,10 @@ fn restore(edit tx: Tx, instrument: Str, snapshot: Image) -> Text? {
   }
 
   // Most orders outlast a gap, so writing only the difference holds the feed up for less time.
-  stale = store.load_all_levels(edit tx, instrument)
-  store.save_levels(edit tx, instrument, stale, image.book)
-  store.clear_buffer(edit tx, instrument)
-  store.save_book(edit tx, row, BookRow { instrument, sequence: image.sequence })
+  stale = store.load_all_levels(edit tx, row.instrument)
+  store.save_levels(edit tx, row.instrument, stale, image.book)
+  store.clear_buffer(edit tx, row.instrument)
+  store.save_book(edit tx, row, BookRow { instrument: row.instrument, sequence: image.sequence })
   events.resync_finished(edit tx, row, snapshot.sequence, replayed: buffered.size)
   none
 }
