@@ -19,13 +19,19 @@ with scenarios
 with Keys, KeyChecks = FakeKeys.with_keys([("DATABASE_URL", "".bytes)])
 
 // It answers 503 for an instrument until a test gives it a snapshot.
-shared type RecoveryServer { snapshots: Map<Text, Text> = Map(), fetched_at: List<Moment> = [] }
+shared type RecoveryServer {
+  snapshots: Map<Text, Text> = Map(),
+  fetched_at: List<Moment> = [],
+  served: Int = 0,
+}
 
 RecoveryServer is Peers {
   fn respond(edit self, request: PeerRequest) -> FakeResponse {
     @fetched_at.push(request.at)
     ["GET", "snapshots", instrument] = request.route else return FakeResponse { status: 404 }
-    FakeResponse { body: @snapshots.get(instrument) else return FakeResponse { status: 503 } }
+    body = @snapshots.get(instrument) else return FakeResponse { status: 503 }
+    @served += 1
+    FakeResponse { body }
   }
 }
 
@@ -523,6 +529,13 @@ fn Exchange.expect_shown(self, depth: Reply) {
   expect depth.json_at("asks") == @ladder(sequence, :ask, [0, 1, 2])
 }
 
+fn expect_levels_add_up() {
+  expect stored_levels() == stored("""
+    select instrument, side, price, sum(quantity) from resting_order
+    group by 1, 2, 3 order by 1, 2, 3
+    """)
+}
+
 test "a live book is the exchange's, though messages are lost or repeated and snapshots lag" {
   set_time_limit(2m)
   var rng = random.new(each(1, 2, 3)), exchange = Exchange {}, times_live = 0
@@ -537,11 +550,7 @@ test "a live book is the exchange's, though messages are lost or repeated and sn
       lagging = max(exchange.messages.size - rng.below(8), 0)
       offer_orders(lagging, exchange.history[lagging])
       wait(500ms)
-
-      expect stored_levels() == stored("""
-        select instrument, side, price, sum(quantity) from resting_order
-        group by 1, 2, 3 order by 1, 2, 3
-        """)
+      expect_levels_add_up()
 
       depth = ask_for("depth")
       if depth.status() == 409 { continue }
@@ -557,6 +566,127 @@ test "a live book is the exchange's, though messages are lost or repeated and sn
     expect ask_for("depth").int_at("sequence") == last
     exchange.expect_shown(ask_for("depth"))
     expect times_live >= 20 and Peers.fetched_at.size >= 3
+  })
+}
+
+// A garbled copy of the message at this sequence, which can't follow the ones before it.
+fn Exchange.misfit(self, sequence: Int, edit rng: random.Rng) -> Message {
+  orders = @history[sequence - 1]
+  id = rng.below(6)
+  order = orders.first_where(resting => resting.order_id == id)
+    else return if rng.below(2) == 0 { delete(sequence, id) } else { modify(sequence, id, 1) }
+
+  match rng.below(3) {
+    0 => modify(sequence, id, -order.quantity - 1)
+    1 => add(sequence, id, 1, :ask, rng.below(3))
+    else => add(sequence, 6, book.max_amount, order.side, order.price)
+  }
+}
+
+// What the service should hold for one exchange. It needs no book, since it knows which messages
+// are garbled, and the exchange has the orders at each sequence.
+type Mirror {
+  instrument: Text,
+  exchange: Exchange = Exchange {},
+  sequence: Int = 0,
+  is_live: Bool = true,
+  is_garbled: Map<Int, Bool> = Map(),  // Of the first copy of each buffered sequence.
+}
+
+fn Mirror.run_from(self, start: Int) -> Int {
+  var last = start
+  while @is_garbled.get(last + 1) == false { last += 1 }
+  last
+}
+
+// Sends a few new messages and old ones, of which any may be lost or garbled.
+fn Mirror.feed(edit self, edit rng: random.Rng) {
+  first = max(@exchange.messages.size - rng.below(3), 0)
+  for _ in 0..=rng.below(5) { @exchange.trade(edit rng) }
+
+  var copies = List<(Message, Bool)>()
+  for message in @exchange.messages[first..] {
+    if rng.below(15) > 0 { copies.push((message, false)) }
+    if rng.below(6) == 0 {
+      copies.push((@exchange.misfit(message.sequence(), edit rng), true))
+    }
+  }
+
+  rng.shuffle(edit copies)
+  for (message, is_garbled) in copies {
+    _ = @is_garbled.get_or_insert(message.sequence(), is_garbled)
+  }
+
+  if @is_live { @sequence = @run_from(@sequence) }
+  applied = @sequence
+  @is_garbled.retain((sequence, _) => sequence > applied)
+  @is_live = @is_live and @is_garbled.is_empty()
+
+  status = if @is_live { "live" } else { "resyncing" }
+  expect send(copies.map(sent => sent.0), @instrument) == "{status} at {@sequence}"
+}
+
+// Lets one fetch have the snapshot at this sequence.
+fn Mirror.recover(edit self, snapshot: Int) {
+  served = Peers.served
+  offer_orders(snapshot, @exchange.history[snapshot], @instrument)
+  expect becomes_true(1m, () => Peers.served > served)
+  Peers.snapshots.clear()
+  wait(100ms)
+
+  last = @run_from(snapshot)
+  if snapshot < @sequence or @is_garbled.any((sequence, _) => sequence > last) { return }
+  @sequence = last
+  @is_live = true
+  @is_garbled.clear()
+}
+
+// Compares every table with the mirrors, which are in the order of their names.
+fn expect_stored(mirrors: [Mirror]) {
+  expect stored("select instrument, sequence, (resyncing_since is null)::text from book order by 1")
+    == mirrors.map(mirror => "{mirror.instrument} {mirror.sequence} {mirror.is_live}")
+
+  expect stored("select instrument, sequence from buffered_message order by 1, 2")
+    == mirrors.flat_map(mirror => {
+      mirror.is_garbled.keys().sorted().map(sequence => "{mirror.instrument} {sequence}")
+    })
+
+  expect stored(
+    "select instrument, order_id, side, price, quantity from resting_order order by 1, 2"
+  )
+    == mirrors.flat_map(mirror => {
+      mirror.exchange.history[mirror.sequence].sorted_by(order => order.order_id).map(order => {
+        "{mirror.instrument} {order.order_id} {order.side.name} {order.price} {order.quantity}"
+      })
+    })
+
+  expect_levels_add_up()
+}
+
+test "books that share ids and prices each follow their own exchange, through garbled messages" {
+  set_time_limit(2m)
+  var rng = random.new(each(1, 2, 3)), accepted = 0, refused = 0, misfits_met = 0
+  var mirrors = ["A", "B", "a"].map(instrument => Mirror { instrument })
+  with_server(() => {
+    for mirror in mirrors { _ = send([], mirror.instrument) }
+    for _ in 0..150 {
+      edit mirror = mirrors[rng.below(3)]
+      if mirror.is_live or rng.below(3) == 0 {
+        was_live = mirror.is_live
+        mirror.feed(edit rng)
+        if was_live and mirror.is_garbled.has(mirror.sequence + 1) { misfits_met += 1 }
+      } else {
+        mirror.recover(max(mirror.exchange.messages.size - rng.below(5), 0))
+        if mirror.is_live { accepted += 1 } else { refused += 1 }
+      }
+
+      depth = ask_for("depth", mirror.instrument)
+      expect depth.status() == if mirror.is_live { 200 } else { 409 }
+      if mirror.is_live { mirror.exchange.expect_shown(depth) }
+      expect_stored(mirrors)
+    }
+
+    expect accepted >= 10 and refused >= 5 and misfits_met >= 5
   })
 }
 
