@@ -483,6 +483,102 @@ test "whatever fails, a resync ends with each acknowledged message applied once"
   })
 }
 
+// ## Every overlap
+// The simulator tries few orders of a run that uses Postgres. So in these, each trip to the
+// database takes the same time, and one call starts half a trip later in each turn. That moves it
+// past each of the other's statements, from wholly before it to wholly after.
+
+const trip = 10ms
+const turns = 80
+
+fn overlap<A: Owned, B: Owned>(
+  turn: Int,
+  fixed: concurrent fn() -> A,
+  moving: concurrent fn() -> B,
+) -> (A, B) {
+  set_peer("sql", :slow(trip))
+  results = tasks.all(
+    () => {
+      wait(trip * turns / 4)
+      fixed()
+    },
+    () => {
+      wait(trip * turn / 2)
+      moving()
+    },
+  )
+
+  set_peer("sql", :ok)
+  results
+}
+
+fn expect_each_turn_live(sequence: Int, quantity: Int) {
+  expect becomes_true(1m, () => listed("instrument").is_empty())
+  expect stored("select sequence, count(*) from book group by 1") == ["{sequence} {turns}"]
+  expect stored("select quantity, count(*) from price_level group by 1") == ["{quantity} {turns}"]
+  expect buffered().is_empty()
+  expect_levels_add_up()
+}
+
+test "a reply's sequence, bids and asks are of one moment" {
+  (view, bid, ask) = each(("depth", "bids.0", "asks.0"), ("best", "bid", "ask"))
+  with_server(() => {
+    // After each batch, both quantities equal the sequence.
+    _ = send([add(1, 1, 2), add(2, 2, 2, :ask, 12)])
+    var saw_batch = List<Bool>()
+    for turn in 0..turns {
+      last = 2 * turn + 4
+      batch = [modify(last - 1, 1, 2), modify(last, 2, 2)]
+      (_, reply) = overlap(turn, () => send(batch), () => ask_for(view))
+      sequence = reply.int_at("sequence")
+      expect sequence == last - 2 or sequence == last
+      expect reply.int_at("{bid}.quantity") == sequence
+      expect reply.int_at("{ask}.quantity") == sequence
+      saw_batch.push(sequence == last)
+    }
+
+    expect saw_batch.first() == false and saw_batch.last() == true
+  })
+}
+
+test "however two batches overlap, each message is applied once" {
+  // One repeats the other, or else leaves a gap if it comes first.
+  (fixed, moving) = each((numbered([2]), numbered([2, 3])), (numbered([2]), numbered([3])))
+  with_server(() => {
+    var receipts = List<Text>()
+    for turn in 0..turns {
+      name = "T{turn}"
+      offer(1, 1, name)
+      _ = send([add(1, 1, 1)], name)
+      (receipt, _) = overlap(turn, () => send(fixed, name), () => send(moving, name))
+      receipts.push(receipt)
+    }
+
+    expect receipts.first() != "live at 2" and receipts.last() == "live at 2"
+    expect_each_turn_live(3, 1_101)
+  })
+}
+
+test "wherever a message lands in the end of a resync, it's applied once" {
+  with_server(() => {
+    set_peer("recovery", :slow(trip * turns / 4))
+    var receipts = List<Text>()
+    for turn in 0..turns {
+      name = "T{turn}"
+      offer(1, 1, name)
+      _ = send(numbered([2]), name)
+
+      // The fixed call is the job's, once its snapshot arrives.
+      (_, receipt) = overlap(turn, () => wait(trip * turns / 4), () => send(numbered([3]), name))
+      receipts.push(receipt)
+      expect becomes_true(1s, () => ask_for("best", name).status() == 200)
+    }
+
+    expect receipts.first() == "resyncing at 0" and receipts.last() == "live at 3"
+    expect_each_turn_live(3, 1_101)
+  })
+}
+
 // ## Against a model
 // The exchange keeps its orders in a plain list, and remembers that list at each sequence.
 
