@@ -167,7 +167,9 @@ test "a malformed batch is refused whole" {
     }
 
     expect post(List.filled(1_001, add(1, 1, 5))).status() == 400
-    for name in [".ACME", "A%20B"] { expect post([add(1, 1, 5)], name).status() == 404 }
+    names: [Str] = [".ACME", "A%20B", "N".repeat(65)]
+    for name in names { expect post([add(1, 1, 5)], name).status() == 404 }
+    expect post([add(1, 1, 5)], "A%2FB").status() == 400  // The router refuses an encoded slash.
     expect stored("select instrument from book").is_empty()
   })
 }
@@ -212,6 +214,16 @@ test "traders get the best levels first" {
     expect depth.json_at("asks") == `[{"price":11,"quantity":3},{"price":100,"quantity":2}]`
     expect ask_for("depth").int_at("bids.size") == 3
     expect ask_for("depth?levels=0").status() == 400
+  })
+}
+
+test "a depth has ten levels unless another number is asked for, up to 10,000" {
+  with_server(() => {
+    name = "N".repeat(64)
+    _ = send(List.filled_by(11, at => add(at + 1, at, 1, :ask, at)), name)
+    expect ask_for("depth", name).int_at("asks.size") == 10
+    expect ask_for("depth?levels=10000", name).int_at("asks.size") == 11
+    expect ask_for("depth?levels=10001", name).status() == 400
   })
 }
 
@@ -408,6 +420,22 @@ test "a fetch outlasts a kill" {
     set_peer("recovery", :ok)
     offer(2, 1)
     expect_live(3, 1_001)
+  })
+}
+
+test "a replica makes eight fetches at once, and books that keep failing hold up no other" {
+  with_server(() => {
+    set_peer("recovery", :stall)
+    since = checkpoint()
+    for number in 0..12 { _ = send(numbered([2]), "STUCK{number}") }
+    wait(5s)
+    expect since.outgoing_calls("GET /snapshots").size == 8
+
+    set_peer("recovery", :ok)
+    offer(1, 1)
+    _ = send(numbered([2]))
+    expect becomes_true(10s, () => ask_for("best").status() == 200)
+    expect listed("instrument").size == 12
   })
 }
 
@@ -803,5 +831,19 @@ test "each route needs its role" {
     for path in ["/books/ACME/best", "/books/ACME/depth"] {
       expect callers.map(who => who.get(path).status()) == [401, 401, 200, 200, 200]
     }
+  })
+}
+
+test "a token that's in several lists gets the lowest of their roles" {
+  with_server(() => {
+    kill()
+    start([
+      "OPERATOR_TOKENS=operator:test-token-of-operator,trader:test-token-of-trader",
+      "FEED_TOKENS=operator:test-token-of-operator,trader:test-token-of-trader",
+    ])
+
+    expect client("trader").get("/resyncs").status() == 403
+    expect client("operator").get("/resyncs").status() == 200
+    expect client("operator").post("/books/ACME/messages", `{"messages":[]}`).status() == 403
   })
 }
