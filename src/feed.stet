@@ -50,6 +50,11 @@ fn receive(_: Feed, edit tx: Tx, instrument: Instrument, batch: Batch) -> Receip
 
 // Applies what it can to a live book, and returns the book's new row.
 fn apply(edit tx: Tx, row: BookRow, batch: [Message]) -> BookRow {
+  claim if succeeds { result.instrument == row.instrument }
+  claim if succeeds and result.is_live() {
+    every message in batch { message.sequence() <= result.sequence }
+  }
+
   messages = wire.by_sequence(batch)
   loaded = store.load_affected_levels(edit tx, row.instrument, messages)
   start = Image { book: loaded, sequence: row.sequence }
