@@ -96,7 +96,6 @@ proof fn fits_alike(
   require next > part.sequence, has_run(messages, part.sequence, next)
   claim sequencing.fits(part, messages, next) == sequencing.fits(whole, messages, next)
 
-  replays_agree(part, whole, messages, levels, next - 1)
   replays_agree(part, whole, messages, levels, next)
 }
 
