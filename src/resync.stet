@@ -71,7 +71,11 @@ fn restore(edit tx: Tx, instrument: Str, snapshot: Image) -> Text? {
       or any store.save_book(_, _, saved) returned _ { saved.is_live() }
   }
 
-  // A snapshot that's refused changes nothing.
+  // A snapshot is only refused if the replay is too long or fails, and then nothing is changed.
+  claim if succeeds and result is not none {
+    store.buffered_above returned none or sequencing.resync failed _
+  }
+
   claim if succeeds and result is not none {
     store.save_levels never called
       and store.clear_buffer never called
