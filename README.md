@@ -48,19 +48,32 @@ The recovery server has to answer `GET $RECOVERY_URL/snapshots/ACME` with the or
 The log has a line, with the instrument, for each `resync started`, `snapshot fetch failed` and `resync finished`.
 
 ## What's proved, and what's tested
-These are proved of the code that works on a book in memory, for every input:
+**Proved of a book in memory,** for every input:
 - Each level's quantity is the sum of its orders.
-- Applying messages takes a book through an unbroken run of sequences, each applied once. It reports an obstacle exactly when a message is left over.
+- Applying messages takes a book through an unbroken run of sequences, each applied once. It reports an obstacle exactly when a message is left over. Of a batch's messages with one sequence, the first counts.
 - A modify below zero, a modify or delete of an unknown order, and an add of a resting order's id are never applied or stepped over. They stop the run.
-- A resync that succeeds gives the snapshot plus every buffered message above it, once each and in order, and none at or below it. A snapshot that covers everything received passes that step.
+- A replay gives the snapshot plus every buffered message above it, once each and in order, and none at or below it. It succeeds exactly when the snapshot isn't older than the book, and the messages above it are an unbroken run in which each fits.
+- A batch loads only the levels that it affects. It stops where it would on the whole book, and the rows that it picks to write and remove turn the stored book into what the whole would have become. So the stored levels stay the sums of the stored orders, provided that the SQL loads and writes just those rows, which is only tested.
 
-The rest is only tested:
-- Loading and saving books and buffers, marking a book as resyncing when its run stops, and what traders are shown. A model exchange checks those through a feed that loses, repeats and reorders messages.
-- Fetching, backoff, the operators' list, the log and who may call each route.
-- That races, crashes and lost replies neither lose an acknowledged message nor apply it twice, by simulation, and by killing one of two real replicas in test/replicas.py.
+**Proved of the steps in each transaction,** for every route and job:
+- A book's row is locked before it's saved, and before its orders or buffer are loaded.
+- A live book is saved at the sequence that its messages reached, along with the levels that they gave. If its run stopped, it's saved as resyncing, and a fetch is queued.
+- A resyncing book is saved as live only after a replay has succeeded, its levels have been saved and its buffer has been cleared. Until then its sequence stands still.
+- No message above a live book's sequence is given to its buffer, and a buffer is cleared only after a replay of it has succeeded.
+- The feed gets a receipt only after its batch has been given to the buffer, and the receipt tells of the row that was saved.
+- A fetch's try succeeds only if it found the book live or made it so.
+- Traders' levels are only read in a snapshot of the database in which their book is live.
+
+These know which of store.stet's functions were called, and with what. They stop at its SQL, and trust the libraries' transactions, locks and job queue.
+
+**Only tested:**
+- The SQL: that each statement reads or writes the right rows of the right instrument, that the buffer takes just the messages above the book and keeps the first copy of each, and that traders get the best levels first. Three books that share ids and prices are compared with a model, table by table, through a feed that loses, repeats, reorders and garbles messages.
+- Reading the feed's and the recovery server's formats, fetching, backoff, the operators' list, the log and who may call each route.
+- Races. A read and a batch are each stepped past every statement of another batch, and a message past those that end a resync. The simulator also tries a dozen or so orders of the last two.
+- That crashes and lost replies neither lose an acknowledged message nor apply it twice, by simulating about two fifths of the possible single faults, and by killing one of two real replicas in test/replicas.py.
 - The largest inputs, in test/largest.py and slow/longest_replay.py. A first snapshot of 500,000 orders loads in about 12 seconds, and that instrument's feed waits meanwhile.
 
-Postgres also checks, at each write, that a book's sequence never falls and that quantities are positive.
+**Checked as it runs:** Postgres checks, at each write, that a book's sequence never falls and that quantities are positive. Nothing checks the stored levels against the stored orders, so another program that wrote to those tables could put them wrong unnoticed.
 
 ## The code
-In src/, book.stet and sequencing.stet are the proved core, and wire.stet has the feed's formats. feed.stet, traders.stet and operators.stet have the routes, and access.stet the roles. resync.stet is the job, recovery.stet its client and events.stet its log. store.stet has the queries, and database.stet the tables. NOTES.md has the rules and the open questions.
+In src/, book.stet and sequencing.stet are the proved core, and wire.stet has the feed's formats. affected.stet and patch.stet work out which rows a batch loads and saves. feed.stet, traders.stet and operators.stet have the routes, and access.stet the roles. resync.stet is the job, recovery.stet its client and events.stet its log. store.stet has the queries, and database.stet the tables. main.stet ends with the claims about every transaction. NOTES.md has the rules and the open questions.
