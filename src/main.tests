@@ -607,6 +607,64 @@ test "wherever a message lands in the end of a resync, it's applied once" {
   })
 }
 
+// ## Long resyncs
+// A large snapshot takes many seconds to save, with its book locked. A statement takes none of a
+// test's time, so these keep a resync waiting for a row instead.
+
+// Runs `scene` while another connection holds the locks that `locking` takes, for `time` in all.
+fn while_locked(locking: sql.Statement<Text>, time: Duration, scene: concurrent fn()) {
+  set_peer("sql", :slow(trip))
+  until = Clock.now() + time
+  _ = tasks.all(
+    () => {
+      with db.Pool = db.new_pool(), db.Db = test_db.of_scene() {
+        db.transaction(tx => {
+          _ = tx.all<Text>(locking)
+          while Clock.now() < until { _ = tx.one<Int>("select 1") }
+        })
+      }
+    },
+    () => {
+      wait(trip * 20)
+      scene()
+    },
+  )
+
+  set_peer("sql", :ok)
+}
+
+// The book LIVE has to be at sequence 1.
+fn expect_others_served() {
+  began = Clock.now()
+  expect send([add(2, 2, 1)], "LIVE") == "live at 2"
+  expect ask_for("best", "LIVE").int_at("sequence") == 2
+  expect resyncs().status() == 200
+  expect Clock.now() - began < 1s
+}
+
+test "while eight snapshots are being saved, other books are served" {
+  with_server(() => {
+    _ = send([add(1, 1, 1)], "LIVE")
+    for number in 0..8 {
+      _ = send([add(1, 9, 1)], "BIG{number}")
+      offer(2, 1, "BIG{number}")
+    }
+
+    while_locked("select instrument from resting_order where order_id = 9 for update", 8s, () => {
+      _ = tasks.map_index(9, number => {
+        if number == 8 {
+          wait(4s)
+          return expect_others_served()
+        }
+
+        expect send(numbered([3]), "BIG{number}") == "resyncing at 1"
+        wait(2s)
+        expect send(numbered([4]), "BIG{number}") == "live at 4"
+      })
+    })
+  })
+}
+
 // ## Against a model
 // The exchange keeps its orders in a plain list, and remembers that list at each sequence.
 
