@@ -665,6 +665,49 @@ test "while eight snapshots are being saved, other books are served" {
   })
 }
 
+test "however many batches wait for resyncs, they keep their order and hold up nobody else" {
+  set_time_limit(2m)
+  (books, batches) = each((1, 40), (8, 2), (20, 1), (20, 4))
+
+  // The resyncs are another replica's, or are slow to save their orders or to clear their buffers.
+  locking: sql.Statement<Text> = match each(0..3) {
+    0 => "select instrument from book where instrument <> 'LIVE' for update"
+    1 => "select instrument from resting_order where order_id = 9 for update"
+    else => "select instrument from buffered_message for update"
+  }
+
+  with_server(() => {
+    _ = send([add(1, 1, 1)], "LIVE")
+    set_peer("recovery", :slow(1s))
+    for book_number in 0..books {
+      offer(2, 1, "BIG{book_number}")
+      _ = send([add(1, 9, 1), modify(3, 1, 1)], "BIG{book_number}")
+    }
+
+    // Each book is sent a batch every 50 ms, with no wait for the last one's receipt.
+    while_locked(locking, 7s, () => {
+      _ = tasks.all(
+        () => tasks.map_index(books * batches, at => {
+          wait(2s + 50ms * (at / books))
+          send([modify(4 + at / books, 1, 1)], "BIG{at % books}")
+        }),
+        () => {
+          wait(5s)
+          expect_others_served()
+        },
+      )
+    })
+
+    expect becomes_true(1m, () => listed("instrument").is_empty())
+    expect stored(
+      "select quantity, count(*) from price_level where instrument <> 'LIVE' group by 1"
+    ) == ["{2 + batches} {books}"]
+
+    // A batch that overtook another would have caused a second resync.
+    expect Peers.served == books
+  })
+}
+
 // ## Against a model
 // The exchange keeps its orders in a plain list, and remembers that list at each sequence.
 
