@@ -21,6 +21,8 @@ SPEC.md leaves the feed's format open. These are the answers that the program as
 - An instrument's name has 1 to 64 letters, digits, dots, hyphens and underscores, and doesn't begin with a dot. Case matters.
 - Prices are whole ticks, and may be zero or negative. Prices, quantities, a level's total and sequences go up to 10^15. Order ids are integers from 0, and one may be used again once its order has gone.
 - A batch may be in any order. If any message in it is malformed, the whole batch gets 400.
+- A batch waits while its book is busy, as when a snapshot is being saved, and gets 503 after 30 seconds. Other books don't wait with it.
+- A replica takes a book's batches in the order in which they reach it, but replicas keep no order between them. A batch that overtakes another is a gap, so the feed should wait for each receipt before it sends that book's next batch.
 - A message whose sequence has been applied or buffered is dropped as a repeat, even if its content differs. Within a batch, the first copy counts.
 - A modify of an unknown order, an add of an id that's resting, and a change that takes a level past 10^15 also send the book to resync.
 - A gap only shows when a later message comes. Only a snapshot ends a resync, even if the missing message turns up.

@@ -1,7 +1,10 @@
 // Takes in the feed's messages.
+import error
 import json { Json }
+import tasks
 import server/db { Tx }
 import server/http
+import server/slots
 import server/verbs { Verbs }
 import ./access { Feed }
 import ./affected
@@ -10,25 +13,48 @@ import ./sequencing { Image, Sequence }
 import ./store { BookRow }
 import ./wire { Instrument, Message }
 
+const time_limit = 30s
+
 pub fn add_routes(edit router: http.Router<Text>) {
   // A batch loads every order at the levels that it affects, which may be a whole book.
-  router.with(http.Options { max_body: 1 << 20, cpu: 2s }, group => {
-    group.change("POST /books/:instrument/messages", receive)
+  router.with(http.Options { max_body: 1 << 20, cpu: 2s, time_limit }, group => {
+    group.write("POST /books/:instrument/messages", receive)
   })
 }
 
-type Batched = List<Message> where it.size <= 1_000
-data Batch is Json { messages: Batched }
+pub type Batched = List<Message> where it.size <= 1_000
+pub data Batch is Json { messages: Batched }
 
-type Status = live | resyncing
-data Receipt is Json { status: Status, sequence: Sequence }
+pub type Status = live | resyncing
+pub data Receipt is Json { status: Status, sequence: Sequence }
 
 // By the time of the reply, each message has been applied or buffered, or was a repeat.
-fn receive(_: Feed, edit tx: Tx, instrument: Instrument, batch: Batch) -> Receipt {
+fn receive(_: Feed, instrument: Instrument, batch: Batch) -> Receipt {
+  claim if succeeds { take_in(_, instrument, batch) returned some(result) }
+
+  // A book's batches take turns, since one that overtook another would look like a gap.
+  turn = "batches of {instrument}"
+  slots.run_when_free(turn, () => 1, time_limit, () => take_in_when_free(instrument, batch))
+    else fail error.unavailable("the book's earlier batches took too long")
+}
+
+// A resync may keep its book locked for many seconds. Waiting for that inside a transaction would
+// hold one of the connections that every other caller needs.
+fn take_in_when_free(instrument: Instrument, batch: Batch) -> Receipt {
+  var delay = 2ms
+  loop {
+    if db.transaction(tx => take_in(edit tx, instrument, batch)) is some(receipt) { return receipt }
+    if tasks.sleep(delay) is not :woke { fail error.unavailable("the book stayed locked") }
+    delay = min(delay * 2, 100ms)
+  }
+}
+
+// Returns none, and changes nothing, if someone else has the book locked.
+pub fn take_in(edit tx: Tx, instrument: Instrument, batch: Batch) -> Receipt? {
   // The receipt tells of the row that was saved.
-  claim if succeeds {
+  claim if succeeds and result is some(receipt) {
     any store.save_book(_, _, saved) returned _ {
-      result.sequence == saved.sequence and (result.status is :live) == saved.is_live()
+      receipt.sequence == saved.sequence and (receipt.status is :live) == saved.is_live()
     }
   }
 
@@ -37,11 +63,11 @@ fn receive(_: Feed, edit tx: Tx, instrument: Instrument, batch: Batch) -> Receip
     wire.by_sequence(batch.messages) returned messages
   }
 
-  claim if succeeds {
-    store.buffer(_, _, batch.messages, result.sequence) returned _
+  claim if succeeds and result is some(receipt) {
+    store.buffer(_, _, batch.messages, receipt.sequence) returned _
   }
 
-  before = store.lock_or_add_book(edit tx, instrument)
+  before = try store.try_lock_or_add_book(edit tx, instrument)
   after = if before.is_live() { apply(edit tx, before, batch.messages) } else { copy before }
   store.save_book(edit tx, before, after)
   store.buffer(edit tx, after.instrument, batch.messages, after.sequence)

@@ -8,6 +8,7 @@ import system
 import server/config
 import server/db { Db }
 import server/http
+import server/slots { SlotTable, Slots }
 import ./access
 import ./affected
 import ./database
@@ -44,7 +45,7 @@ pub fn main() {
   var opened = database.open()
   opened.migrate<database.Migrations>()
 
-  with Given = settings.give(recovery_server) {
+  with Given = settings.give(recovery_server), Slots = SlotTable.new() {
     cores.each(config.core_count(port), _ => {
       with Db = opened, Http = client.new_pool() {
         http.serve(
@@ -66,7 +67,8 @@ pub fn main() {
 
 // A book's row is only saved over the one that was locked.
 claim before store.save_book(_, before, after) inside db.change, db.transaction {
-  store.lock_book returned before and after.instrument == before.instrument
+  ((store.lock_book returned before) or store.try_lock_or_add_book returned some(before))
+    and after.instrument == before.instrument
 }
 
 // A live book goes as far as its messages took it, and stays live only if none was left over.
@@ -137,7 +139,8 @@ claim before store.buffered_above(_, instrument) inside db.change, db.transactio
 }
 
 spec fn is_locked(instrument: Str) -> Bool {
-  any store.lock_book returned row { row.instrument == instrument }
+  (any store.lock_book returned row { row.instrument == instrument })
+    or any store.try_lock_or_add_book returned some(row) { row.instrument == instrument }
 }
 
 // Levels are saved as a difference from those that were loaded.
@@ -153,7 +156,7 @@ claim before store.best_levels(_, instrument) inside db.snapshot {
 
 // There's no other way to write.
 claim never uses Db.write except [
-  store.lock_or_add_book,
+  store.try_lock_or_add_book,
   store.lock_book,
   store.save_book,
   store.save_levels,

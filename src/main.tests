@@ -11,7 +11,7 @@ import server/scenarios {
 }
 import server/test_db
 import ./book { Delta, OrderId, Price, Quantity, Side }
-import ./wire { Add, Delete, Message, MessageSequence, Modify, RestingOrder }
+import ./wire { Add, Delete, Instrument, Message, MessageSequence, Modify, RestingOrder }
 
 with scenarios
 
@@ -569,16 +569,36 @@ test "a reply's sequence, bids and asks are of one moment" {
   })
 }
 
+// A replica has a book's batches take turns, so only another's can race them in the database.
+fn send_by_another_replica(messages: [Message], instrument: Instrument) {
+  batch = feed.Batch { messages: copy messages }
+  with db.Pool = db.new_pool(), db.Db = test_db.of_scene() {
+    while db.read_committed(tx => feed.take_in(edit tx, instrument, batch)) is none { wait(trip) }
+  }
+}
+
 test "however two batches overlap, each message is applied once" {
   // One repeats the other, or else leaves a gap if it comes first.
   (fixed, moving) = each((numbered([2]), numbered([2, 3])), (numbered([2]), numbered([3])))
+  is_one_replica = each(true, false)
   with_server(() => {
     var receipts = List<Text>()
     for turn in 0..turns {
       name = "T{turn}"
       offer(1, 1, name)
       _ = send([add(1, 1, 1)], name)
-      (receipt, _) = overlap(turn, () => send(fixed, name), () => send(moving, name))
+      (receipt, _) = overlap(
+        turn,
+        () => send(fixed, name),
+        () => {
+          if is_one_replica {
+            _ = send(moving, name)
+          } else {
+            send_by_another_replica(moving, name)
+          }
+        },
+      )
+
       receipts.push(receipt)
     }
 
@@ -669,7 +689,7 @@ test "however many batches wait for resyncs, they keep their order and hold up n
   set_time_limit(2m)
   (books, batches) = each((1, 40), (8, 2), (20, 1), (20, 4))
 
-  // The resyncs are another replica's, or are slow to save their orders or to clear their buffers.
+  // Another replica has the books locked, or resyncs are slow to save orders or to clear buffers.
   locking: sql.Statement<Text> = match each(0..3) {
     0 => "select instrument from book where instrument <> 'LIVE' for update"
     1 => "select instrument from resting_order where order_id = 9 for update"
@@ -705,6 +725,21 @@ test "however many batches wait for resyncs, they keep their order and hold up n
 
     // A batch that overtook another would have caused a second resync.
     expect Peers.served == books
+  })
+}
+
+test "a batch whose book stays locked is refused after 30 seconds, and can be sent again" {
+  set_time_limit(2m)
+  with_server(() => {
+    _ = send([add(1, 1, 1)])
+    while_locked("select instrument from book for update", 32s, () => {
+      began = Clock.now()
+      expect tasks.map_index(2, _ => post(numbered([2])).status()) == [503, 503]
+      expect 30s <= Clock.now() - began < 31s
+    })
+
+    expect_live(1, 1)
+    expect send(numbered([2])) == "live at 2"
   })
 }
 

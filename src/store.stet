@@ -35,12 +35,18 @@ pub fn find_book(edit tx: Tx, instrument: Str) -> BookRow? {
   tx.find<BookRow>(BookRow.rows(), instrument)
 }
 
-// A new instrument gets an empty, live book at sequence 0.
-pub fn lock_or_add_book(edit tx: Tx, instrument: Str) -> BookRow {
-  tx.execute(
-    "insert into {BookRow.rows()} (instrument) values ({instrument}) on conflict do nothing"
-  )
-  lock_book(edit tx, instrument)
+// Returns none at once if someone else has the book locked. A new instrument gets an empty, live
+// book at sequence 0.
+pub fn try_lock_or_add_book(edit tx: Tx, instrument: Str) -> BookRow? {
+  locked = tx.execute_one<BookRow>("""
+    select * from {BookRow.rows()} where instrument = {instrument} for no key update skip locked
+    """)
+
+  // This looks first, since an insert would wait for whoever is changing the row.
+  if locked is not none or find_book(edit tx, instrument) is not none { return locked }
+  tx.execute_one<BookRow>("""
+    insert into {BookRow.rows()} (instrument) values ({instrument}) on conflict do nothing returning *
+    """)
 }
 
 pub fn lock_book(edit tx: Tx, instrument: Str) -> BookRow {
