@@ -2,12 +2,13 @@
 import json
 import keys { FakeKeys }
 import random
+import sim
 import sql
 import tasks
 import server/db { Schema }
 import server/scenarios {
-  FakeResponse, PeerRequest, Peers, Reply, TestClient, anonymous, as_user, becomes_true, checkpoint,
-  day, kill, move_clock, peer_address, set_peer, start, wait,
+  Checkpoint, FakeResponse, PeerRequest, Peers, Reply, TestClient, anonymous, as_user, becomes_true,
+  checkpoint, day, kill, move_clock, peer_address, set_peer, start, wait,
 }
 import server/test_db
 import ./book { Delta, OrderId, Price, Quantity, Side }
@@ -632,8 +633,14 @@ test "wherever a message lands in the end of a resync, it's applied once" {
 // test's time, so these keep a resync waiting for a row instead.
 
 // Runs `scene` while another connection holds the locks that `locking` takes, for `time` in all.
-fn while_locked(locking: sql.Statement<Text>, time: Duration, scene: concurrent fn()) {
-  set_peer("sql", :slow(trip))
+// A longer `trip_time` makes a long wait cheaper to simulate.
+fn while_locked(
+  locking: sql.Statement<Text>,
+  time: Duration,
+  trip_time: Duration = trip,
+  scene: concurrent fn(),
+) {
+  set_peer("sql", :slow(trip_time))
   until = Clock.now() + time
   _ = tasks.all(
     () => {
@@ -645,7 +652,7 @@ fn while_locked(locking: sql.Statement<Text>, time: Duration, scene: concurrent 
       }
     },
     () => {
-      wait(trip * 20)
+      wait(trip_time * 20)
       scene()
     },
   )
@@ -740,6 +747,45 @@ test "a batch whose book stays locked is refused after 30 seconds, and can be se
 
     expect_live(1, 1)
     expect send(numbered([2])) == "live at 2"
+  })
+}
+
+// ## Tries that don't finish
+// test/short_of_memory.py has one that runs out of memory, since a scene has no such limit.
+
+fn expect_failure_counted(reason: Str) {
+  expect await_failures(1).contains(reason)
+  expect Checkpoint {}.log_lines().any(line => line.contains(`fetch failed instrument="ACME"`))
+}
+
+test "a try that panics is counted as a failure" {
+  sim.allow_panics(10)
+  with_server(() => {
+    _ = send([add(1, 9, 1)])
+
+    // This leaves a level too large, which the job takes for a bug of its own.
+    with db.Pool = db.new_pool(), db.Db = test_db.of_scene() {
+      _ = db.execute("insert into resting_order values ('ACME', 8, 'bid', 10, {book.max_amount})")
+    }
+
+    offer(2, 1)
+    _ = send([add(3, 3, 1, :ask, 12)])
+    expect_failure_counted("panic")
+  })
+}
+
+test "a try that runs out of time is counted as a failure" {
+  set_time_limit(2m)
+  with_server(() => {
+    _ = send([add(1, 9, 1)])
+    offer(2, 1)
+    while_locked("select instrument from resting_order for update", 11m, 500ms, () => {
+      _ = send(numbered([3]))
+      wait(10m)
+      expect_failure_counted("couldn't be saved")
+    })
+
+    expect_live(3, 1_001)
   })
 }
 
