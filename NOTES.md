@@ -30,5 +30,5 @@ SPEC.md leaves the feed's format open. These are the answers that the program as
 - A snapshot is used whole or not at all. It's a failed fetch if it's older than the book, if the messages above it have a gap or one that doesn't fit, or if there are over 500,000 of them. So is one that's over 32 MiB, takes over 10 seconds to arrive, is malformed or can't be saved.
 - The buffer has no limit, and is kept until its resync ends.
 - The first fetch starts at once. The waits after failures double from 1 second to 30, and never end. A replica makes up to eight fetches at once.
-- Failures are counted for each resync, from 0. A try that a crash cuts short isn't counted, and is made again about 20 seconds later.
+- Failures are counted for each resync, from 0. A try also fails if it runs out of memory, or takes over ten minutes or a minute of CPU time. One that a crash cuts short isn't counted, and is made again about 20 seconds later. Nor is one counted while the database is down.
 - Operators may also do what traders may, and the feed what operators may.

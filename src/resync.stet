@@ -1,6 +1,7 @@
 // The job that brings a resyncing book back. It's kept in the database, so any replica can take it
 // over.
 import error
+import tasks
 import server/db { Tx }
 import server/jobs
 import server/jobs_sql
@@ -11,6 +12,10 @@ import ./store { BookRow }
 
 // A replay is done in memory. A snapshot that's further behind than this has to be fetched again.
 const max_replayed = 500_000
+
+// These leave plenty of room for the largest snapshot, and to clear the buffer of a long outage.
+const max_try_time = 10m
+const max_try_cpu = 1m
 
 // Each job's owner and value are its instrument.
 data Fetches {}
@@ -32,7 +37,9 @@ pub fn run(server: Recovery) {
     waits: jobs.doubling(1s, 30s),
     give_up: :not_ever,
     max_concurrent: 8,
-    try_timeout: 10m,
+    // A try sets its own limits, so that it's still there to count the failure when it meets one.
+    try_timeout: max_try_time + 1m,
+    limits: tasks.Limits { cpu: :total(forever) },
   }
 
   // A try saves its own snapshot. A queue's `save` step gets only 30 seconds, which may be too few
@@ -48,9 +55,19 @@ pub fn run(server: Recovery) {
 fn attempt(server: Recovery, instrument: Str) {
   claim if succeeds { restore(instrument: instrument) returned none }
 
-  reason = fetch_and_restore(server, instrument) else return
+  reason = try_within_limits(server, instrument) else return
   db.transaction(tx => count_failure(edit tx, instrument, reason))
   fail error.unavailable("the book has no usable snapshot yet")
+}
+
+// Returns why it failed, even if it panicked or ran out of time or memory.
+fn try_within_limits(server: Recovery, instrument: Str) -> Text? {
+  limits = tasks.Limits { cpu: :total(max_try_cpu) }
+  tasks.isolated(limits: limits, () => {
+    tasks.limit_waits(max_try_time, () => fetch_and_restore(server, instrument))
+  }) catch tasks.StopReport(report) {
+    "the try was stopped: {report}"
+  }
 }
 
 // Returns why it failed, or none if the book is now live.
