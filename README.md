@@ -12,7 +12,7 @@ Postgres 14 or later has to be installed.
     export RECOVERY_URL=http://127.0.0.1:9000
     kit/bin/with-database tmp/main
 
-That serves http://127.0.0.1:8080 on a development database. For your own database, set `DATABASE_URL` and run the program by itself. `HOST` and `PORT` say where it listens, and `HOSTS` lists the names that it answers to. Each list of tokens is comma-separated `name:token` pairs.
+That serves http://127.0.0.1:8080 on a development database. For your own database, set `DATABASE_URL` and run the program by itself. `HOST` and `PORT` say where it listens, and `HOSTS` lists the names that it answers to. Fetches use up to eight of a replica's 16 database connections, so don't set `SQL_POOL` lower. Each list of tokens is comma-separated `name:token` pairs.
 
     curl 127.0.0.1:8080/books/ACME/messages -H "Authorization: Bearer [REDACTED]" --json '{"messages": [
       {"sequence": 1, "type": "add", "order_id": 1, "side": "bid", "price": 100, "quantity": 5},
@@ -33,7 +33,7 @@ That serves http://127.0.0.1:8080 on a development database. For your own databa
 ## The API
 | Route | Who | Reply |
 |-|-|-|
-| `POST /books/:instrument/messages` | The feed | The book's `status` and `sequence`, once each of up to 1,000 messages is applied or buffered. It's safe to send again |
+| `POST /books/:instrument/messages` | The feed | The book's `status` and `sequence`, once each of up to 1,000 messages is applied or buffered. It's safe to send again, as after a 503 |
 | `GET /books/:instrument/best` | Traders | The best `bid` and `ask`, each null if its side is empty |
 | `GET /books/:instrument/depth?levels=10` | Traders | Up to 10,000 `bids` and `asks`, best first |
 | `GET /resyncs` | Operators | The books that are resyncing, longest wait first |
@@ -64,14 +64,15 @@ The log has a line, with the instrument, for each `resync started`, `snapshot fe
 - A fetch's try succeeds only if it found the book live or made it so.
 - Traders' levels are only read in a snapshot of the database in which their book is live.
 
-These know which of store.stet's functions were called, and with what. They stop at its SQL, and trust the libraries' transactions, locks and job queue.
+These know which of store.stet's functions were called, and with what. They stop at its SQL, and trust the libraries' transactions, locks and job queue. That the book which is locked or fetched is the one that was meant is only tested.
 
 **Only tested:**
 - The SQL: that each statement reads or writes the right rows of the right instrument, that the buffer takes just the messages above the book and keeps the first copy of each, and that traders get the best levels first. Three books that share ids and prices are compared with a model, table by table, through a feed that loses, repeats, reorders and garbles messages.
-- Reading the feed's and the recovery server's formats, fetching, backoff, the operators' list, the log and who may call each route.
+- Reading the feed's and the recovery server's formats, and turning each message into a change. Fetching, backoff, never giving up, counting failures, the operators' list, the log and who may call each route.
+- That a book which is locked for long holds up no other, and that its waiting batches keep their order.
 - Races. A read and a batch are each stepped past every statement of another batch, and a message past those that end a resync. The simulator also tries a dozen or so orders of the last two.
 - That crashes and lost replies neither lose an acknowledged message nor apply it twice, by simulating about two fifths of the possible single faults, and by killing one of two real replicas in test/replicas.py.
-- The largest inputs, in test/largest.py and slow/longest_replay.py. A first snapshot of 500,000 orders loads in about 12 seconds, and that instrument's feed waits meanwhile.
+- The largest inputs, in test/largest.py and slow/longest_replay.py. A first snapshot of 500,000 orders loads in 5 to 12 seconds, and that instrument's feed waits meanwhile. Eight at once, each with the longest replay, take about 3 GB of memory. test/short_of_memory.py runs a replica that has too little.
 
 **Checked as it runs:** Postgres checks, at each write, that a book's sequence never falls and that quantities are positive. Nothing checks the stored levels against the stored orders, so another program that wrote to those tables could put them wrong unnoticed.
 
