@@ -71,7 +71,7 @@ These know which of store.stet's functions were called, and with what. They stop
 - Reading the feed's and the recovery server's formats, and turning each message into a change. Fetching, backoff, never giving up, counting failures, the operators' list, the log and who may call each route.
 - That a book which is locked for long holds up no other, and that its waiting batches keep their order.
 - Races. A read and a batch are each stepped past every statement of another batch, and a message past those that end a resync. The simulator also tries a dozen or so orders of the last two.
-- That crashes and lost replies neither lose an acknowledged message nor apply it twice, by simulating about two fifths of the possible single faults, and by killing one of two real replicas in test/replicas.py.
+- That crashes and lost replies neither lose an acknowledged message nor apply it twice, by simulating about a third of the possible single faults, and by killing one of two real replicas in test/replicas.py.
 - The largest inputs, in test/largest.py and slow/longest_replay.py. A first snapshot of 500,000 orders loads in 5 to 12 seconds, and that instrument's feed waits meanwhile. Eight at once, each with the longest replay, take about 3 GB of memory. test/short_of_memory.py runs a replica that has too little.
 
 **Checked as it runs:** Postgres checks, at each write, that a book's sequence never falls and that quantities are positive. Nothing checks the stored levels against the stored orders, so another program that wrote to those tables could put them wrong unnoticed.
