@@ -45,6 +45,8 @@ The recovery server has to answer `GET $RECOVERY_URL/snapshots/ACME` with the or
 
     {"instrument": "ACME", "sequence": 4, "orders": [{"order_id": 2, "side": "ask", "price": 101, "quantity": 8}]}
 
+A snapshot may have 32 MiB at most, which is about 500,000 orders. A larger one is a failed fetch, so after a gap, such a book stays resyncing until it shrinks.
+
 The log has a line, with the instrument, for each `resync started`, `snapshot fetch failed` and `resync finished`.
 
 ## What's proved, and what's tested
