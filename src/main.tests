@@ -175,6 +175,19 @@ test "a malformed batch is refused whole" {
   })
 }
 
+test "an empty batch makes no book, and gets the receipt of one that exists" {
+  with_server(() => {
+    expect post([], "NEW").status() == 404
+    expect ask_for("best", "NEW").status() == 404
+    expect stored("select instrument from book").is_empty()
+
+    _ = send([add(1, 1, 5, :bid, 100), add(2, 2, 8, :ask, 101)], "OTHER")
+    expect send([], "OTHER") == "live at 2"
+    _ = send([delete(2, 1)], "GAPPED")
+    expect send([], "GAPPED") == "resyncing at 0"
+  })
+}
+
 test "a batch that several connections send at once is applied once" {
   with_server(() => {
     batch = [add(1, 1, 5), modify(2, 1, 10)]
