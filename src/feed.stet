@@ -67,7 +67,12 @@ pub fn take_in(edit tx: Tx, instrument: Instrument, batch: Batch) -> Receipt? {
     store.buffer(_, _, batch.messages, receipt.sequence) returned _
   }
 
-  before = try store.try_lock_or_add_book(edit tx, instrument)
+  before = match store.try_lock_book(edit tx, instrument) {
+    :held(row) => row
+    :busy => return none
+    :missing => try store.try_add_book(edit tx, instrument)
+  }
+
   after = if before.is_live() { apply(edit tx, before, batch.messages) } else { copy before }
   store.save_book(edit tx, before, after)
   store.buffer(edit tx, after.instrument, batch.messages, after.sequence)

@@ -67,8 +67,13 @@ pub fn main() {
 
 // A book's row is only saved over the one that was locked.
 claim before store.save_book(_, before, after) inside db.change, db.transaction {
-  ((store.lock_book returned before) or store.try_lock_or_add_book returned some(before))
-    and after.instrument == before.instrument
+  was_locked(before) and after.instrument == before.instrument
+}
+
+spec fn was_locked(row: BookRow) -> Bool {
+  (store.lock_book returned row)
+    or (store.try_lock_book returned :held(row))
+    or store.try_add_book returned some(row)
 }
 
 // A live book goes as far as its messages took it, and stays live only if none was left over.
@@ -140,7 +145,8 @@ claim before store.buffered_above(_, instrument) inside db.change, db.transactio
 
 spec fn is_locked(instrument: Str) -> Bool {
   (any store.lock_book returned row { row.instrument == instrument })
-    or any store.try_lock_or_add_book returned some(row) { row.instrument == instrument }
+    or (any store.try_lock_book returned :held(row) { row.instrument == instrument })
+    or any store.try_add_book returned some(row) { row.instrument == instrument }
 }
 
 // Levels are saved as a difference from those that were loaded.
@@ -156,7 +162,8 @@ claim before store.best_levels(_, instrument) inside db.snapshot {
 
 // There's no other way to write.
 claim never uses Db.write except [
-  store.try_lock_or_add_book,
+  store.try_lock_book,
+  store.try_add_book,
   store.lock_book,
   store.save_book,
   store.save_levels,

@@ -35,15 +35,22 @@ pub fn find_book(edit tx: Tx, instrument: Str) -> BookRow? {
   tx.find<BookRow>(BookRow.rows(), instrument)
 }
 
-// Returns none at once if someone else has the book locked. A new instrument gets an empty, live
-// book at sequence 0.
-pub fn try_lock_or_add_book(edit tx: Tx, instrument: Str) -> BookRow? {
+// A book is busy if someone else has it locked.
+pub type Lock = held(BookRow) | busy | missing
+
+// It never waits.
+pub fn try_lock_book(edit tx: Tx, instrument: Str) -> Lock {
   locked = tx.execute_one<BookRow>("""
     select * from {BookRow.rows()} where instrument = {instrument} for no key update skip locked
     """)
 
-  // This looks first, since an insert would wait for whoever is changing the row.
-  if locked is not none or find_book(edit tx, instrument) is not none { return locked }
+  if locked is some(row) { return :held(row) }
+  if find_book(edit tx, instrument) is none { :missing } else { :busy }
+}
+
+// Adds an empty, live book at sequence 0, or returns none if someone else got there first. Only
+// call it for a book that's missing, since an insert would wait for whoever is changing the row.
+pub fn try_add_book(edit tx: Tx, instrument: Str) -> BookRow? {
   tx.execute_one<BookRow>("""
     insert into {BookRow.rows()} (instrument) values ({instrument}) on conflict do nothing returning *
     """)
