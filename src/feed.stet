@@ -58,6 +58,11 @@ pub fn take_in(edit tx: Tx, instrument: Instrument, batch: Batch) -> Receipt? {
     }
   }
 
+  // A book that it adds is never left as it was added.
+  claim if succeeds {
+    after store.try_add_book returned some(added) { store.save_book(_, added) returned _ }
+  }
+
   // It's this batch that's applied, and what lies above the book is buffered.
   claim before affected.caught_up(_, messages) {
     wire.by_sequence(batch.messages) returned messages

@@ -89,6 +89,12 @@ claim before store.save_book(_, before, after) inside db.change, db.transaction 
   }
 }
 
+// A new book is only live once it has applied a message. Until then, nothing is known of its
+// orders.
+claim before store.save_book(_, before, after) inside db.change, db.transaction {
+  if after.is_live() and store.try_add_book returned some(before) { after.sequence >= 1 }
+}
+
 // A book is never sent to resync without a fetch for it.
 claim before store.save_book(_, before, after) inside db.change, db.transaction {
   if before.is_live() and not after.is_live() { resync.start returned after }
