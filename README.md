@@ -33,7 +33,7 @@ That serves http://127.0.0.1:8080 on a development database. For your own databa
 ## The API
 | Route | Who | Reply |
 |-|-|-|
-| `POST /books/:instrument/messages` | The feed | The book's `status` and `sequence`, once each of up to 1,000 messages is applied or buffered. It's safe to send again, as after a 503 |
+| `POST /books/:instrument/messages` | The feed | The book's `status` and `sequence`, once each of up to 1,000 messages is applied or buffered. It's safe to send again, as after a 503. An empty batch for an unknown instrument is a 404 |
 | `GET /books/:instrument/best` | Traders | The best `bid` and `ask`, each null if its side is empty |
 | `GET /books/:instrument/depth?levels=10` | Traders | Up to 10,000 `bids` and `asks`, best first |
 | `GET /resyncs` | Operators | The books that are resyncing, longest wait first |
@@ -60,6 +60,7 @@ The log has a line, with the instrument, for each `resync started`, `snapshot fe
 **Proved of the steps in each transaction,** for every route and job:
 - A book's row is locked before it's saved, and before its orders or buffer are loaded.
 - A live book is saved at the sequence that its messages reached, along with the levels that they gave. If its run stopped, it's saved as resyncing, and a fetch is queued.
+- A new book is saved as live only once it has applied a message.
 - A resyncing book is saved as live only after a replay has succeeded, its levels have been saved and its buffer has been cleared. Until then its sequence stands still.
 - No message above a live book's sequence is given to its buffer, and a buffer is cleared only after a replay of it has succeeded.
 - The feed gets a receipt only after its batch has been given to the buffer, and the receipt tells of the row that was saved.

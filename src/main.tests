@@ -907,6 +907,7 @@ fn Exchange.misfit(self, sequence: Int, edit rng: random.Rng) -> Message {
 type Mirror {
   instrument: Text,
   exchange: Exchange = Exchange {},
+  has_book: Bool = false,
   sequence: Int = 0,
   is_live: Bool = true,
   is_garbled: Map<Int, Bool> = Map(),  // Of the first copy of each buffered sequence.
@@ -916,6 +917,10 @@ fn Mirror.run_from(self, start: Int) -> Int {
   var last = start
   while @is_garbled.get(last + 1) == false { last += 1 }
   last
+}
+
+fn Mirror.traders_status(self) -> Int {
+  if not @has_book { 404 } else if @is_live { 200 } else { 409 }
 }
 
 // Sends a few new messages and old ones, of which any may be lost or garbled.
@@ -931,6 +936,12 @@ fn Mirror.feed(edit self, edit rng: random.Rng) {
     }
   }
 
+  if copies.is_empty() and not @has_book {
+    expect post([], @instrument).status() == 404
+    return
+  }
+
+  @has_book = true
   rng.shuffle(edit copies)
   for (message, is_garbled) in copies {
     _ = @is_garbled.get_or_insert(message.sequence(), is_garbled)
@@ -987,7 +998,6 @@ test "books that share ids and prices each follow their own exchange, through ga
   var rng = random.new(each(1, 2, 3)), accepted = 0, refused = 0, misfits_met = 0
   var mirrors = ["A", "B", "a"].map(instrument => Mirror { instrument })
   with_server(() => {
-    for mirror in mirrors { _ = send([], mirror.instrument) }
     for _ in 0..150 {
       edit mirror = mirrors[rng.below(3)]
       if mirror.is_live or rng.below(3) == 0 {
@@ -1000,9 +1010,9 @@ test "books that share ids and prices each follow their own exchange, through ga
       }
 
       depth = ask_for("depth", mirror.instrument)
-      expect depth.status() == if mirror.is_live { 200 } else { 409 }
-      if mirror.is_live { mirror.exchange.expect_shown(depth) }
-      expect_stored(mirrors)
+      expect depth.status() == mirror.traders_status()
+      if depth.status() == 200 { mirror.exchange.expect_shown(depth) }
+      expect_stored(mirrors.filter(other => other.has_book))
     }
 
     expect accepted >= 10 and refused >= 5 and misfits_met >= 5
@@ -1020,6 +1030,7 @@ test "each route needs its role" {
       client("operator"),
       client("feed"),
     ]
+    _ = send([add(1, 1, 5)])
     sending = callers.map(who => who.post("/books/ACME/messages", `{"messages":[]}`).status())
     expect sending == [401, 401, 403, 403, 200]
     expect callers.map(who => who.get("/resyncs").status()) == [401, 401, 403, 200, 200]
