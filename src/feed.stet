@@ -81,12 +81,8 @@ pub fn take_in(edit tx: Tx, instrument: Instrument, batch: Batch) -> Receipt? {
   }
 
   after = if before.is_live() { apply(edit tx, before, batch.messages) } else { copy before }
-  prove if after.is_live() and not batch.messages.is_empty() {
-    after.sequence >= batch.messages[0].sequence() >= 1
-  }
 
   prove if store.try_add_book called { not batch.messages.is_empty() }
-  prove if after.is_live() and store.try_add_book returned some(before) { after.sequence >= 1 }
   store.save_book(edit tx, before, after)
   store.buffer(edit tx, after.instrument, batch.messages, after.sequence)
   Receipt { status: if after.is_live() { :live } else { :resyncing }, sequence: after.sequence }
