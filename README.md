@@ -80,4 +80,4 @@ These know which of store.stet's functions were called, and with what. They stop
 **Checked as it runs:** Postgres checks, at each write, that a book's sequence never falls and that quantities are positive. Nothing checks the stored levels against the stored orders, so another program that wrote to those tables could put them wrong unnoticed.
 
 ## The code
-In src/, book.stet and sequencing.stet are the proved core, and wire.stet has the feed's formats. affected.stet and patch.stet work out which rows a batch loads and saves. feed.stet, traders.stet and operators.stet have the routes, and access.stet the roles. resync.stet is the job, recovery.stet its client and events.stet its log. store.stet has the queries, and database.stet the tables. main.stet ends with the claims about every transaction. NOTES.md has the rules and the open questions.
+In src/, book.stet and sequencing.stet are the proved core, and wire.stet has the feed's formats. affected.stet and patch.stet work out which rows a batch loads and saves. feed.stet, traders.stet and operators.stet have the routes, access.stet the roles, and waiting.stet the wait for a busy book. resync.stet is the job, recovery.stet its client and events.stet its log. store.stet has the queries, and database.stet the tables. main.stet ends with the claims about every transaction. NOTES.md has the rules and the open questions.

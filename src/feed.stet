@@ -1,19 +1,16 @@
 // Takes in the feed's messages.
 import error
 import json { Json }
-import tasks
 import server/db { Tx }
 import server/http
-import server/slots
 import server/verbs { Verbs }
 import ./access { Feed }
 import ./affected
 import ./resync
 import ./sequencing { Image, Sequence }
 import ./store { BookRow }
+import ./waiting { time_limit }
 import ./wire { Instrument, Message }
-
-const time_limit = 30s
 
 pub fn add_routes(edit router: http.Router<Text>) {
   // A batch loads every order at the levels that it affects, which may be a whole book.
@@ -32,21 +29,7 @@ pub data Receipt is Json { status: Status, sequence: Sequence }
 fn receive(_: Feed, instrument: Instrument, batch: Batch) -> Receipt {
   claim if succeeds { take_in(_, instrument, batch) returned some(result) }
 
-  // A book's batches take turns, since one that overtook another would look like a gap.
-  turn = "batches of {instrument}"
-  slots.run_when_free(turn, () => 1, time_limit, () => take_in_when_free(instrument, batch))
-    else fail error.unavailable("the book's earlier batches took too long")
-}
-
-// A resync may keep its book locked for many seconds. Waiting for that inside a transaction would
-// hold one of the connections that every other caller needs.
-fn take_in_when_free(instrument: Instrument, batch: Batch) -> Receipt {
-  var delay = 2ms
-  loop {
-    if db.transaction(tx => take_in(edit tx, instrument, batch)) is some(receipt) { return receipt }
-    if tasks.sleep(delay) is not :woke { fail error.unavailable("the book stayed locked") }
-    delay = min(delay * 2, 100ms)
-  }
+  waiting.when_free(instrument, () => db.transaction(tx => take_in(edit tx, instrument, batch)))
 }
 
 // Returns none, and changes nothing, if someone else has the book locked.
