@@ -525,6 +525,81 @@ test "whatever fails, a resync ends with each acknowledged message applied once"
   })
 }
 
+// ## Removals
+
+fn remove(instrument: Str = "ACME", caller: Str = "operator") -> Int {
+  client(caller).delete("/books/{instrument}").status()
+}
+
+const first_bid = RestingOrder { order_id: 1, side: :bid, price: 100, quantity: 5 }
+const first_ask = RestingOrder { order_id: 2, side: :ask, price: 101, quantity: 8 }
+
+fn adding(sequence: MessageSequence, order: RestingOrder) -> Message {
+  add(sequence, order.order_id, order.quantity, order.side, order.price)
+}
+
+// A live book's depth, as in "2: bids 5 at 100; asks 8 at 101".
+fn describe(depth: Reply) -> Text {
+  sides = ["bids", "asks"].map(side => {
+    levels = List.filled_by(depth.int_at("{side}.size"), at => {
+      " {depth.int_at("{side}.{at}.quantity")} at {depth.int_at("{side}.{at}.price")}"
+    })
+
+    "{side}{levels.join(",")}"
+  })
+
+  "{depth.int_at("sequence")}: {sides.join("; ")}"
+}
+
+fn await_depth(instrument: Str = "ACME", within: Duration = 1s) -> Text {
+  expect becomes_true(within, () => ask_for("depth", instrument).status() == 200)
+  describe(ask_for("depth", instrument))
+}
+
+test "a book that a wrong snapshot has ruined is put right by a removal" {
+  with_server(() => {
+    offer_orders(999_999, [first_bid])
+    _ = send([adding(1, first_bid), adding(3, first_ask)])
+    expect await_depth() == "999999: bids 5 at 100; asks"
+
+    expect remove() == 204
+    expect ask_for("best").status() == 404 and ask_for("depth").status() == 404
+    expect remove() == 404
+
+    offer_orders(3, [first_bid, first_ask])
+    expect send([delete(4, 1)]) == "resyncing at 0"
+    expect await_depth() == "4: bids; asks 8 at 101"
+  })
+}
+
+test "a book that a wrong message holds in resync is put right by a removal" {
+  with_server(() => {
+    offer_orders(1, [first_bid], "WILD")
+    _ = send([adding(1, first_bid)], "WILD")
+    _ = send([modify(999_999, 1, 1)], "WILD")
+    _ = await_failures(2)
+
+    expect remove("WILD") == 204 and listed("instrument").is_empty()
+    expect send([modify(2, 1, -2)], "WILD") == "resyncing at 0"
+    expect await_depth("WILD") == "2: bids 3 at 100; asks"
+  })
+}
+
+test "the feed removes a book to start its numbers again" {
+  with_server(() => {
+    for instrument in ["DAY", "OTHER"] {
+      _ = send([adding(1, first_bid), adding(2, first_ask)], instrument)
+    }
+
+    expect remove("DAY", caller: "feed") == 204
+    expect send([add(1, 1, 4, :bid, 90)], "DAY") == "live at 1"
+    wait(2s)
+    expect Peers.fetched_at.is_empty()
+    expect await_depth("DAY") == "1: bids 4 at 90; asks"
+    expect await_depth("OTHER") == "2: bids 5 at 100; asks 8 at 101"
+  })
+}
+
 // ## Every overlap
 // The simulator tries few orders of a run that uses Postgres. So in these, each trip to the
 // database takes the same time, and one call starts half a trip later in each turn. That moves it
@@ -1037,6 +1112,15 @@ test "each route needs its role" {
     for path in ["/books/ACME/best", "/books/ACME/depth"] {
       expect callers.map(who => who.get(path).status()) == [401, 401, 200, 200, 200]
     }
+  })
+}
+
+test "traders and strangers can't remove a book" {
+  with_server(() => {
+    _ = send([adding(1, first_bid), adding(2, first_ask)], "OTHER")
+    expect remove("OTHER", caller: "trader") == 403 and remove("OTHER", caller: "stranger") == 401
+    expect anonymous().delete("/books/OTHER").status() == 401
+    expect await_depth("OTHER") == "2: bids 5 at 100; asks 8 at 101"
   })
 }
 
