@@ -1046,10 +1046,20 @@ fn Mirror.recover(edit self, snapshot: Int) {
   @is_garbled.clear()
 }
 
+// Whatever state it's in, the book goes. Its exchange may carry on, or start its numbers again.
+fn Mirror.remove(edit self, edit rng: random.Rng) {
+  expect remove(@instrument) == if @has_book { 204 } else { 404 }
+  exchange = if rng.below(2) == 0 { copy @exchange } else { Exchange {} }
+  self = Mirror { instrument: copy @instrument, exchange }
+}
+
 // Compares every table with the mirrors, which are in the order of their names.
 fn expect_stored(mirrors: [Mirror]) {
   expect stored("select instrument, sequence, (resyncing_since is null)::text from book order by 1")
     == mirrors.map(mirror => "{mirror.instrument} {mirror.sequence} {mirror.is_live}")
+
+  expect stored("select owner from st_jobs order by 1")
+    == mirrors.filter(mirror => not mirror.is_live).map(mirror => copy mirror.instrument)
 
   expect stored("select instrument, sequence from buffered_message order by 1, 2")
     == mirrors.flat_map(mirror => {
@@ -1072,10 +1082,15 @@ test "books that share ids and prices each follow their own exchange, through ga
   set_time_limit(2m)
   var rng = random.new(each(1, 2, 3)), accepted = 0, refused = 0, misfits_met = 0
   var mirrors = ["A", "B", "a"].map(instrument => Mirror { instrument })
+  has_removals = each(false, true)
+  var removed = Set<Int>()  // What traders got of each book, just before.
   with_server(() => {
     for _ in 0..150 {
       edit mirror = mirrors[rng.below(3)]
-      if mirror.is_live or rng.below(3) == 0 {
+      if has_removals and rng.below(8) == 0 {
+        removed.add(mirror.traders_status())
+        mirror.remove(edit rng)
+      } else if mirror.is_live or rng.below(3) == 0 {
         was_live = mirror.is_live
         mirror.feed(edit rng)
         if was_live and mirror.is_garbled.has(mirror.sequence + 1) { misfits_met += 1 }
@@ -1091,6 +1106,7 @@ test "books that share ids and prices each follow their own exchange, through ga
     }
 
     expect accepted >= 10 and refused >= 5 and misfits_met >= 5
+    expect not has_removals or removed.has(200) and removed.has(409)
   })
 }
 
