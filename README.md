@@ -37,6 +37,7 @@ That serves http://127.0.0.1:8080 on a development database. For your own databa
 | `GET /books/:instrument/best` | Traders | The best `bid` and `ask`, each null if its side is empty |
 | `GET /books/:instrument/depth?levels=10` | Traders | Up to 10,000 `bids` and `asks`, best first |
 | `GET /resyncs` | Operators | The books that are resyncing, longest wait first |
+| `DELETE /books/:instrument` | Operators and the feed | 204 once the book has gone, with its orders, levels, buffer and fetches. An unknown instrument is a 404 |
 | `GET /healthz` | Anyone | 200 while the server is up |
 
 Traders get levels only from a live book. One that's resyncing is a 409 with the code `resyncing`, and an unknown one is a 404.
@@ -47,7 +48,18 @@ The recovery server has to answer `GET $RECOVERY_URL/snapshots/ACME` with the or
 
 A snapshot may have 32 MiB at most, which is about 500,000 orders. A larger one is a failed fetch, so after a gap, such a book stays resyncing until it shrinks.
 
-The log has a line, with the instrument, for each `resync started`, `snapshot fetch failed` and `resync finished`.
+The log has a line, with the instrument, for each `resync started`, `snapshot fetch failed`, `resync finished` and `book removed`. The last has the book's sequence and the caller's name.
+
+## Recovering a ruined book
+The service can't tell a wrong sequence or restarted numbers by itself, and it doesn't guess.
+- After a snapshot whose sequence is too high, or once the feed starts its numbers again, new messages look like repeats. The book stays live and goes stale, and `/resyncs` doesn't list it. The sign is a `sequence`, in receipts and traders' replies, that's above the feed's.
+- One message whose sequence is too high holds its book in resync. `/resyncs` lists it, with fetches that keep failing for a missing message.
+
+Put the feed or the recovery server right, and then remove the book:
+
+    curl -X DELETE 127.0.0.1:8080/books/ACME -H "Authorization: Bearer [REDACTED]"
+
+Traders get 404 until the instrument's next message, which begins a new book from sequence 0. Unless that's message 1, the new book resyncs from a snapshot. A feed that starts its numbers again should remove each book first, and wait for the reply. A removal takes whichever book has the name, so one that's sent again can take the new book.
 
 ## What's proved, and what's tested
 **Proved of a book in memory,** for every input:

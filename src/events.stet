@@ -39,6 +39,15 @@ pub fn resync_finished(edit tx: Tx, row: BookRow, snapshot_sequence: Int, replay
   ])
 }
 
+// `row` is the book as it was.
+pub fn book_removed(edit tx: Tx, row: BookRow, caller: Str) {
+  log(edit tx, :warn, "book removed", [
+    LogField.text("instrument", row.instrument),
+    LogField.number("sequence", row.sequence),
+    LogField.text("caller", caller),
+  ])
+}
+
 fn log(edit tx: Tx, level: logging.Level, message: LogLine, fields: [LogField]) {
   tx.log_after_commit(LogRecord.new(message, level, fields).text())
 }

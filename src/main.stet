@@ -175,5 +175,6 @@ claim never uses Db.write except [
   store.save_levels,
   store.buffer,
   store.clear_buffer,
+  store.remove_book,
   database.open,
 ]

@@ -600,6 +600,35 @@ test "the feed removes a book to start its numbers again" {
   })
 }
 
+test "the log says who removed a book, and at which sequence" {
+  caller = each("operator", "feed")
+  with_server(() => {
+    _ = send([add(1, 1, 5), add(2, 2, 7)])
+    since = checkpoint()
+    expect remove(caller: caller) == 204 and remove(caller: caller) == 404
+    lines = since.log_lines().filter(line => line.contains("book removed"))
+    expect lines.size == 1
+    expect lines[0].ends_with("book removed instrument=\"ACME\" sequence=2 caller=\"{caller}\"")
+  })
+}
+
+test "a book that's removed between two tries isn't fetched again, even after a kill" {
+  with_server(() => {
+    _ = send(numbered([2]), "GONE")
+    _ = await_failures(2)
+    wait(500ms)
+    expect remove("GONE") == 204
+    kill()
+    start([])
+    for _ in 0..60 {
+      wait(1s)
+      expect ask_for("best", "GONE").status() == 404 and listed("instrument").is_empty()
+    }
+
+    expect Peers.fetched_at.size == 2
+  })
+}
+
 // ## Every overlap
 // The simulator tries few orders of a run that uses Postgres. So in these, each trip to the
 // database takes the same time, and one call starts half a trip later in each turn. That moves it

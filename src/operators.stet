@@ -1,12 +1,23 @@
-// What operators see.
+// What operators see, and how they remove a book.
+import error
 import json { Json }
 import server/db { Tx }
 import server/http
 import server/verbs { Verbs }
 import ./access { Operator }
+import ./events
+import ./resync
 import ./store { BookRow }
+import ./waiting { time_limit }
+import ./wire { Instrument }
 
-pub fn add_routes(edit router: http.Router<Text>) { router.query("GET /resyncs", list_resyncs) }
+pub fn add_routes(edit router: http.Router<Text>) {
+  router.query("GET /resyncs", list_resyncs)
+  router.with(
+    http.Options { time_limit },
+    group => group.write("DELETE /books/:instrument", remove),
+  )
+}
 
 data Resyncs is Json { books: List<Resync> }
 
@@ -32,4 +43,26 @@ fn describe(row: BookRow, now: Moment) -> Resync {
     failed_fetches: row.failed_fetches,
     last_failure: row.last_failure,
   }
+}
+
+// The instrument is then like one that was never seen.
+fn remove(operator: Operator, instrument: Instrument) {
+  _ = waiting.when_free(instrument, () => {
+    db.transaction(tx => try_remove(edit tx, instrument, operator.caller.id))
+  })
+}
+
+// Returns the book as it was. Returns none, and changes nothing, if someone else has it locked.
+pub fn try_remove(edit tx: Tx, instrument: Instrument, caller: Str) -> BookRow? {
+  row = match store.try_lock_book(edit tx, instrument) {
+    :held(locked) => locked
+    :busy => return none
+    :missing => fail error.not_found()
+  }
+
+  // The jobs go last, so that the queue's rows aren't locked while a large book is deleted.
+  store.remove_book(edit tx, row)
+  resync.cancel(edit tx, row)
+  events.book_removed(edit tx, row, caller)
+  row
 }

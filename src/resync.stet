@@ -32,6 +32,9 @@ pub fn start(edit tx: Tx, row: BookRow, obstacle: Obstacle) -> BookRow {
   BookRow { ..copy row, resyncing_since: Clock.now() }
 }
 
+// Ends the fetches of a book that's being removed. A try that has begun goes on.
+pub fn cancel(edit tx: Tx, row: BookRow) { Fetches {}.remove_for(edit tx, row.instrument) }
+
 pub fn run(server: Recovery) {
   options = jobs.Options {
     waits: jobs.doubling(1s, 30s),

@@ -64,6 +64,14 @@ pub fn save_book(edit tx: Tx, before: BookRow, after: BookRow) {
   tx.save(BookRow.rows(), before, after)
 }
 
+// Its orders, levels and buffer go with it.
+pub fn remove_book(edit tx: Tx, row: BookRow) {
+  tx.execute("delete from {OrderRow.rows()} where instrument = {row.instrument}")
+  tx.execute("delete from {LevelRow.rows()} where instrument = {row.instrument}")
+  tx.execute("delete from {BufferRow.rows()} where instrument = {row.instrument}")
+  tx.delete(BookRow.rows(), row)
+}
+
 // The longest wait comes first.
 pub fn resyncing_books(edit tx: Tx) -> List<BookRow> {
   tx.all<BookRow>("""
