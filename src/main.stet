@@ -70,10 +70,16 @@ claim before store.save_book(_, before, after) inside db.change, db.transaction 
   was_locked(before) and after.instrument == before.instrument
 }
 
+// A job's lock only counts if the job is still queued, since a removed book's jobs aren't.
 spec fn was_locked(row: BookRow) -> Bool {
-  (store.lock_book returned row)
+  (store.lock_book returned some(row) and store.has_job returned true)
     or (store.try_lock_book returned :held(row))
     or store.try_add_book returned some(row)
+}
+
+// That's asked under the lock, so no removal can come between the answer and what the job saves.
+claim before store.has_job(_, _) inside db.change, db.transaction {
+  store.lock_book returned some(_)
 }
 
 // A live book goes as far as its messages took it, and stays live only if none was left over.
@@ -150,7 +156,9 @@ claim before store.buffered_above(_, instrument) inside db.change, db.transactio
 }
 
 spec fn is_locked(instrument: Str) -> Bool {
-  (any store.lock_book returned row { row.instrument == instrument })
+  (any store.lock_book returned some(row) {
+    row.instrument == instrument and store.has_job returned true
+  })
     or (any store.try_lock_book returned :held(row) { row.instrument == instrument })
     or any store.try_add_book returned some(row) { row.instrument == instrument }
 }

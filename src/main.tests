@@ -24,15 +24,17 @@ shared type RecoveryServer {
   snapshots: Map<Text, Text> = Map(),
   fetched_at: List<Moment> = [],
   served: Int = 0,
+  delay_ms: Int = 0,  // How long it holds back each reply, once it has chosen it.
 }
 
 RecoveryServer is Peers {
   fn respond(edit self, request: PeerRequest) -> FakeResponse {
     @fetched_at.push(request.at)
     ["GET", "snapshots", instrument] = request.route else return FakeResponse { status: 404 }
-    body = @snapshots.get(instrument) else return FakeResponse { status: 503 }
+    delay_ms = @delay_ms
+    body = @snapshots.get(instrument) else return FakeResponse { status: 503, delay_ms }
     @served += 1
-    FakeResponse { body }
+    FakeResponse { body, delay_ms }
   }
 }
 
@@ -626,6 +628,60 @@ test "a book that's removed between two tries isn't fetched again, even after a 
     }
 
     expect Peers.fetched_at.size == 2
+  })
+}
+
+test "a removed book's fetch gives a later book neither its snapshot nor its failure" {
+  (first_fails, first_delay_ms) = (each(false, true), each(1_000, 8_000))
+  with_server(() => {
+    if not first_fails { offer(500, 77, "OLD") }
+    Peers.delay_ms = first_delay_ms
+    _ = send(numbered([3]), "OLD")
+    wait(100ms)
+    expect Peers.fetched_at.size == 1 and remove("OLD") == 204
+
+    offer_orders(1, [first_bid], "OLD")
+    Peers.delay_ms = 9_000
+    expect send([adding(2, first_ask)], "OLD") == "resyncing at 0"
+    wait(100ms)
+    expect Peers.fetched_at.size == 2
+
+    wait(8_500ms)
+    expect listed("sequence") == ["0"] and listed("failed_fetches") == ["0"]
+    expect await_depth("OLD") == "2: bids 5 at 100; asks 8 at 101"
+    wait(1m)
+    expect Peers.fetched_at.size == 2
+    expect not Checkpoint {}.log_lines().any(line => line.contains("snapshot fetch failed"))
+  })
+}
+
+test "a removed book's fetch doesn't bring it back or touch a live one, and isn't retried" {
+  (fetch_fails, has_later_book) = (each(false, true), each(false, true))
+  with_server(() => {
+    if not fetch_fails { offer(500, 77) }
+    Peers.delay_ms = 1_000
+    _ = send(numbered([3]))
+    wait(100ms)
+    expect remove() == 204
+    if has_later_book { _ = send([adding(1, first_bid)]) }
+    wait(1m)
+    expect Peers.fetched_at.size == 1 and listed("instrument").is_empty()
+    if has_later_book {
+      expect await_depth() == "1: bids 5 at 100; asks"
+    } else {
+      expect ask_for("best").status() == 404 and stored_levels().is_empty()
+    }
+  })
+}
+
+test "a later book's first fetch starts at once, while the replica has room for it" {
+  with_server(() => {
+    Peers.delay_ms = 9_000
+    for fetches in 1..=8 {
+      _ = send(numbered([2]))
+      wait(100ms)
+      expect Peers.fetched_at.size == fetches and remove() == 204
+    }
   })
 }
 

@@ -17,9 +17,13 @@ const max_replayed = 500_000
 const max_try_time = 10m
 const max_try_cpu = 1m
 
+const max_fetches = 8
+
 // Each job's owner and value are its instrument.
 data Fetches {}
 Fetches is jobs_sql.Queue<Text> { name = "snapshot_fetches" }
+
+type Fetch = jobs.Job<Text>
 
 // Queues a fetch for a live book that has met an obstacle, and returns the row to save with it.
 pub fn start(edit tx: Tx, row: BookRow, obstacle: Obstacle) -> BookRow {
@@ -32,14 +36,17 @@ pub fn start(edit tx: Tx, row: BookRow, obstacle: Obstacle) -> BookRow {
   BookRow { ..copy row, resyncing_since: Clock.now() }
 }
 
-// Ends the fetches of a book that's being removed. A try that has begun goes on.
+// Ends the fetches of a book that's being removed. A try that has begun goes on, but finds that it
+// has no book.
 pub fn cancel(edit tx: Tx, row: BookRow) { Fetches {}.remove_for(edit tx, row.instrument) }
 
 pub fn run(server: Recovery) {
   options = jobs.Options {
     waits: jobs.doubling(1s, 30s),
     give_up: :not_ever,
-    max_concurrent: 8,
+    max_concurrent: max_fetches,
+    // A book gets no less room for having the name of removed ones whose tries are still going.
+    max_concurrent_per_owner: max_fetches,
     // A try sets its own limits, so that it's still there to count the failure when it meets one.
     try_timeout: max_try_time + 1m,
     limits: tasks.Limits { cpu: :total(forever) },
@@ -47,47 +54,59 @@ pub fn run(server: Recovery) {
 
   // A try saves its own snapshot. A queue's `save` step gets only 30 seconds, which may be too few
   // to load a large book and clear the buffer of a long outage.
-  Fetches {}.run_calls(
-    :exact,
-    (_: Text, job: jobs.Job<Text>) => attempt(server, job.value),
-    options,
-  )
+  Fetches {}.run_calls(:exact, (_: Text, job: Fetch) => attempt(server, job), options)
 }
 
-// It only succeeds, and so ends the job, once it has found the book live or made it so.
-fn attempt(server: Recovery, instrument: Str) {
-  claim if succeeds { restore(instrument: instrument) returned none }
+// It only succeeds, and so ends the job, once it has found its book removed or live, or made it
+// live.
+fn attempt(server: Recovery, job: Fetch) {
+  claim if succeeds { restore(job: job) returned none }
 
-  reason = try_within_limits(server, instrument) else return
-  db.transaction(tx => count_failure(edit tx, instrument, reason))
+  // It only asks after its own job, and only locks that job's instrument.
+  claim before store.has_job(_, id) { id == job.idempotency_key }
+  claim before store.lock_book(_, instrument) { instrument == job.value }
+  claim store.try_lock_book never called and store.try_add_book never called
+
+  reason = try_within_limits(server, job) else return
+  db.transaction(tx => count_failure(edit tx, job, reason))
   fail error.unavailable("the book has no usable snapshot yet")
 }
 
 // Returns why it failed, even if it panicked or ran out of time or memory.
-fn try_within_limits(server: Recovery, instrument: Str) -> Text? {
+fn try_within_limits(server: Recovery, job: Fetch) -> Text? {
   limits = tasks.Limits { cpu: :total(max_try_cpu) }
   tasks.isolated(limits: limits, () => {
-    tasks.limit_waits(max_try_time, () => fetch_and_restore(server, instrument))
+    tasks.limit_waits(max_try_time, () => fetch_and_restore(server, job))
   }) catch tasks.StopReport(report) {
     "the try was stopped: {report}"
   }
 }
 
-// Returns why it failed, or none if the book is now live.
-fn fetch_and_restore(server: Recovery, instrument: Str) -> Text? {
-  match server.fetch(instrument) {
-    :snapshot(snapshot) => db.transaction(tx => restore(edit tx, instrument, snapshot)) catch e {
+// Returns why it failed, or none if the book is now live or has been removed.
+fn fetch_and_restore(server: Recovery, job: Fetch) -> Text? {
+  match server.fetch(job.value) {
+    :snapshot(snapshot) => db.transaction(tx => restore(edit tx, job, snapshot)) catch e {
       "the snapshot couldn't be saved: {e.operator_message()}"
     }
     :failed(reason) => reason
   }
 }
 
-// Returns why the snapshot can't be used, or none if the book is now live. The row is locked, so no
-// message can arrive between reading the buffer and going live.
-fn restore(edit tx: Tx, instrument: Str, snapshot: Image) -> Text? {
+// Returns none if the job's book has been removed, even if a later one has its name. A removal
+// takes a book's jobs while it holds the lock, so a job that's still there after that is this
+// book's.
+fn lock_own_book(edit tx: Tx, job: Fetch) -> BookRow? {
+  row = try store.lock_book(edit tx, job.value)
+  if store.has_job(edit tx, job.idempotency_key) { row } else { none }
+}
+
+// Returns why the snapshot can't be used, or none if the book is now live or has been removed. The
+// row is locked, so no message can arrive between reading the buffer and going live.
+fn restore(edit tx: Tx, job: Fetch, snapshot: Image) -> Text? {
   claim if succeeds and result is none {
-    (any store.lock_book(_, _) returned found { found.is_live() })
+    (store.lock_book returned none)
+      or (store.has_job returned false)
+      or (any store.lock_book(_, _) returned some(found) { found.is_live() })
       or any store.save_book(_, _, saved) returned _ { saved.is_live() }
   }
 
@@ -102,7 +121,7 @@ fn restore(edit tx: Tx, instrument: Str, snapshot: Image) -> Text? {
       and store.save_book never called
   }
 
-  row = store.lock_book(edit tx, instrument)
+  row = try lock_own_book(edit tx, job)
 
   // A job is run again if its replica dies between this commit and the job's end.
   if row.is_live() { return none }
@@ -133,11 +152,11 @@ fn explain(refusal: Refusal, snapshot: Image) -> Text {
   "the snapshot at {snapshot.sequence} {why}"
 }
 
-fn count_failure(edit tx: Tx, instrument: Str, reason: Str) {
-  row = store.lock_book(edit tx, instrument)
+fn count_failure(edit tx: Tx, job: Fetch, reason: Str) {
+  row = lock_own_book(edit tx, job) else return
   if row.is_live() { return }
 
   failed_fetches = row.failed_fetches + 1
   store.save_book(edit tx, row, BookRow { ..copy row, failed_fetches, last_failure: reason })
-  events.fetch_failed(edit tx, instrument, reason, failed_fetches)
+  events.fetch_failed(edit tx, row.instrument, reason, failed_fetches)
 }

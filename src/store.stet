@@ -2,7 +2,6 @@
 import json
 import sql { Row }
 import server/db { Tx }
-import server/row
 import server/tables
 import ./affected
 import ./book { Book, Level, Order, OrderId, Price, Quantity, Side }
@@ -56,8 +55,8 @@ pub fn try_add_book(edit tx: Tx, instrument: Str) -> BookRow? {
     """)
 }
 
-pub fn lock_book(edit tx: Tx, instrument: Str) -> BookRow {
-  row.required(tx.find_for_update<BookRow>(BookRow.rows(), instrument))
+pub fn lock_book(edit tx: Tx, instrument: Str) -> BookRow? {
+  tx.find_for_update<BookRow>(BookRow.rows(), instrument)
 }
 
 pub fn save_book(edit tx: Tx, before: BookRow, after: BookRow) {
@@ -78,6 +77,11 @@ pub fn resyncing_books(edit tx: Tx) -> List<BookRow> {
     select * from {BookRow.rows()} where resyncing_since is not null
     order by resyncing_since, instrument
     """)
+}
+
+// Whether the job is still in its queue, waiting or running.
+pub fn has_job(edit tx: Tx, id: Str) -> Bool {
+  tx.one<Text>("select id from st_jobs where id = {id}") is not none
 }
 
 // ## Orders and levels
