@@ -8,6 +8,7 @@ import system
 import server/config
 import server/db { Db }
 import server/http
+import server/jobs_sql
 import server/slots { SlotTable, Slots }
 import ./access
 import ./affected
@@ -167,6 +168,19 @@ spec fn is_locked(instrument: Str) -> Bool {
 claim before store.save_levels(_, instrument, loaded) inside db.change, db.transaction {
   (store.load_affected_levels(_, instrument) returned loaded)
     or store.load_all_levels(_, instrument) returned loaded
+}
+
+// A book is only removed under its lock, and by the route for that.
+claim before store.remove_book(_, row) inside db.change, db.transaction { was_locked(row) }
+claim never uses store.remove_book except [operators.try_remove]
+claim never uses operators.try_remove except [operators.remove]
+
+// Nothing else drops a fetch, and a removal drops only its own book's.
+claim never uses jobs_sql.Queue.remove_for except [resync.cancel]
+claim before jobs_sql.Queue.cancel { false }
+
+claim before resync.cancel(_, row) inside db.change, db.transaction {
+  store.remove_book(_, row) returned _
 }
 
 // Levels are only shown of a book that's live in the same snapshot of the database.

@@ -47,6 +47,10 @@ fn describe(row: BookRow, now: Moment) -> Resync {
 
 // The instrument is then like one that was never seen.
 fn remove(operator: Operator, instrument: Instrument) {
+  claim if succeeds {
+    try_remove(_, instrument, operator.caller.id) returned some(_)
+  }
+
   _ = waiting.when_free(instrument, () => {
     db.transaction(tx => try_remove(edit tx, instrument, operator.caller.id))
   })
@@ -54,6 +58,16 @@ fn remove(operator: Operator, instrument: Instrument) {
 
 // Returns the book as it was. Returns none, and changes nothing, if someone else has it locked.
 pub fn try_remove(edit tx: Tx, instrument: Instrument, caller: Str) -> BookRow? {
+  // A book never goes without its fetches, or unlogged.
+  claim if succeeds and result is some(removed) {
+    store.try_lock_book(_, instrument) returned :held(removed)
+      and store.remove_book(_, removed) returned _
+      and resync.cancel(_, removed) returned _
+      and events.book_removed(_, removed, caller) returned _
+  }
+
+  claim if succeeds and result is none { store.remove_book never called }
+
   row = match store.try_lock_book(edit tx, instrument) {
     :held(locked) => locked
     :busy => return none

@@ -38,7 +38,12 @@ pub fn start(edit tx: Tx, row: BookRow, obstacle: Obstacle) -> BookRow {
 
 // Ends the fetches of a book that's being removed. A try that has begun goes on, but finds that it
 // has no book.
-pub fn cancel(edit tx: Tx, row: BookRow) { Fetches {}.remove_for(edit tx, row.instrument) }
+pub fn cancel(edit tx: Tx, row: BookRow) {
+  claim jobs_sql.Queue.remove_for<Fetches, Text>(owner: row.instrument) returned _
+  claim before jobs_sql.Queue.remove_for<Fetches, Text>(_, _, owner) { owner == row.instrument }
+
+  Fetches {}.remove_for(edit tx, row.instrument)
+}
 
 pub fn run(server: Recovery) {
   options = jobs.Options {
