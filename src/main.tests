@@ -685,6 +685,38 @@ test "a later book's first fetch starts at once, while the replica has room for 
   })
 }
 
+// A line for each row of every table, and one that counts the queued fetches, if there are any.
+fn everything_stored() -> List<Text> {
+  stored("""
+    select 'book', sequence from book
+    union all select 'buffered', sequence from buffered_message
+    union all select 'level', quantity from price_level
+    union all select 'order', quantity from resting_order
+    union all select 'fetch', count(*) from st_jobs group by owner
+    order by 1, 2
+    """)
+}
+
+test "of several removals at once, one finds the book" {
+  with_server(() => {
+    _ = send([add(1, 1, 5), add(3, 3, 1)])
+    expect simulate(only: [], () => tasks.map_index(3, _ => remove())).sorted() == [204, 404, 404]
+    expect everything_stored().is_empty()
+  })
+}
+
+test "whatever fails, a removal takes all of its book or none of it" {
+  set_time_limit(5m)
+  with_server(() => {
+    _ = send([add(1, 1, 5), add(3, 3, 1)])
+    _ = await_failures(1)
+    reply = simulate(() => client("operator").delete("/books/ACME"))
+    if everything_stored().is_empty() { return }
+    expect reply.end is not :status(204)
+    expect everything_stored() == ["book 1", "buffered 3", "fetch 1", "level 5", "order 5"]
+  })
+}
+
 // ## Every overlap
 // The simulator tries few orders of a run that uses Postgres. So in these, each trip to the
 // database takes the same time, and one call starts half a trip later in each turn. That moves it
@@ -798,6 +830,118 @@ test "wherever a message lands in the end of a resync, it's applied once" {
 
     expect receipts.first() == "resyncing at 0" and receipts.last() == "live at 3"
     expect_each_turn_live(3, 1_101)
+  })
+}
+
+fn remove_by_another_replica(instrument: Instrument) {
+  with db.Pool = db.new_pool(), db.Db = test_db.of_scene() {
+    while db.read_committed(tx => operators.try_remove(edit tx, instrument, "other")) is none {
+      wait(trip)
+    }
+  }
+}
+
+test "a batch that races a removal lands wholly before it or wholly after" {
+  set_time_limit(2m)
+  (is_one_replica, is_empty) = (each(true, false), each(false, true))
+
+  // The old book would drop the first of these, apply the second and buffer the third.
+  batch: List<Message> = if is_empty {
+    []
+  } else {
+    [add(1, 2, 20), add(2, 3, 300), add(4, 4, 4_000)]
+  }
+
+  with_server(() => {
+    var came_after = List<Bool>()
+    for turn in 0..turns {
+      name = "T{turn}"
+      _ = send([add(1, 1, 1)], name)
+      (_, reply) = overlap(
+        turn,
+        () => if is_one_replica {
+          expect remove(name) == 204
+        } else {
+          remove_by_another_replica(name)
+        },
+        () => post(batch, name),
+      )
+
+      left = everything_stored()
+      if is_empty {
+        expect left.is_empty() and (reply.status() == 404 or reply.int_at("sequence") == 1)
+        came_after.push(reply.status() == 404)
+        continue
+      }
+
+      expect reply.text_at("status") == "resyncing" and reply.int_at("sequence") == 2
+      came_after.push(not left.is_empty())
+      if left.is_empty() { continue }
+      expect left == ["book 2", "buffered 4", "fetch 1", "level 320", "order 20", "order 300"]
+      expect remove(name) == 204
+    }
+
+    expect came_after.first() == false and came_after.last() == true
+  })
+}
+
+test "a trader whose read races a removal gets the whole old book, a 404 or the new book" {
+  with_server(() => {
+    var seen = Set<Text>()
+    for turn in 0..turns {
+      name = "T{turn}"
+      _ = send([adding(1, first_bid), adding(2, first_ask)], name)
+      (_, reply) = overlap(
+        turn,
+        () => {
+          expect remove(name) == 204
+          send([add(1, 1, 4, :ask, 90)], name)
+        },
+        () => {
+          wait(trip * turns / 8)  // The fixed side is two calls, so the read has further to go.
+          ask_for("depth", name)
+        },
+      )
+
+      seen.add(if reply.status() == 404 { "unknown" } else { describe(reply) })
+    }
+
+    expect seen.keys() == ["2: bids 5 at 100; asks 8 at 101", "unknown", "1: bids; asks 4 at 90"]
+  })
+}
+
+test "wherever a removal lands in the end of a resync, the next book gets nothing of it" {
+  set_time_limit(2m)
+  fetch_fails = each(false, true)
+  with_server(() => {
+    for turn in 0..turns {
+      name = "T{turn}"
+      if not fetch_fails { offer(500, 77, name) }
+      Peers.delay_ms = (trip * turns / 4).ms()
+      _ = send(numbered([3]), name)
+      expect becomes_true(1s, () => Peers.fetched_at.size == 2 * turn + 1)
+
+      // The fixed call is the first job's, once its reply arrives. The next book's comes later.
+      offer(1, 1, name)
+      Peers.delay_ms = 1_000
+      _ = overlap(
+        turn,
+        () => wait(trip * turns / 4),
+        () => {
+          expect remove(name) == 204
+          send(numbered([2]), name)
+        },
+      )
+
+      wait(500ms)
+      expect listed("sequence") == ["0"] and listed("failed_fetches") == ["0"]
+      expect await_depth(name) == "2: bids 101 at 10; asks"
+    }
+
+    // Some of the first jobs ended before their removal, and some didn't.
+    ending = if fetch_fails { "snapshot fetch failed" } else { "snapshot_sequence=500" }
+    expect 0 < Checkpoint {}.log_lines().count(line => line.contains(ending)) < turns
+    expect_each_turn_live(2, 101)
   })
 }
 
