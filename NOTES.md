@@ -33,6 +33,7 @@ None.
 - The first fetch starts at once. The waits after failures double from 1 second to 30, and never end. A replica makes up to eight fetches at once.
 - Failures are counted for each resync, from 0. A try also fails if it runs out of memory, or takes over ten minutes or a minute of CPU time. One that a crash cuts short isn't counted, and is made again about 20 seconds later. Nor is one counted while the database is down.
 - A removal takes a book, live or resyncing, with its orders, levels, buffer and failures. A batch that races it lands wholly before or wholly after it, and a trader sees the whole old book, a 404 or the new book.
+- A replica deletes up to four books at once, so that removals can't use up its connections. A fifth waits, within its 30 seconds. One that's waiting for a busy book isn't counted.
 - A removed book's fetches aren't retried. One that's under way gives a later book neither its snapshot nor a failure, and that book's own first fetch doesn't wait for it.
 - Nothing else writes to the tables. A level's total that's changed by hand would be shown to traders, and a resync might not mend it.
 - Operators may also do what traders may, and the feed what operators may.

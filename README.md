@@ -12,7 +12,7 @@ Postgres 14 or later has to be installed.
     export RECOVERY_URL=http://127.0.0.1:9000
     kit/bin/with-database tmp/main
 
-That serves http://127.0.0.1:8080 on a development database. For your own database, set `DATABASE_URL` and run the program by itself. `HOST` and `PORT` say where it listens, and `HOSTS` lists the names that it answers to. Fetches use up to eight of a replica's 16 database connections, so don't set `SQL_POOL` lower. Each list of tokens is comma-separated `name:token` pairs.
+That serves http://127.0.0.1:8080 on a development database. For your own database, set `DATABASE_URL` and run the program by itself. `HOST` and `PORT` say where it listens, and `HOSTS` lists the names that it answers to. Fetches use up to eight of a replica's 16 database connections, and removals four, so don't set `SQL_POOL` lower. Each list of tokens is comma-separated `name:token` pairs.
 
     curl 127.0.0.1:8080/books/ACME/messages -H "Authorization: Bearer [REDACTED]" --json '{"messages": [
       {"sequence": 1, "type": "add", "order_id": 1, "side": "bid", "price": 100, "quantity": 5},

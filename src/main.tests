@@ -1067,6 +1067,83 @@ test "a batch whose book stays locked is refused after 30 seconds, and can be se
   })
 }
 
+test "a removal whose book stays locked is refused after 30 seconds, and can be sent again" {
+  set_time_limit(2m)
+
+  // It can't have the book, or else it's stopped partway.
+  locking: sql.Statement<Text> = match each(0..2) {
+    0 => "select instrument from book for update"
+    else => "select instrument from price_level for update"
+  }
+
+  with_server(() => {
+    _ = send([add(1, 1, 1)])
+    while_locked(locking, 33s, 100ms, () => {
+      began = Clock.now()
+      expect tasks.map_index(2, _ => remove()) == [503, 503]
+      expect 30s <= Clock.now() - began < 31s
+    })
+
+    expect everything_stored() == ["book 1", "level 1", "order 1"]
+    expect remove() == 204
+  })
+}
+
+test "a removal keeps its place among the batches that wait for a book" {
+  with_server(() => {
+    _ = send([add(1, 1, 1)])
+    while_locked("select instrument from book for update", 2s, () => {
+      _ = tasks.map_index(3, at => {
+        wait(100ms * at)
+        match at {
+          0 => expect send(numbered([2])) == "live at 2"
+          1 => expect remove() == 204
+          else => expect send([add(1, 2, 7)]) == "live at 1"
+        }
+      })
+    })
+
+    expect_live(1, 7)
+  })
+}
+
+test "however many removals wait or take long, other books are served" {
+  set_time_limit(2m)
+  (books, removals) = each((1, 40), (3, 2), (20, 1))
+
+  // Another replica has the books locked, or their orders are slow to delete.
+  are_books_locked = each(true, false)
+  locking: sql.Statement<Text> = if are_books_locked {
+    "select instrument from book where instrument <> 'LIVE' for update"
+  } else {
+    "select instrument from resting_order where order_id = 9 for update"
+  }
+
+  with_server(() => {
+    _ = send([add(1, 1, 1)], "LIVE")
+    for number in 0..books { _ = send([add(1, 9, 1)], "BIG{number}") }
+    while_locked(locking, 5s, () => {
+      (statuses, _) = tasks.all(
+        () => tasks.map_index(books * removals, at => remove("BIG{at % books}")),
+        () => {
+          wait(2s)
+          expect_others_served()
+
+          // Another removal only waits if four books are being deleted.
+          began = Clock.now()
+          expect remove("LIVE") == 204
+          expect (Clock.now() - began < 1s) == (are_books_locked or books < 4)
+        },
+      )
+
+      expect statuses.count(status => status == 204) == books
+      expect statuses.all(status => status == 204 or status == 404)
+    })
+
+    expect everything_stored().is_empty()
+  })
+}
+
 // ## Tries that don't finish
 // test/short_of_memory.py has one that runs out of memory, since a scene has no such limit.
 

@@ -3,6 +3,7 @@ import error
 import json { Json }
 import server/db { Tx }
 import server/http
+import server/slots
 import server/verbs { Verbs }
 import ./access { Operator }
 import ./events
@@ -45,6 +46,10 @@ fn describe(row: BookRow, now: Moment) -> Resync {
   }
 }
 
+// A large book takes a second or more to delete, with a connection held. Of the 14 that a replica
+// has for transactions, fetches may hold eight, so this leaves some for everyone else.
+const max_removals = 4
+
 // The instrument is then like one that was never seen.
 fn remove(operator: Operator, instrument: Instrument) {
   claim if succeeds {
@@ -52,7 +57,9 @@ fn remove(operator: Operator, instrument: Instrument) {
   }
 
   _ = waiting.when_free(instrument, () => {
-    db.transaction(tx => try_remove(edit tx, instrument, operator.caller.id))
+    slots.run_when_free("removals", () => max_removals, time_limit, () => {
+      db.transaction(tx => try_remove(edit tx, instrument, operator.caller.id))
+    }) else fail error.unavailable("other removals took too long")
   })
 }
 
