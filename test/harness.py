@@ -68,15 +68,16 @@ class Replica:
         self.process.kill()
         self.process.wait()
 
-    def call(self, role, path, body=None):
+    def call(self, role, path, body=None, method=None):
         request = urllib.request.Request(
             f"http://127.0.0.1:{self.port}{path}",
             data=None if body is None else json.dumps(body).encode(),
+            method=method,
             headers={"authorization": f"Bearer {TOKEN}{role}", "content-type": "application/json"},
         )
         try:
             with urllib.request.urlopen(request, timeout=60) as reply:
-                return reply.status, json.load(reply)
+                return reply.status, None if reply.status == 204 else json.load(reply)
         except urllib.error.HTTPError as refusal:
             return refusal.code, json.load(refusal)
 
@@ -87,6 +88,9 @@ class Replica:
 
     def depth(self, instrument, levels=10):
         return self.call("trader", f"/books/{instrument}/depth?levels={levels}")
+
+    def remove(self, instrument):
+        return self.call("operator", f"/books/{instrument}", method="DELETE")[0]
 
     def resyncs(self):
         return self.call("operator", "/resyncs")[1]["books"]

@@ -1,5 +1,5 @@
 #!/usr/bin/env python3
-"""Runs the largest snapshot, batch and depth through the built program."""
+"""Runs the largest snapshot, batch, depth and removal through the built program."""
 import time
 
 from harness import Replica, recovery_server, wait_for
@@ -42,3 +42,10 @@ with recovery_server(snapshots.get) as url, Replica(0, url) as replica:
     await_live(replica, "every order moved to one level")
     assert replica.send("BIG", batch(3_003)) == {"status": "live", "sequence": 4_002}
     assert replica.depth("BIG")[1]["bids"] == [{"price": -1, "quantity": ORDERS + 2_000}]
+
+    began = time.monotonic()
+    assert replica.remove("BIG") == 204
+    print(f"the removal: {time.monotonic() - began:.1f} s")
+    add = {"type": "add", "sequence": 1, "order_id": 0, "side": "bid", "price": -1, "quantity": 3}
+    assert replica.send("BIG", [add]) == {"status": "live", "sequence": 1}
+    assert replica.depth("BIG")[1]["bids"] == [{"price": -1, "quantity": 3}]
