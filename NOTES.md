@@ -1,7 +1,8 @@
 # Notes
 
 ## Open questions
-None.
+- **Should a removal that has its book get more than 30 seconds?** Assumed not, so the 30 seconds cover the deleting as well as the wait. A book of 500,000 orders and 5 million buffered messages took about 4 seconds. The buffer has no limit, so a book that's left resyncing for some 35 million messages would get 503 every time. The alternative is to limit only the wait.
+- **Should the books that empty batches made earlier be removed?** Assumed not, since an empty batch for a book that exists still gets its receipt. They stay live and empty at sequence 0, until their first message or a removal.
 
 ## Rules that must always hold
 1. After a resync, every buffered message above the snapshot's sequence has been applied exactly once, and none at or below it.

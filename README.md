@@ -59,7 +59,7 @@ Put the feed or the recovery server right, and then remove the book:
 
     curl -X DELETE 127.0.0.1:8080/books/ACME -H "Authorization: Bearer [REDACTED]"
 
-Traders get 404 until the instrument's next message, which begins a new book from sequence 0. Unless that's message 1, the new book resyncs from a snapshot. A feed that starts its numbers again should remove each book first, and wait for the reply. A removal takes whichever book has the name, so one that's sent again can take the new book.
+Traders get 404 until the instrument's next message, which begins a new book from sequence 0. Unless that's message 1, the new book resyncs from a snapshot. A feed that starts its numbers again should remove each book first, and wait for the reply. A removal takes whichever book has the name, so one that's sent again can take the new book. Don't remove a book while a replica from before this route is running, since its fetches don't check for removals.
 
 ## What's proved, and what's tested
 **Proved of a book in memory,** for every input:
@@ -74,20 +74,21 @@ Traders get 404 until the instrument's next message, which begins a new book fro
 - A live book is saved at the sequence that its messages reached, along with the levels that they gave. If its run stopped, it's saved as resyncing, and a fetch is queued.
 - A new book is saved as live only once it has applied a message.
 - A resyncing book is saved as live only after a replay has succeeded, its levels have been saved and its buffer has been cleared. Until then its sequence stands still.
-- No message above a live book's sequence is given to its buffer, and a buffer is cleared only after a replay of it has succeeded.
+- No message above a live book's sequence is given to its buffer, and short of a removal, a buffer is cleared only after a replay of it has succeeded.
 - The feed gets a receipt only after its batch has been given to the buffer, and the receipt tells of the row that was saved.
-- A fetch's try succeeds only if it found the book live or made it so.
+- A fetch's try succeeds only if it found its book removed or live, or made it live. It saves a snapshot or a failure only if, with the book locked, it found its own job still queued.
+- Only the removal route removes a book or drops a fetch. It removes a book only under its lock, and drops only that instrument's fetches. It answers 204 only once it has done both, and has written the line for the log.
 - Traders' levels are only read in a snapshot of the database in which their book is live.
 
 These know which of store.stet's functions were called, and with what. They stop at its SQL, and trust the libraries' transactions, locks and job queue. That the book which is locked or fetched is the one that was meant is only tested.
 
 **Only tested:**
-- The SQL: that each statement reads or writes the right rows of the right instrument, that the buffer takes just the messages above the book and keeps the first copy of each, and that traders get the best levels first. Three books that share ids and prices are compared with a model, table by table, through a feed that loses, repeats, reorders and garbles messages.
+- The SQL: that each statement reads or writes the right rows of the right instrument, that the buffer takes just the messages above the book and keeps the first copy of each, and that traders get the best levels first. Three books that share ids and prices are compared with a model, table by table, through a feed that loses, repeats, reorders and garbles messages, and through removals. So it's only tested that a removal leaves nothing for a later book, and changes no other.
 - Reading the feed's and the recovery server's formats, and turning each message into a change. Fetching, backoff, never giving up, counting failures, the operators' list, the log and who may call each route.
-- That a book which is locked for long holds up no other, and that its waiting batches keep their order.
-- Races. A read and a batch are each stepped past every statement of another batch, and a message past those that end a resync. The simulator also tries a dozen or so orders of the last two.
-- That crashes and lost replies neither lose an acknowledged message nor apply it twice, by simulating about a third of the possible single faults, and by killing one of two real replicas in test/replicas.py.
-- The largest inputs, in test/largest.py and slow/longest_replay.py. A first snapshot of 500,000 orders loads in 5 to 12 seconds, and that instrument's feed waits meanwhile. Eight at once, each with the longest replay, take about 3 GB of memory. test/short_of_memory.py runs a replica that has too little.
+- That a book which is locked for long, or is slow to delete, holds up no other, and that its waiting batches and removals keep their order. The exception is a removal that comes while four books are being deleted, which waits its turn.
+- Races. A read and a batch are each stepped past every statement of another batch, and a message past those that end a resync. The simulator also tries a dozen or so orders of the last two. A batch and a read are stepped past a removal, and a removal past the end of a fetch. test/removal.py removes a book that another real replica is fetching for.
+- That crashes and lost replies neither lose an acknowledged message, apply it twice nor remove part of a book, by simulating about a third of the possible single faults, and by killing one of two real replicas in test/replicas.py.
+- The largest inputs, in test/largest.py and slow/longest_replay.py. A first snapshot of 500,000 orders loads in 5 to 12 seconds, and that instrument's feed waits meanwhile. Removing it takes about a second. Eight at once, each with the longest replay, take about 3 GB of memory. test/short_of_memory.py runs a replica that has too little.
 
 **Checked as it runs:** Postgres checks, at each write, that a book's sequence never falls and that quantities are positive. Nothing checks the stored levels against the stored orders, so another program that wrote to those tables could put them wrong unnoticed.
 
