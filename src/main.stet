@@ -178,6 +178,7 @@ claim never uses operators.try_remove except [operators.remove]
 // Nothing else drops a fetch, and a removal drops only its own book's.
 claim never uses jobs_sql.Queue.remove_for except [resync.cancel]
 claim before jobs_sql.Queue.cancel { false }
+claim before jobs_sql.any_cancel { false }
 
 claim before resync.cancel(_, row) inside db.change, db.transaction {
   store.remove_book(_, row) returned _
