@@ -88,7 +88,7 @@ These know which of store.stet's functions were called, and with what. They stop
 - That a book which is locked for long, or is slow to delete, holds up no other, and that its waiting batches and removals keep their order. The exception is a removal that comes while four books are being deleted, which waits its turn.
 - Races. A read and a batch are each stepped past every statement of another batch, and a message past those that end a resync. The simulator also tries a dozen or so orders of the last two. A batch and a read are stepped past a removal, and a removal past the end of a fetch. test/removal.py removes a book that another real replica is fetching for.
 - That crashes and lost replies neither lose an acknowledged message, apply it twice nor remove part of a book, by simulating about a third of the possible single faults, and by killing one of two real replicas in test/replicas.py.
-- The largest inputs, in test/largest.py and slow/longest_replay.py. A first snapshot of 500,000 orders loads in 5 to 12 seconds, and that instrument's feed waits meanwhile. Removing it takes about a second. Eight at once, each with the longest replay, take about 3 GB of memory. test/short_of_memory.py runs a replica that has too little.
+- The largest inputs, in test/largest.py and slow/longest_replay.py. A first snapshot of 500,000 orders loads in 5 to 12 seconds, and that instrument's feed waits meanwhile. Removing it takes under a second. Eight at once, each with the longest replay, take about 3 GB of memory. test/short_of_memory.py runs a replica that has too little.
 
 **Checked as it runs:** Postgres checks, at each write, that a book's sequence never falls and that quantities are positive. Nothing checks the stored levels against the stored orders, so another program that wrote to those tables could put them wrong unnoticed.
 
