@@ -1,40 +1,47 @@
 # Notes
 
 ## Open questions
-- **Should a removal that has its book get more than 30 seconds?** Assumed not, so the 30 seconds cover the deleting as well as the wait. A book of 500,000 orders and 5 million buffered messages took about 4 seconds. The buffer has no limit, so a book that's left resyncing for some 35 million messages would get 503 every time. The alternative is to limit only the wait.
-- **Should the books that empty batches made earlier be removed?** Assumed not, since an empty batch for a book that exists still gets its receipt. They stay live and empty at sequence 0, until their first message or a removal.
+- **Should new sessions share the limit of four removals at once?** Assumed so, since each deletes a book, and the limit is what leaves connections for the other books. So a new session or a removal can wait behind other books' new sessions, and gets 503 if its turn doesn't come in 30 seconds.
 
 ## Rules that must always hold
 1. After a resync, every buffered message above the snapshot's sequence has been applied exactly once, and none at or below it.
 2. A book that's reported as live has applied a contiguous run of sequences, with no gap.
 3. Each price level's quantity equals the sum of the resting orders at that price.
 4. A modify that would make a quantity negative, or a delete of an unknown order, sends the book to resync. It's never silently ignored.
-5. Until it's removed, a resyncing book is never forgotten: its fetch is retried with backoff until it works, even if a replica restarts.
-6. Until its book is removed, a message that the service has acknowledged is never lost, one that's sent again is never applied twice, and the book's sequence never falls.
-7. Nothing of a removed book, whether an order, a level, a buffered message or a snapshot fetched for it, ever reaches a later book of that name.
-8. Removing a book changes no other book.
+5. Until it's removed or a later session replaces it, a resyncing book is never forgotten: its fetch is retried with backoff until it works, even if a replica restarts.
+6. Until its book is removed or replaced, a message that the service has acknowledged is never lost, one that's sent again is never applied twice, and the book's sequence never falls.
+7. Nothing of a removed or replaced book, whether an order, a level, a buffered message or a snapshot fetched for it, ever reaches a later book of that name.
+8. Removing or replacing a book changes no other book.
+9. Nothing of one session, whether an order, a buffered message, a heartbeat or a snapshot, ever reaches a book of another.
+10. Traders never get levels from a book that's stale, or behind a `last_sequence` that it was given.
 
 ## Other rules
-- Each instrument is sequenced by itself, from 1. The service never guesses that a sequence is wrong, or that the numbers have started again.
-- An instrument's first message, or its first since a removal, begins a book from sequence 0. So a feed that's joined midway begins with a resync.
-- An empty batch gets its book's receipt. If there's no book, it gets 404 and makes none.
+- Each instrument is sequenced by itself, from 1 in each session. The service never guesses that a sequence or a session is wrong, or that the numbers have started again.
+- An instrument's first message or heartbeat, or its first since a removal or of a later session, begins a book from sequence 0. So a feed that's joined midway begins with a resync.
+- An empty batch with no `last_sequence` gets its book's receipt. If there's no book, or it's of a later session than the book, it gets 404 and changes nothing. Books that such batches once made stay until they're removed or replaced.
+- A batch of an earlier session than its book's gets 409, even if it's empty. A removal forgets the session, so any session may begin the next book.
+- A later session replaces its book in one step, so a trader sees the whole old book or the new one. The log gets `session started`, and not `book removed`. An instrument's first book gets neither.
 - A modify carries a signed change, and can't move the price. An order that's modified to zero is gone, so a later delete of it causes a resync.
 - A resyncing book gives traders 409, and never its last good levels.
 - An instrument's name has 1 to 64 letters, digits, dots, hyphens and underscores, and doesn't begin with a dot. Case matters.
 - Prices are whole ticks, and may be zero or negative. Prices, quantities, a level's total and sequences go up to 10^15. Order ids are integers from 0, and one may be used again once its order has gone.
-- A batch may be in any order. If any message in it is malformed, the whole batch gets 400.
-- A batch or a removal waits while its book is busy, as when a snapshot is being saved, and gets 503 after 30 seconds. Other books don't wait with it.
+- A batch may be in any order. If any message in it is malformed or above its `last_sequence`, the whole batch gets 400. So does a `session` or a `last_sequence` that's null.
+- A batch or a removal waits while its book is busy, as when a snapshot is being saved, and gets 503 after 30 seconds, which cover any deleting too. Other books don't wait with it.
 - A replica takes a book's batches in the order in which they reach it, but replicas keep no order between them. A batch that overtakes another is a gap, so the feed should wait for each receipt before it sends that book's next batch.
 - A message whose sequence has been applied or buffered is dropped as a repeat, even if its content differs. Within a batch, the first copy counts.
 - A modify of an unknown order, an add of an id that's resting, and a change that takes a level past 10^15 also send the book to resync.
-- A gap only shows when a later message comes. Only a snapshot ends a resync, even if the missing message turns up.
+- A gap only shows when a later message or a higher `last_sequence` comes. Only a snapshot ends a resync, even if the missing message turns up.
 - Bids and asks may cross. The service mirrors the feed, and matches nothing.
-- A snapshot is used whole or not at all. It's a failed fetch if it's older than the book, if the messages above it have a gap or one that doesn't fit, or if there are over 500,000 of them. So is one that's over 32 MiB, takes over 10 seconds to arrive, is malformed or can't be saved.
-- The buffer has no limit, and is kept until its resync ends or its book is removed.
+- A snapshot is used whole or not at all. It's a failed fetch if it's of another session or older than the book, if the messages above it have a gap or one that doesn't fit, if there are over 500,000 of them, or if with them it falls short of the highest `last_sequence` that the book was given. So is one that's over 32 MiB, takes over 10 seconds to arrive, is malformed or can't be saved.
+- The buffer has no limit, and is kept until its resync ends or its book is removed or replaced.
 - The first fetch starts at once. The waits after failures double from 1 second to 30, and never end. A replica makes up to eight fetches at once.
 - Failures are counted for each resync, from 0. A try also fails if it runs out of memory, or takes over ten minutes or a minute of CPU time. One that a crash cuts short isn't counted, and is made again about 20 seconds later. Nor is one counted while the database is down.
 - A removal takes a book, live or resyncing, with its orders, levels, buffer and failures. A batch that races it lands wholly before or wholly after it, and a trader sees the whole old book, a 404 or the new book.
-- A replica deletes up to four books at once, so that removals can't use up its connections. A fifth waits, within its 30 seconds. One that's waiting for a busy book isn't counted.
-- A removed book's fetches aren't retried. One that's under way gives a later book neither its snapshot nor a failure, and that book's own first fetch doesn't wait for it.
+- A replica deletes up to four books at once, so that removals and new sessions can't use up its connections. A fifth waits, within its 30 seconds. One that's waiting for a busy book isn't counted.
+- A removed or replaced book's fetches aren't retried. One that's under way gives a later book neither its snapshot nor a failure, and that book's own first fetch doesn't wait for it.
+- A book is heard from when a batch has a message newly applied or buffered, or a `last_sequence` at or above the book's sequence. Nothing else counts, not even a snapshot. Its age runs from when that batch was saved, by the database's clock.
+- A live book is stale once its `age_ms` is over the limit, and not at it. Each replica goes by its own `STALE_AFTER_SECONDS`, and won't start if that's set but empty.
+- Stale books of the same `age_ms` are listed by the bytes of their names, so Z comes before a.
+- Books from before sessions are in session 0, and count as heard from at the upgrade.
 - Nothing else writes to the tables. A level's total that's changed by hand would be shown to traders, and a resync might not mend it.
 - Operators may also do what traders may, and the feed what operators may.
