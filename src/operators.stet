@@ -3,7 +3,6 @@ import error
 import json { Json }
 import server/db { Tx }
 import server/http
-import server/slots
 import server/verbs { Verbs }
 import ./access { Operator }
 import ./events
@@ -46,10 +45,6 @@ fn describe(row: BookRow, now: Moment) -> Resync {
   }
 }
 
-// A large book takes a second or more to delete, with a connection held. Of the 14 that a replica
-// has for transactions, fetches may hold eight, so this leaves some for everyone else.
-const max_removals = 4
-
 // The instrument is then like one that was never seen.
 fn remove(operator: Operator, instrument: Instrument) {
   claim if succeeds {
@@ -57,9 +52,9 @@ fn remove(operator: Operator, instrument: Instrument) {
   }
 
   _ = waiting.when_free(instrument, () => {
-    slots.run_when_free("removals", () => max_removals, time_limit, () => {
+    waiting.for_room_to_remove(() => {
       db.transaction(tx => try_remove(edit tx, instrument, operator.caller.id))
-    }) else fail error.unavailable("other removals took too long")
+    })
   })
 }
 
