@@ -60,5 +60,8 @@ pub Migrations is db.Schema {
     ),
     db_rules.on_update("sequence_never_falls", "book", "new.sequence >= old.sequence"),
     jobs_sql.create_calls_table,
+    // An older build would give a book another session's messages and snapshots.
+    db.step("add_session", "alter table book add column session bigint not null default 0")
+      .block_rollback(),
   ]
 }

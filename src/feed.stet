@@ -10,7 +10,7 @@ import ./resync
 import ./sequencing { Image, Sequence }
 import ./store { BookRow }
 import ./waiting { time_limit }
-import ./wire { Instrument, Message }
+import ./wire { Instrument, Message, Session }
 
 pub fn add_routes(edit router: http.Router<Text>) {
   // A batch loads every order at the levels that it affects, which may be a whole book.
@@ -23,7 +23,7 @@ pub type Batched = List<Message> where it.size <= 1_000
 pub data Batch is Json { messages: Batched }
 
 pub type Status = live | resyncing
-pub data Receipt is Json { status: Status, sequence: Sequence }
+pub data Receipt is Json { status: Status, session: Session, sequence: Sequence }
 
 // By the time of the reply, each message has been applied or buffered, or was a repeat.
 fn receive(_: Feed, instrument: Instrument, batch: Batch) -> Receipt {
@@ -37,7 +37,9 @@ pub fn take_in(edit tx: Tx, instrument: Instrument, batch: Batch) -> Receipt? {
   // The receipt tells of the row that was saved.
   claim if succeeds and result is some(receipt) {
     any store.save_book(_, _, saved) returned _ {
-      receipt.sequence == saved.sequence and (receipt.status is :live) == saved.is_live()
+      receipt.session == saved.session
+        and receipt.sequence == saved.sequence
+        and (receipt.status is :live) == saved.is_live()
     }
   }
 
@@ -68,7 +70,8 @@ pub fn take_in(edit tx: Tx, instrument: Instrument, batch: Batch) -> Receipt? {
   prove if store.try_add_book called { not batch.messages.is_empty() }
   store.save_book(edit tx, before, after)
   store.buffer(edit tx, after.instrument, batch.messages, after.sequence)
-  Receipt { status: if after.is_live() { :live } else { :resyncing }, sequence: after.sequence }
+  status: Status = if after.is_live() { :live } else { :resyncing }
+  Receipt { status, session: after.session, sequence: after.sequence }
 }
 
 // Applies what it can to a live book, and returns the book's new row.

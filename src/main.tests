@@ -219,7 +219,7 @@ test "traders get the best levels first" {
   with_server(() => {
     _ = send([add(1, 1, 5, :bid, 9), add(2, 2, 7, :bid, 10), add(3, 3, 1, :bid, 10)])
     expect ask_for("best").body
-      == `{"instrument":"ACME","sequence":3,"bid":{"price":10,"quantity":8},"ask":null}`
+      == `{"instrument":"ACME","session":0,"sequence":3,"bid":{"price":10,"quantity":8},"ask":null}`
 
     _ = send([add(4, 4, 2, :ask, 100), add(5, 5, 3, :ask, 11), add(6, 6, 4, :bid, -1)])
     expect ask_for("best").json_at("ask") == `{"price":11,"quantity":3}`
@@ -714,6 +714,26 @@ test "whatever fails, a removal takes all of its book or none of it" {
     if everything_stored().is_empty() { return }
     expect reply.end is not :status(204)
     expect everything_stored() == ["book 1", "buffered 3", "fetch 1", "level 5", "order 5"]
+  })
+}
+
+// ## Sessions
+
+fn offer_in(session: Int, sequence: Int, orders: [RestingOrder], instrument: Str = "ACME") {
+  snapshot = json.object().put("instrument", instrument).put("session", session)
+  Peers.snapshots[instrument] = snapshot.put("sequence", sequence).put("orders", orders).finish()
+}
+
+test "a book is in session 0 unless it's told otherwise, and takes no other session's snapshot" {
+  with_server(() => {
+    offer_in(7, 1, [first_bid])
+    expect post([adding(2, first_ask)]).int_at("session") == 0 and listed("session") == ["0"]
+    expect await_failures(1) == "the snapshot is of session 7, but the book is in session 0"
+    expect stored_levels().is_empty() and buffered() == ["2"]
+
+    offer_in(0, 1, [first_bid])
+    expect await_depth(within: 3s) == "2: bids 5 at 100; asks 8 at 101"
+    expect ask_for("best").int_at("session") == 0 and ask_for("depth").int_at("session") == 0
   })
 }
 

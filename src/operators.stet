@@ -23,6 +23,7 @@ data Resyncs is Json { books: List<Resync> }
 
 data Resync {
   instrument: Text,
+  session: Int,
   sequence: Int,
   waiting_ms: Int,
   failed_fetches: Int,
@@ -38,6 +39,7 @@ fn list_resyncs(_: Operator, edit tx: Tx) -> Resyncs {
 fn describe(row: BookRow, now: Moment) -> Resync {
   Resync {
     instrument: row.instrument,
+    session: row.session,
     sequence: row.sequence,
     waiting_ms: row.waited(now).ms(),
     failed_fetches: row.failed_fetches,

@@ -3,7 +3,7 @@ import json { Json }
 import settings
 import web
 import ./sequencing { Image, Sequence }
-import ./wire { RestingOrder }
+import ./wire { RestingOrder, Session }
 
 // About half a million orders.
 const max_snapshot_bytes = 32 << 20
@@ -19,10 +19,15 @@ pub fn from_settings() -> Recovery {
   Recovery(settings.url("RECOVERY_URL") else fail settings.invalid("RECOVERY_URL", "it isn't set"))
 }
 
-data Snapshot is Json { instrument: Text, sequence: Sequence, orders: List<RestingOrder> }
+data Snapshot is Json {
+  instrument: Text,
+  session: Session = 0,
+  sequence: Sequence,
+  orders: List<RestingOrder>,
+}
 
 // A failure has its reason, in words for an operator.
-pub type Fetched = snapshot(Image) | failed(Text)
+pub type Fetched = snapshot(Session, Image) | failed(Text)
 
 pub fn Recovery.fetch(self, instrument: Str) -> Fetched {
   sent = @server.send("/snapshots/{instrument}", web.Request { max_body: max_snapshot_bytes })
@@ -40,5 +45,5 @@ pub fn Recovery.fetch(self, instrument: Str) -> Fetched {
     return :failed("the snapshot's orders don't make a book: {fault}")
   }
 
-  :snapshot(Image { book, sequence: snapshot.sequence })
+  :snapshot(snapshot.session, Image { book, sequence: snapshot.sequence })
 }

@@ -34,9 +34,15 @@ fn fails_with(fetched: Fetched, words: Str) {
 }
 
 test "a snapshot becomes a book, even if it's slow" {
-  expect fetch_given(response_steps(each(0, 9_000), 200, good)) is :snapshot(image)
+  expect fetch_given(response_steps(each(0, 9_000), 200, good)) is :snapshot(0, image)
     and image.sequence == 7
     and image.book.levels == Map.of_pairs([(Level { side: :bid, price: 10 }, 11)])
+}
+
+test "a snapshot may name its session" {
+  session = each(0, 8, book.max_amount)
+  reply = good.replace(`"sequence"`, "\"session\":{session},\"sequence\"")
+  expect fetch_given(response_steps(0, 200, reply)) is :snapshot(named, _) and named == session
 }
 
 test "a server that's down, too slow or failing gives no snapshot" {
@@ -58,6 +64,8 @@ test "a snapshot that can't be this instrument's book isn't used" {
     ("ACME", "OTHER", "another instrument"),
     (`"orders"`, `"rows"`, "malformed"),
     (`"sequence":7`, `"sequence":-1`, "malformed"),
+    (`"sequence":7`, `"sequence":7,"session":-1`, "malformed"),
+    (`"sequence":7`, `"sequence":7,"session":1000000000000001`, "malformed"),
     (`"quantity":5`, `"quantity":-5`, "malformed"),
     (`"order_id":2`, `"order_id":1`, "duplicate_order"),
     (`"quantity":5`, `"quantity":1000000000000000`, "level_too_large"),

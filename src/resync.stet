@@ -9,6 +9,7 @@ import ./events
 import ./recovery { Recovery }
 import ./sequencing { Image, Obstacle, Refusal }
 import ./store { BookRow }
+import ./wire { Session }
 
 // A replay is done in memory. A snapshot that's further behind than this has to be fetched again.
 const max_replayed = 500_000
@@ -90,8 +91,10 @@ fn try_within_limits(server: Recovery, job: Fetch) -> Text? {
 // Returns why it failed, or none if the book is now live or has been removed.
 fn fetch_and_restore(server: Recovery, job: Fetch) -> Text? {
   match server.fetch(job.value) {
-    :snapshot(snapshot) => db.transaction(tx => restore(edit tx, job, snapshot)) catch e {
-      "the snapshot couldn't be saved: {e.operator_message()}"
+    :snapshot(session, snapshot) => {
+      db.transaction(tx => restore(edit tx, job, session, snapshot)) catch e {
+        "the snapshot couldn't be saved: {e.operator_message()}"
+      }
     }
     :failed(reason) => reason
   }
@@ -107,7 +110,7 @@ fn lock_own_book(edit tx: Tx, job: Fetch) -> BookRow? {
 
 // Returns why the snapshot can't be used, or none if the book is now live or has been removed. The
 // row is locked, so no message can arrive between reading the buffer and going live.
-fn restore(edit tx: Tx, job: Fetch, snapshot: Image) -> Text? {
+fn restore(edit tx: Tx, job: Fetch, session: Session, snapshot: Image) -> Text? {
   claim if succeeds and result is none {
     (store.lock_book returned none)
       or (store.has_job returned false)
@@ -115,9 +118,12 @@ fn restore(edit tx: Tx, job: Fetch, snapshot: Image) -> Text? {
       or any store.save_book(_, _, saved) returned _ { saved.is_live() }
   }
 
-  // A snapshot is only refused if the replay is too long or fails, and then nothing is changed.
+  // A snapshot is only refused if it's of another session, or the replay is too long or fails. Then
+  // nothing is changed.
   claim if succeeds and result is not none {
-    store.buffered_above returned none or sequencing.resync failed _
+    (any store.lock_book(_, _) returned some(found) { found.session != session })
+      or store.buffered_above returned none
+      or sequencing.resync failed _
   }
 
   claim if succeeds and result is not none {
@@ -131,6 +137,10 @@ fn restore(edit tx: Tx, job: Fetch, snapshot: Image) -> Text? {
   // A job is run again if its replica dies between this commit and the job's end.
   if row.is_live() { return none }
 
+  if session != row.session {
+    return "the snapshot is of session {session}, but the book is in session {row.session}"
+  }
+
   buffered = store.buffered_above(edit tx, row.instrument, snapshot.sequence, max_replayed)
     else return "the snapshot leaves too many messages to replay"
 
@@ -142,7 +152,7 @@ fn restore(edit tx: Tx, job: Fetch, snapshot: Image) -> Text? {
   stale = store.load_all_levels(edit tx, row.instrument)
   store.save_levels(edit tx, row.instrument, stale, image.book)
   store.clear_buffer(edit tx, row.instrument)
-  store.save_book(edit tx, row, BookRow { instrument: row.instrument, sequence: image.sequence })
+  store.save_book(edit tx, row, row.live_at(image.sequence))
   events.resync_finished(edit tx, row, snapshot.sequence, replayed: buffered.size)
   none
 }

@@ -7,7 +7,7 @@ import ./affected
 import ./book { Book, Level, Order, OrderId, Price, Quantity, Side }
 import ./patch { Patch }
 import ./sequencing { Messages, Sequence }
-import ./wire { Message, RestingOrder }
+import ./wire { Message, RestingOrder, Session }
 
 // ## Books
 
@@ -15,6 +15,7 @@ import ./wire { Message, RestingOrder }
 // The failures are those of the current resync.
 pub data BookRow {
   instrument: Text,
+  session: Session,
   sequence: Sequence,
   resyncing_since: Moment? = none,
   failed_fetches: Int = 0,
@@ -22,12 +23,21 @@ pub data BookRow {
 }
 
 pub BookRow is Row { keyed_by = ["instrument"] }
-BookRow is tables.Shared { name = "book" }
+
+BookRow is tables.Shared {
+  name = "book"
+  fixed = ["session"]
+}
 
 pub fn BookRow.is_live(self) -> Bool { @resyncing_since is none }
 
 pub fn BookRow.waited(self, now: Moment) -> Duration {
   now - (@resyncing_since else panic("only a resyncing book is waiting"))
+}
+
+// The row once its resync has ended.
+pub fn BookRow.live_at(self, sequence: Sequence) -> BookRow {
+  BookRow { ..copy self, sequence, resyncing_since: none, failed_fetches: 0, last_failure: none }
 }
 
 pub fn find_book(edit tx: Tx, instrument: Str) -> BookRow? {

@@ -7,7 +7,7 @@ import server/verbs { Verbs }
 import ./access { Trader }
 import ./sequencing { Sequence }
 import ./store { Quote }
-import ./wire { Instrument }
+import ./wire { Instrument, Session }
 
 pub fn add_routes(edit router: http.Router<Text>) {
   router.query("GET /books/:instrument/best", show_best)
@@ -17,7 +17,14 @@ pub fn add_routes(edit router: http.Router<Text>) {
 type LevelCount = Int where 1 <= it <= 10_000
 
 data Wanted is http.Query { levels: LevelCount = 10 }
-data Depth is Json { instrument: Text, sequence: Sequence, bids: List<Quote>, asks: List<Quote> }
+
+data Depth is Json {
+  instrument: Text,
+  session: Session,
+  sequence: Sequence,
+  bids: List<Quote>,
+  asks: List<Quote>,
+}
 
 // Only a live book has a depth, so nobody can take a stale or an empty list for the market.
 fn show_depth(_: Trader, edit tx: Tx, instrument: Instrument, wanted: Wanted) -> Depth {
@@ -28,16 +35,23 @@ fn show_depth(_: Trader, edit tx: Tx, instrument: Instrument, wanted: Wanted) ->
 
   Depth {
     instrument,
+    session: row.session,
     sequence: row.sequence,
     bids: store.best_levels(edit tx, instrument, :bid, wanted.levels),
     asks: store.best_levels(edit tx, instrument, :ask, wanted.levels),
   }
 }
 
-data Best { instrument: Text, sequence: Sequence, bid: Quote?, ask: Quote? }
+data Best { instrument: Text, session: Session, sequence: Sequence, bid: Quote?, ask: Quote? }
 Best is Json { writes_null = true }
 
 fn show_best(trader: Trader, edit tx: Tx, instrument: Instrument) -> Best {
   top = show_depth(trader, edit tx, instrument, Wanted { levels: 1 })
-  Best { instrument, sequence: top.sequence, bid: top.bids.first(), ask: top.asks.first() }
+  Best {
+    instrument,
+    session: top.session,
+    sequence: top.sequence,
+    bid: top.bids.first(),
+    ask: top.asks.first(),
+  }
 }

@@ -10,6 +10,9 @@ const name_characters = ascii_set_where(c => c.is_letter() or c.is_digit() or c 
 pub type Instrument = Text
   where 1 <= it.size <= 64 and it.skip(0, name_characters) == it.size and not it.starts_with(".")
 
+// The feed numbers each instrument's messages from 1 again in each session, such as a trading day.
+pub type Session = Int where 0 <= it <= book.max_amount
+
 pub type MessageSequence = Sequence where it >= 1
 
 pub data Add {

@@ -33,19 +33,19 @@ with recovery_server(snapshots.get) as url, Replica(0, url) as replica:
     offer("BIG", 1, range(ORDERS))
     replica.send("BIG", batch(2))
     await_live(replica, "a level for each order")
-    assert replica.send("BIG", batch(1_002)) == {"status": "live", "sequence": 2_001}
+    assert replica.send("BIG", batch(1_002)) == {"status": "live", "session": 0, "sequence": 2_001}
     bids = replica.depth("BIG", 10_000)[1]["bids"]
     assert bids == [{"price": ORDERS - 1 - at, "quantity": 1} for at in range(10_000)]
 
     offer("BIG", 2_002, [-1] * ORDERS)
     replica.send("BIG", batch(2_003))
     await_live(replica, "every order moved to one level")
-    assert replica.send("BIG", batch(3_003)) == {"status": "live", "sequence": 4_002}
+    assert replica.send("BIG", batch(3_003)) == {"status": "live", "session": 0, "sequence": 4_002}
     assert replica.depth("BIG")[1]["bids"] == [{"price": -1, "quantity": ORDERS + 2_000}]
 
     began = time.monotonic()
     assert replica.remove("BIG") == 204
     print(f"the removal: {time.monotonic() - began:.1f} s")
     add = {"type": "add", "sequence": 1, "order_id": 0, "side": "bid", "price": -1, "quantity": 3}
-    assert replica.send("BIG", [add]) == {"status": "live", "sequence": 1}
+    assert replica.send("BIG", [add]) == {"status": "live", "session": 0, "sequence": 1}
     assert replica.depth("BIG")[1]["bids"] == [{"price": -1, "quantity": 3}]

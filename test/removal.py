@@ -25,7 +25,7 @@ with recovery_server(snapshot_of) as url, Replica(0, url) as first:
         assert first.depth("OLD")[0] == 404 and not first.resyncs()
 
         receipt = second.send("OLD", [{"type": "add", "sequence": 2, **ASK}])
-        assert receipt == {"status": "resyncing", "sequence": 0}
+        assert receipt == {"status": "resyncing", "session": 0, "sequence": 0}
         new_fetch = fetches.get(timeout=60)
         old_fetch.put((500, []))
         time.sleep(1)
@@ -35,6 +35,7 @@ with recovery_server(snapshot_of) as url, Replica(0, url) as first:
         wait_for("the new book", lambda: not first.resyncs())
         assert first.depth("OLD")[1] == {
             "instrument": "OLD",
+            "session": 0,
             "sequence": 2,
             "bids": [{"price": 100, "quantity": 5}],
             "asks": [{"price": 101, "quantity": 8}],
