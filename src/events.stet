@@ -48,6 +48,15 @@ pub fn book_removed(edit tx: Tx, row: BookRow, caller: Str) {
   ])
 }
 
+// `replaced` is the earlier session's book, as it was.
+pub fn session_started(edit tx: Tx, replaced: BookRow, session: Int) {
+  log(edit tx, :info, "session started", [
+    LogField.text("instrument", replaced.instrument),
+    LogField.number("session", session),
+    LogField.number("previous_session", replaced.session),
+  ])
+}
+
 fn log(edit tx: Tx, level: logging.Level, message: LogLine, fields: [LogField]) {
   tx.log_after_commit(LogRecord.new(message, level, fields).text())
 }

@@ -6,6 +6,7 @@ import server/http
 import server/verbs { Verbs }
 import ./access { Feed }
 import ./affected
+import ./events
 import ./resync
 import ./sequencing { Image, Sequence }
 import ./store { BookRow }
@@ -20,22 +21,37 @@ pub fn add_routes(edit router: http.Router<Text>) {
 }
 
 pub type Batched = List<Message> where it.size <= 1_000
-pub data Batch is Json { messages: Batched }
+pub data Batch is Json { messages: Batched, session: Session = 0 }
 
 pub type Status = live | resyncing
 pub data Receipt is Json { status: Status, session: Session, sequence: Sequence }
 
 // By the time of the reply, each message has been applied or buffered, or was a repeat.
 fn receive(_: Feed, instrument: Instrument, batch: Batch) -> Receipt {
-  claim if succeeds { take_in(_, instrument, batch) returned some(result) }
+  claim if succeeds { take_in(_, instrument, batch) returned :taken(result) }
 
-  waiting.when_free(instrument, () => db.transaction(tx => take_in(edit tx, instrument, batch)))
+  waiting.when_free(instrument, () => {
+    intake = db.transaction(tx => take_in(edit tx, instrument, batch, may_remove: false))
+    if intake is not :needs_removal { return intake.receipt() }
+
+    // Hundreds of books may change session at once, so each takes its turn among the removals.
+    waiting.for_room_to_remove(() => {
+      db.transaction(tx => take_in(edit tx, instrument, batch, may_remove: true)).receipt()
+    })
+  })
 }
 
-// Returns none, and changes nothing, if someone else has the book locked.
-pub fn take_in(edit tx: Tx, instrument: Instrument, batch: Batch) -> Receipt? {
+// Nothing is changed if someone else has the book locked, or if the batch is of a later session and
+// may not remove it.
+pub type Intake = taken(Receipt) | busy | needs_removal
+
+fn Intake.receipt(self) -> Receipt? {
+  if self is :taken(receipt) { receipt } else { none }
+}
+
+pub fn take_in(edit tx: Tx, instrument: Instrument, batch: Batch, may_remove: Bool) -> Intake {
   // The receipt tells of the row that was saved.
-  claim if succeeds and result is some(receipt) {
+  claim if succeeds and result is :taken(receipt) {
     any store.save_book(_, _, saved) returned _ {
       receipt.session == saved.session
         and receipt.sequence == saved.sequence
@@ -53,16 +69,21 @@ pub fn take_in(edit tx: Tx, instrument: Instrument, batch: Batch) -> Receipt? {
     wire.by_sequence(batch.messages) returned messages
   }
 
-  claim if succeeds and result is some(receipt) {
+  claim if succeeds and result is :taken(receipt) {
     store.buffer(_, _, batch.messages, receipt.sequence) returned _
   }
 
   before = match store.try_lock_book(edit tx, instrument) {
-    :held(row) => row
-    :busy => return none
+    :busy => return :busy
+    :held(row) if batch.session == row.session => row
+    :held(row) if batch.session < row.session => {
+      fail error.conflict("The book is in a later session.", code: "old_session")
+    }
     // With no message, nothing would be known of the new book's orders.
-    :missing if batch.messages.is_empty() => fail error.not_found()
-    :missing => try store.try_add_book(edit tx, instrument)
+    :missing | :held(_) if batch.messages.is_empty() => fail error.not_found()
+    :missing => store.try_add_book(edit tx, instrument, batch.session) else return :busy
+    :held(_) if not may_remove => return :needs_removal
+    :held(row) => start_session(edit tx, row, batch.session)
   }
 
   after = if before.is_live() { apply(edit tx, before, batch.messages) } else { copy before }
@@ -71,7 +92,16 @@ pub fn take_in(edit tx: Tx, instrument: Instrument, batch: Batch) -> Receipt? {
   store.save_book(edit tx, before, after)
   store.buffer(edit tx, after.instrument, batch.messages, after.sequence)
   status: Status = if after.is_live() { :live } else { :resyncing }
-  Receipt { status, session: after.session, sequence: after.sequence }
+  :taken(Receipt { status, session: after.session, sequence: after.sequence })
+}
+
+// Replaces a locked book with an empty one of this session, and returns that.
+pub fn start_session(edit tx: Tx, row: BookRow, session: Session) -> BookRow {
+  store.remove_book(edit tx, row)
+  resync.cancel(edit tx, row)
+  events.session_started(edit tx, row, session)
+  store.try_add_book(edit tx, row.instrument, session)
+    else panic("nobody else can take the name until the removal is committed")
 }
 
 // Applies what it can to a live book, and returns the book's new row.

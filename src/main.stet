@@ -170,9 +170,9 @@ claim before store.save_levels(_, instrument, loaded) inside db.change, db.trans
     or store.load_all_levels(_, instrument) returned loaded
 }
 
-// A book is only removed under its lock, and by the route for that.
+// A book is only removed under its lock, and by the route for that or by a later session.
 claim before store.remove_book(_, row) inside db.change, db.transaction { was_locked(row) }
-claim never uses store.remove_book except [operators.try_remove]
+claim never uses store.remove_book except [operators.try_remove, feed.start_session]
 claim never uses operators.try_remove except [operators.remove]
 
 // Nothing else drops a fetch, and a removal drops only its own book's.

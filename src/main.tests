@@ -724,6 +724,28 @@ fn offer_in(session: Int, sequence: Int, orders: [RestingOrder], instrument: Str
   Peers.snapshots[instrument] = snapshot.put("sequence", sequence).put("orders", orders).finish()
 }
 
+fn post_in(session: Int, messages: [Message], instrument: Str = "ACME") -> Reply {
+  body = json.object().put("session", session).put("messages", messages).finish()
+  client("feed").post("/books/{instrument}/messages", body)
+}
+
+// A receipt, as in "live at 3 in 7", or a refusal, as in "409 old_session".
+fn outcome(reply: Reply) -> Text {
+  match reply.status() {
+    200 => "{reply.text_at("status")} at {reply.int_at("sequence")} in {reply.int_at("session")}"
+    409 => "409 {reply.text_at("code")}"
+    else => "{reply.status()}"
+  }
+}
+
+fn send_in(session: Int, messages: [Message], instrument: Str = "ACME") -> Text {
+  outcome(post_in(session, messages, instrument))
+}
+
+fn usual_orders() -> List<Message> { [adding(1, first_bid), adding(2, first_ask)] }
+
+const next_bid = RestingOrder { order_id: 1, side: :bid, price: 90, quantity: 4 }
+
 test "a book is in session 0 unless it's told otherwise, and takes no other session's snapshot" {
   with_server(() => {
     offer_in(7, 1, [first_bid])
@@ -734,6 +756,86 @@ test "a book is in session 0 unless it's told otherwise, and takes no other sess
     offer_in(0, 1, [first_bid])
     expect await_depth(within: 3s) == "2: bids 5 at 100; asks 8 at 101"
     expect ask_for("best").int_at("session") == 0 and ask_for("depth").int_at("session") == 0
+  })
+}
+
+test "a later session replaces its book, and an earlier one is refused" {
+  with_server(() => {
+    for instrument in ["DAY", "OTHER"] {
+      expect send_in(7, usual_orders(), instrument) == "live at 2 in 7"
+    }
+
+    for _ in 0..2 {
+      expect send_in(8, [adding(1, next_bid)], "DAY") == "live at 1 in 8"
+    }
+
+    expect send_in(7, [delete(3, 1)], "DAY") == "409 old_session"
+    expect outcome(post([delete(3, 1)], "DAY")) == "409 old_session"
+    wait(2s)
+    expect Peers.fetched_at.is_empty() and buffered().is_empty()
+    expect await_depth("DAY") == "1: bids 4 at 90; asks"
+    expect await_depth("OTHER") == "2: bids 5 at 100; asks 8 at 101"
+    for view in ["best", "depth"] {
+      expect ask_for(view, "DAY").int_at("session") == 8
+      expect ask_for(view, "OTHER").int_at("session") == 7
+    }
+  })
+}
+
+test "a session that's joined midway waits for a snapshot of its own" {
+  with_server(() => {
+    _ = send_in(7, usual_orders(), "LATE")
+    offer_in(7, 1_001, [first_bid, first_ask], "LATE")
+    expect send_in(8, [add(2, 2, 1, :ask, 91)], "LATE") == "resyncing at 0 in 8"
+    expect await_failures(1) == "the snapshot is of session 7, but the book is in session 8"
+    offer_in(9, 1, [next_bid], "LATE")
+    expect await_failures(2) == "the snapshot is of session 9, but the book is in session 8"
+    expect listed("session") == ["8"]
+
+    offer_in(8, 1, [next_bid], "LATE")
+    expect await_depth("LATE", within: 4s) == "2: bids 4 at 90; asks 1 at 91"
+    expect ask_for("best", "LATE").int_at("session") == 8
+  })
+}
+
+test "a new session's resync has none of the old one's buffer, failures or backoff" {
+  with_server(() => {
+    _ = send_in(7, [add(1, 9, 1)] + numbered([3, 4]))
+    _ = await_failures(5)
+    Peers.delay_ms = 500
+    offer_in(8, 1, [next_bid])
+    expect send_in(8, numbered([2])) == "resyncing at 0 in 8"
+    expect everything_stored() == ["book 0", "buffered 2", "fetch 1"]
+    expect listed("failed_fetches") == ["0"] and resyncs().int_at("books.0.waiting_ms") < 100
+    expect await_depth() == "2: bids 104 at 90; asks"
+    wait(1m)
+    expect Peers.fetched_at.size == 6
+  })
+}
+
+test "a batch that's empty or malformed starts no session, and a removal forgets the session" {
+  with_server(() => {
+    _ = send_in(8, usual_orders())
+    expect [7, 8, 9].map(session => send_in(session, []))
+      == ["409 old_session", "live at 2 in 8", "404"]
+    for session in ["-1", "1000000000000001", "9.5", "null", `"9"`] {
+      body = "\{\"session\":{session},\"messages\":[{json.encode(add(1, 1, 5))}]}"
+      expect client("feed").post("/books/ACME/messages", body).status() == 400
+    }
+
+    expect await_depth() == "2: bids 5 at 100; asks 8 at 101"
+    expect send_in(book.max_amount, [add(1, 1, 5)]) == "live at 1 in {book.max_amount}"
+    expect remove() == 204 and send_in(3, [add(1, 1, 5)]) == "live at 1 in 3"
+  })
+}
+
+test "the log has each change of session, once" {
+  with_server(() => {
+    since = checkpoint()
+    for session in [7, 9, 9, 8] { _ = send_in(session, usual_orders()) }
+    lines = since.log_lines().filter(line => line.contains(`instrument="ACME"`))
+    expect lines.size == 1
+    expect lines[0].ends_with(`session started instrument="ACME" session=9 previous_session=7`)
   })
 }
 
@@ -799,7 +901,10 @@ test "a reply's sequence, bids and asks are of one moment" {
 fn send_by_another_replica(messages: [Message], instrument: Instrument) {
   batch = feed.Batch { messages: copy messages }
   with db.Pool = db.new_pool(), db.Db = test_db.of_scene() {
-    while db.read_committed(tx => feed.take_in(edit tx, instrument, batch)) is none { wait(trip) }
+    while db.read_committed(tx => feed.take_in(edit tx, instrument, batch, may_remove: true))
+        is :busy {
+      wait(trip)
+    }
   }
 }
 

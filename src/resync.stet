@@ -37,8 +37,8 @@ pub fn start(edit tx: Tx, row: BookRow, obstacle: Obstacle) -> BookRow {
   BookRow { ..copy row, resyncing_since: Clock.now() }
 }
 
-// Ends the fetches of a book that's being removed. A try that has begun goes on, but finds that it
-// has no book.
+// Ends the fetches of a book that's being removed or replaced. A try that has begun goes on, but
+// finds that it has no book.
 pub fn cancel(edit tx: Tx, row: BookRow) {
   claim jobs_sql.Queue.remove_for<Fetches, Text>(owner: row.instrument) returned _
   claim before jobs_sql.Queue.remove_for<Fetches, Text>(_, _, owner) { owner == row.instrument }

@@ -59,9 +59,10 @@ pub fn try_lock_book(edit tx: Tx, instrument: Str) -> Lock {
 
 // Adds an empty, live book at sequence 0, or returns none if someone else got there first. Only
 // call it for a book that's missing, since an insert would wait for whoever is changing the row.
-pub fn try_add_book(edit tx: Tx, instrument: Str) -> BookRow? {
+pub fn try_add_book(edit tx: Tx, instrument: Str, session: Session) -> BookRow? {
   tx.execute_one<BookRow>("""
-    insert into {BookRow.rows()} (instrument) values ({instrument}) on conflict do nothing returning *
+    insert into {BookRow.rows()} (instrument, session) values ({instrument}, {session})
+    on conflict do nothing returning *
     """)
 }
 
