@@ -12,7 +12,7 @@ import server/scenarios {
 }
 import server/test_db
 import ./book { Delta, OrderId, Price, Quantity, Side }
-import ./wire { Add, Delete, Instrument, Message, MessageSequence, Modify, RestingOrder }
+import ./wire { Add, Delete, Instrument, Message, MessageSequence, Modify, RestingOrder, Session }
 
 with scenarios
 
@@ -839,6 +839,21 @@ test "the log has each change of session, once" {
   })
 }
 
+test "whatever fails, a new session takes all of the old book's place or none of it" {
+  set_time_limit(5m)
+  with_server(() => {
+    _ = send_in(7, [add(1, 1, 5), add(3, 3, 1)])
+    _ = await_failures(1)
+    reply = simulate(() => post_in(8, usual_orders()))
+    if stored("select session from book") == ["7"] {
+      expect reply.end is not :status(200)
+      expect everything_stored() == ["book 1", "buffered 3", "fetch 1", "level 5", "order 5"]
+    } else {
+      expect everything_stored() == ["book 2", "level 5", "level 8", "order 5", "order 8"]
+    }
+  })
+}
+
 // ## Every overlap
 // The simulator tries few orders of a run that uses Postgres. So in these, each trip to the
 // database takes the same time, and one call starts half a trip later in each turn. That moves it
@@ -898,8 +913,8 @@ test "a reply's sequence, bids and asks are of one moment" {
 }
 
 // A replica has a book's batches take turns, so only another's can race them in the database.
-fn send_by_another_replica(messages: [Message], instrument: Instrument) {
-  batch = feed.Batch { messages: copy messages }
+fn send_by_another_replica(messages: [Message], instrument: Instrument, session: Session = 0) {
+  batch = feed.Batch { messages: copy messages, session }
   with db.Pool = db.new_pool(), db.Db = test_db.of_scene() {
     while db.read_committed(tx => feed.take_in(edit tx, instrument, batch, may_remove: true))
         is :busy {
@@ -1067,6 +1082,90 @@ test "wherever a removal lands in the end of a resync, the next book gets nothin
     ending = if fetch_fails { "snapshot fetch failed" } else { "snapshot_sequence=500" }
     expect 0 < Checkpoint {}.log_lines().count(line => line.contains(ending)) < turns
     expect_each_turn_live(2, 101)
+  })
+}
+
+test "a trader whose read races a new session gets the whole old book or the new one" {
+  with_server(() => {
+    var seen = Set<Text>()
+    for turn in 0..turns {
+      name = "T{turn}"
+      _ = send_in(7, usual_orders(), name)
+      (_, reply) = overlap(
+        turn,
+        () => send_in(8, [add(1, 1, 4, :ask, 90)], name),
+        () => {
+          wait(trip * turns / 8)  // A new session takes more trips than another batch does.
+          ask_for("depth", name)
+        },
+      )
+
+      seen.add("{reply.int_at("session")}/{describe(reply)}")
+    }
+
+    expect seen.keys() == ["7/2: bids 5 at 100; asks 8 at 101", "8/1: bids; asks 4 at 90"]
+  })
+}
+
+test "however a batch overlaps another replica's new session, only the latest session is left" {
+  set_time_limit(2m)
+
+  // The racing batch is of the old session, of the new one or of a later one.
+  (session, quantity, first, last) = each(
+    (7, 1, "live at 2 in 7", "409 old_session"),
+    (8, 1, "live at 2 in 8", "live at 2 in 8"),
+    (9, 9, "live at 2 in 9", "live at 2 in 9"),
+  )
+
+  with_server(() => {
+    var outcomes = List<Text>()
+    for turn in 0..turns {
+      name = "T{turn}"
+      _ = send_in(7, [add(1, 1, 7)], name)
+      (_, moved) = overlap(
+        turn,
+        () => send_by_another_replica([add(1, 1, 1), modify(2, 1, 100)], name, session: 8) catch e {
+          expect session == 9 and e.status == 409
+        },
+        () => send_in(session, [add(1, 1, quantity), modify(2, 1, 100)], name),
+      )
+
+      outcomes.push(moved)
+    }
+
+    expect outcomes.first() == first and outcomes.last() == last
+    expect outcomes.all(moved => moved == first or moved == last)
+    expect stored("select distinct session from book") == ["{max(session, 8)}"]
+    expect_each_turn_live(2, 100 + quantity)
+  })
+}
+
+test "wherever a new session lands in the end of a resync, its book gets nothing of that" {
+  set_time_limit(2m)
+
+  // The old book's fetch brings its own session's snapshot, or one that's only right for the next.
+  fetched_session = each(7, 8)
+  with_server(() => {
+    for turn in 0..turns {
+      name = "T{turn}"
+      offer_in(fetched_session, 500, [first_ask], name)
+      Peers.delay_ms = (trip * turns / 4).ms()
+      _ = send_in(7, numbered([3]), name)
+      expect becomes_true(1s, () => Peers.fetched_at.size == 2 * turn + 1)
+
+      // The fixed call is the first job's, once its reply arrives. The next book's comes later.
+      offer_in(8, 1, [next_bid], name)
+      Peers.delay_ms = 1_000
+      _ = overlap(turn, () => wait(trip * turns / 4), () => send_in(8, numbered([2]), name))
+
+      wait(500ms)
+      expect listed("sequence") == ["0"] and listed("failed_fetches") == ["0"]
+      expect await_depth(name) == "2: bids 104 at 90; asks"
+    }
+
+    ending = if fetched_session == 7 { "snapshot_sequence=500" } else { "snapshot fetch failed" }
+    expect 0 < Checkpoint {}.log_lines().count(line => line.contains(ending)) < turns
+    expect_each_turn_live(2, 104)
   })
 }
 
@@ -1266,6 +1365,61 @@ test "however many removals wait or take long, other books are served" {
     })
 
     expect everything_stored().is_empty()
+  })
+}
+
+test "however many new sessions wait or take long, they keep their order and other books are served" {
+  set_time_limit(2m)
+  (books, are_books_locked) = each((20, true), (200, false))
+  locking: sql.Statement<Text> = if are_books_locked {
+    "select instrument from book where instrument <> 'LIVE' for update"
+  } else {
+    "select instrument from resting_order where order_id = 9 for update"
+  }
+
+  with_server(() => {
+    _ = send([add(1, 1, 1)], "LIVE")
+    for number in 0..books { _ = send_in(7, [add(1, 9, 1)], "BIG{number}") }
+    while_locked(locking, 5s, () => {
+      _ = tasks.all(
+        // Each book's second batch doesn't wait for the first one's receipt.
+        () => tasks.map_index(books * 2, at => {
+          sequence = 1 + at / books
+          wait(500ms * (sequence - 1))
+          expect send_in(8, [add(sequence, sequence, 2)], "BIG{at % books}")
+            == "live at {sequence} in 8"
+        }),
+        () => {
+          wait(2s)
+          expect_others_served()
+
+          // New sessions count among the four removals, unless they're waiting for their books.
+          began = Clock.now()
+          expect remove("LIVE") == 204
+          expect (Clock.now() - began < 1s) == are_books_locked
+        },
+      )
+    })
+
+    expect stored("select quantity, count(*) from price_level group by 1") == ["4 {books}"]
+  })
+}
+
+test "a new session that can't delete its book is refused after 30 seconds, and can be sent again" {
+  set_time_limit(2m)
+  with_server(() => {
+    // Four are stopped partway, and the fifth never gets its turn.
+    for number in 0..5 { _ = send_in(7, usual_orders(), "BIG{number}") }
+    while_locked("select instrument from price_level for update", 33s, 100ms, () => {
+      began = Clock.now()
+      outcomes = tasks.map_index(5, number => send_in(8, [adding(1, next_bid)], "BIG{number}"))
+      expect outcomes.all(refusal => refusal == "503") and 30s <= Clock.now() - began < 31s
+    })
+
+    for number in 0..5 {
+      expect await_depth("BIG{number}") == "2: bids 5 at 100; asks 8 at 101"
+      expect send_in(8, [adding(1, next_bid)], "BIG{number}") == "live at 1 in 8"
+    }
   })
 }
 
