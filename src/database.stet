@@ -63,5 +63,14 @@ pub Migrations is db.Schema {
     // An older build would give a book another session's messages and snapshots.
     db.step("add_session", "alter table book add column session bigint not null default 0")
       .block_rollback(),
+    db.step(
+      "add_last_sequence",
+      """
+        alter table book
+          add column last_sequence bigint not null default 0,
+          add constraint live_book_is_not_behind
+            check (resyncing_since is not null or sequence >= last_sequence)
+        """,
+    ).block_rollback(),
   ]
 }

@@ -21,7 +21,16 @@ pub fn add_routes(edit router: http.Router<Text>) {
 }
 
 pub type Batched = List<Message> where it.size <= 1_000
-pub data Batch is Json { messages: Batched, session: Session = 0 }
+
+// `last_sequence` is the highest that the feed has sent so far, for this instrument and session.
+pub data Batch { messages: Batched, session: Session = 0, last_sequence: Sequence? = none }
+  where last_sequence is not some(last) or messages.all(message => message.sequence() <= last),
+    "can't have a message above its last_sequence"
+
+pub Batch is Json { null_is_none = false }
+
+// Without a message or a `last_sequence`, nothing would be known of the new book's orders.
+fn Batch.can_begin_book(self) -> Bool { not @messages.is_empty() or @last_sequence is not none }
 
 pub type Status = live | resyncing
 pub data Receipt is Json { status: Status, session: Session, sequence: Sequence }
@@ -64,6 +73,13 @@ pub fn take_in(edit tx: Tx, instrument: Instrument, batch: Batch, may_remove: Bo
     after store.try_add_book returned some(added) { store.save_book(_, added) returned _ }
   }
 
+  // It's only live once it has applied a message, or the feed has said that it has sent none.
+  claim before store.save_book(_, before, after) {
+    if after.is_live() and store.try_add_book returned some(before) {
+      after.sequence >= 1 or batch.last_sequence == some(0)
+    }
+  }
+
   // It's this batch that's applied, and what lies above the book is buffered.
   claim before affected.caught_up(_, messages) {
     wire.by_sequence(batch.messages) returned messages
@@ -79,16 +95,17 @@ pub fn take_in(edit tx: Tx, instrument: Instrument, batch: Batch, may_remove: Bo
     :held(row) if batch.session < row.session => {
       fail error.conflict("The book is in a later session.", code: "old_session")
     }
-    // With no message, nothing would be known of the new book's orders.
-    :missing | :held(_) if batch.messages.is_empty() => fail error.not_found()
+    :missing | :held(_) if not batch.can_begin_book() => fail error.not_found()
     :missing => store.try_add_book(edit tx, instrument, batch.session) else return :busy
     :held(_) if not may_remove => return :needs_removal
     :held(row) => start_session(edit tx, row, batch.session)
   }
 
-  after = if before.is_live() { apply(edit tx, before, batch.messages) } else { copy before }
+  last_sequence = max(before.last_sequence, batch.last_sequence else 0)
+  told = BookRow { ..copy before, last_sequence }
+  after = if told.is_live() { apply(edit tx, told, batch.messages) } else { told }
 
-  prove if store.try_add_book called { not batch.messages.is_empty() }
+  prove if store.try_add_book called { batch.can_begin_book() }
   store.save_book(edit tx, before, after)
   store.buffer(edit tx, after.instrument, batch.messages, after.sequence)
   status: Status = if after.is_live() { :live } else { :resyncing }
@@ -118,6 +135,7 @@ fn apply(edit tx: Tx, row: BookRow, batch: [Message]) -> BookRow {
   store.save_levels(edit tx, row.instrument, start.book, outcome.image.book)
 
   advanced = BookRow { ..copy row, sequence: outcome.image.sequence }
-  obstacle = outcome.obstacle else return advanced
-  resync.start(edit tx, advanced, obstacle)
+  if outcome.obstacle is some(obstacle) { return resync.start(edit tx, advanced, obstacle) }
+  if advanced.sequence < advanced.last_sequence { return resync.start(edit tx, advanced, :gap) }
+  advanced
 }

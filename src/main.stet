@@ -83,24 +83,22 @@ claim before store.has_job(_, _) inside db.change, db.transaction {
   store.lock_book returned some(_)
 }
 
-// A live book goes as far as its messages took it, and stays live only if none was left over.
+// A live book goes as far as its messages took it, and stays live only if none was left over and
+// the feed has told of no more.
 claim before store.save_book(_, before, after) inside db.change, db.transaction {
   if before.is_live() {
     any affected.caught_up(start, messages) returned outcome {
       start.sequence == before.sequence
         and store.load_affected_levels(_, before.instrument, messages) returned start.book
         and after.sequence == outcome.image.sequence
-        and after.is_live() == (outcome.obstacle is none)
+        and after.is_live() == (outcome.obstacle is none and after.sequence >= after.last_sequence)
         and store.save_levels(_, before.instrument, start.book, outcome.image.book) returned _
     }
   }
 }
 
-// A new book is only live once it has applied a message. Until then, nothing is known of its
-// orders.
-claim before store.save_book(_, before, after) inside db.change, db.transaction {
-  if after.is_live() and store.try_add_book returned some(before) { after.sequence >= 1 }
-}
+// Only a batch adds a book, so feed.take_in's claims cover every new one.
+claim never uses store.try_add_book except [feed.take_in]
 
 // A book is never sent to resync without a fetch for it.
 claim before store.save_book(_, before, after) inside db.change, db.transaction {
@@ -115,7 +113,7 @@ claim before store.save_book(_, before, after) inside db.change, db.transaction 
 }
 
 spec fn is_restored(before: BookRow, after: BookRow) -> Bool {
-  any sequencing.resync(snapshot, applied, buffered) returned image {
+  any sequencing.resync(snapshot, applied, buffered, _) returned image {
     applied == before.sequence
       and after.sequence == image.sequence
       and store.buffered_above(_, before.instrument, snapshot.sequence) returned some(buffered)
@@ -138,7 +136,7 @@ claim before store.buffer(_, instrument, messages, applied) inside db.change, db
 
 // A buffer is kept until it has been replayed.
 claim before store.clear_buffer(_, instrument) inside db.change, db.transaction {
-  any sequencing.resync(snapshot, _, buffered) returned _ {
+  any sequencing.resync(snapshot, _, buffered, _) returned _ {
     store.buffered_above(_, instrument, snapshot.sequence) returned some(buffered)
   }
 }

@@ -724,9 +724,16 @@ fn offer_in(session: Int, sequence: Int, orders: [RestingOrder], instrument: Str
   Peers.snapshots[instrument] = snapshot.put("sequence", sequence).put("orders", orders).finish()
 }
 
-fn post_in(session: Int, messages: [Message], instrument: Str = "ACME") -> Reply {
-  body = json.object().put("session", session).put("messages", messages).finish()
-  client("feed").post("/books/{instrument}/messages", body)
+fn post_in(
+  session: Int?,
+  messages: [Message],
+  instrument: Str = "ACME",
+  last_sequence: Int? = none,
+) -> Reply {
+  var body = json.object().put("messages", messages)
+  if session is some(number) { body = body.put("session", number) }
+  if last_sequence is some(last) { body = body.put("last_sequence", last) }
+  client("feed").post("/books/{instrument}/messages", body.finish())
 }
 
 // A receipt, as in "live at 3 in 7", or a refusal, as in "409 old_session".
@@ -738,8 +745,13 @@ fn outcome(reply: Reply) -> Text {
   }
 }
 
-fn send_in(session: Int, messages: [Message], instrument: Str = "ACME") -> Text {
-  outcome(post_in(session, messages, instrument))
+fn send_in(
+  session: Int?,
+  messages: [Message],
+  instrument: Str = "ACME",
+  last_sequence: Int? = none,
+) -> Text {
+  outcome(post_in(session, messages, instrument, last_sequence))
 }
 
 fn usual_orders() -> List<Message> { [adding(1, first_bid), adding(2, first_ask)] }
@@ -850,6 +862,118 @@ test "whatever fails, a new session takes all of the old book's place or none of
       expect everything_stored() == ["book 1", "buffered 3", "fetch 1", "level 5", "order 5"]
     } else {
       expect everything_stored() == ["book 2", "level 5", "level 8", "order 5", "order 8"]
+    }
+  })
+}
+
+// ## Heartbeats
+
+fn beat(last_sequence: Int, instrument: Str = "ACME", session: Int? = none) -> Text {
+  send_in(session, [], instrument, last_sequence)
+}
+
+test "a heartbeat shows a lost last message, and the resync has to reach the highest one" {
+  with_server(() => {
+    _ = send(usual_orders(), "TAIL")
+    offer_orders(3, [first_bid, first_ask], "TAIL")
+    for last in [2, 1] { expect beat(last, "TAIL") == "live at 2 in 0" }
+    for last in [4, 3] { expect beat(last, "TAIL") == "resyncing at 2 in 0" }
+    expect Checkpoint {}.was_logged(`resync started instrument="TAIL" cause="gap" at_sequence=3`)
+    expect await_failures(2)
+      == "the snapshot at 3 only takes the book to 3, but the feed has sent 4"
+    expect outcome(ask_for("best", "TAIL")) == "409 resyncing"
+
+    _ = send([delete(4, 1)], "TAIL")
+    expect await_depth("TAIL", within: 4s) == "4: bids; asks 8 at 101"
+  })
+}
+
+test "a batch is applied before its last_sequence is compared" {
+  with_server(() => {
+    expect send_in(0, usual_orders(), last_sequence: 2) == "live at 2 in 0"
+    expect send_in(0, [delete(3, 1)], last_sequence: 4) == "resyncing at 3 in 0"
+    expect everything_stored() == ["book 3", "fetch 1", "level 8", "order 8"]
+
+    // A message that doesn't fit is still the cause, and there's still one fetch.
+    expect send_in(1, [delete(1, 1)], last_sequence: 5) == "resyncing at 0 in 1"
+    expect everything_stored() == ["book 0", "buffered 1", "fetch 1"]
+    expect Checkpoint {}.was_logged(`cause="unknown_order" at_sequence=1`)
+  })
+}
+
+test "a heartbeat that comes during a fetch, or before a kill, still has to be reached" {
+  with_server(() => {
+    offer(1, 1)
+    Peers.delay_ms = 500
+    _ = send(numbered([2]))
+    wait(100ms)
+    expect beat(3) == "resyncing at 0 in 0"
+    expect await_failures(1).ends_with("only takes the book to 2, but the feed has sent 3")
+    kill()
+    start([])
+    _ = await_failures(2)
+    offer(3, 7)
+    expect_live(3, 7)
+  })
+}
+
+test "a heartbeat can begin a book or a session" {
+  with_server(() => {
+    expect beat(0, "QUIET", session: 8) == "live at 0 in 8"
+    best = ask_for("best", "QUIET")
+    expect best.json_at("bid") == "null" and best.json_at("ask") == "null"
+    expect beat(40, "MID", session: 8) == "resyncing at 0 in 8"
+
+    expect send_in(9, [], "QUIET") == "404"
+    expect send_in(-1, [add(1, 1, 5)], "QUIET") == "400"
+    expect send_in(9, [add(2, 1, 5)], "QUIET", last_sequence: 1) == "400"
+    expect beat(5, "QUIET", session: 7) == "409 old_session"
+    expect send_in(8, [], "QUIET") == "live at 0 in 8"
+    expect remove("QUIET") == 204 and send_in(3, [add(1, 1, 5)], "QUIET") == "live at 1 in 3"
+
+    expect beat(1, "QUIET", session: 4) == "resyncing at 0 in 4" and stored_levels().is_empty()
+    expect beat(0, "MID", session: 9) == "live at 0 in 9" and listed("instrument") == [`"QUIET"`]
+  })
+}
+
+test "a last_sequence has to be in range, and at or above each of its batch's messages" {
+  with_server(() => {
+    for last in ["-1", "1000000000000001", "1.5", "null", `"1"`] {
+      body = "\{\"last_sequence\":{last},\"messages\":[]}"
+      expect client("feed").post("/books/ACME/messages", body).status() == 400
+    }
+
+    expect send_in(0, [add(1, 1, 5), add(3, 3, 5), add(2, 2, 5)], last_sequence: 2) == "400"
+    expect everything_stored().is_empty()
+
+    // One that's wrongly high is put right by a removal.
+    expect beat(book.max_amount) == "resyncing at 0 in 0" and remove() == 204
+    expect send(usual_orders()) == "live at 2"
+  })
+}
+
+test "a new session gets neither the old one's buffer, its heartbeat nor its fetch" {
+  with_server(() => {
+    offer_in(8, 50, [first_ask], "HELD")
+    Peers.delay_ms = 2_000
+    expect send_in(7, [delete(5, 1)], "HELD", last_sequence: 9) == "resyncing at 0 in 7"
+    wait(100ms)
+    expect send_in(8, [adding(1, next_bid)], "HELD") == "live at 1 in 8"
+    wait(5s)
+    expect Peers.served == 1 and await_depth("HELD") == "1: bids 4 at 90; asks"
+
+    offer_in(8, 2, [RestingOrder { ..next_bid, quantity: 6 }], "HELD")
+    expect send_in(8, [modify(3, 1, -1)], "HELD") == "resyncing at 1 in 8"
+    expect await_depth("HELD", within: 3s) == "3: bids 5 at 90; asks"
+  })
+}
+
+test "the database refuses a live book that's behind its last_sequence" {
+  with_server(() => {
+    _ = beat(3)
+    with db.Pool = db.new_pool(), db.Db = test_db.of_scene() {
+      expect db.execute("update book set sequence = 2, resyncing_since = null") fails _
+      _ = db.execute("update book set sequence = 3, resyncing_since = null")
     }
   })
 }
@@ -970,6 +1094,24 @@ test "wherever a message lands in the end of a resync, it's applied once" {
 
     expect receipts.first() == "resyncing at 0" and receipts.last() == "live at 3"
     expect_each_turn_live(3, 1_101)
+  })
+}
+
+test "wherever a heartbeat lands in the end of a resync, the book isn't left behind it" {
+  set_time_limit(2m)
+  with_server(() => {
+    set_peer("recovery", :slow(trip * turns / 4))
+    var receipts = Set<Text>()
+    for turn in 0..turns {
+      name = "T{turn}"
+      offer(1, 1, name)
+      _ = send(numbered([2]), name)
+      (_, receipt) = overlap(turn, () => wait(trip * turns / 4), () => beat(3, name))
+      receipts.add(receipt)
+      expect outcome(ask_for("best", name)) == "409 resyncing" and remove(name) == 204
+    }
+
+    expect receipts.keys() == ["resyncing at 0 in 0", "resyncing at 2 in 0"]
   })
 }
 

@@ -144,8 +144,8 @@ fn restore(edit tx: Tx, job: Fetch, session: Session, snapshot: Image) -> Text? 
   buffered = store.buffered_above(edit tx, row.instrument, snapshot.sequence, max_replayed)
     else return "the snapshot leaves too many messages to replay"
 
-  image = sequencing.resync(snapshot, row.sequence, buffered) catch refusal {
-    return explain(refusal, snapshot)
+  image = sequencing.resync(snapshot, row.sequence, buffered, row.last_sequence) catch refusal {
+    return explain(refusal, snapshot, row)
   }
 
   // Most orders outlast a gap, so writing only the difference holds the feed up for less time.
@@ -157,11 +157,13 @@ fn restore(edit tx: Tx, job: Fetch, session: Session, snapshot: Image) -> Text? 
   none
 }
 
-fn explain(refusal: Refusal, snapshot: Image) -> Text {
+fn explain(refusal: Refusal, snapshot: Image, row: BookRow) -> Text {
   why = match refusal {
     :behind_book => "is older than the book"
     :blocked(at, :gap) => "needs message {at}, which is missing"
     :blocked(at, :fault(fault)) => "doesn't fit message {at}: {fault}"
+    :behind_feed(reached) =>
+      "only takes the book to {reached}, but the feed has sent {row.last_sequence}"
   }
 
   "the snapshot at {snapshot.sequence} {why}"

@@ -92,7 +92,7 @@ pub fn Image.catch_up(edit self, messages: Messages) -> Obstacle? {
 }
 
 // Why a snapshot can't end a resync.
-pub type Refusal = behind_book | blocked(at: Int, obstacle: Obstacle)
+pub type Refusal = behind_book | blocked(at: Int, obstacle: Obstacle) | behind_feed(reached: Int)
 
 // Whether the messages above the snapshot are an unbroken run, in which each fits.
 spec fn joins_up(snapshot: Image, buffered: Messages) -> Bool {
@@ -103,9 +103,15 @@ spec fn joins_up(snapshot: Image, buffered: Messages) -> Bool {
   }
 }
 
+// Whether the snapshot or a buffered message is at or above this sequence.
+spec fn reaches(snapshot: Image, buffered: Messages, sent: Sequence) -> Bool {
+  snapshot.sequence >= sent or any sequence, _ in buffered { sequence >= sent }
+}
+
 // Returns the snapshot with the buffered messages above it replayed. `applied` is the sequence that
-// the book had reached. It's all or nothing, so the buffer can be kept whole for the next snapshot.
-pub fn resync(snapshot: Image, applied: Sequence, buffered: Messages) -> Image {
+// the book had reached, and `sent` is the highest that the feed has said that it sent. It's all or
+// nothing, so the buffer can be kept whole for the next snapshot.
+pub fn resync(snapshot: Image, applied: Sequence, buffered: Messages, sent: Sequence) -> Image {
   claim if succeeds { is_replay(snapshot, buffered, result) }
 
   // Nothing that the service has received is left out.
@@ -113,11 +119,17 @@ pub fn resync(snapshot: Image, applied: Sequence, buffered: Messages) -> Image {
     result.sequence >= applied and buffered.all((sequence, _) => sequence <= result.sequence)
   }
 
-  // No snapshot is refused without cause.
-  claim succeeds == (snapshot.sequence >= applied and joins_up(snapshot, buffered))
+  // Nor is anything that the feed has told it of.
+  claim if succeeds { result.sequence >= sent }
 
-  // So one that covers everything received is always accepted.
-  claim if snapshot.sequence >= applied
+  // No snapshot is refused without cause.
+  claim succeeds
+    == (snapshot.sequence >= applied
+      and joins_up(snapshot, buffered)
+      and reaches(snapshot, buffered, sent))
+
+  // So one that covers everything received or told of is always accepted.
+  claim if snapshot.sequence >= max(applied, sent)
       and buffered.all((sequence, _) => sequence <= snapshot.sequence) {
     succeeds
   }
@@ -130,5 +142,6 @@ pub fn resync(snapshot: Image, applied: Sequence, buffered: Messages) -> Image {
     fail Refusal.blocked(at: image.sequence + 1, obstacle: obstacle)
   }
 
+  if image.sequence < sent { fail Refusal.behind_feed(reached: image.sequence) }
   image
 }

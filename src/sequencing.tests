@@ -43,19 +43,27 @@ test "the highest sequence can be reached" {
 
 test "a resync replays only what lies above the snapshot" {
   buffered = numbered([3, 4, 5])
-  expect resync(image_at(2, 1), 1, buffered) == image_at(5, 111_001)
-  expect resync(image_at(4, 1), 1, buffered) == image_at(5, 100_001)
-  expect resync(image_at(5, 1), 1, buffered) == image_at(5, 1)
-  expect resync(image_at(9, 1), 1, buffered) == image_at(9, 1)
+  expect resync(image_at(2, 1), 1, buffered, 0) == image_at(5, 111_001)
+  expect resync(image_at(4, 1), 1, buffered, 0) == image_at(5, 100_001)
+  expect resync(image_at(5, 1), 1, buffered, 0) == image_at(5, 1)
+  expect resync(image_at(9, 1), 1, buffered, 0) == image_at(9, 1)
 }
 
 test "a snapshot is refused unless all that lies above it can be replayed" {
-  expect resync(image_at(0, 1), 1, numbered([3])) fails :behind_book
-  expect resync(image_at(1, 1), 1, numbered([3])) fails :blocked(2, :gap)
-  expect resync(image_at(2, 1), 1, numbered([3, 5])) fails :blocked(4, :gap)
+  expect resync(image_at(0, 1), 1, numbered([3]), 0) fails :behind_book
+  expect resync(image_at(1, 1), 1, numbered([3]), 0) fails :blocked(2, :gap)
+  expect resync(image_at(2, 1), 1, numbered([3, 5]), 0) fails :blocked(4, :gap)
 
   var buffered = numbered([3])
   buffered[4] = :modify(1, -1_002)
-  expect resync(image_at(2, 1), 1, buffered) fails :blocked(4, :fault(:negative_quantity))
-  expect resync(image_at(4, 1), 1, buffered) == image_at(4, 1)
+  expect resync(image_at(2, 1), 1, buffered, 0) fails :blocked(4, :fault(:negative_quantity))
+  expect resync(image_at(4, 1), 1, buffered, 0) == image_at(4, 1)
+}
+
+test "a snapshot is refused unless it reaches what the feed has sent, by itself or by its replay" {
+  expect resync(image_at(3, 1), 2, Map(), 4) fails :behind_feed(3)
+  expect resync(image_at(2, 1), 2, numbered([3]), 4) fails :behind_feed(3)
+  expect resync(image_at(3, 1), 2, numbered([4]), 4) == image_at(4, 10_001)
+  expect resync(image_at(4, 1), 2, Map(), 4) == image_at(4, 1)
+  expect resync(image_at(5, 1), 2, Map(), 4) == image_at(5, 1)
 }

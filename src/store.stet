@@ -11,12 +11,14 @@ import ./wire { Message, RestingOrder, Session }
 
 // ## Books
 
-// `sequence` is that of the last message applied. The book is live unless `resyncing_since` is set.
-// The failures are those of the current resync.
+// `sequence` is that of the last message applied, and `last_sequence` is the highest that the feed
+// has said that it sent. The book is live unless `resyncing_since` is set. The failures are those
+// of the current resync.
 pub data BookRow {
   instrument: Text,
   session: Session,
   sequence: Sequence,
+  last_sequence: Sequence,
   resyncing_since: Moment? = none,
   failed_fetches: Int = 0,
   last_failure: Text? = none,
