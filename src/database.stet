@@ -72,5 +72,10 @@ pub Migrations is db.Schema {
             check (resyncing_since is not null or sequence >= last_sequence)
         """,
     ).block_rollback(),
+    // The books that are there already count as heard from now.
+    db.step(
+      "add_heard_at",
+      "alter table book add column heard_at timestamptz not null default now()",
+    ).block_rollback(),
   ]
 }

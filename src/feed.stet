@@ -107,7 +107,14 @@ pub fn take_in(edit tx: Tx, instrument: Instrument, batch: Batch, may_remove: Bo
 
   prove if store.try_add_book called { batch.can_begin_book() }
   store.save_book(edit tx, before, after)
-  store.buffer(edit tx, after.instrument, batch.messages, after.sequence)
+  newly_buffered = store.buffer(edit tx, after.instrument, batch.messages, after.sequence)
+
+  // Repeats and old heartbeats don't show that the feed is still up to date.
+  has_news = after.sequence > before.sequence or newly_buffered > 0
+  if has_news or (batch.last_sequence is some(last) and last >= after.sequence) {
+    store.mark_heard(edit tx, after.instrument)
+  }
+
   status: Status = if after.is_live() { :live } else { :resyncing }
   :taken(Receipt { status, session: after.session, sequence: after.sequence })
 }

@@ -184,7 +184,9 @@ claim before resync.cancel(_, row) inside db.change, db.transaction {
 
 // Levels are only shown of a book that's live in the same snapshot of the database.
 claim before store.best_levels(_, instrument) inside db.snapshot {
-  any store.find_book(_, asked) returned some(row) { asked == instrument and row.is_live() }
+  any store.find_aged_book(_, asked) returned some(found) {
+    asked == instrument and found.row.is_live()
+  }
 }
 
 // There's no other way to write.
@@ -195,6 +197,7 @@ claim never uses Db.write except [
   store.save_book,
   store.save_levels,
   store.buffer,
+  store.mark_heard,
   store.clear_buffer,
   store.remove_book,
   database.open,

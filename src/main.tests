@@ -217,8 +217,12 @@ fn ask_for(view: Str, instrument: Str = "ACME") -> Reply {
 
 test "traders get the best levels first" {
   with_server(() => {
+    began = Clock.now()
     _ = send([add(1, 1, 5, :bid, 9), add(2, 2, 7, :bid, 10), add(3, 3, 1, :bid, 10)])
-    expect ask_for("best").body
+    best = ask_for("best")
+    age_ms = best.int_at("age_ms")
+    expect 0 <= age_ms <= (Clock.now() - began).ms()
+    expect best.body.replace("\"age_ms\":{age_ms},", "")
       == `{"instrument":"ACME","session":0,"sequence":3,"bid":{"price":10,"quantity":8},"ask":null}`
 
     _ = send([add(4, 4, 2, :ask, 100), add(5, 5, 3, :ask, 11), add(6, 6, 4, :bid, -1)])
@@ -975,6 +979,64 @@ test "the database refuses a live book that's behind its last_sequence" {
       expect db.execute("update book set sequence = 2, resyncing_since = null") fails _
       _ = db.execute("update book set sequence = 3, resyncing_since = null")
     }
+  })
+}
+
+// ## Ages and stale books
+
+fn age_in_seconds(instrument: Str = "ACME", view: Str = "best") -> Int {
+  ask_for(view, instrument).int_at("age_ms") / 1_000
+}
+
+test "a live book is heard from by a new message or an up-to-date heartbeat, and nothing else" {
+  with_server(() => {
+    _ = send_in(7, usual_orders(), "OTHER")
+    _ = send_in(7, usual_orders())
+    wait(3s)
+    expect send_in(7, usual_orders()) == "live at 2 in 7" and send_in(7, []) == "live at 2 in 7"
+    expect send_in(7, [adding(1, first_bid)], last_sequence: 1) == "live at 2 in 7"
+    expect beat(9, session: 6) == "409 old_session" and send_in(8, []) == "404"
+    kill()
+    start([])
+    expect age_in_seconds() == 3 and age_in_seconds(view: "depth") == 3
+
+    _ = match each(0..4) {
+      0 => send_in(7, [delete(3, 1)])
+      1 => beat(2, session: 7)
+      2 => send_in(7, usual_orders(), last_sequence: 2)
+      else => beat(0, session: 8)
+    }
+
+    expect age_in_seconds() == 0 and age_in_seconds("OTHER") == 3
+  })
+}
+
+test "a resyncing book is heard from in the same ways, and not by its snapshot" {
+  (messages, last_sequence, age) = each<(List<Message>, Int?, Int)>(
+    (numbered([4]), none, 0),
+    (numbered([2, 4]), none, 0),
+    (numbered([]), some(2), 0),
+    (numbered([]), some(1), 5),
+    (numbered([2]), none, 5),
+    (numbered([5]), none, 5),
+  )
+
+  with_server(() => {
+    offer(5, 1)
+    Peers.delay_ms = 5_000
+    _ = send(usual_orders() + numbered([5]))
+    wait(4_500ms)
+    expect send_in(0, messages, last_sequence: last_sequence) == "resyncing at 2 in 0"
+    expect await_depth() == "5: bids 1 at 10; asks" and age_in_seconds() == age
+  })
+}
+
+test "a book's age runs from when its batch was saved, however long that took" {
+  with_server(() => {
+    _ = send_in(7, usual_orders())
+    while_locked("select instrument from price_level for update", 3s, () => {
+      expect beat(0, session: 8) == "live at 0 in 8" and age_in_seconds() == 0
+    })
   })
 }
 

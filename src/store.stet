@@ -42,7 +42,7 @@ pub fn BookRow.live_at(self, sequence: Sequence) -> BookRow {
   BookRow { ..copy self, sequence, resyncing_since: none, failed_fetches: 0, last_failure: none }
 }
 
-pub fn find_book(edit tx: Tx, instrument: Str) -> BookRow? {
+fn find_book(edit tx: Tx, instrument: Str) -> BookRow? {
   tx.find<BookRow>(BookRow.rows(), instrument)
 }
 
@@ -95,6 +95,26 @@ pub fn resyncing_books(edit tx: Tx) -> List<BookRow> {
 // Whether the job is still in its queue, waiting or running.
 pub fn has_job(edit tx: Tx, id: Str) -> Bool {
   tx.one<Text>("select id from st_jobs where id = {id}") is not none
+}
+
+// ## Ages
+// These go by the database's clock, since the replicas' may differ. They don't use `now()`, which
+// is when the transaction began, and so may be before a long deletion or another batch's commit.
+
+// `heard_at` isn't in BookRow, so nothing else changes it.
+pub fn mark_heard(edit tx: Tx, instrument: Str) {
+  tx.execute(
+    "update {BookRow.rows()} set heard_at = clock_timestamp() where instrument = {instrument}"
+  )
+}
+
+// `age` is the time since the book was heard from.
+pub data AgedBook is Row { row: BookRow, age: Duration }
+
+pub fn find_aged_book(edit tx: Tx, instrument: Str) -> AgedBook? {
+  tx.one<AgedBook>("""
+    select *, clock_timestamp() - heard_at as age from {BookRow.rows()} where instrument = {instrument}
+    """)
 }
 
 // ## Orders and levels
@@ -201,13 +221,14 @@ fn is_one_of(levels: [Level]) -> sql.Fragment<Level> {
 data BufferRow is Row { instrument: Text, sequence: Sequence, message: json.AsText<Message> }
 BufferRow is tables.Shared { name = "buffered_message" }
 
-// Buffers the messages above `applied`. If a sequence comes twice, the first counts.
-pub fn buffer(edit tx: Tx, instrument: Str, messages: [Message], applied: Sequence) {
+// Buffers the messages above `applied`, and returns how many were new. If a sequence comes twice,
+// the first counts.
+pub fn buffer(edit tx: Tx, instrument: Str, messages: [Message], applied: Sequence) -> Int {
   rows = messages.filter(message => message.sequence() > applied).map(message => {
     BufferRow { instrument, sequence: message.sequence(), message: json.AsText(message) }
   })
 
-  _ = tx.insert_all(BufferRow.rows(), rows, "(instrument, sequence) do nothing")
+  tx.insert_all(BufferRow.rows(), rows, "(instrument, sequence) do nothing")
 }
 
 // Returns none if there are more than `most`.

@@ -6,7 +6,7 @@ import server/http
 import server/verbs { Verbs }
 import ./access { Trader }
 import ./sequencing { Sequence }
-import ./store { Quote }
+import ./store { AgedBook, Quote }
 import ./wire { Instrument, Session }
 
 pub fn add_routes(edit router: http.Router<Text>) {
@@ -22,13 +22,14 @@ data Depth is Json {
   instrument: Text,
   session: Session,
   sequence: Sequence,
+  age_ms: Int,
   bids: List<Quote>,
   asks: List<Quote>,
 }
 
 // Only a live book has a depth, so nobody can take a stale or an empty list for the market.
 fn show_depth(_: Trader, edit tx: Tx, instrument: Instrument, wanted: Wanted) -> Depth {
-  row = error.found(store.find_book(edit tx, instrument))
+  AgedBook { row, age } = error.found(store.find_aged_book(edit tx, instrument))
   if not row.is_live() {
     fail error.conflict("The book is resyncing.", code: "resyncing")
   }
@@ -37,12 +38,21 @@ fn show_depth(_: Trader, edit tx: Tx, instrument: Instrument, wanted: Wanted) ->
     instrument,
     session: row.session,
     sequence: row.sequence,
+    age_ms: age.ms(),
     bids: store.best_levels(edit tx, instrument, :bid, wanted.levels),
     asks: store.best_levels(edit tx, instrument, :ask, wanted.levels),
   }
 }
 
-data Best { instrument: Text, session: Session, sequence: Sequence, bid: Quote?, ask: Quote? }
+data Best {
+  instrument: Text,
+  session: Session,
+  sequence: Sequence,
+  age_ms: Int,
+  bid: Quote?,
+  ask: Quote?,
+}
+
 Best is Json { writes_null = true }
 
 fn show_best(trader: Trader, edit tx: Tx, instrument: Instrument) -> Best {
@@ -51,6 +61,7 @@ fn show_best(trader: Trader, edit tx: Tx, instrument: Instrument) -> Best {
     instrument,
     session: top.session,
     sequence: top.sequence,
+    age_ms: top.age_ms,
     bid: top.bids.first(),
     ask: top.asks.first(),
   }

@@ -33,7 +33,9 @@ with recovery_server(snapshot_of) as url, Replica(0, url) as first:
 
         new_fetch.put((1, [BID]))
         wait_for("the new book", lambda: not first.resyncs())
-        assert first.depth("OLD")[1] == {
+        depth = first.depth("OLD")[1]
+        assert depth.pop("age_ms") >= 1_000  # A snapshot doesn't count as hearing from the feed.
+        assert depth == {
             "instrument": "OLD",
             "session": 0,
             "sequence": 2,
