@@ -18,6 +18,7 @@ import ./operators
 import ./recovery { Recovery }
 import ./resync
 import ./sequencing
+import ./staleness { AgeLimit }
 import ./store { BookRow }
 import ./traders
 
@@ -38,6 +39,7 @@ pub fn main() {
   port = settings.port("PORT") else 8080
   tokens = access.tokens_from_settings()
   recovery_server = recovery.from_settings()
+  age_limit = staleness.from_settings()
   http_config = http.Config { max_body: 65_536 }
 
   // Check the settings first, since a migration can't be undone.
@@ -46,7 +48,9 @@ pub fn main() {
   var opened = database.open()
   opened.migrate<database.Migrations>()
 
-  with Given = settings.give(recovery_server), Slots = SlotTable.new() {
+  with Given<Recovery> = settings.give(recovery_server),
+      Given<AgeLimit> = settings.give(age_limit),
+      Slots = SlotTable.new() {
     cores.each(config.core_count(port), _ => {
       with Db = opened, Http = client.new_pool() {
         http.serve(
@@ -118,9 +122,9 @@ spec fn is_restored(before: BookRow, after: BookRow) -> Bool {
       and after.sequence == image.sequence
       and store.buffered_above(_, before.instrument, snapshot.sequence) returned some(buffered)
       and store.clear_buffer(_, before.instrument) returned _
-      and any store.load_all_levels(_, instrument) returned stale {
+      and any store.load_all_levels(_, instrument) returned loaded {
         instrument == before.instrument
-          and store.save_levels(_, instrument, stale, image.book) returned _
+          and store.save_levels(_, instrument, loaded, image.book) returned _
       }
   }
 }

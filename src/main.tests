@@ -40,7 +40,7 @@ RecoveryServer is Peers {
 
 with Peers = RecoveryServer {}
 
-fn with_server(scene: fn()) {
+fn with_server(more_settings: [Str] = [], scene: fn()) {
   environment: [Str] = [
     "RECOVERY_URL={peer_address("recovery")}",
     "TRADER_TOKENS=trader:test-token-of-trader",
@@ -48,7 +48,7 @@ fn with_server(scene: fn()) {
     "FEED_TOKENS=feed:test-token-of-feed",
   ]
 
-  test_db.run(main, database.Migrations.steps, settings: environment, scene)
+  test_db.run(main, database.Migrations.steps, settings: environment + more_settings, scene)
 }
 
 fn client(name: Str) -> TestClient {
@@ -286,9 +286,9 @@ fn expect_live(sequence: Int, quantity: Int, within: Duration = 1m) {
 fn resyncs() -> Reply { client("operator").get("/resyncs") }
 
 // One field of each book in the operators' list, as JSON.
-fn listed(field: Str) -> List<Text> {
+fn listed(field: Str, list: Str = "books") -> List<Text> {
   reply = resyncs()
-  List.filled_by(reply.int_at("books.size"), at => reply.json_at("books.{at}.{field}"))
+  List.filled_by(reply.int_at("{list}.size"), at => reply.json_at("{list}.{at}.{field}"))
 }
 
 fn await_failures(count: Int) -> Text {
@@ -1037,6 +1037,95 @@ test "a book's age runs from when its batch was saved, however long that took" {
     while_locked("select instrument from price_level for update", 3s, () => {
       expect beat(0, session: 8) == "live at 0 in 8" and age_in_seconds() == 0
     })
+  })
+}
+
+const two_seconds: [Str] = ["STALE_AFTER_SECONDS=2"]
+
+test "a book that only gets repeats goes stale, until it's heard from" {
+  with_server(two_seconds, () => {
+    began = Clock.now()
+    for instrument in ["IDLE", "BEAT"] { _ = send([adding(1, first_bid)], instrument) }
+    for _ in 0..6 {
+      wait(500ms)
+      expect beat(1, "BEAT") == "live at 1 in 0" and beat(0, "IDLE") == "live at 1 in 0"
+      expect send([adding(1, first_bid)], "IDLE") == "live at 1" and send([], "IDLE") == "live at 1"
+    }
+
+    expect age_in_seconds("BEAT") == 0
+    for _ in 0..2 {
+      for view in ["best", "depth"] { expect outcome(ask_for(view, "IDLE")) == "409 stale" }
+      expect listed("instrument", "stale") == [`"IDLE"`] and listed("instrument").is_empty()
+      expect 3_000 <= resyncs().int_at("stale.0.age_ms") <= (Clock.now() - began).ms()
+      kill()
+      start([])
+    }
+
+    expect Peers.fetched_at.is_empty() and send([adding(2, first_ask)], "IDLE") == "live at 2"
+    expect describe(ask_for("depth", "IDLE")) == "2: bids 5 at 100; asks 8 at 101"
+    expect resyncs().json_at("stale") == "[]"
+  })
+}
+
+test "a resyncing book is never stale, but may be as soon as it's live" {
+  with_server(two_seconds, () => {
+    offer_orders(1, [first_bid], "SLOW")
+    Peers.delay_ms = 4_000
+    _ = send([adding(2, first_ask)], "SLOW")
+    wait(3s)
+    expect outcome(ask_for("best", "SLOW")) == "409 resyncing"
+      and resyncs().json_at("stale") == "[]"
+
+    expect becomes_true(2s, () => listed("instrument").is_empty())
+    expect outcome(ask_for("best", "SLOW")) == "409 stale"
+    expect beat(2, "SLOW") == "live at 2 in 0"
+    expect describe(ask_for("depth", "SLOW")) == "2: bids 5 at 100; asks 8 at 101"
+  })
+}
+
+test "operators see the oldest stale book first, and then go by name" {
+  with_server(two_seconds, () => {
+    for at, instrument in ["M", "b", "a", "Z"] {
+      _ = send_in(at, usual_orders()[..1 + at % 2], instrument)
+      wait(1s)
+    }
+
+    with db.Pool = db.new_pool(), db.Db = test_db.of_scene() {
+      _ = db.execute("update book set heard_at = now() - {2500ms} where instrument <> 'M'")
+    }
+
+    _ = send(usual_orders(), "FRESH")
+    expect listed("instrument", "stale") == [`"M"`, `"Z"`, `"a"`, `"b"`]
+    expect listed("session", "stale") == ["0", "3", "2", "1"]
+    expect listed("sequence", "stale") == ["1", "2", "1", "2"]
+  })
+}
+
+test "a book is shown up to its limit, and for good if there's none" {
+  (limit, shown_for, later) = each<(List<Str>, Duration, Str)>(
+    (["STALE_AFTER_SECONDS=1"], 900ms, "409 stale"),
+    (["STALE_AFTER_SECONDS=86400"], day - 100ms, "409 stale"),
+    ([], day * 400, "shown"),
+  )
+
+  with_server(limit, () => {
+    _ = send(usual_orders())
+    move_clock(shown_for)
+    expect ask_for("best").int_at("age_ms") >= shown_for.ms() and resyncs().json_at("stale") == "[]"
+    move_clock(200ms)
+    best = ask_for("best")
+    expect (if best.status() == 200 { "shown" } else { outcome(best) }) == later
+    expect listed("instrument", "stale").is_empty() == (later == "shown")
+  })
+}
+
+test "a limit that isn't from 1 to 86,400 seconds stops the service from starting" {
+  limit = each("0", "-1", "86401", "1.5", "2s", "off", " ")
+  with_server(() => {
+    kill()
+    since = checkpoint()
+    start(["STALE_AFTER_SECONDS={limit}"])
+    expect since.exit_codes() == [2] and since.was_logged("STALE_AFTER_SECONDS")
   })
 }
 

@@ -1,12 +1,14 @@
 // What operators see, and how they remove a book.
 import error
 import json { Json }
+import settings { Given }
 import server/db { Tx }
 import server/http
 import server/verbs { Verbs }
 import ./access { Operator }
 import ./events
 import ./resync
+import ./staleness { AgeLimit }
 import ./store { BookRow }
 import ./waiting { time_limit }
 import ./wire { Instrument }
@@ -19,7 +21,7 @@ pub fn add_routes(edit router: http.Router<Text>) {
   )
 }
 
-data Resyncs is Json { books: List<Resync> }
+data Resyncs is Json { books: List<Resync>, stale: List<Stale> }
 
 data Resync {
   instrument: Text,
@@ -30,10 +32,30 @@ data Resync {
   last_failure: Text?,
 }
 
+data Stale { instrument: Text, session: Int, sequence: Int, age_ms: Int }
+
 fn list_resyncs(_: Operator, edit tx: Tx) -> Resyncs {
   rows = store.resyncing_books(edit tx)
   now = Clock.now()
-  Resyncs { books: rows.map(row => describe(row, now)) }
+  Resyncs { books: rows.map(row => describe(row, now)), stale: stale_books(edit tx) }
+}
+
+// The oldest comes first.
+fn stale_books(edit tx: Tx) -> List<Stale> {
+  limit = Given<AgeLimit>.get()
+  if limit.seconds is none { return [] }
+
+  stale = store.aged_books(edit tx).filter(found => limit.is_stale(found)).map(found => {
+    row = found.row
+    Stale {
+      instrument: row.instrument,
+      session: row.session,
+      sequence: row.sequence,
+      age_ms: found.age.ms(),
+    }
+  })
+
+  stale.sorted_by(listed => (-listed.age_ms, listed.instrument[..]))
 }
 
 fn describe(row: BookRow, now: Moment) -> Resync {

@@ -149,8 +149,8 @@ fn restore(edit tx: Tx, job: Fetch, session: Session, snapshot: Image) -> Text? 
   }
 
   // Most orders outlast a gap, so writing only the difference holds the feed up for less time.
-  stale = store.load_all_levels(edit tx, row.instrument)
-  store.save_levels(edit tx, row.instrument, stale, image.book)
+  loaded = store.load_all_levels(edit tx, row.instrument)
+  store.save_levels(edit tx, row.instrument, loaded, image.book)
   store.clear_buffer(edit tx, row.instrument)
   store.save_book(edit tx, row, row.live_at(image.sequence))
   events.resync_finished(edit tx, row, snapshot.sequence, replayed: buffered.size)

@@ -117,6 +117,11 @@ pub fn find_aged_book(edit tx: Tx, instrument: Str) -> AgedBook? {
     """)
 }
 
+// The subquery has the clock read once, so that the ages can be compared.
+pub fn aged_books(edit tx: Tx) -> List<AgedBook> {
+  tx.all<AgedBook>("select *, (select clock_timestamp()) - heard_at as age from {BookRow.rows()}")
+}
+
 // ## Orders and levels
 
 data OrderRow is Row { instrument: Text, order: RestingOrder }

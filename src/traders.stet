@@ -1,12 +1,14 @@
 // What traders see. Each reply is read at one moment, so its levels match its sequence.
 import error
 import json { Json }
+import settings { Given }
 import server/db { Tx }
 import server/http
 import server/verbs { Verbs }
 import ./access { Trader }
 import ./sequencing { Sequence }
-import ./store { AgedBook, Quote }
+import ./staleness { AgeLimit }
+import ./store { Quote }
 import ./wire { Instrument, Session }
 
 pub fn add_routes(edit router: http.Router<Text>) {
@@ -27,18 +29,24 @@ data Depth is Json {
   asks: List<Quote>,
 }
 
-// Only a live book has a depth, so nobody can take a stale or an empty list for the market.
+// Only a book that's live and not stale has a depth, so nobody can take an old or an empty list for
+// the market.
 fn show_depth(_: Trader, edit tx: Tx, instrument: Instrument, wanted: Wanted) -> Depth {
-  AgedBook { row, age } = error.found(store.find_aged_book(edit tx, instrument))
+  found = error.found(store.find_aged_book(edit tx, instrument))
+  row = found.row
   if not row.is_live() {
     fail error.conflict("The book is resyncing.", code: "resyncing")
+  }
+
+  if Given<AgeLimit>.get().is_stale(found) {
+    fail error.conflict("The book hasn't been heard from for too long.", code: "stale")
   }
 
   Depth {
     instrument,
     session: row.session,
     sequence: row.sequence,
-    age_ms: age.ms(),
+    age_ms: found.age.ms(),
     bids: store.best_levels(edit tx, instrument, :bid, wanted.levels),
     asks: store.best_levels(edit tx, instrument, :ask, wanted.levels),
   }
