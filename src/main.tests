@@ -1861,6 +1861,9 @@ type Mirror {
   instrument: Text,
   exchange: Exchange = Exchange {},
   has_book: Bool = false,
+  session: Int = 0,  // The exchange's, and the book's too between steps.
+  last_sequence: Int = 0,
+  heard_between: (Moment, Moment) = (Moment.epoch(), Moment.epoch()),
   sequence: Int = 0,
   is_live: Bool = true,
   is_garbled: Map<Int, Bool> = Map(),  // Of the first copy of each buffered sequence.
@@ -1877,7 +1880,7 @@ fn Mirror.traders_status(self) -> Int {
 }
 
 // Sends a few new messages and old ones, of which any may be lost or garbled.
-fn Mirror.feed(edit self, edit rng: random.Rng) {
+fn Mirror.feed(edit self, edit rng: random.Rng, tells_last: Bool = false) {
   first = max(@exchange.messages.size - rng.below(3), 0)
   for _ in 0..=rng.below(5) { @exchange.trade(edit rng) }
 
@@ -1889,13 +1892,22 @@ fn Mirror.feed(edit self, edit rng: random.Rng) {
     }
   }
 
-  if copies.is_empty() and not @has_book {
-    expect post([], @instrument).status() == 404
+  rng.shuffle(edit copies)
+  @deliver(copies, if tells_last { @exchange.messages.size } else { none })
+}
+
+// Sends a batch of messages, each with whether it's garbled.
+fn Mirror.deliver(edit self, copies: [(Message, Bool)], last_sequence: Int?) {
+  if copies.is_empty() and last_sequence is none and not @has_book {
+    expect send_in(@session, [], @instrument) == "404"
     return
   }
 
   @has_book = true
-  rng.shuffle(edit copies)
+  @last_sequence = max(@last_sequence, last_sequence else 0)
+  is_heard = (last_sequence is some(last) and last >= @sequence)
+    or copies.any(sent => sent.0.sequence() > @sequence and not @is_garbled.has(sent.0.sequence()))
+
   for (message, is_garbled) in copies {
     _ = @is_garbled.get_or_insert(message.sequence(), is_garbled)
   }
@@ -1903,22 +1915,26 @@ fn Mirror.feed(edit self, edit rng: random.Rng) {
   if @is_live { @sequence = @run_from(@sequence) }
   applied = @sequence
   @is_garbled.retain((sequence, _) => sequence > applied)
-  @is_live = @is_live and @is_garbled.is_empty()
+  @is_live = @is_live and @is_garbled.is_empty() and @sequence >= @last_sequence
 
   status = if @is_live { "live" } else { "resyncing" }
-  expect send(copies.map(sent => sent.0), @instrument) == "{status} at {@sequence}"
+  began = Clock.now()
+  expect send_in(@session, copies.map(sent => sent.0), @instrument, last_sequence)
+    == "{status} at {@sequence} in {@session}"
+  if is_heard { @heard_between = (began, Clock.now()) }
 }
 
-// Lets one fetch have the snapshot at this sequence.
-fn Mirror.recover(edit self, snapshot: Int) {
+// Lets one fetch have the snapshot at this sequence, which says that it's of this session.
+fn Mirror.recover(edit self, snapshot: Int, session: Int = 0) {
   served = Peers.served
-  offer_orders(snapshot, @exchange.history[snapshot], @instrument)
+  offer_in(session, snapshot, @exchange.history[snapshot], @instrument)
   expect becomes_true(1m, () => Peers.served > served)
   Peers.snapshots.clear()
   wait(100ms)
 
   last = @run_from(snapshot)
   if snapshot < @sequence or @is_garbled.any((sequence, _) => sequence > last) { return }
+  if session != @session or last < @last_sequence { return }
   @sequence = last
   @is_live = true
   @is_garbled.clear()
@@ -1933,8 +1949,13 @@ fn Mirror.remove(edit self, edit rng: random.Rng) {
 
 // Compares every table with the mirrors, which are in the order of their names.
 fn expect_stored(mirrors: [Mirror]) {
-  expect stored("select instrument, sequence, (resyncing_since is null)::text from book order by 1")
-    == mirrors.map(mirror => "{mirror.instrument} {mirror.sequence} {mirror.is_live}")
+  expect stored("""
+    select instrument, session, sequence, last_sequence, (resyncing_since is null)::text
+    from book order by 1
+    """)
+    == mirrors.map(mirror => {
+      "{mirror.instrument} {mirror.session} {mirror.sequence} {mirror.last_sequence} {mirror.is_live}"
+    })
 
   expect stored("select owner from st_jobs order by 1")
     == mirrors.filter(mirror => not mirror.is_live).map(mirror => copy mirror.instrument)
@@ -1985,6 +2006,77 @@ test "books that share ids and prices each follow their own exchange, through ga
 
     expect accepted >= 10 and refused >= 5 and misfits_met >= 5
     expect not has_removals or removed.has(200) and removed.has(409)
+  })
+}
+
+// The exchange starts its numbers again, and the feed begins with a heartbeat or with messages.
+fn Mirror.start_session(edit self, edit rng: random.Rng) {
+  self = Mirror { instrument: copy @instrument, session: @session + 1 + rng.below(2) }
+  if rng.below(3) == 0 { @deliver([], 0) }
+  while not @has_book { @feed(edit rng, tells_last: rng.below(2) == 0) }
+}
+
+// The exchange may trade unseen, and the heartbeat may be an old one.
+fn Mirror.beat(edit self, edit rng: random.Rng) {
+  if rng.below(3) == 0 { @exchange.trade(edit rng) }
+  @deliver([], max(@exchange.messages.size - rng.below(2), 0))
+}
+
+// Checks what a trader gets under a limit of two seconds, and returns which kind of reply it was.
+fn Mirror.check_trader(self) -> Text {
+  least_ms = (Clock.now() - @heard_between.1).ms()
+  depth = ask_for("depth", @instrument)
+  most_ms = (Clock.now() - @heard_between.0).ms()
+  if depth.status() == 200 {
+    expect @traders_status() == 200 and least_ms <= depth.int_at("age_ms") <= min(most_ms, 2_000)
+    expect depth.int_at("session") == @session and depth.int_at("sequence") == @sequence
+    @exchange.expect_shown(depth)
+    return "shown"
+  }
+
+  refusal = if not @has_book { "404" } else if @is_live { "409 stale" } else { "409 resyncing" }
+  expect outcome(depth) == refusal and (refusal != "409 stale" or most_ms > 2_000)
+  refusal
+}
+
+test "books follow their own exchanges through new sessions, heartbeats, late batches and silences" {
+  set_time_limit(2m)
+  var rng = random.new(each(1, 2, 3)), replies = Set<Text>(), replaced = Set<Int>()
+  var mirrors = ["A", "B", "a"].map(instrument => Mirror { instrument })
+  with_server(two_seconds, () => {
+    for _ in 0..200 {
+      edit mirror = mirrors[rng.below(3)]
+      match rng.below(20) {
+        0 => mirror.remove(edit rng)
+        1 | 2 => {
+          replaced.add(mirror.traders_status())
+          mirror.start_session(edit rng)
+        }
+        3 => if mirror.has_book and mirror.session > 0 {
+          late = [add(mirror.sequence + 1, 7, 1)]
+          expect send_in(mirror.session - 1, late, mirror.instrument, 999) == "409 old_session"
+        }
+        4 | 5 => {
+          wait(1s)
+          mirror.deliver(mirror.exchange.messages.last_items(1).map(again => (again, false)), none)
+        }
+        6..=9 => mirror.beat(edit rng)
+        else => if mirror.is_live or rng.below(4) == 0 {
+          mirror.feed(edit rng, tells_last: rng.below(2) == 0)
+        } else {
+          session = if rng.below(5) == 0 { (mirror.session - 1).abs() } else { mirror.session }
+          mirror.recover(max(mirror.exchange.messages.size - rng.below(3), 0), session)
+        }
+      }
+
+      for other in mirrors { replies.add(other.check_trader()) }
+      expect_stored(mirrors.filter(other => other.has_book))
+    }
+
+    expect replies.size == 4 and replaced.has(200) and replaced.has(409)
+    for words in ["is of session", "but the feed has sent", "resync finished"] {
+      expect Checkpoint {}.was_logged(words)
+    }
   })
 }
 
