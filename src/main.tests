@@ -40,15 +40,17 @@ RecoveryServer is Peers {
 
 with Peers = RecoveryServer {}
 
-fn with_server(more_settings: [Str] = [], scene: fn()) {
-  environment: [Str] = [
+fn usual_settings() -> List<Text> {
+  [
     "RECOVERY_URL={peer_address("recovery")}",
     "TRADER_TOKENS=trader:test-token-of-trader",
     "OPERATOR_TOKENS=operator:test-token-of-operator",
     "FEED_TOKENS=feed:test-token-of-feed",
   ]
+}
 
-  test_db.run(main, database.Migrations.steps, settings: environment + more_settings, scene)
+fn with_server(more_settings: [Text] = [], scene: fn()) {
+  test_db.run(main, database.Migrations.steps, settings: usual_settings() + more_settings, scene)
 }
 
 fn client(name: Str) -> TestClient {
@@ -1040,7 +1042,7 @@ test "a book's age runs from when its batch was saved, however long that took" {
   })
 }
 
-const two_seconds: [Str] = ["STALE_AFTER_SECONDS=2"]
+const two_seconds: List<Text> = ["STALE_AFTER_SECONDS=2"]
 
 test "a book that only gets repeats goes stale, until it's heard from" {
   with_server(two_seconds, () => {
@@ -1102,7 +1104,7 @@ test "operators see the oldest stale book first, and then go by name" {
 }
 
 test "a book is shown up to its limit, and for good if there's none" {
-  (limit, shown_for, later) = each<(List<Str>, Duration, Str)>(
+  (limit, shown_for, later) = each<(List<Text>, Duration, Str)>(
     (["STALE_AFTER_SECONDS=1"], 900ms, "409 stale"),
     (["STALE_AFTER_SECONDS=86400"], day - 100ms, "409 stale"),
     ([], day * 400, "shown"),
@@ -1127,6 +1129,45 @@ test "a limit that isn't from 1 to 86,400 seconds stops the service from startin
     start(["STALE_AFTER_SECONDS={limit}"])
     expect since.exit_codes() == [2] and since.was_logged("STALE_AFTER_SECONDS")
   })
+}
+
+test "books from before sessions are in session 0, and count as heard from at the upgrade" {
+  old_rows: [Sql] = [
+    "insert into book values ('KEPT', 2, null), ('WAIT', 0, now())",
+    "insert into resting_order values ('KEPT', 1, 'bid', 100, 5), ('KEPT', 2, 'ask', 101, 8)",
+    "insert into price_level values ('KEPT', 'bid', 100, 5), ('KEPT', 'ask', 101, 8)",
+    """
+      insert into buffered_message values
+        ('WAIT', 2, '\{"type":"add","sequence":2,"order_id":2,"side":"ask","price":101,"quantity":8}')
+      """,
+  ]
+
+  old_steps = database.Migrations.steps[..5]
+  test_db.run(
+    main,
+    old_steps,
+    autostart: false,
+    settings: usual_settings(),
+    inserts: old_rows,
+    () => {
+      // The job is as the old program queued it.
+      with db.Pool = db.new_pool(), db.Db = test_db.of_scene() {
+        waiting = BookRow { instrument: "WAIT", session: 0, sequence: 0, last_sequence: 0 }
+        _ = db.transaction(tx => resync.start(edit tx, waiting, :gap))
+      }
+
+      offer_orders(1, [], "WAIT")
+      wait(1m)
+      start(two_seconds)
+      expect becomes_true(1s, () => anonymous().get("/healthz").end is :status(200))
+      expect describe(ask_for("depth", "KEPT")) == "2: bids 5 at 100; asks 8 at 101"
+      expect ask_for("depth", "KEPT").int_at("session") == 0
+      expect outcome(post([delete(3, 1)], "KEPT")) == "live at 3 in 0"
+      expect await_depth("WAIT") == "2: bids; asks 8 at 101"
+      wait(2s)
+      expect outcome(ask_for("best", "WAIT")) == "409 stale"
+    },
+  )
 }
 
 // ## Every overlap

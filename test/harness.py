@@ -81,8 +81,9 @@ class Replica:
         except urllib.error.HTTPError as refusal:
             return refusal.code, json.load(refusal)
 
-    def send(self, instrument, messages):
-        status, receipt = self.call("feed", f"/books/{instrument}/messages", {"messages": messages})
+    def send(self, instrument, messages, **fields):
+        batch = {"messages": messages, **fields}
+        status, receipt = self.call("feed", f"/books/{instrument}/messages", batch)
         assert status == 200, receipt
         return receipt
 
@@ -92,5 +93,5 @@ class Replica:
     def remove(self, instrument):
         return self.call("operator", f"/books/{instrument}", method="DELETE")[0]
 
-    def resyncs(self):
-        return self.call("operator", "/resyncs")[1]["books"]
+    def resyncs(self, which="books"):
+        return self.call("operator", "/resyncs")[1][which]

@@ -1,5 +1,5 @@
 #!/usr/bin/env python3
-"""Runs the largest snapshot, batch, depth and removal through the built program."""
+"""Runs the largest snapshot, batch, depth, removal and change of session through the built program."""
 import time
 
 from harness import Replica, recovery_server, wait_for
@@ -49,3 +49,13 @@ with recovery_server(snapshots.get) as url, Replica(0, url) as replica:
     add = {"type": "add", "sequence": 1, "order_id": 0, "side": "bid", "price": -1, "quantity": 3}
     assert replica.send("BIG", [add]) == {"status": "live", "session": 0, "sequence": 1}
     assert replica.depth("BIG")[1]["bids"] == [{"price": -1, "quantity": 3}]
+
+    offer("BIG", 2, range(ORDERS))
+    replica.send("BIG", [], last_sequence=2)
+    await_live(replica, "a resync after a heartbeat")
+    began = time.monotonic()
+    adds = [{**add, "sequence": at + 1, "order_id": at} for at in range(1_000)]
+    receipt = replica.send("BIG", adds, session=10**15, last_sequence=1_000)
+    print(f"the new session: {time.monotonic() - began:.1f} s")
+    assert receipt == {"status": "live", "session": 10**15, "sequence": 1_000}
+    assert replica.depth("BIG")[1]["bids"] == [{"price": -1, "quantity": 3_000}]
