@@ -80,6 +80,36 @@ pub fn take_in(edit tx: Tx, instrument: Instrument, batch: Batch, may_remove: Bo
     }
   }
 
+  // The batch only reaches a book of its own session.
+  claim before apply(_, row, _) { is_of_session(row.session, batch) }
+  claim before store.save_book(_, _, saved) { is_of_session(saved.session, batch) }
+  claim before start_session(_, row, session) {
+    may_remove and session == batch.session and session > row.session
+  }
+
+  // Its `last_sequence` is kept, and no book gets one that it wasn't given.
+  claim before store.save_book(_, before, after) {
+    after.last_sequence == max(before.last_sequence, batch.last_sequence else 0)
+  }
+
+  // The book is heard from exactly when a message is new, or `last_sequence` isn't below it.
+  claim if succeeds and result is :taken(_) {
+    any store.save_book(_, before, after) returned _ {
+      any store.buffer(_, _, _, _) returned added {
+        (store.mark_heard(_, after.instrument) called)
+          == (after.sequence != before.sequence
+            or added != 0
+            or batch.last_sequence is some(last) and last >= before.sequence)
+      }
+    }
+  }
+
+  claim if succeeds and result is not :taken(_) {
+    store.remove_book never called
+      and store.save_book never called
+      and store.mark_heard never called
+  }
+
   // It's this batch that's applied, and what lies above the book is buffered.
   claim before affected.caught_up(_, messages) {
     wire.by_sequence(batch.messages) returned messages
@@ -119,8 +149,23 @@ pub fn take_in(edit tx: Tx, instrument: Instrument, batch: Batch, may_remove: Bo
   :taken(Receipt { status, session: after.session, sequence: after.sequence })
 }
 
+// Whether that's the batch's session, or that of the book which was added for it.
+spec fn is_of_session(session: Session, batch: Batch) -> Bool {
+  session == batch.session or any store.try_add_book(_, _, asked) returned some(added) {
+    asked == batch.session and added.session == session
+  }
+}
+
 // Replaces a locked book with an empty one of this session, and returns that.
 pub fn start_session(edit tx: Tx, row: BookRow, session: Session) -> BookRow {
+  // A book is never replaced without its fetches, or unlogged.
+  claim if succeeds {
+    store.remove_book(_, row) returned _
+      and resync.cancel(_, row) returned _
+      and events.session_started(_, row, session) returned _
+      and store.try_add_book(_, row.instrument, session) returned some(result)
+  }
+
   store.remove_book(edit tx, row)
   resync.cancel(edit tx, row)
   events.session_started(edit tx, row, session)
@@ -130,7 +175,13 @@ pub fn start_session(edit tx: Tx, row: BookRow, session: Session) -> BookRow {
 
 // Applies what it can to a live book, and returns the book's new row.
 fn apply(edit tx: Tx, row: BookRow, batch: [Message]) -> BookRow {
-  claim if succeeds { result.instrument == row.instrument }
+  claim if succeeds {
+    result.instrument == row.instrument
+      and result.session == row.session
+      and result.last_sequence == row.last_sequence
+  }
+
+  claim if succeeds and result.is_live() { result.sequence >= row.last_sequence }
   claim if succeeds and result.is_live() {
     every message in batch { message.sequence() <= result.sequence }
   }

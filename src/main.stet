@@ -101,6 +101,20 @@ claim before store.save_book(_, before, after) inside db.change, db.transaction 
   }
 }
 
+// A book keeps its session, never forgets a `last_sequence`, and is never live behind one.
+claim before store.save_book(_, before, after) inside db.change, db.transaction {
+  after.session == before.session
+    and after.last_sequence >= before.last_sequence
+    and if after.is_live() { after.sequence >= after.last_sequence }
+}
+
+// Only a batch counts as hearing from a book, and only once it has been saved.
+claim never uses store.mark_heard except [feed.take_in]
+
+claim before store.mark_heard(_, instrument) inside db.change, db.transaction {
+  last store.save_book(_, _, saved) returned _ and saved.instrument == instrument
+}
+
 // Only a batch adds a book, so feed.take_in's claims cover every new one.
 claim never uses store.try_add_book except [feed.take_in]
 
@@ -176,6 +190,7 @@ claim before store.save_levels(_, instrument, loaded) inside db.change, db.trans
 claim before store.remove_book(_, row) inside db.change, db.transaction { was_locked(row) }
 claim never uses store.remove_book except [operators.try_remove, feed.start_session]
 claim never uses operators.try_remove except [operators.remove]
+claim never uses feed.start_session except [feed.take_in]
 
 // Nothing else drops a fetch, and a removal drops only its own book's.
 claim never uses jobs_sql.Queue.remove_for except [resync.cancel]
@@ -186,10 +201,10 @@ claim before resync.cancel(_, row) inside db.change, db.transaction {
   store.remove_book(_, row) returned _
 }
 
-// Levels are only shown of a book that's live in the same snapshot of the database.
+// Levels are only shown of a book that's live, and not stale, in the same snapshot of the database.
 claim before store.best_levels(_, instrument) inside db.snapshot {
   any store.find_aged_book(_, asked) returned some(found) {
-    asked == instrument and found.row.is_live()
+    asked == instrument and found.row.is_live() and AgeLimit.is_stale(_, found) returned false
   }
 }
 

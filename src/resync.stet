@@ -68,6 +68,11 @@ pub fn run(server: Recovery) {
 fn attempt(server: Recovery, job: Fetch) {
   claim if succeeds { restore(job: job) returned none }
 
+  // It only restores what the recovery server sent, as the session that it was sent as.
+  claim before restore(_, _, session, snapshot) {
+    Recovery.fetch(_, job.value) returned :snapshot(session, snapshot)
+  }
+
   // It only asks after its own job, and only locks that job's instrument.
   claim before store.has_job(_, id) { id == job.idempotency_key }
   claim before store.lock_book(_, instrument) { instrument == job.value }
@@ -130,6 +135,12 @@ fn restore(edit tx: Tx, job: Fetch, session: Session, snapshot: Image) -> Text? 
     store.save_levels never called
       and store.clear_buffer never called
       and store.save_book never called
+  }
+
+  // A snapshot is only replayed for a book of its own session.
+  claim before sequencing.resync(replayed, _, _, _) {
+    replayed == snapshot
+      and any store.lock_book(_, _) returned some(found) { found.session == session }
   }
 
   row = try lock_own_book(edit tx, job)

@@ -32,6 +32,13 @@ data Depth is Json {
 // Only a book that's live and not stale has a depth, so nobody can take an old or an empty list for
 // the market.
 fn show_depth(_: Trader, edit tx: Tx, instrument: Instrument, wanted: Wanted) -> Depth {
+  // No reply shows an age that's over the limit.
+  claim if succeeds {
+    any AgeLimit.is_stale(limit, _) returned _ {
+      if limit.seconds is some(seconds) { result.age_ms <= seconds * 1_000 }
+    }
+  }
+
   found = error.found(store.find_aged_book(edit tx, instrument))
   row = found.row
   if not row.is_live() {
