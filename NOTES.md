@@ -1,7 +1,7 @@
 # Notes
 
 ## Open questions
-- **Should new sessions share the limit of four removals at once?** Assumed so, since each deletes a book, and the limit is what leaves connections for the other books. So a new session or a removal can wait behind other books' new sessions, and gets 503 if its turn doesn't come in 30 seconds.
+- **Should new sessions share the limit of four removals at once?** Assumed so, since each deletes a book, and the limit is what leaves connections for the other books. So a new session or a removal can wait behind other books' new sessions, and gets 503 if its turn doesn't come in 30 seconds. Eight books of 500,000 orders took 4 seconds in all, so by extrapolation some batches would have to be sent again if one replica had some 30 million orders to delete at once.
 
 ## Rules that must always hold
 1. After a resync, every buffered message above the snapshot's sequence has been applied exactly once, and none at or below it.

@@ -1,6 +1,6 @@
 # Order book resync service
 
-An HTTP service on Postgres that keeps an order book for each instrument of a sequenced feed. When a sequence is skipped or a message doesn't fit, it marks that book as resyncing, buffers the messages that follow, and queues a snapshot fetch. It then loads the snapshot and replays the buffered messages above it. Any number of replicas can share the database.
+An HTTP service on Postgres that keeps an order book for each instrument of a sequenced feed. When a sequence is skipped or a message doesn't fit, it marks that book as resyncing, buffers the messages that follow, and queues a snapshot fetch. It then loads the snapshot and replays the buffered messages above it. It follows the feed from one session to the next, and can stop showing a book once the feed goes quiet. Any number of replicas can share the database.
 
 ## Running it
 Postgres 14 or later has to be installed.
@@ -12,85 +12,122 @@ Postgres 14 or later has to be installed.
     export RECOVERY_URL=http://127.0.0.1:9000
     kit/bin/with-database tmp/main
 
-That serves http://127.0.0.1:8080 on a development database. For your own database, set `DATABASE_URL` and run the program by itself. `HOST` and `PORT` say where it listens, and `HOSTS` lists the names that it answers to. Fetches use up to eight of a replica's 16 database connections, and removals four, so don't set `SQL_POOL` lower. Each list of tokens is comma-separated `name:token` pairs.
+That serves http://127.0.0.1:8080 on a development database. For your own database, set `DATABASE_URL` and run the program by itself. `HOST` and `PORT` say where it listens, and `HOSTS` lists the names that it answers to. Fetches use up to eight of a replica's 16 database connections, and removals and new sessions four, so don't set `SQL_POOL` lower. Each list of tokens is comma-separated `name:token` pairs.
+
+`STALE_AFTER_SECONDS`, from 1 to 86,400, limits how long a book is shown without being heard from. Give every replica the same value. Unset, there's no limit, and any other value stops the service from starting.
 
     curl 127.0.0.1:8080/books/ACME/messages -H "Authorization: Bearer [REDACTED]" --json '{"messages": [
       {"sequence": 1, "type": "add", "order_id": 1, "side": "bid", "price": 100, "quantity": 5},
       {"sequence": 2, "type": "add", "order_id": 2, "side": "ask", "price": 101, "quantity": 8},
       {"sequence": 3, "type": "modify", "order_id": 1, "quantity_change": -2}]}'
-    # {"status":"live","sequence":3}
+    # {"status":"live","session":0,"sequence":3}
 
     curl 127.0.0.1:8080/books/ACME/best -H "Authorization: Bearer [REDACTED]"
-    # {"instrument":"ACME","sequence":3,"bid":{"price":100,"quantity":3},"ask":{"price":101,"quantity":8}}
+    # {"instrument":"ACME","session":0,"sequence":3,"age_ms":…,"bid":{"price":100,"quantity":3},"ask":{"price":101,"quantity":8}}
 
     curl 127.0.0.1:8080/books/ACME/messages -H "Authorization: Bearer [REDACTED]" --json '{"messages": [
       {"sequence": 5, "type": "delete", "order_id": 2}]}'
-    # {"status":"resyncing","sequence":3}
+    # {"status":"resyncing","session":0,"sequence":3}
 
     curl 127.0.0.1:8080/resyncs -H "Authorization: Bearer [REDACTED]"
-    # {"books":[{"instrument":"ACME","sequence":3,"waiting_ms":…,"failed_fetches":…,"last_failure":…}]}
+    # {"books":[{"instrument":"ACME","session":0,"sequence":3,"waiting_ms":…,"failed_fetches":…,"last_failure":…}],"stale":[]}
 
 ## The API
 | Route | Who | Reply |
 |-|-|-|
-| `POST /books/:instrument/messages` | The feed | The book's `status` and `sequence`, once each of up to 1,000 messages is applied or buffered. It's safe to send again, as after a 503. An empty batch for an unknown instrument is a 404 |
+| `POST /books/:instrument/messages` | The feed | The book's `status`, `session` and `sequence`, once each of up to 1,000 messages is applied or buffered. It's safe to send again, as after a 503. A batch may carry a `session` and a `last_sequence`. An empty one with no `last_sequence` is a 404 for an unknown instrument or a later session |
 | `GET /books/:instrument/best` | Traders | The best `bid` and `ask`, each null if its side is empty |
 | `GET /books/:instrument/depth?levels=10` | Traders | Up to 10,000 `bids` and `asks`, best first |
-| `GET /resyncs` | Operators | The books that are resyncing, longest wait first |
-| `DELETE /books/:instrument` | Operators and the feed | 204 once the book has gone, with its orders, levels, buffer and fetches. An unknown instrument is a 404 |
+| `GET /resyncs` | Operators | The `books` that are resyncing, longest wait first, and those that are `stale`, oldest first |
+| `DELETE /books/:instrument` | Operators and the feed | 204 once the book has gone, with its orders, levels, buffer, fetches and session. An unknown instrument is a 404 |
 | `GET /healthz` | Anyone | 200 while the server is up |
 
-Traders get levels only from a live book. One that's resyncing is a 409 with the code `resyncing`, and an unknown one is a 404.
+Traders get levels only from a live book that isn't stale, along with its `session`, `sequence` and `age_ms`. Any other is a 409 with the code `resyncing` or `stale`, and an unknown one is a 404.
 
 The recovery server has to answer `GET $RECOVERY_URL/snapshots/ACME` with the orders that rest after the message at `sequence`:
 
-    {"instrument": "ACME", "sequence": 4, "orders": [{"order_id": 2, "side": "ask", "price": 101, "quantity": 8}]}
+    {"instrument": "ACME", "session": 0, "sequence": 4, "orders": [{"order_id": 2, "side": "ask", "price": 101, "quantity": 8}]}
 
-A snapshot may have 32 MiB at most, which is about 500,000 orders. A larger one is a failed fetch, so after a gap, such a book stays resyncing until it shrinks.
+A snapshot of another session than its book's is a failed fetch. A snapshot may have 32 MiB at most, which is about 500,000 orders. A larger one is a failed fetch, so after a gap, such a book stays resyncing until it shrinks.
 
-The log has a line, with the instrument, for each `resync started`, `snapshot fetch failed`, `resync finished` and `book removed`. The last has the book's sequence and the caller's name.
+The log has a line, with the instrument, for each `resync started`, `snapshot fetch failed`, `resync finished`, `session started` and `book removed`. A new session's has the `session` and the `previous_session`, and a removal's has the book's sequence and the caller's name.
+
+## A change of day
+A batch or a snapshot may carry a `session`, from 0 to 10^15, which is 0 if it's left out. The first batch of a later session replaces its book in one step, and the numbers start again from 1:
+
+    curl 127.0.0.1:8080/books/ACME/messages -H "Authorization: Bearer [REDACTED]" --json '{"session": 20270108, "messages": [
+      {"sequence": 1, "type": "add", "order_id": 1, "side": "bid", "price": 90, "quantity": 4}]}'
+    # {"status":"live","session":20270108,"sequence":1}
+
+A late batch of an earlier session then changes nothing:
+
+    curl 127.0.0.1:8080/books/ACME/messages -H "Authorization: Bearer [REDACTED]" --json '{"session": 20270107, "messages": [
+      {"sequence": 6, "type": "delete", "order_id": 1}]}'
+    # 409, with the code old_session
+
+Each book changes session by itself. An instrument that hasn't traded yet needs a heartbeat of 0 in the new session, or it keeps yesterday's book.
+
+## Heartbeats and stale books
+A batch may carry `last_sequence`, the highest sequence that the feed has sent so far for that instrument and session. A heartbeat is an empty batch that has one:
+
+    curl 127.0.0.1:8080/books/ACME/messages -H "Authorization: Bearer [REDACTED]" --json '{"session": 20270108, "last_sequence": 1, "messages": []}'
+    # {"status":"live","session":20270108,"sequence":1}
+
+If it's above the book once the batch is applied, that's a gap, and the resync only ends at or above it. A heartbeat can also begin a book or a session, which is live and empty for 0, and otherwise resyncs.
+
+`age_ms` is the time since a batch had a new message for the book, or a `last_sequence` at or above its sequence. A live book whose age is over `STALE_AFTER_SECONDS` is stale, and `/resyncs` lists its `instrument`, `session`, `sequence` and `age_ms`. It keeps its orders and fetches nothing, its receipts still say live, and it's shown again once it's heard from. So with a limit, the feed has to send heartbeats for quiet instruments.
+
+## Upgrading from before sessions
+Books that are already saved are in session 0, and count as heard from at the upgrade. Stop every older replica before the feed sends a `session` or a `last_sequence`, or you set a limit. Those replicas ignore sessions, show stale books and don't record that a book was heard from. Once the database is upgraded, an older build won't start on it.
 
 ## Recovering a ruined book
-The service can't tell a wrong sequence or restarted numbers by itself, and it doesn't guess.
-- After a snapshot whose sequence is too high, or once the feed starts its numbers again, new messages look like repeats. The book stays live and goes stale, and `/resyncs` doesn't list it. The sign is a `sequence`, in receipts and traders' replies, that's above the feed's.
+The service can't tell a wrong sequence, a wrong session or restarted numbers by itself, and it doesn't guess.
+- After a snapshot whose sequence is too high, or once the feed starts its numbers again in the same session, new messages look like repeats. The book stays live with old orders, and `/resyncs` only lists it if it goes stale. The sign is a `sequence`, in receipts and traders' replies, that's above the feed's.
 - One message whose sequence is too high holds its book in resync. `/resyncs` lists it, with fetches that keep failing for a missing message.
+- A `last_sequence` that's wrongly high does the same, with fetches that fall short of it. A lower one doesn't undo it, so the book needs a removal.
+- A `session` that's wrongly high replaces the book, and the feed's real batches then get `old_session`. That needs a removal too.
 
 Put the feed or the recovery server right, and then remove the book:
 
     curl -X DELETE 127.0.0.1:8080/books/ACME -H "Authorization: Bearer [REDACTED]"
 
-Traders get 404 until the instrument's next message, which begins a new book from sequence 0. Unless that's message 1, the new book resyncs from a snapshot. A feed that starts its numbers again should remove each book first, and wait for the reply. A removal takes whichever book has the name, so one that's sent again can take the new book. Don't remove a book while a replica from before this route is running, since its fetches don't check for removals.
+Traders get 404 until the instrument's next message or heartbeat, which begins a new book from sequence 0, in any session. Unless that's message 1 or a heartbeat of 0, the new book resyncs from a snapshot. A feed that starts its numbers again without a new session should remove each book first, and wait for the reply. A removal takes whichever book has the name, so one that's sent again can take the new book. Don't remove a book while a replica from before this route is running, since its fetches don't check for removals.
+
+A vast buffer can take too long to remove. A removal or a new session has 30 seconds, which cover the deleting, and otherwise gets 503 and changes nothing. 500,000 orders and 5 million buffered messages took about 4 seconds, so a buffer of some 35 million would get 503 every time. Don't leave a busy book resyncing for that long.
 
 ## What's proved, and what's tested
 **Proved of a book in memory,** for every input:
 - Each level's quantity is the sum of its orders.
 - Applying messages takes a book through an unbroken run of sequences, each applied once. It reports an obstacle exactly when a message is left over. Of a batch's messages with one sequence, the first counts.
 - A modify below zero, a modify or delete of an unknown order, and an add of a resting order's id are never applied or stepped over. They stop the run.
-- A replay gives the snapshot plus every buffered message above it, once each and in order, and none at or below it. It succeeds exactly when the snapshot isn't older than the book, and the messages above it are an unbroken run in which each fits.
+- A replay gives the snapshot plus every buffered message above it, once each and in order, and none at or below it. It succeeds exactly when the snapshot isn't older than the book, the messages above it are an unbroken run in which each fits, and together they reach the book's `last_sequence`.
 - A batch loads only the levels that it affects. It stops where it would on the whole book, and the rows that it picks to write and remove turn the stored book into what the whole would have become. So the stored levels stay the sums of the stored orders, provided that the SQL loads and writes just those rows, which is only tested.
 
 **Proved of the steps in each transaction,** for every route and job:
 - A book's row is locked before it's saved, and before its orders or buffer are loaded.
-- A live book is saved at the sequence that its messages reached, along with the levels that they gave. If its run stopped, it's saved as resyncing, and a fetch is queued.
-- A new book is saved as live only once it has applied a message.
+- A live book is saved at the sequence that its messages reached, along with the levels that they gave. If its run stopped, or ended below its `last_sequence`, it's saved as resyncing, and a fetch is queued.
+- A new book is saved as live only once it has applied a message, or been given a `last_sequence` of 0.
+- A book is saved with the highest `last_sequence` that its batches have given it, and is never saved as live below that.
+- A book's session never changes. A batch is only applied to, or saved in, a book of its own session or one that was just added for that session. A snapshot is only replayed for a book of the session that it was read as.
+- A batch that gets a receipt marks its book as heard from exactly when it moved the book's sequence, the buffer took a message, or its `last_sequence` wasn't below the book. Nothing else marks a book.
 - A resyncing book is saved as live only after a replay has succeeded, its levels have been saved and its buffer has been cleared. Until then its sequence stands still.
 - No message above a live book's sequence is given to its buffer, and short of a removal, a buffer is cleared only after a replay of it has succeeded.
 - The feed gets a receipt only after its batch has been given to the buffer, and the receipt tells of the row that was saved.
 - A fetch's try succeeds only if it found its book removed or live, or made it live. It saves a snapshot or a failure only if, with the book locked, it found its own job still queued.
-- Only the removal route removes a book or drops a fetch. It removes a book only under its lock, and drops only that instrument's fetches. It answers 204 only once it has done both, and has written the line for the log.
-- Traders' levels are only read in a snapshot of the database in which their book is live.
+- Only the removal route and a batch of a later session remove a book or drop a fetch. Each removes a book only under its lock, and drops only that instrument's fetches. Each succeeds only once it has done both, and has written the line for the log. The batch adds the new book in the same transaction.
+- Traders' levels are only read in a snapshot of the database in which their book is live, and its age was found to be within the limit. That the limit is the setting's, and the age is right, is only tested.
 
 These know which of store.stet's functions were called, and with what. They stop at its SQL, and trust the libraries' transactions, locks and job queue. That the book which is locked or fetched is the one that was meant is only tested.
 
 **Only tested:**
-- The SQL: that each statement reads or writes the right rows of the right instrument, that the buffer takes just the messages above the book and keeps the first copy of each, and that traders get the best levels first. Three books that share ids and prices are compared with a model, table by table, through a feed that loses, repeats, reorders and garbles messages, and through removals. So it's only tested that a removal leaves nothing for a later book, and changes no other.
-- Reading the feed's and the recovery server's formats, and turning each message into a change. Fetching, backoff, never giving up, counting failures, the operators' list, the log and who may call each route.
-- That a book which is locked for long, or is slow to delete, holds up no other, and that its waiting batches and removals keep their order. The exception is a removal that comes while four books are being deleted, which waits its turn.
-- Races. A read and a batch are each stepped past every statement of another batch, and a message past those that end a resync. The simulator also tries a dozen or so orders of the last two. A batch and a read are stepped past a removal, and a removal past the end of a fetch. test/removal.py removes a book that another real replica is fetching for.
-- That crashes and lost replies neither lose an acknowledged message, apply it twice nor remove part of a book, by simulating about a third of the possible single faults, and by killing one of two real replicas in test/replicas.py.
-- The largest inputs, in test/largest.py and slow/longest_replay.py. A first snapshot of 500,000 orders loads in 5 to 12 seconds, and that instrument's feed waits meanwhile. Removing it takes under a second. Eight at once, each with the longest replay, take about 3 GB of memory. test/short_of_memory.py runs a replica that has too little.
+- The SQL: that each statement reads or writes the right rows of the right instrument, that the buffer takes just the messages above the book and keeps and counts the first copy of each, and that traders get the best levels first. Three books that share ids and prices are compared with a model, table by table, through a feed that loses, repeats, reorders and garbles messages, and through removals, new sessions, heartbeats and silences. So it's only tested that a removal or a new session leaves nothing for a later book, and changes no other.
+- Reading the feed's and the recovery server's formats, and turning each message into a change. Fetching, backoff, never giving up, counting failures, the operators' lists, the log, the upgrade and who may call each route.
+- That a book which is locked for long, or is slow to delete, holds up no other, and that its waiting batches and removals keep their order. The exception is a removal or a new session that comes while four books are being deleted, which waits its turn. test/sessions.py changes 300 books' session at once.
+- Races. A read and a batch are each stepped past every statement of another batch, and a message past those that end a resync. The simulator also tries a dozen or so orders of the last two. A batch and a read are stepped past a removal and a new session, and each of those and a heartbeat past the end of a fetch. test/removal.py removes a book that another real replica is fetching for, and test/stale.py has two agree on which book is stale.
+- That crashes and lost replies neither lose an acknowledged message, apply it twice nor remove or replace part of a book, by simulating about a third of the possible single faults, and by killing one of two real replicas in test/replicas.py.
+- The largest inputs, in test/largest.py and slow/longest_replay.py. A first snapshot of 500,000 orders loads in 5 to 12 seconds, and that instrument's feed waits meanwhile. Removing or replacing it takes a second or two. Eight at once, each with the longest replay, take about 3 GB of memory. test/short_of_memory.py runs a replica that has too little.
 
-**Checked as it runs:** Postgres checks, at each write, that a book's sequence never falls and that quantities are positive. Nothing checks the stored levels against the stored orders, so another program that wrote to those tables could put them wrong unnoticed.
+**Checked as it runs:** Postgres checks, at each write, that a book's sequence never falls, that a live book isn't behind its `last_sequence` and that quantities are positive. Nothing checks the stored levels against the stored orders, so another program that wrote to those tables could put them wrong unnoticed.
 
 ## The code
-In src/, book.stet and sequencing.stet are the proved core, and wire.stet has the feed's formats. affected.stet and patch.stet work out which rows a batch loads and saves. feed.stet, traders.stet and operators.stet have the routes, access.stet the roles, and waiting.stet the wait for a busy book. resync.stet is the job, recovery.stet its client and events.stet its log. store.stet has the queries, and database.stet the tables. main.stet ends with the claims about every transaction. NOTES.md has the rules and the open questions.
+In src/, book.stet and sequencing.stet are the proved core, and wire.stet has the feed's formats. affected.stet and patch.stet work out which rows a batch loads and saves. feed.stet, traders.stet and operators.stet have the routes, access.stet the roles, waiting.stet the wait for a busy book, and staleness.stet the limit on a book's age. resync.stet is the job, recovery.stet its client and events.stet its log. store.stet has the queries, and database.stet the tables. main.stet ends with the claims about every transaction. NOTES.md has the rules and the open questions.
