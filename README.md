@@ -107,7 +107,7 @@ A vast buffer can take too long to remove. A removal or a new session has 30 sec
 - A book's row is locked before it's saved, and before its orders or buffer are loaded.
 - A live book is saved at the sequence that its messages reached, along with the levels that they gave. If its run stopped, or ended below its `last_sequence`, it's saved as resyncing, and a fetch is queued.
 - A new book is saved as live only once it has applied a message, or been given a `last_sequence` of 0.
-- A book is saved with the highest `last_sequence` that its batches have given it, and is never saved as live below that.
+- A book's saved `last_sequence` is at least each of its batches', and never falls. A book is never saved as live below it.
 - A book's session never changes. A batch is only applied to, or saved in, a book of its own session or one that was just added for that session. A snapshot is only replayed for a book of the session that it was read as.
 - A batch that gets a receipt marks its book as heard from exactly when it moved the book's sequence, the buffer took a message, or its `last_sequence` wasn't below the book. Nothing else marks a book.
 - A resyncing book is saved as live only after a replay has succeeded, its levels have been saved and its buffer has been cleared. Until then its sequence stands still.
@@ -124,8 +124,8 @@ These know which of store.stet's functions were called, and with what. They stop
 - Reading the feed's and the recovery server's formats, and turning each message into a change. Fetching, backoff, never giving up, counting failures, the operators' lists, the log, the upgrade and who may call each route.
 - That a book which is locked for long, or is slow to delete, holds up no other, and that its waiting batches and removals keep their order. The exception is a removal or a new session that comes while four books are being deleted, which waits its turn. test/sessions.py changes 300 books' session at once.
 - Races. A read and a batch are each stepped past every statement of another batch, and a message past those that end a resync. The simulator also tries a dozen or so orders of the last two. A batch and a read are stepped past a removal and a new session, and each of those and a heartbeat past the end of a fetch. test/removal.py removes a book that another real replica is fetching for, and test/stale.py has two agree on which book is stale.
-- That crashes and lost replies neither lose an acknowledged message, apply it twice nor remove or replace part of a book, by simulating about a third of the possible single faults, and by killing one of two real replicas in test/replicas.py.
-- The largest inputs, in test/largest.py and slow/longest_replay.py. A first snapshot of 500,000 orders loads in 5 to 12 seconds, and that instrument's feed waits meanwhile. Removing or replacing it takes a second or two. Eight at once, each with the longest replay, take about 3 GB of memory. test/short_of_memory.py runs a replica that has too little.
+- That crashes and lost replies neither lose an acknowledged message, apply it twice nor remove or replace part of a book, by simulating about half of the possible single faults, and by killing one of two real replicas in test/replicas.py.
+- The largest inputs, in test/largest.py and slow/longest_replay.py. A first snapshot of 500,000 orders loads in 5 to 12 seconds, and that instrument's feed waits meanwhile. Removing or replacing it takes about a second. Eight at once, each with the longest replay, take about 3 GB of memory. test/short_of_memory.py runs a replica that has too little.
 
 **Checked as it runs:** Postgres checks, at each write, that a book's sequence never falls, that a live book isn't behind its `last_sequence` and that quantities are positive. Nothing checks the stored levels against the stored orders, so another program that wrote to those tables could put them wrong unnoticed.
 
