@@ -1,19 +1,21 @@
 # Notes
 
 ## Open questions
-- **Should new sessions share the limit of four removals at once?** Assumed so, since each deletes a book, and the limit is what leaves connections for the other books. So a new session or a removal can wait behind other books' new sessions, and gets 503 if its turn doesn't come in 30 seconds. Eight books of 500,000 orders took 4 seconds in all, so by extrapolation some batches would have to be sent again if one replica had some 30 million orders to delete at once.
+- **What if the last missing message turns up, but one of the waiting messages doesn't fit?** The ticket would apply them as if they had come on time, but rule 4 keeps that book from going live. Assumed that none is applied: the same resync goes on, with its sequence, wait and failures, until a snapshot ends it. The other choice is to move the book up to the message that doesn't fit, which would only make it refuse more snapshots.
 
 ## Rules that must always hold
-1. After a resync, every buffered message above the snapshot's sequence has been applied exactly once, and none at or below it.
+1. After a resync, every buffered message above the snapshot's sequence has been applied exactly once, and none at or below it. If there was no snapshot, they all have.
 2. A book that's reported as live has applied a contiguous run of sequences, with no gap.
 3. Each price level's quantity equals the sum of the resting orders at that price.
 4. A modify that would make a quantity negative, or a delete of an unknown order, sends the book to resync. It's never silently ignored.
-5. Until it's removed or a later session replaces it, a resyncing book is never forgotten: its fetch is retried with backoff until it works, even if a replica restarts.
+5. Until it's removed or a later session replaces it, a resyncing book is never forgotten: its fetch is retried with backoff until it works or late messages end the resync, even if a replica restarts.
 6. Until its book is removed or replaced, a message that the service has acknowledged is never lost, one that's sent again is never applied twice, and the book's sequence never falls.
 7. Nothing of a removed or replaced book, whether an order, a level, a buffered message or a snapshot fetched for it, ever reaches a later book of that name.
 8. Removing or replacing a book changes no other book.
 9. Nothing of one session, whether an order, a buffered message, a heartbeat or a snapshot, ever reaches a book of another.
 10. Traders never get levels from a book that's stale, or behind a `last_sequence` that it was given.
+11. A book that late messages have made live has the levels that it would have had if they had come in order.
+12. Nothing fetched for a resync that has ended ever changes the book.
 
 ## Other rules
 - Each instrument is sequenced by itself, from 1 in each session. The service never guesses that a sequence or a session is wrong, or that the numbers have started again.
@@ -27,18 +29,20 @@
 - Prices are whole ticks, and may be zero or negative. Prices, quantities, a level's total and sequences go up to 10^15. Order ids are integers from 0, and one may be used again once its order has gone.
 - A batch may be in any order. If any message in it is malformed or above its `last_sequence`, the whole batch gets 400. So does a `session` or a `last_sequence` that's null.
 - A batch or a removal waits while its book is busy, as when a snapshot is being saved, and gets 503 after 30 seconds, which cover any deleting too. Other books don't wait with it.
-- A replica takes a book's batches in the order in which they reach it, but replicas keep no order between them. A batch that overtakes another is a gap, so the feed should wait for each receipt before it sends that book's next batch.
+- A replica takes a book's batches in the order in which they reach it, but replicas keep no order between them. A batch that overtakes another is a gap until the other comes, so the feed should wait for each receipt before it sends that book's next batch.
 - A message whose sequence has been applied or buffered is dropped as a repeat, even if its content differs. Within a batch, the first copy counts.
 - A modify of an unknown order, an add of an id that's resting, and a change that takes a level past 10^15 also send the book to resync.
-- A gap only shows when a later message or a higher `last_sequence` comes. Only a snapshot ends a resync, even if the missing message turns up.
+- A gap only shows when a later message or a higher `last_sequence` comes. A resyncing book is missing each message that it hasn't got, up to the highest that's buffered or that a `last_sequence` has told of.
+- The batch that brings the last missing message ends the resync with no snapshot, if at most 10,000 messages are then waiting and each fits. Repeats aren't counted. Its own messages and `last_sequence` can show that more are missing. Until then the book's sequence stands still.
+- A batch that brings no missing message ends no resync. So a book whose late messages all came under an older build still waits for its snapshot.
 - Bids and asks may cross. The service mirrors the feed, and matches nothing.
 - A snapshot is used whole or not at all. It's a failed fetch if it's of another session or older than the book, if the messages above it have a gap or one that doesn't fit, if there are over 500,000 of them, or if with them it falls short of the highest `last_sequence` that the book was given. So is one that's over 32 MiB, takes over 10 seconds to arrive, is malformed or can't be saved.
 - The buffer has no limit, and is kept until its resync ends or its book is removed or replaced.
 - The first fetch starts at once. The waits after failures double from 1 second to 30, and never end. A replica makes up to eight fetches at once.
 - Failures are counted for each resync, from 0. A try also fails if it runs out of memory, or takes over ten minutes or a minute of CPU time. One that a crash cuts short isn't counted, and is made again about 20 seconds later. Nor is one counted while the database is down.
 - A removal takes a book, live or resyncing, with its orders, levels, buffer and failures. A batch that races it lands wholly before or wholly after it, and a trader sees the whole old book, a 404 or the new book.
-- A replica deletes up to four books at once, so that removals and new sessions can't use up its connections. A fifth waits, within its 30 seconds. One that's waiting for a busy book isn't counted.
-- A removed or replaced book's fetches aren't retried. One that's under way gives a later book neither its snapshot nor a failure, and that book's own first fetch doesn't wait for it.
+- A replica deletes up to four books at once, for removals and new sessions together, so that they can't use up its connections. A fifth waits, within its 30 seconds. One that's waiting for a busy book isn't counted.
+- A fetch isn't retried once its resync has ended, or its book has been removed or replaced. One that's under way gives no book its snapshot or a failure. It still counts among its replica's eight, but otherwise the next resync's first fetch doesn't wait for it.
 - A book is heard from when a batch has a message newly applied or buffered, or a `last_sequence` at or above the book's sequence. Nothing else counts, not even a snapshot. Its age runs from when that batch was saved, by the database's clock.
 - A live book is stale once its `age_ms` is over the limit, and not at it. Each replica goes by its own `STALE_AFTER_SECONDS`, and won't start if that's set but empty.
 - Stale books of the same `age_ms` are listed by the bytes of their names, so Z comes before a.
