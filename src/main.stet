@@ -192,13 +192,13 @@ claim never uses store.remove_book except [operators.try_remove, feed.start_sess
 claim never uses operators.try_remove except [operators.remove]
 claim never uses feed.start_session except [feed.take_in]
 
-// Nothing else drops a fetch, and a removal drops only its own book's.
+// A fetch is only dropped along with its own book, or that book's buffer.
 claim never uses jobs_sql.Queue.remove_for except [resync.cancel]
 claim before jobs_sql.Queue.cancel { false }
 claim before jobs_sql.any_cancel { false }
 
 claim before resync.cancel(_, row) inside db.change, db.transaction {
-  store.remove_book(_, row) returned _
+  (store.remove_book(_, row) returned _) or store.clear_buffer(_, row.instrument) returned _
 }
 
 // Levels are only shown of a book that's live, and not stale, in the same snapshot of the database.

@@ -445,6 +445,25 @@ test "a fetch outlasts a kill" {
   })
 }
 
+test "a fetch whose replica dies just after it has ended a resync has no part in the next" {
+  with_server(() => {
+    offer(1, 1)
+    Peers.delay_ms = 1_000
+    _ = send(numbered([2]))
+    set_peer("sql", :slow(500ms))
+    while stored("select sequence from book") != ["2"] { wait(10ms) }
+    kill()
+    set_peer("sql", :ok)
+    start([])
+
+    Peers.snapshots.clear()
+    Peers.delay_ms = 0
+    expect send(numbered([4])) == "resyncing at 2"
+    wait(100s)
+    expect listed("failed_fetches") == ["8"] and Peers.fetched_at.size == 1 + 8
+  })
+}
+
 test "a replica makes eight fetches at once, and books that keep failing hold up no other" {
   with_server(() => {
     set_peer("recovery", :stall)

@@ -7,7 +7,7 @@ import server/jobs
 import server/jobs_sql
 import ./events
 import ./recovery { Recovery }
-import ./sequencing { Image, Obstacle, Refusal }
+import ./sequencing { Image, Obstacle, Refusal, Sequence }
 import ./store { BookRow }
 import ./wire { Session }
 
@@ -37,8 +37,16 @@ pub fn start(edit tx: Tx, row: BookRow, obstacle: Obstacle) -> BookRow {
   BookRow { ..copy row, resyncing_since: Clock.now() }
 }
 
-// Ends the fetches of a book that's being removed or replaced. A try that has begun goes on, but
-// finds that it has no book.
+// Ends the resync of a book whose levels have been saved as they are at `sequence`, and returns the
+// row to save with it. The fetch goes in the same transaction, so it can't outlast its resync.
+fn finish(edit tx: Tx, row: BookRow, sequence: Sequence) -> BookRow {
+  store.clear_buffer(edit tx, row.instrument)
+  cancel(edit tx, row)
+  row.live_at(sequence)
+}
+
+// Ends the fetches of a book that's going live, or being removed or replaced. A try that has begun
+// goes on, but finds that its job has gone.
 pub fn cancel(edit tx: Tx, row: BookRow) {
   claim jobs_sql.Queue.remove_for<Fetches, Text>(owner: row.instrument) returned _
   claim before jobs_sql.Queue.remove_for<Fetches, Text>(_, _, owner) { owner == row.instrument }
@@ -63,8 +71,7 @@ pub fn run(server: Recovery) {
   Fetches {}.run_calls(:exact, (_: Text, job: Fetch) => attempt(server, job), options)
 }
 
-// It only succeeds, and so ends the job, once it has found its book removed or live, or made it
-// live.
+// It only succeeds, and so ends the job, once it has found its resync over, or has ended it.
 fn attempt(server: Recovery, job: Fetch) {
   claim if succeeds { restore(job: job) returned none }
 
@@ -93,7 +100,7 @@ fn try_within_limits(server: Recovery, job: Fetch) -> Text? {
   }
 }
 
-// Returns why it failed, or none if the book is now live or has been removed.
+// Returns why it failed, or none if the job's resync is now over.
 fn fetch_and_restore(server: Recovery, job: Fetch) -> Text? {
   match server.fetch(job.value) {
     :snapshot(session, snapshot) => {
@@ -105,16 +112,16 @@ fn fetch_and_restore(server: Recovery, job: Fetch) -> Text? {
   }
 }
 
-// Returns none if the job's book has been removed, even if a later one has its name. A removal
-// takes a book's jobs while it holds the lock, so a job that's still there after that is this
-// book's.
+// Returns none if the job's resync is over, even if a later one or a later book has its name.
+// Whatever ends a resync takes its job while it holds the lock, so a job that's still there after
+// that is this resync's.
 fn lock_own_book(edit tx: Tx, job: Fetch) -> BookRow? {
   row = try store.lock_book(edit tx, job.value)
   if store.has_job(edit tx, job.idempotency_key) { row } else { none }
 }
 
-// Returns why the snapshot can't be used, or none if the book is now live or has been removed. The
-// row is locked, so no message can arrive between reading the buffer and going live.
+// Returns why the snapshot can't be used, or none if the job's resync is now over. The row is
+// locked, so no message can arrive between reading the buffer and going live.
 fn restore(edit tx: Tx, job: Fetch, session: Session, snapshot: Image) -> Text? {
   claim if succeeds and result is none {
     (store.lock_book returned none)
@@ -145,7 +152,7 @@ fn restore(edit tx: Tx, job: Fetch, session: Session, snapshot: Image) -> Text? 
 
   row = try lock_own_book(edit tx, job)
 
-  // A job is run again if its replica dies between this commit and the job's end.
+  // An older build left a live book its job, if the replica died just after this commit.
   if row.is_live() { return none }
 
   if session != row.session {
@@ -162,8 +169,8 @@ fn restore(edit tx: Tx, job: Fetch, session: Session, snapshot: Image) -> Text? 
   // Most orders outlast a gap, so writing only the difference holds the feed up for less time.
   loaded = store.load_all_levels(edit tx, row.instrument)
   store.save_levels(edit tx, row.instrument, loaded, image.book)
-  store.clear_buffer(edit tx, row.instrument)
-  store.save_book(edit tx, row, row.live_at(image.sequence))
+  live = finish(edit tx, row, image.sequence)
+  store.save_book(edit tx, row, live)
   events.resync_finished(edit tx, row, snapshot.sequence, replayed: buffered.size)
   none
 }
