@@ -28,15 +28,17 @@ pub fn fetch_failed(edit tx: Tx, instrument: Str, reason: Str, failed_fetches: I
   ])
 }
 
-// `row` is the book as it was while resyncing.
-pub fn resync_finished(edit tx: Tx, row: BookRow, snapshot_sequence: Int, replayed: Int) {
-  log(edit tx, :info, "resync finished", [
+// `row` is the book as it was while resyncing. There's no snapshot if late messages ended it.
+pub fn resync_finished(edit tx: Tx, row: BookRow, snapshot_sequence: Int?, replayed: Int) {
+  var fields: List<LogField> = [
     LogField.text("instrument", row.instrument),
     LogField.number("duration_ms", row.waited(Clock.now()).ms()),
     LogField.number("failed_fetches", row.failed_fetches),
-    LogField.number("snapshot_sequence", snapshot_sequence),
-    LogField.number("replayed", replayed),
-  ])
+  ]
+
+  if snapshot_sequence is some(at) { fields.push(LogField.number("snapshot_sequence", at)) }
+  fields.push(LogField.number("replayed", replayed))
+  log(edit tx, :info, "resync finished", fields)
 }
 
 // `row` is the book as it was.

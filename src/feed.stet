@@ -7,6 +7,7 @@ import server/verbs { Verbs }
 import ./access { Feed }
 import ./affected
 import ./events
+import ./late
 import ./resync
 import ./sequencing { Image, Sequence }
 import ./store { BookRow }
@@ -133,11 +134,21 @@ pub fn take_in(edit tx: Tx, instrument: Instrument, batch: Batch, may_remove: Bo
 
   last_sequence = max(before.last_sequence, batch.last_sequence else 0)
   told = BookRow { ..copy before, last_sequence }
-  after = if told.is_live() { apply(edit tx, told, batch.messages) } else { told }
+  known_before: Sequence? = if before.is_live() {
+    none
+  } else {
+    late.highest_known(edit tx, before)
+  }
+
+  applied = if told.is_live() { apply(edit tx, told, batch.messages) } else { told }
+  newly_buffered = store.buffer(edit tx, applied.instrument, batch.messages, applied.sequence)
+
+  // Only a late message can end a resync here, so no other batch pays for a look at the buffer.
+  has_late = known_before is some(known) and late.fills_gap(batch.messages, known, newly_buffered)
+  after = if has_late { late.catch_up(edit tx, applied) } else { applied }
 
   prove if store.try_add_book called { batch.can_begin_book() }
   store.save_book(edit tx, before, after)
-  newly_buffered = store.buffer(edit tx, after.instrument, batch.messages, after.sequence)
 
   // Repeats and old heartbeats don't show that the feed is still up to date.
   has_news = after.sequence > before.sequence or newly_buffered > 0

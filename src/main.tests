@@ -132,9 +132,9 @@ test "emptying a level leaves another book's order of that id, and level at that
 test "a gap sends only its own book to resync, which buffers from then on" {
   with_server(() => {
     expect send([add(1, 1, 5), add(3, 3, 1)]) == "resyncing at 1"
-    expect send([add(1, 1, 5), add(2, 2, 1), add(3, 3, 1), add(4, 4, 1)]) == "resyncing at 1"
+    expect send([add(1, 1, 5), add(2, 2, 1), add(3, 3, 1), add(5, 5, 1)]) == "resyncing at 1"
     expect send([add(1, 1, 9)], "OTHER") == "live at 1"
-    expect buffered() == ["2", "3", "4"]
+    expect buffered() == ["2", "3", "5"]
     expect stored_levels() == ["ACME bid 10 5", "OTHER bid 10 9"]
     expect listed("instrument") == [`"ACME"`]
   })
@@ -1000,6 +1000,160 @@ test "the database refuses a live book that's behind its last_sequence" {
       expect db.execute("update book set sequence = 2, resyncing_since = null") fails _
       _ = db.execute("update book set sequence = 3, resyncing_since = null")
     }
+  })
+}
+
+// ## Late messages
+
+fn begin_with_bid(instrument: Str = "ACME") {
+  expect send([adding(1, first_bid)], instrument) == "live at 1"
+}
+
+fn finished_lines() -> List<Text> {
+  Checkpoint {}.log_lines().filter(line => line.contains("resync finished"))
+}
+
+test "a late message ends its resync with no snapshot, and the fetch isn't tried again" {
+  with_server(() => {
+    begin_with_bid("SWAP")
+    expect send([modify(3, 2, -3)], "SWAP") == "resyncing at 1"
+    _ = await_failures(1)
+    expect send([adding(2, first_ask)], "SWAP") == "live at 3"
+    best = ask_for("best", "SWAP")
+    expect best.json_at("bid") == `{"price":100,"quantity":5}`
+    expect best.json_at("ask") == `{"price":101,"quantity":5}`
+    expect listed("instrument").is_empty()
+
+    expect send([adding(2, first_ask), modify(3, 2, -3)], "SWAP") == "live at 3"
+    expect everything_stored() == ["book 3", "level 5", "level 5", "order 5", "order 5"]
+    wait(5s)
+    kill()
+    start([])
+    wait(1m)
+    expect Peers.fetched_at.size == 1
+    expect finished_lines() is [line]
+      and line.contains(`resync finished instrument="SWAP" duration_ms=`)
+      and line.ends_with("failed_fetches=1 replayed=2")
+  })
+}
+
+test "a book stands still until its last missing message comes, even across a restart" {
+  with_server(() => {
+    begin_with_bid("TWO")
+    expect send([delete(4, 1)], "TWO") == "resyncing at 1"
+    expect send([adding(2, first_ask)], "TWO") == "resyncing at 1"
+    kill()
+    start([])
+    expect send([add(5, 3, 2, :bid, 99), modify(3, 2, 1)], "TWO") == "live at 5"
+    expect finished_lines() is [line] and line.ends_with(" replayed=4")
+    expect describe(ask_for("depth", "TWO")) == "5: bids 2 at 99; asks 9 at 101"
+  })
+}
+
+test "a batch that a heartbeat overtook ends the resync, and is shown at once" {
+  with_server(two_seconds, () => {
+    begin_with_bid("BEAT")
+    expect beat(2, "BEAT") == "resyncing at 1 in 0"
+    wait(each(0s, 5s))
+    expect send([adding(2, first_ask)], "BEAT") == "live at 2"
+    expect describe(ask_for("depth", "BEAT")) == "2: bids 5 at 100; asks 8 at 101"
+  })
+}
+
+test "a new book's first message may come late" {
+  with_server(() => {
+    expect send_in(8, [adding(2, first_ask)], "NEW") == "resyncing at 0 in 8"
+    expect send_in(7, [adding(1, first_bid)], "NEW") == "409 old_session"
+    expect send_in(8, [adding(1, next_bid)], "NEW") == "live at 2 in 8"
+    expect describe(ask_for("depth", "NEW")) == "2: bids 4 at 90; asks 8 at 101"
+  })
+}
+
+test "an ended resync's fetch gives the next one neither its snapshot nor its failure" {
+  first_fails = each(false, true)
+  with_server(() => {
+    begin_with_bid("HELD")
+    if not first_fails { offer_orders(50, [], "HELD") }
+    Peers.delay_ms = 2_000
+    _ = send([modify(3, 2, -3)], "HELD")
+    wait(1s)
+    expect Peers.fetched_at.size == 1 and send([adding(2, first_ask)], "HELD") == "live at 3"
+
+    orders = [RestingOrder { ..first_bid, quantity: 6 }, RestingOrder { ..first_ask, quantity: 5 }]
+    offer_orders(4, orders, "HELD")
+    Peers.delay_ms = 5_000
+    expect send([delete(5, 1)], "HELD") == "resyncing at 3"
+    wait(100ms)
+    expect Peers.fetched_at.size == 2 and resyncs().int_at("books.0.waiting_ms") < 200
+
+    wait(4_500ms)
+    expect listed("sequence") == ["3"] and listed("failed_fetches") == ["0"]
+    expect await_depth("HELD") == "5: bids; asks 5 at 101"
+    wait(1m)
+    expect Peers.fetched_at.size == 2 and not Checkpoint {}.was_logged("snapshot fetch failed")
+  })
+}
+
+// Sends these messages in batches, each adding 1 to order 1, and returns the last receipt.
+fn send_ones(first: Int, last: Int, instrument: Str) -> Text {
+  messages = List.filled_by(last - first + 1, at => modify(first + at, 1, 1))
+  var receipt = ""
+  for batch in messages.chunks(1_000) { receipt = send(batch, instrument) }
+  receipt
+}
+
+test "up to 10,000 messages can wait for a late one, and more need a snapshot" {
+  set_time_limit(2m)
+  with_server(() => {
+    for instrument in ["FULL", "OVER", "AGAIN"] { begin_with_bid(instrument) }
+    expect send_ones(3, 10_001, "FULL") == "resyncing at 1"
+    expect send_ones(3, 10_002, "OVER") == "resyncing at 1"
+    expect send_ones(2, 2, "FULL") == "live at 10001"
+    expect describe(ask_for("depth", "FULL")) == "10001: bids 10005 at 100; asks"
+
+    expect send_ones(2, 2, "OVER") == "resyncing at 1"
+    offer_orders(1, [first_bid], "OVER")
+    expect await_depth("OVER", within: 1m) == "10002: bids 10006 at 100; asks"
+
+    // Repeats aren't counted, whether they were applied or buffered.
+    _ = send_ones(3, 10_001, "AGAIN")
+    expect send_ones(1, 1_000, "AGAIN") == "live at 10001"
+  })
+}
+
+test "a late batch that shows more to be missing doesn't end the resync" {
+  (messages, last_sequence, rest) = each<(List<Message>, Int?, List<Message>)>(
+    (numbered([2, 5]), none, numbered([4])),
+    (numbered([2]), some(5), numbered([5, 4])),
+  )
+
+  with_server(() => {
+    _ = send([add(1, 1, 1)] + numbered([3]))
+    expect send_in(0, messages, last_sequence: last_sequence) == "resyncing at 1 in 0"
+    expect stored_levels() == ["ACME bid 10 1"]
+
+    // Of a buffered sequence's copies, the first still counts.
+    expect send([delete(3, 1)] + rest + [delete(4, 1)]) == "live at 5"
+    expect_live(5, 111_101)
+  })
+}
+
+test "if a waiting message doesn't fit, none is applied, and the resync goes on" {
+  (early, late) = each(
+    ([delete(4, 9)] + numbered([2]), numbered([3])),
+    (numbered([2, 4]), numbered([]) + [modify(3, 1, -102)]),
+  )
+
+  with_server(() => {
+    _ = send([add(1, 1, 1)])
+    _ = beat(4)
+    _ = send(early)
+    _ = await_failures(2)
+    expect send(late) == "resyncing at 1" and send(numbered([3, 4, 5])) == "resyncing at 1"
+    expect stored_levels() == ["ACME bid 10 1"] and buffered() == ["2", "3", "4", "5"]
+    expect listed("failed_fetches") == ["2"] and finished_lines().is_empty()
+    offer(4, 7)
+    expect_live(5, 100_007)
   })
 }
 
@@ -1972,7 +2126,13 @@ fn Mirror.deliver(edit self, copies: [(Message, Bool)], last_sequence: Int?) {
     _ = @is_garbled.get_or_insert(message.sequence(), is_garbled)
   }
 
-  if @is_live { @sequence = @run_from(@sequence) }
+  // A resyncing book only moves if nothing is missing and all of it fits. No buffer here is large.
+  reached = @run_from(@sequence)
+  if reached >= @last_sequence and @is_garbled.all((sequence, _) => sequence <= reached) {
+    @is_live = true
+  }
+
+  if @is_live { @sequence = reached }
   applied = @sequence
   @is_garbled.retain((sequence, _) => sequence > applied)
   @is_live = @is_live and @is_garbled.is_empty() and @sequence >= @last_sequence

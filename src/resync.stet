@@ -39,7 +39,7 @@ pub fn start(edit tx: Tx, row: BookRow, obstacle: Obstacle) -> BookRow {
 
 // Ends the resync of a book whose levels have been saved as they are at `sequence`, and returns the
 // row to save with it. The fetch goes in the same transaction, so it can't outlast its resync.
-fn finish(edit tx: Tx, row: BookRow, sequence: Sequence) -> BookRow {
+pub fn finish(edit tx: Tx, row: BookRow, sequence: Sequence) -> BookRow {
   store.clear_buffer(edit tx, row.instrument)
   cancel(edit tx, row)
   row.live_at(sequence)

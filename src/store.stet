@@ -2,6 +2,7 @@
 import json
 import sql { Row }
 import server/db { Tx }
+import server/row { required }
 import server/tables
 import ./affected
 import ./book { Book, Level, Order, OrderId, Price, Quantity, Side }
@@ -234,6 +235,20 @@ pub fn buffer(edit tx: Tx, instrument: Str, messages: [Message], applied: Sequen
   })
 
   tx.insert_all(BufferRow.rows(), rows, "(instrument, sequence) do nothing")
+}
+
+// It reads one end of the index, however large the buffer is.
+pub fn highest_buffered(edit tx: Tx, instrument: Str) -> Sequence? {
+  tx.one<Sequence>("""
+    select sequence from {BufferRow.rows()} where instrument = {instrument}
+    order by sequence desc limit 1
+    """)
+}
+
+pub fn count_buffered(edit tx: Tx, instrument: Str, above: Sequence) -> Int {
+  required(tx.one<Int>("""
+    select count(*) from {BufferRow.rows()} where instrument = {instrument} and sequence > {above}
+    """))
 }
 
 // Returns none if there are more than `most`.
