@@ -1157,6 +1157,22 @@ test "if a waiting message doesn't fit, none is applied, and the resync goes on"
   })
 }
 
+test "whatever fails, a late message ends all of its resync or none of it" {
+  set_time_limit(5m)
+  with_server(() => {
+    _ = send([add(1, 1, 1)] + numbered([3]))
+    _ = await_failures(1)
+    reply = simulate(() => post(numbered([2])))
+    if everything_stored() != ["book 3", "level 1101", "order 1101"] {
+      expect reply.end is not :status(200)
+      expect everything_stored() == ["book 1", "buffered 3", "fetch 1", "level 1", "order 1"]
+    }
+
+    expect becomes_true(1m, () => post(numbered([2])).end is :status(200))
+    expect everything_stored() == ["book 3", "level 1101", "order 1101"]
+  })
+}
+
 // ## Ages and stale books
 
 fn age_in_seconds(instrument: Str = "ACME", view: Str = "best") -> Int {
@@ -1673,6 +1689,71 @@ test "wherever a new session lands in the end of a resync, its book gets nothing
     ending = if fetched_session == 7 { "snapshot_sequence=500" } else { "snapshot fetch failed" }
     expect 0 < Checkpoint {}.log_lines().count(line => line.contains(ending)) < turns
     expect_each_turn_live(2, 104)
+  })
+}
+
+test "however two replicas' late messages overlap, the one that comes last ends the resync" {
+  set_time_limit(2m)
+  with_server(() => {
+    var receipts = List<Text>()
+    for turn in 0..turns {
+      name = "T{turn}"
+      _ = send([add(1, 1, 1)] + numbered([4]), name)
+      (receipt, _) = overlap(
+        turn,
+        () => send(numbered([2]), name),
+        () => send_by_another_replica(numbered([3]), name),
+      )
+
+      receipts.push(receipt)
+      expect describe(ask_for("depth", name)) == "4: bids 11101 at 10; asks"
+    }
+
+    // The other replica's lines aren't in this log.
+    expect Set.of(receipts).keys() == ["live at 4", "resyncing at 1"]
+    expect finished_lines().size == receipts.count(receipt => receipt == "live at 4")
+    expect_each_turn_live(4, 11_101)
+  })
+}
+
+test "wherever a late message lands in the end of a fetch, the next resync gets nothing of that" {
+  set_time_limit(2m)
+  fetch_fails = each(false, true)
+  with_server(() => {
+    for turn in 0..turns {
+      name = "T{turn}"
+
+      // The first snapshot has an ask that no message added, which shows whether it was used.
+      stray = [RestingOrder { order_id: 1, side: :bid, price: 10, quantity: 101 }, first_ask]
+      if not fetch_fails { offer_orders(2, stray, name) }
+      Peers.delay_ms = (trip * turns / 4).ms()
+      _ = send([add(1, 1, 1)] + numbered([3]), name)
+      expect becomes_true(1s, () => Peers.fetched_at.size == 2 * turn + 1)
+
+      // The fixed call is the first job's, once its reply arrives. The next resync's comes later.
+      offer(4, 7, name)
+      Peers.delay_ms = 1_000
+      _ = overlap(
+        turn,
+        () => wait(trip * turns / 4),
+        () => {
+          expect send(numbered([2]), name) == "live at 3"
+          expect send(numbered([5]), name) == "resyncing at 3"
+        },
+      )
+
+      wait(500ms)
+      expect listed("sequence") == ["3"] and listed("failed_fetches") == ["0"]
+      expect finished_lines().size == 2 * turn + 1
+      was_restored = finished_lines()[2 * turn].contains("snapshot_sequence=2")
+      expect stored_levels().has("{name} ask 101 8") == was_restored
+      expect await_depth(name) == "5: bids 100007 at 10; asks"
+    }
+
+    // Some of the first jobs ended before the late message, and some didn't.
+    ending = if fetch_fails { "snapshot fetch failed" } else { "snapshot_sequence=2" }
+    expect 0 < Checkpoint {}.log_lines().count(line => line.contains(ending)) < turns
+    expect_each_turn_live(5, 100_007)
   })
 }
 
@@ -2297,6 +2378,49 @@ test "books follow their own exchanges through new sessions, heartbeats, late ba
     for words in ["is of session", "but the feed has sent", "resync finished"] {
       expect Checkpoint {}.was_logged(words)
     }
+  })
+}
+
+test "books whose messages and heartbeats come in any order need no snapshot, unless one is garbled" {
+  set_time_limit(2m)
+  var rng = random.new(each(1, 2, 3)), ended = 0, stuck = 0
+  var mirrors = ["A", "B", "a"].map(instrument => Mirror { instrument })
+  var on_the_way = mirrors.map(_ => List<Message>())
+  with_server(() => {
+    for _ in 0..200 {
+      at = rng.below(3)
+      edit mirror = mirrors[at]
+      edit pending = on_the_way[at]
+      if pending.is_empty() {
+        first = mirror.exchange.messages.size
+        for _ in 0..=rng.below(6) { mirror.exchange.trade(edit rng) }
+        pending.extend(mirror.exchange.messages[max(first - 1, 0)..])
+        rng.shuffle(edit pending)
+      }
+
+      copies = pending.split_off(max(pending.size - rng.below(3), 0)).map(message => {
+        if rng.below(30) > 0 { return (message, false) }
+        (mirror.exchange.misfit(message.sequence(), edit rng), true)
+      })
+
+      last = mirror.exchange.messages.size
+      was_live = mirror.is_live
+      mirror.deliver(copies, if rng.below(4) == 0 { last } else { none })
+      if mirror.is_live and not was_live { ended += 1 }
+      expect_stored(mirrors.filter(other => other.has_book))
+      if not on_the_way[at].is_empty() { continue }
+
+      if mirrors[at].is_garbled.any((_, is_garbled) => is_garbled) {
+        stuck += 1
+        mirrors[at].recover(last)
+      }
+
+      depth = ask_for("depth", mirrors[at].instrument)
+      expect depth.int_at("sequence") == last
+      mirrors[at].exchange.expect_shown(depth)
+    }
+
+    expect ended >= 20 and stuck >= 2 and Peers.served == stuck
   })
 }
 
