@@ -74,6 +74,11 @@ pub fn take_in(edit tx: Tx, instrument: Instrument, batch: Batch, may_remove: Bo
     after store.try_add_book returned some(added) { store.save_book(_, added) returned _ }
   }
 
+  // A book never loses its buffer and its fetch without going live.
+  claim if succeeds {
+    after resync.finish returned live { store.save_book(_, _, live) returned _ }
+  }
+
   // It's only live once it has applied a message, or the feed has said that it has sent none.
   claim before store.save_book(_, before, after) {
     if after.is_live() and store.try_add_book returned some(before) {
@@ -112,12 +117,33 @@ pub fn take_in(edit tx: Tx, instrument: Instrument, batch: Batch, may_remove: Bo
   }
 
   // It's this batch that's applied, and what lies above the book is buffered.
-  claim before affected.caught_up(_, messages) {
-    wire.by_sequence(batch.messages) returned messages
+  claim before affected.caught_up(start, messages) {
+    (wire.by_sequence(batch.messages) returned messages and store.buffer never called)
+      or (store.buffer(_, _, batch.messages, start.sequence) returned _
+        and store.buffered_above(_, _, start.sequence) returned some(messages))
   }
 
   claim if succeeds and result is :taken(receipt) {
-    store.buffer(_, _, batch.messages, receipt.sequence) returned _
+    (store.buffer(_, _, batch.messages, receipt.sequence) returned _)
+      or any resync.finish(_, stood, _) returned _ {
+        store.buffer(_, _, batch.messages, stood.sequence) returned _
+      }
+  }
+
+  // Nothing is left in a live book's buffer, or added to one that has been read for a replay.
+  claim before store.save_book(_, _, saved) {
+    every store.buffer(_, name, messages, above) returned _ {
+      name == saved.instrument
+        and (not saved.is_live()
+          or (store.clear_buffer(_, saved.instrument) returned _)
+          or every message in messages { message.sequence() <= above })
+    }
+  }
+
+  claim before store.buffer {
+    store.buffered_above never called
+      and store.clear_buffer never called
+      and store.save_book never called
   }
 
   before = match store.try_lock_book(edit tx, instrument) {
@@ -149,6 +175,9 @@ pub fn take_in(edit tx: Tx, instrument: Instrument, batch: Batch, may_remove: Bo
 
   prove if store.try_add_book called { batch.can_begin_book() }
   store.save_book(edit tx, before, after)
+
+  prove after.sequence >= before.sequence
+  prove newly_buffered >= 0
 
   // Repeats and old heartbeats don't show that the feed is still up to date.
   has_news = after.sequence > before.sequence or newly_buffered > 0
@@ -190,6 +219,7 @@ fn apply(edit tx: Tx, row: BookRow, batch: [Message]) -> BookRow {
     result.instrument == row.instrument
       and result.session == row.session
       and result.last_sequence == row.last_sequence
+      and result.sequence >= row.sequence
   }
 
   claim if succeeds and result.is_live() { result.sequence >= row.last_sequence }

@@ -25,12 +25,35 @@ pub fn fills_gap(batch: [Message], known: Sequence, newly_buffered: Int) -> Bool
 // Applies a resyncing book's buffer, and returns the live row to save with it. It changes nothing
 // if a message is still missing or doesn't fit, or too many are waiting.
 pub fn catch_up(edit tx: Tx, row: BookRow) -> BookRow {
+  proved require not row.is_live()
+
+  claim if succeeds {
+    result.instrument == row.instrument
+      and result.session == row.session
+      and result.last_sequence == row.last_sequence
+  }
+
+  claim if succeeds and result.is_live() {
+    result.sequence > row.sequence and result.sequence >= row.last_sequence
+  }
+
+  claim if succeeds {
+    (resync.finish returned result and events.resync_finished(_, row, none) returned _)
+      or (result == row and store.save_levels never called and resync.finish never called)
+  }
+
+  // No message that was waiting is left out, nor any that the feed has told of.
+  claim before resync.finish(_, _, reached) {
+    reached >= row.last_sequence and any store.buffered_above(_, _, _, _) returned some(waiting) {
+      waiting.all((sequence, _) => sequence <= reached)
+    }
+  }
+
   // The buffer may be vast, so it's only counted once it's known to be small.
   last = highest_known(edit tx, row)
-  if last - row.sequence > max_waiting { return row }
-  if store.count_buffered(edit tx, row.instrument, row.sequence) < last - row.sequence {
-    return row
-  }
+  needed = last - row.sequence
+  if not (1 <= needed <= max_waiting) { return row }
+  if store.count_buffered(edit tx, row.instrument, row.sequence) < needed { return row }
 
   waiting = store.buffered_above(edit tx, row.instrument, row.sequence, max_waiting)
     else panic("no message is buffered above the highest")

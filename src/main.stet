@@ -75,14 +75,14 @@ claim before store.save_book(_, before, after) inside db.change, db.transaction 
   was_locked(before) and after.instrument == before.instrument
 }
 
-// A job's lock only counts if the job is still queued, since a removed book's jobs aren't.
+// A job's lock only counts if the job is still queued, since an ended resync's isn't.
 spec fn was_locked(row: BookRow) -> Bool {
   (store.lock_book returned some(row) and store.has_job returned true)
     or (store.try_lock_book returned :held(row))
     or store.try_add_book returned some(row)
 }
 
-// That's asked under the lock, so no removal can come between the answer and what the job saves.
+// That's asked under the lock, so the resync can't end between the answer and what the job saves.
 claim before store.has_job(_, _) inside db.change, db.transaction {
   store.lock_book returned some(_)
 }
@@ -123,10 +123,21 @@ claim before store.save_book(_, before, after) inside db.change, db.transaction 
   if before.is_live() and not after.is_live() { resync.start returned after }
 }
 
-// A resyncing book stands still, until it's replaced by a snapshot with its buffer replayed.
+// A resyncing book stands still, until its buffer is replayed on a snapshot or on its own levels.
 claim before store.save_book(_, before, after) inside db.change, db.transaction {
   if not before.is_live() {
-    if after.is_live() { is_restored(before, after) } else { after.sequence == before.sequence }
+    if after.is_live() {
+      is_restored(before, after) or is_caught_up(before, after)
+    } else {
+      after.sequence == before.sequence
+    }
+  }
+}
+
+// A resync never ends without its fetch being dropped, so no later one can get anything from that.
+claim before store.save_book(_, before, after) inside db.change, db.transaction {
+  if not before.is_live() and after.is_live() {
+    any resync.cancel(_, row) returned _ { row.instrument == before.instrument }
   }
 }
 
@@ -143,20 +154,31 @@ spec fn is_restored(before: BookRow, after: BookRow) -> Bool {
   }
 }
 
-// Nothing is added to a live book's buffer.
-claim before store.buffer(_, instrument, messages, applied) inside db.change, db.transaction {
-  last store.save_book(_, _, saved) returned _
-    and saved.instrument == instrument
-    and if saved.is_live() {
-      every message in messages { message.sequence() <= applied }
-    }
+// The whole buffer was applied just as a live book's batch is, so in order and with none left over.
+spec fn is_caught_up(before: BookRow, after: BookRow) -> Bool {
+  any affected.caught_up(start, waiting) returned outcome {
+    start.sequence == before.sequence
+      and store.buffered_above(_, before.instrument, before.sequence) returned some(waiting)
+      and store.load_affected_levels(_, before.instrument, waiting) returned start.book
+      and outcome.obstacle is none
+      and after.sequence == outcome.image.sequence
+      and store.save_levels(_, before.instrument, start.book, outcome.image.book) returned _
+      and store.clear_buffer(_, before.instrument) returned _
+  }
 }
+
+// Only a batch adds to a buffer, so feed.take_in's claims say what's left in one.
+claim never uses store.buffer except [feed.take_in]
 
 // A buffer is kept until it has been replayed.
 claim before store.clear_buffer(_, instrument) inside db.change, db.transaction {
-  any sequencing.resync(snapshot, _, buffered, _) returned _ {
+  (any sequencing.resync(snapshot, _, buffered, _) returned _ {
     store.buffered_above(_, instrument, snapshot.sequence) returned some(buffered)
-  }
+  })
+    or any affected.caught_up(start, waiting) returned outcome {
+      outcome.obstacle is none
+        and store.buffered_above(_, instrument, start.sequence) returned some(waiting)
+    }
 }
 
 // What a write depends on is read under its book's lock.
@@ -200,6 +222,11 @@ claim before jobs_sql.any_cancel { false }
 claim before resync.cancel(_, row) inside db.change, db.transaction {
   (store.remove_book(_, row) returned _) or store.clear_buffer(_, row.instrument) returned _
 }
+
+// A buffer only goes as its resync ends. These two callers claim that they then save the book as
+// live.
+claim never uses store.clear_buffer except [resync.finish]
+claim never uses resync.finish except [resync.restore, feed.take_in]
 
 // Levels are only shown of a book that's live, and not stale, in the same snapshot of the database.
 claim before store.best_levels(_, instrument) inside db.snapshot {

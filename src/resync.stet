@@ -40,6 +40,8 @@ pub fn start(edit tx: Tx, row: BookRow, obstacle: Obstacle) -> BookRow {
 // Ends the resync of a book whose levels have been saved as they are at `sequence`, and returns the
 // row to save with it. The fetch goes in the same transaction, so it can't outlast its resync.
 pub fn finish(edit tx: Tx, row: BookRow, sequence: Sequence) -> BookRow {
+  claim if succeeds { result.is_live() and result.instrument == row.instrument }
+
   store.clear_buffer(edit tx, row.instrument)
   cancel(edit tx, row)
   row.live_at(sequence)
@@ -128,6 +130,11 @@ fn restore(edit tx: Tx, job: Fetch, session: Session, snapshot: Image) -> Text? 
       or (store.has_job returned false)
       or (any store.lock_book(_, _) returned some(found) { found.is_live() })
       or any store.save_book(_, _, saved) returned _ { saved.is_live() }
+  }
+
+  // A book never loses its buffer and its fetch without going live.
+  claim if succeeds {
+    after finish returned live { store.save_book(_, _, live) returned _ }
   }
 
   // A snapshot is only refused if it's of another session, or the replay is too long or fails. Then
