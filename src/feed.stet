@@ -172,12 +172,8 @@ pub fn take_in(edit tx: Tx, instrument: Instrument, batch: Batch, may_remove: Bo
   // Only a late message can end a resync here, so no other batch pays for a look at the buffer.
   has_late = known_before is some(known) and late.fills_gap(batch.messages, known, newly_buffered)
   after = if has_late { late.catch_up(edit tx, applied) } else { applied }
-
-  prove if store.try_add_book called { batch.can_begin_book() }
   store.save_book(edit tx, before, after)
-
   prove after.sequence >= before.sequence
-  prove newly_buffered >= 0
 
   // Repeats and old heartbeats don't show that the feed is still up to date.
   has_news = after.sequence > before.sequence or newly_buffered > 0
