@@ -1,6 +1,6 @@
 # Order book resync service
 
-An HTTP service on Postgres that keeps an order book for each instrument of a sequenced feed. When a sequence is skipped or a message doesn't fit, it marks that book as resyncing, buffers the messages that follow, and queues a snapshot fetch. It then loads the snapshot and replays the buffered messages above it. It follows the feed from one session to the next, and can stop showing a book once the feed goes quiet. Any number of replicas can share the database.
+An HTTP service on Postgres that keeps an order book for each instrument of a sequenced feed. When a sequence is skipped or a message doesn't fit, it marks that book as resyncing, buffers the messages that follow, and queues a snapshot fetch. It then loads the snapshot and replays the buffered messages above it, unless the missing messages turn up first. It follows the feed from one session to the next, and can stop showing a book once the feed goes quiet. Any number of replicas can share the database.
 
 ## Running it
 Postgres 14 or later has to be installed.
@@ -51,6 +51,19 @@ The recovery server has to answer `GET $RECOVERY_URL/snapshots/ACME` with the or
 A snapshot of another session than its book's is a failed fetch. A snapshot may have 32 MiB at most, which is about 500,000 orders. A larger one is a failed fetch, so after a gap, such a book stays resyncing until it shrinks.
 
 The log has a line, with the instrument, for each `resync started`, `snapshot fetch failed`, `resync finished`, `session started` and `book removed`. A new session's has the `session` and the `previous_session`, and a removal's has the book's sequence and the caller's name.
+
+## A late message
+If the missing messages turn up, the resync ends with no snapshot. Above, ACME got message 5 without message 4:
+
+    curl 127.0.0.1:8080/books/ACME/messages -H "Authorization: Bearer [REDACTED]" --json '{"messages": [
+      {"sequence": 4, "type": "delete", "order_id": 1}]}'
+    # {"status":"live","session":0,"sequence":5}
+
+The batch that brings the last missing message applies all that were waiting, in order. The log gets `resync finished`, with a `replayed` of 2 here and no `snapshot_sequence`. The fetch isn't retried, and the reply to one that's under way is ignored. A batch that a heartbeat overtook ends its resync in the same way.
+
+Up to 10,000 messages can be waiting, counting the buffer and the batch's new ones. With more, or if one of them doesn't fit, none is applied, and the book waits for a snapshot.
+
+The levels that those messages affect are loaded at once, within one request's 256 MiB. That took about a second for 500,000 orders, and worked for a million. With two million, far more than a snapshot can hold, the batch got 500 and changed nothing.
 
 ## A change of day
 A batch or a snapshot may carry a `session`, from 0 to 10^15, which is 0 if it's left out. The first batch of a later session replaces its book in one step, and the numbers start again from 1:
@@ -110,24 +123,25 @@ A vast buffer can take too long to remove. A removal or a new session has 30 sec
 - A book's saved `last_sequence` is at least each of its batches', and never falls. A book is never saved as live below it.
 - A book's session never changes. A batch is only applied to, or saved in, a book of its own session or one that was just added for that session. A snapshot is only replayed for a book of the session that it was read as.
 - A batch that gets a receipt marks its book as heard from exactly when it moved the book's sequence, the buffer took a message, or its `last_sequence` wasn't below the book. Nothing else marks a book.
-- A resyncing book is saved as live only after a replay has succeeded, its levels have been saved and its buffer has been cleared. Until then its sequence stands still.
-- No message above a live book's sequence is given to its buffer, and short of a removal, a buffer is cleared only after a replay of it has succeeded.
+- A resyncing book is saved as live only after a replay has succeeded, its levels have been saved, its buffer has been cleared and its fetch has been dropped. Until then its sequence stands still.
+- With no snapshot, that replay is of the whole buffer, read after the batch was added to it, on the levels that it affects. It's the one that a live book's batch gets, with no message left over, so the levels are those that the messages would have given in order. That a late batch does end its resync, and the limit of 10,000, are only tested.
+- A batch that ends with its book live gave the buffer no message above the book, or else cleared it afterward. Short of a removal, a buffer is cleared only after a replay of it has succeeded, and the book is then saved as live.
 - The feed gets a receipt only after its batch has been given to the buffer, and the receipt tells of the row that was saved.
-- A fetch's try succeeds only if it found its book removed or live, or made it live. It saves a snapshot or a failure only if, with the book locked, it found its own job still queued.
-- Only the removal route and a batch of a later session remove a book or drop a fetch. Each removes a book only under its lock, and drops only that instrument's fetches. Each succeeds only once it has done both, and has written the line for the log. The batch adds the new book in the same transaction.
+- A fetch's try succeeds only if it found its job dropped or its book removed or live, or made it live. It saves a snapshot or a failure only if, with the book locked, it found its own job still queued. So nothing fetched for a resync that has ended changes a book.
+- Only the removal route and a batch of a later session remove a book, and only they and the end of a resync drop a fetch. Each of the two removes a book only under its lock, and drops only that instrument's fetches. Each succeeds only once it has done both, and has written the line for the log. The batch adds the new book in the same transaction.
 - Traders' levels are only read in a snapshot of the database in which their book is live, and its age was found to be within the limit. That the limit is the setting's, and the age is right, is only tested.
 
 These know which of store.stet's functions were called, and with what. They stop at its SQL, and trust the libraries' transactions, locks and job queue. That the book which is locked or fetched is the one that was meant is only tested.
 
 **Only tested:**
-- The SQL: that each statement reads or writes the right rows of the right instrument, that the buffer takes just the messages above the book and keeps and counts the first copy of each, and that traders get the best levels first. Three books that share ids and prices are compared with a model, table by table, through a feed that loses, repeats, reorders and garbles messages, and through removals, new sessions, heartbeats and silences. So it's only tested that a removal or a new session leaves nothing for a later book, and changes no other.
+- The SQL: that each statement reads or writes the right rows of the right instrument, that the buffer takes just the messages above the book and keeps and counts the first copy of each, and that traders get the best levels first. Three books that share ids and prices are compared with a model, table by table, through a feed that loses, repeats, reorders and garbles messages, and through removals, new sessions, heartbeats, late messages and silences. So it's only tested that a removal or a new session leaves nothing for a later book, and changes no other.
 - Reading the feed's and the recovery server's formats, and turning each message into a change. Fetching, backoff, never giving up, counting failures, the operators' lists, the log, the upgrade and who may call each route.
 - That a book which is locked for long, or is slow to delete, holds up no other, and that its waiting batches and removals keep their order. The exception is a removal or a new session that comes while four books are being deleted, which waits its turn. test/sessions.py changes 300 books' session at once.
-- Races. A read and a batch are each stepped past every statement of another batch, and a message past those that end a resync. The simulator also tries a dozen or so orders of the last two. A batch and a read are stepped past a removal and a new session, and each of those and a heartbeat past the end of a fetch. test/removal.py removes a book that another real replica is fetching for, and test/stale.py has two agree on which book is stale.
-- That crashes and lost replies neither lose an acknowledged message, apply it twice nor remove or replace part of a book, by simulating about half of the possible single faults, and by killing one of two real replicas in test/replicas.py.
-- The largest inputs, in test/largest.py and slow/longest_replay.py. A first snapshot of 500,000 orders loads in 5 to 12 seconds, and that instrument's feed waits meanwhile. Removing or replacing it takes about a second. Eight at once, each with the longest replay, take about 3 GB of memory. test/short_of_memory.py runs a replica that has too little.
+- Races. A read and a batch are each stepped past every statement of another batch, and a message past those that end a resync. The simulator also tries a dozen or so orders of the last two. A batch and a read are stepped past a removal and a new session, and each of those, a heartbeat and a late message past the end of a fetch. Two replicas' late messages are stepped past each other, and test/late.py shuffles a feed between two real ones. test/removal.py removes a book that another real replica is fetching for, and test/stale.py has two agree on which book is stale.
+- That crashes and lost replies neither lose an acknowledged message, apply it twice, remove or replace part of a book nor end part of a resync, by simulating about half of the possible single faults, and by killing one of two real replicas in test/replicas.py.
+- The largest inputs, in test/largest.py, test/late.py and slow/longest_replay.py. A first snapshot of 500,000 orders loads in 5 to 12 seconds, and that instrument's feed waits meanwhile. Removing or replacing it takes about a second. Eight at once, each with the longest replay, take about 3 GB of memory. test/short_of_memory.py runs a replica that has too little. That receipts are as quick with a million buffered messages as with a hundred was only measured by hand.
 
 **Checked as it runs:** Postgres checks, at each write, that a book's sequence never falls, that a live book isn't behind its `last_sequence` and that quantities are positive. Nothing checks the stored levels against the stored orders, so another program that wrote to those tables could put them wrong unnoticed.
 
 ## The code
-In src/, book.stet and sequencing.stet are the proved core, and wire.stet has the feed's formats. affected.stet and patch.stet work out which rows a batch loads and saves. feed.stet, traders.stet and operators.stet have the routes, access.stet the roles, waiting.stet the wait for a busy book, and staleness.stet the limit on a book's age. resync.stet is the job, recovery.stet its client and events.stet its log. store.stet has the queries, and database.stet the tables. main.stet ends with the claims about every transaction. NOTES.md has the rules and the open questions.
+In src/, book.stet and sequencing.stet are the proved core, and wire.stet has the feed's formats. affected.stet and patch.stet work out which rows a batch loads and saves. feed.stet, traders.stet and operators.stet have the routes, access.stet the roles, waiting.stet the wait for a busy book, and staleness.stet the limit on a book's age. resync.stet is the job, recovery.stet its client and events.stet its log. late.stet ends a resync with no snapshot. store.stet has the queries, and database.stet the tables. main.stet ends with the claims about every transaction. NOTES.md has the rules and the open questions.
