@@ -111,27 +111,28 @@ A vast buffer can take too long to remove. A removal or a new session has 30 sec
 ## What's proved, and what's tested
 **Proved of a book in memory,** for every input:
 - Each level's quantity is the sum of its orders.
-- Applying messages takes a book through an unbroken run of sequences, each applied once. It reports an obstacle exactly when a message is left over. Of a batch's messages with one sequence, the first counts.
-- A modify below zero, a modify or delete of an unknown order, and an add of a resting order's id are never applied or stepped over. They stop the run.
-- A replay gives the snapshot plus every buffered message above it, once each and in order, and none at or below it. It succeeds exactly when the snapshot isn't older than the book, the messages above it are an unbroken run in which each fits, and together they reach the book's `last_sequence`.
-- A batch loads only the levels that it affects. It stops where it would on the whole book, and the rows that it picks to write and remove turn the stored book into what the whole would have become. So the stored levels stay the sums of the stored orders, provided that the SQL loads and writes just those rows, which is only tested.
+- Messages are applied in order, each once, with none skipped. If any can't be applied, that's reported. If a batch has two with one sequence, the first counts.
+- A modify below zero, a modify or delete of an unknown order, and an add of a resting order's id don't fit. Such a message isn't applied, and nor is any after it.
+- A replay gives the snapshot plus every buffered message above it, once each and in order, and none at or below it. It succeeds exactly when the snapshot isn't older than the book, those messages have no gap and all fit, and the result reaches the book's `last_sequence`. NOTES.md has the other reasons why a snapshot may be refused before its replay.
+- Applying a batch to just the levels that it affects, and saving what changed, gives the same book as applying it to all of them. So the stored levels stay the sums of the stored orders.
 
 **Proved of the steps in each transaction,** for every route and job:
-- A book's row is locked before it's saved, and before its orders or buffer are loaded.
-- A live book is saved at the sequence that its messages reached, along with the levels that they gave. If its run stopped, or ended below its `last_sequence`, it's saved as resyncing, and a fetch is queued.
-- A new book is saved as live only once it has applied a message, or been given a `last_sequence` of 0.
-- A book's saved `last_sequence` is at least each of its batches', and never falls. A book is never saved as live below it.
-- A book's session never changes. A batch is only applied to, or saved in, a book of its own session or one that was just added for that session. A snapshot is only replayed for a book of the session that it was read as.
-- A batch that gets a receipt marks its book as heard from exactly when it moved the book's sequence, the buffer took a message, or its `last_sequence` wasn't below the book. Nothing else marks a book.
-- A resyncing book is saved as live only after a replay has succeeded, its levels have been saved, its buffer has been cleared and its fetch has been dropped. Until then its sequence stands still.
-- With no snapshot, that replay is of the whole buffer, read after the batch was added to it, on the levels that it affects. It's the one that a live book's batch gets, with no message left over, so the levels are those that the messages would have given in order. That a late batch does end its resync, and the limit of 10,000, are only tested.
-- A batch that ends with its book live gave the buffer no message above the book, or else cleared it afterward. Short of a removal, a buffer is cleared only after a replay of it has succeeded, and the book is then saved as live.
-- The feed gets a receipt only after its batch has been given to the buffer, and the receipt tells of the row that was saved.
-- A fetch's try succeeds only if it found its job dropped or its book removed or live, or made it live. It saves a snapshot or a failure only if, with the book locked, it found its own job still queued. So nothing fetched for a resync that has ended changes a book.
-- Only the removal route and a batch of a later session remove a book, and only they and the end of a resync drop a fetch. Each of the two removes a book only under its lock, and drops only that instrument's fetches. Each succeeds only once it has done both, and has written the line for the log. The batch adds the new book in the same transaction.
-- Traders' levels are only read in a snapshot of the database in which their book is live, and its age was found to be within the limit. That the limit is the setting's, and the age is right, is only tested.
+- A book is locked before it's saved, and before its orders or buffer are loaded.
+- A live book is saved with the sequence and the levels that its messages gave. If a message is left over, or the book ends below its `last_sequence`, it's saved as resyncing and a fetch is queued.
+- A new book is only live once it has applied a message, or been given a `last_sequence` of 0.
+- A book keeps the highest `last_sequence` that it was given, and is never live below it.
+- A book's session never changes, and it takes no batch or snapshot of another session.
+- A book counts as heard from exactly when a batch moves its sequence, adds to its buffer, or has a `last_sequence` that isn't below the book.
+- A resyncing book's sequence stands still. It only goes live once a replay has succeeded, the resulting levels are saved, its buffer is cleared and its fetch is dropped.
+- When late messages end a resync, all the waiting messages are applied in order to the book's stored levels, with none left over. That those levels didn't change while the book waited is only tested, so "the levels that it would have had if they had come in order" is only partly proved. That the last late batch does end the resync, and the limit of 10,000, are only tested too.
+- The feed only gets a receipt once its batch's unapplied messages have been given to the buffer. The receipt has the status, session and sequence that were saved.
+- A batch leaves nothing in a live book's buffer. A buffer is only cleared when its book goes live after a replay, or is removed or replaced.
+- Nothing fetched for a resync that has ended changes a book. A fetch only saves a snapshot or a failure if it finds, with the book locked, that it hasn't been dropped.
+- A fetch only counts as done once it has made its book live, or has found that its resync is over.
+- Only a removal or a later session deletes a book. Each locks it first, drops its fetches and no other instrument's, and writes a line for the log. A later session adds its new book in the same transaction. Nothing else drops a fetch, except the end of a resync.
+- Traders' levels are only read from a book that's live and within the limit on its age, as of that same read. That the limit is the setting's, and the age is right, is only tested.
 
-These know which of store.stet's functions were called, and with what. They stop at its SQL, and trust the libraries' transactions, locks and job queue. That the book which is locked or fetched is the one that was meant is only tested.
+The proofs stop at the SQL. They know which queries are called, and with what, but not what those do or how long they take. They trust the libraries' transactions, locks and job queue. That the book which is locked or fetched is the one that was meant is only tested.
 
 **Only tested:**
 - The SQL: that each statement reads or writes the right rows of the right instrument, that the buffer takes just the messages above the book and keeps and counts the first copy of each, and that traders get the best levels first. Three books that share ids and prices are compared with a model, table by table, through a feed that loses, repeats, reorders and garbles messages, and through removals, new sessions, heartbeats, late messages and silences. So it's only tested that a removal or a new session leaves nothing for a later book, and changes no other.
