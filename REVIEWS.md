@@ -22,3 +22,26 @@ README.md or NOTES.md names each of these, and I saw each happen.
 - 10,000 and 10,001 waiting messages, with and without repeats. The largest ids, prices, quantities and sequences. Odd names, paths and JSON, and each role and a stranger on the routes.
 - Snapshots that were cut short, compressed, redirected, deeply nested or had nulls, and a `RECOVERY_URL` with a path.
 - Eight snapshots of 500,000 orders at once, and again with 500,000 messages to replay on each. Those took 49 s and 87 s. A book of four million orders that shrank to one. 120 heartbeats that overtook their batches on a book of 500,000. A replica that was frozen while saving a snapshot.
+
+## 2027-01-07, at a132aab
+This looked where the review above didn't, at the same code. I found one more bug, also of speed. I saw no wrong level, lost message or message applied twice, apart from the named gaps below.
+
+### Bug: a batch can take time in proportion to the orders that have come and gone at its price
+- **Input:** On a database with autovacuum as it comes, load 300 books of 30,000 orders each from snapshots, with 50 bids at each price. Wait two minutes. In one book, add 1.5 million orders at the best bid and delete them again, with each batch adding 500 and deleting the 500 before. The level is then back to its 50 orders. Wait two minutes, and send 1,000 batches in turn, each with one message that changes one of those 50 by +1.
+- **Right answer:** 1 to 11 s in all, which is the range that the same batches took before the orders came and went, at another price of that book, and in another book. Each affects one level of 50 orders, and store.stet says that a batch loads just those. Adding and deleting orders at the best price is what a busy feed does all day.
+- **What it did:** They took 108 s. With 300 books of 10,000 and 500,000 orders come and gone, they took 49 s, and the receipts had slowed steadily as the orders went by. The answers were right, but a feed that waits for each receipt gets only 9 batches a second for its busiest book, and traders' levels fall behind with no sign.
+- **When:** It isn't the bug above. These books aren't new, there are 300 of them, and neither `analyze resting_order` nor a restart helped. After `vacuum resting_order` by hand, the 108 s became 1.2 s. Autovacuum hadn't come to it in either run.
+
+### For the owner to decide
+I saw each of these happen. NOTES.md names the rules behind the first three.
+1. **Books whose fetches hang hold up a healthy book's resync.** The recovery server took over 10 s for 60 instruments, and answered at once for the rest. Three other books then each waited 75 s for their first fetch, with their traders refused. Unlike the last review's ended fetches, these are retried, so the delay lasts for as long as they hang. Should a first fetch go ahead of retries?
+2. **After a removal, a late repeat can bring back an earlier session as live.** A book in session 8 was removed, and session 7's message 1 was then sent again. Traders were shown session 7's bid, with an `age_ms` of 1. It stays until the feed's next batch, or it goes stale.
+3. **A sequence that's used again for a bad message starts no resync.** A book was live at 2, and got another message 2, which deleted an unknown order. The receipt was live at 2. So a feed that gives two messages one number loses the second with no sign.
+4. **A crowded price slows each batch that touches it.** Adding one order took 15 ms at a level of 5,000 orders, 30 ms at 20,000 and 80 ms at 100,000, against 4 to 10 ms at an empty one. The code means to load whole levels, but README.md only gives that cost for late messages.
+5. **A new session that begins with a gap is slowed by the buffer that it replaced.** After one of 5 million messages, each receipt took 60 ms for half a minute, with under 600 messages buffered. After one of 10 million, each took 200 ms.
+
+### What else I tried, in the built program
+- Four replicas starting at once on empty tables. SIGTERM during a fetch and while a snapshot was being saved. A replica's database connections going silent while it saved a snapshot: another replica took that book's batch after 3 s, and ended the resync after about 20.
+- Snapshots and batches with repeated, unknown or missing fields and with fractions, and snapshots with NULs, bad UTF-8 and a 20 MB value. Each snapshot that was refused was counted once. A snapshot's unknown fields are ignored, where a batch's get 400. A `RECOVERY_URL` with a trailing slash, a query or a password, and the real waits between fetches, up to 30 s.
+- 24 snapshots of 500,000 orders at once, and eight on one core with 400,000 messages to replay on each. Eight books of 480,000 levels, each with 490,000 adds to replay, beside twelve small books whose slowest receipt was 0.22 s. A snapshot that replaced all of 480,000 levels, and ids and prices that differ only in their high bits.
+- A buffer of 10 million messages, whose receipts stayed as quick throughout, and one of 5 million that a snapshot ended with exactly 500,000 to replay. 19,200 resyncs that late messages ended, on 16 books at once, which left no job behind, with the replica under 20 MB.
