@@ -47,5 +47,5 @@
 - A live book is stale once its `age_ms` is over the limit, and not at it. Each replica goes by its own `STALE_AFTER_SECONDS`, and won't start if that's set but empty.
 - Stale books of the same `age_ms` are listed by the bytes of their names, so Z comes before a.
 - Books from before sessions are in session 0, and count as heard from at the upgrade.
-- Nothing else writes to the tables. A level's total that's changed by hand would be shown to traders, and a resync might not mend it.
+- Nothing else writes to the tables. A level's total that's changed by hand would be shown to traders and carried on by later batches, and a resync might not mend it.
 - Operators may also do what traders may, and the feed what operators may.

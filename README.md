@@ -61,9 +61,7 @@ If the missing messages turn up, the resync ends with no snapshot. Above, ACME g
 
 The batch that brings the last missing message applies all that were waiting, in order. The log gets `resync finished`, with a `replayed` of 2 here and no `snapshot_sequence`. The fetch isn't retried, and the reply to one that's under way is ignored. A batch that a heartbeat overtook ends its resync in the same way.
 
-Up to 10,000 messages can be waiting, counting the buffer and the batch's new ones. With more, or if one of them doesn't fit, none is applied, and the book waits for a snapshot.
-
-The levels that those messages affect are loaded at once, within one request's 256 MiB. That took about a second for 500,000 orders, and worked for a million. With two million, far more than a snapshot can hold, the batch got 500 and changed nothing.
+Up to 10,000 messages can be waiting, counting the buffer and the batch's new ones. With more, or if one of them doesn't fit, none is applied, and the book waits for a snapshot. It doesn't matter how many orders their levels hold.
 
 ## A change of day
 A batch or a snapshot may carry a `session`, from 0 to 10^15, which is 0 if it's left out. The first batch of a later session replaces its book in one step, and the numbers start again from 1:
@@ -110,11 +108,11 @@ A vast buffer can take too long to remove. A removal or a new session has 30 sec
 
 ## What's proved, and what's tested
 **Proved of a book in memory,** for every input:
-- Each level's quantity is the sum of its orders.
+- Each level's quantity is the sum of its orders in a book that's made from a snapshot, and stays so through any messages.
 - Messages are applied in order, each once, with none skipped. If any can't be applied, that's reported. If a batch has two with one sequence, the first counts.
 - A modify below zero, a modify or delete of an unknown order, and an add of a resting order's id don't fit. Such a message isn't applied, and nor is any after it.
 - A replay gives the snapshot plus every buffered message above it, once each and in order, and none at or below it. It succeeds exactly when the snapshot isn't older than the book, those messages have no gap and all fit, and the result reaches the book's `last_sequence`. NOTES.md has the other reasons why a snapshot may be refused before its replay.
-- Applying a batch to just the levels that it affects, and saving what changed, gives the same book as applying it to all of them. So the stored levels stay the sums of the stored orders.
+- Applying a batch to just the orders that it names and their levels' totals, and saving what changed, gives the same book as applying it to all of them. So if the stored levels were the sums of the stored orders, they still are.
 
 **Proved of the steps in each transaction,** for every route and job:
 - A book is locked before it's saved, and before its orders or buffer are loaded.

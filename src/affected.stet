@@ -1,5 +1,6 @@
-// A batch is applied to just the levels that it affects. That's proved to leave the tables as if
-// the whole book had been loaded, so the stored levels stay the sums of the stored orders.
+// A batch is applied to just the orders that it names, and the totals of their levels. That's
+// proved to leave the tables as if the whole book had been loaded, so the stored levels stay the
+// sums of the stored orders.
 must only panic explicitly
 
 part proofs/affected
@@ -26,25 +27,23 @@ pub fn named_by(messages: Messages) -> Named {
   Named { ids, levels }
 }
 
-// What store.load_affected_levels has to return: `part` has all of the orders at `levels` and no
-// others, and those include each level that's named or where a named order rests.
+// What store.load_affected_levels has to return: `part` has just the named orders and the totals of
+// `levels`, and those include each level that's named or where a named order rests.
 spec fn is_loaded(part: Book, whole: Book, named: Named, levels: [Level]) -> Bool {
-  has_just(part, whole, levels)
+  has_just(part, whole, named.ids, levels)
     and (every level in named.levels { levels.has(level) })
     and every id in named.ids {
       if whole.orders.get(id) is some(order) { levels.has(order.level) }
     }
 }
 
-spec fn has_just(part: Book, whole: Book, levels: [Level]) -> Bool {
-  every id: OrderId {
-    part.orders.get(id)
-      == if is_at(whole.orders.get(id), levels) { whole.orders.get(id) } else { none }
-  }
-}
-
-spec fn is_at(order: Order?, levels: [Level]) -> Bool {
-  order is some(resting) and levels.has(resting.level)
+spec fn has_just(part: Book, whole: Book, ids: [OrderId], levels: [Level]) -> Bool {
+  (every id: OrderId {
+    part.orders.get(id) == if ids.has(id) { whole.orders.get(id) } else { none }
+  })
+    and every level: Level {
+      part.levels.get(level) == if levels.has(level) { whole.levels.get(level) } else { none }
+    }
 }
 
 // What to write to the tables of orders and of levels.
@@ -78,7 +77,7 @@ pub fn caught_up(start: Image, messages: Messages) -> Outcome {
 }
 
 // The part stops where the whole book would, for the same cause. Saving what changed in it turns
-// the stored book into the one that the whole would have become.
+// the stored book into the one that the whole would have become, whose levels still add up.
 pub proof fn part_is_enough(part: Image, whole: Image, messages: Messages, levels: [Level]) {
   require part.sequence == whole.sequence
   require is_loaded(part.book, whole.book, named_by(messages), levels)
@@ -91,10 +90,12 @@ pub proof fn part_is_enough(part: Image, whole: Image, messages: Messages, level
     caught_up(whole, messages).image.book,
   )
 
+  claim if whole.book.is_whole() { caught_up(whole, messages).image.book.is_whole() }
+
+  spec ids = named_by(messages).ids
   spec part_end = caught_up(part, messages).image
   spec whole_end = caught_up(whole, messages).image
-  prove covers(levels, whole.book, messages)
-  stops_alike(part, whole, messages, levels, part_end, whole_end)
-  replays_agree(part, whole, messages, levels, part_end.sequence)
-  totals_agree(part.book, whole.book, levels)
+  prove covers(ids, levels, whole.book, messages)
+  stops_alike(part, whole, messages, ids, levels, part_end, whole_end)
+  replays_agree(part, whole, messages, ids, levels, part_end.sequence)
 }

@@ -29,12 +29,27 @@ pub fn Change.order_id(self) -> OrderId {
 // Why a change doesn't fit a book.
 pub type Fault = duplicate_order | unknown_order | negative_quantity | level_too_large
 
+// It may be a whole book, or a part that has only some of each level's orders.
 pub type Book {
   pub readonly orders: Map<OrderId, Order> = Map(),
   pub readonly levels: Map<Level, Quantity> = Map(),
 }
-  // Each level's quantity is the sum of its orders. A Quantity is never 0, so no level is empty.
-  claim every level: Level { (@levels.get(level) else 0) == resting_at(@orders, level) }
+  claim every level: Level { (@levels.get(level) else 0) >= resting_at(@orders, level) }
+
+  // A level only moves with its orders, so a whole book stays whole.
+  claim every method { leaves_out_as_much(self, old self) }
+
+// Each level's quantity is the sum of its orders. A Quantity is never 0, so no level is empty.
+pub spec fn Book.is_whole(self) -> Bool {
+  every level: Level { @left_out(level) == 0 }
+}
+
+// How much of a level's quantity is in orders that this book doesn't have.
+spec fn Book.left_out(self, level: Level) -> Int { @total(level) - resting_at(@orders, level) }
+
+pub spec fn leaves_out_as_much(a: Book, b: Book) -> Bool {
+  every level: Level { a.left_out(level) == b.left_out(level) }
+}
 
 spec fn resting_at(orders: Map<OrderId, Order>, level: Level) -> Int {
   maps.sum(orders, order => if order.level == level { order.quantity } else { 0 })
@@ -45,14 +60,12 @@ pub spec fn fault_of(book: Book, change: Change) -> Fault? {
   match change {
     :add(id, order) => {
       if book.orders.has(id) { return :duplicate_order }
-      if resting_at(book.orders, order.level) + order.quantity > max_amount {
-        return :level_too_large
-      }
+      if book.total(order.level) + order.quantity > max_amount { return :level_too_large }
     }
     :modify(id, delta) => {
       order = book.orders.get(id) else return :unknown_order
       if order.quantity + delta < 0 { return :negative_quantity }
-      if resting_at(book.orders, order.level) + delta > max_amount { return :level_too_large }
+      if book.total(order.level) + delta > max_amount { return :level_too_large }
     }
     :delete(id) => if not book.orders.has(id) { return :unknown_order }
   }
@@ -81,6 +94,16 @@ pub spec fn share(order: Order?, level: Level) -> Int {
 pub spec fn Book.total(self, level: Level) -> Int { @levels.get(level) else 0 }
 
 pub fn Book.new() -> Book { Book {} }
+
+// Returns these orders as part of a book that has these levels, or none if a level can't hold them.
+pub fn part_of(take some_orders: Book, take levels: Map<Level, Quantity>) -> Book? {
+  claim if result is some(part) { part.orders == some_orders.orders and part.levels == levels }
+  claim (result is not none)
+    == every level: Level { some_orders.total(level) <= (levels.get(level) else 0) }
+
+  if some_orders.levels.any((level, sum) => sum > (levels.get(level) else 0)) { return none }
+  Book { orders: take some_orders.orders, levels }
+}
 
 // Makes the change, or else leaves the book as it was and says why.
 pub fn Book.apply(edit self, change: Change) -> Fault? {
@@ -128,31 +151,4 @@ fn Book.set_quantity(edit self, id: OrderId, level: Level, quantity: Int) -> Fau
   if quantity == 0 { @orders.swap_remove(id) } else { @orders[id] = Order { level, quantity } }
   if total == 0 { @levels.swap_remove(level) } else { @levels[level] = total }
   none
-}
-
-// A level's quantity depends on nothing but the orders that rest there.
-pub proof fn same_orders_same_total(a: Book, b: Book, level: Level) {
-  require every id: OrderId {
-    share(a.orders.get(id), level) == share(b.orders.get(id), level)
-  }
-
-  claim a.total(level) == b.total(level)
-
-  same_shares_same_sum(SpecMap.of(a.orders), SpecMap.of(b.orders), level)
-}
-
-// The two may list their orders differently, so this takes one id out of both at a time.
-proof fn same_shares_same_sum(
-  a: SpecMap<OrderId, Order>,
-  b: SpecMap<OrderId, Order>,
-  level: Level,
-) {
-  require every id: OrderId { share(a.get(id), level) == share(b.get(id), level) }
-  decreases a.size() + b.size()
-  claim a.entry_list().sum(entry => share(entry.value, level))
-    == b.entry_list().sum(entry => share(entry.value, level))
-
-  if (a.keys().first() else b.keys().first()) is some(id) {
-    same_shares_same_sum(a.without(id), b.without(id), level)
-  }
 }

@@ -36,3 +36,18 @@ test "a change that doesn't fit is refused, and changes nothing" {
   expect book == before
   expect book.apply(add(3, max_amount - 12)) is none
 }
+
+test "a part's level moves with its orders, and counts those that were left out" {
+  var part = part_of(book_after([add(1, 5)]), Map.of_pairs([(bid_at_10, max_amount - 1)]))
+    else panic("the level holds the order")
+
+  expect part.apply(add(2, 2)) == :level_too_large and part.apply(:modify(1, 2)) == :level_too_large
+  expect part.apply(:delete(1)) is none
+  expect part.orders.is_empty() and part.levels == Map.of_pairs([(bid_at_10, max_amount - 6)])
+}
+
+test "a part's level can't be less than its orders" {
+  orders = book_after([add(1, 5), add(2, 7)])
+  expect part_of(orders, Map.of_pairs([(bid_at_10, 12)])) == orders
+  expect part_of(orders, Map.of_pairs([(bid_at_10, 11)])) is none and part_of(orders, Map()) is none
+}

@@ -77,5 +77,6 @@ pub Migrations is db.Schema {
       "add_heard_at",
       "alter table book add column heard_at timestamptz not null default now()",
     ).block_rollback(),
+    db.step("drop_orders_by_level", "drop index concurrently if exists resting_order_by_level"),
   ]
 }

@@ -15,7 +15,7 @@ import ./waiting { time_limit }
 import ./wire { Instrument, Message, Session }
 
 pub fn add_routes(edit router: http.Router<Text>) {
-  // A batch loads every order at the levels that it affects, which may be a whole book.
+  // A late batch may apply 10,000 waiting messages.
   router.with(http.Options { max_body: 1 << 20, cpu: 2s, time_limit }, group => {
     group.write("POST /books/:instrument/messages", receive)
   })

@@ -30,6 +30,8 @@ data Snapshot is Json {
 pub type Fetched = snapshot(Session, Image) | failed(Text)
 
 pub fn Recovery.fetch(self, instrument: Str) -> Fetched {
+  claim if result is :snapshot(_, image) { image.book.is_whole() }
+
   sent = @server.send("/snapshots/{instrument}", web.Request { max_body: max_snapshot_bytes })
   :response(response) = sent else return :failed("the call failed: {sent.describe()}")
   if response.status != 200 {

@@ -69,6 +69,7 @@ pub spec fn is_replay(start: Image, messages: Messages, end: Image) -> Bool {
 // says why, and the book mustn't be reported as live.
 pub fn Image.catch_up(edit self, messages: Messages) -> Obstacle? {
   claim is_replay(old self, messages, self)
+  claim book.leaves_out_as_much(@book, old @book)
   claim (result is none) == messages.all((sequence, _) => sequence <= @sequence)
 
   // It never stops without cause.
@@ -83,6 +84,7 @@ pub fn Image.catch_up(edit self, messages: Messages) -> Obstacle? {
   while Sequence.of(@sequence + 1) is some(next) and messages.get(next) is some(change) {
     // Each turn lengthens the run by one message, so it can stop anywhere.
     invariant is_replay(old self, messages, self)
+    invariant book.leaves_out_as_much(@book, old @book)
 
     if @book.apply(change) is some(fault) { return :fault(fault) }
     @sequence = next
@@ -113,6 +115,7 @@ spec fn reaches(snapshot: Image, buffered: Messages, sent: Sequence) -> Bool {
 // nothing, so the buffer can be kept whole for the next snapshot.
 pub fn resync(snapshot: Image, applied: Sequence, buffered: Messages, sent: Sequence) -> Image {
   claim if succeeds { is_replay(snapshot, buffered, result) }
+  claim if succeeds and snapshot.book.is_whole() { result.book.is_whole() }
 
   // Nothing that the service has received is left out.
   claim if succeeds {

@@ -146,20 +146,23 @@ pub fn best_levels(edit tx: Tx, instrument: Str, side: Side, count: Int) -> List
     """)
 }
 
-// Loads the part of a book that these messages can affect: each level that they add to or name an
-// order of, with all of its orders. So a batch's cost doesn't grow with the rest of the book.
-// affected.part_is_enough assumes that it does, as `is_loaded` there says.
+// Loads the part of a book that these messages can affect: the orders that they name, and the
+// totals of those orders' levels and of any that they add to. So a batch's cost doesn't grow with
+// the rest of the book. affected.part_is_enough assumes that it does, as `is_loaded` there says.
 pub fn load_affected_levels(edit tx: Tx, instrument: Str, messages: Messages) -> Book {
   named = affected.named_by(messages)
-  levels = named.levels + tx.all<Level>("""
-    select side, price from {OrderRow.rows()}
+  orders = stored_book(tx.all<RestingOrder>("""
+    select order_id, side, price, quantity from {OrderRow.rows()}
     where instrument = {instrument} and order_id = any({named.ids})
+    """))
+
+  levels = named.levels + orders.levels.keys()
+  rows = tx.all<LevelRow>("""
+    select * from {LevelRow.rows()} where instrument = {instrument} and {is_one_of(levels)}
     """)
 
-  stored_book(tx.all<RestingOrder>("""
-    select order_id, side, price, quantity from {OrderRow.rows()}
-    where instrument = {instrument} and {is_one_of(levels)}
-    """))
+  totals = Map.of(rows, row => (Level { side: row.side, price: row.price }, row.quantity))
+  book.part_of(orders, totals) else panic("a stored level is less than its orders")
 }
 
 pub fn load_all_levels(edit tx: Tx, instrument: Str) -> Book {

@@ -82,6 +82,7 @@ pub data RestingOrder is Json, Row {
 
 // Fails with a Fault if an id is repeated or a level is too large.
 pub fn book_of(orders: [RestingOrder]) -> Book {
+  claim if succeeds { result.is_whole() }
   claim if succeeds {
     result.orders.size == orders.size and every listed in orders {
       result.orders.get(listed.order_id) is some(order)

@@ -1,24 +1,25 @@
 // The lemmas behind part_is_enough.
 part of affected
 
-spec fn covers(levels: [Level], whole: Book, messages: Messages) -> Bool {
-  every _, change in messages {
-    (if change is :add(_, order) { levels.has(order.level) })
-      and if whole.orders.get(change.order_id()) is some(order) { levels.has(order.level) }
-  }
+spec fn covers(ids: [OrderId], levels: [Level], whole: Book, messages: Messages) -> Bool {
+  (every _, change in messages {
+    ids.has(change.order_id()) and if change is :add(_, order) { levels.has(order.level) }
+  })
+    and every id in ids {
+      if whole.orders.get(id) is some(order) { levels.has(order.level) }
+    }
 }
 
-spec fn is_part(part: Image, whole: Image, messages: Messages, levels: [Level]) -> Bool {
+spec fn is_part(
+  part: Image,
+  whole: Image,
+  messages: Messages,
+  ids: [OrderId],
+  levels: [Level],
+) -> Bool {
   part.sequence == whole.sequence
-    and has_just(part.book, whole.book, levels)
-    and covers(levels, whole.book, messages)
-}
-
-proof fn totals_agree(part: Book, whole: Book, levels: [Level]) {
-  require has_just(part, whole, levels)
-  claim every level in levels { part.total(level) == whole.total(level) } by {
-    book.same_orders_same_total(part, whole, level)
-  }
+    and has_just(part.book, whole.book, ids, levels)
+    and covers(ids, levels, whole.book, messages)
 }
 
 // Whether no message is missing between `start` and `last`.
@@ -28,12 +29,13 @@ spec fn has_run(messages: Messages, start: Sequence, last: Sequence) -> Bool {
   }
 }
 
-// An order that wasn't loaded is never changed. Any other is the same in both replays, and never
+// An order that isn't named is never changed. Any other is the same in both replays, and never
 // rests outside the loaded levels.
 spec fn order_agrees(
   part: Image,
   whole: Image,
   messages: Messages,
+  ids: [OrderId],
   levels: [Level],
   last: Int,
   id: OrderId,
@@ -41,8 +43,8 @@ spec fn order_agrees(
   in_part = sequencing.replayed(part, messages, last, id)
   in_whole = sequencing.replayed(whole, messages, last, id)
   stored = whole.book.orders.get(id)
-  if stored is none or is_at(stored, levels) {
-    in_part == in_whole and (in_part is none or is_at(in_part, levels))
+  if ids.has(id) {
+    in_part == in_whole and if in_part is some(order) { levels.has(order.level) }
   } else {
     in_part is none and in_whole == stored
   }
@@ -70,33 +72,31 @@ proof fn replays_agree(
   part: Image,
   whole: Image,
   messages: Messages,
+  ids: [OrderId],
   levels: [Level],
   last: Sequence,
 ) {
-  require is_part(part, whole, messages, levels), has_run(messages, part.sequence, last)
+  require is_part(part, whole, messages, ids, levels), has_run(messages, part.sequence, last)
   decreases last
-  claim every id: OrderId { order_agrees(part, whole, messages, levels, last, id) }
+  claim every id: OrderId { order_agrees(part, whole, messages, ids, levels, last, id) }
   claim every level: Level { level_agrees(part, whole, messages, levels, last, level) }
 
-  if last > part.sequence {
-    replays_agree(part, whole, messages, levels, last - 1)
-  } else {
-    totals_agree(part.book, whole.book, levels)
-  }
+  if last > part.sequence { replays_agree(part, whole, messages, ids, levels, last - 1) }
 }
 
 proof fn fits_alike(
   part: Image,
   whole: Image,
   messages: Messages,
+  ids: [OrderId],
   levels: [Level],
   next: Sequence,
 ) {
-  require is_part(part, whole, messages, levels)
+  require is_part(part, whole, messages, ids, levels)
   require next > part.sequence, has_run(messages, part.sequence, next)
   claim sequencing.fits(part, messages, next) == sequencing.fits(whole, messages, next)
 
-  replays_agree(part, whole, messages, levels, next)
+  replays_agree(part, whole, messages, ids, levels, next)
 }
 
 spec fn has_stopped(start: Image, messages: Messages, end: Image) -> Bool {
@@ -110,15 +110,16 @@ proof fn stops_alike(
   part: Image,
   whole: Image,
   messages: Messages,
+  ids: [OrderId],
   levels: [Level],
   part_end: Image,
   whole_end: Image,
 ) {
-  require is_part(part, whole, messages, levels)
+  require is_part(part, whole, messages, ids, levels)
   require has_stopped(part, messages, part_end), has_stopped(whole, messages, whole_end)
   claim part_end.sequence == whole_end.sequence
 
   if part_end.sequence != whole_end.sequence {
-    fits_alike(part, whole, messages, levels, min(part_end.sequence, whole_end.sequence) + 1)
+    fits_alike(part, whole, messages, ids, levels, min(part_end.sequence, whole_end.sequence) + 1)
   }
 }
