@@ -2074,15 +2074,22 @@ fn mixed_batch(first: Int, size: Int) -> List<Message> {
   })
 }
 
-test "a batch reads a few rows for each message, whatever its book holds or has held" {
+test "a batch reads a few rows for each message, whatever its book holds or has held, and however new it is" {
   set_time_limit(2m)
   (per_level, come_and_gone) = each((1, 0), (20_000, 0), (50, 40_000))
+
+  // Postgres last looked at the tables when they'd been emptied, had the other book, or had both.
+  books_analyzed = each(0..3)
   with_server(() => {
     run_sql("alter table resting_order set (autovacuum_enabled = off)")
     run_sql("alter table price_level set (autovacuum_enabled = off)")
+    store_book("GONE", 1_000, per_level: 1)
+    expect remove("GONE") == 204
+    if books_analyzed == 0 { run_sql("analyze resting_order, price_level") }
     store_book("OTHER", 20_000, per_level: 1)
+    if books_analyzed == 1 { run_sql("analyze resting_order, price_level") }
     store_book("ACME", 20_000, per_level)
-    run_sql("analyze resting_order, price_level")
+    if books_analyzed == 2 { run_sql("analyze resting_order, price_level") }
     run_sql("""
       insert into resting_order select 'ACME', -n, 'bid', 10, 1 from generate_series(1, {come_and_gone}) n
       """)
@@ -2090,7 +2097,7 @@ test "a batch reads a few rows for each message, whatever its book holds or has 
     run_sql("delete from resting_order where order_id < 0")
 
     var next = 2
-    for size in [1, 1, 1, 1, 8] {
+    for size in [1, 1, 1, 1, 8, 1_000] {
       expect_cheap(mixed_batch(next, size), size)
       next += size
     }
