@@ -16,6 +16,7 @@
 10. Traders never get levels from a book that's stale, or behind a `last_sequence` that it was given.
 11. A book that late messages have made live has the levels that it would have had if they had come in order.
 12. Nothing fetched for a resync that has ended ever changes the book.
+13. A batch takes about as long however new its instrument is, and however many orders have come and gone at its price. Nobody has to tend the database for that.
 
 ## Other rules
 - Each instrument is sequenced by itself, from 1 in each session. The service never guesses that a sequence or a session is wrong, or that the numbers have started again.

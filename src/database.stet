@@ -78,5 +78,13 @@ pub Migrations is db.Schema {
       "alter table book add column heard_at timestamptz not null default now()",
     ).block_rollback(),
     db.step("drop_orders_by_level", "drop index concurrently if exists resting_order_by_level"),
+    // A table's `rows()` don't show where each row is kept, which store.stet deletes them by.
+    db.step(
+      "create_places",
+      """
+        create view order_place as select instrument, order_id, ctid as place from resting_order;
+        create view level_place as select instrument, side, price, ctid as place from price_level
+        """,
+    ).ignorable(),
   ]
 }

@@ -151,17 +151,8 @@ pub fn best_levels(edit tx: Tx, instrument: Str, side: Side, count: Int) -> List
 // the rest of the book. affected.part_is_enough assumes that it does, as `is_loaded` there says.
 pub fn load_affected_levels(edit tx: Tx, instrument: Str, messages: Messages) -> Book {
   named = affected.named_by(messages)
-  orders = stored_book(tx.all<RestingOrder>("""
-    select order_id, side, price, quantity from {OrderRow.rows()}
-    where instrument = {instrument} and order_id = any({named.ids})
-    """))
-
-  levels = named.levels + orders.levels.keys()
-  rows = tx.all<LevelRow>("""
-    select * from {LevelRow.rows()} where instrument = {instrument} and {is_one_of(levels)}
-    """)
-
-  totals = Map.of(rows, row => (Level { side: row.side, price: row.price }, row.quantity))
+  orders = stored_book(find_orders(edit tx, instrument, named.ids))
+  totals = find_totals(edit tx, instrument, named.levels + orders.levels.keys())
   book.part_of(orders, totals) else panic("a stored level is less than its orders")
 }
 
@@ -193,10 +184,7 @@ fn save_totals(edit tx: Tx, instrument: Str, totals: Patch<Level, Quantity>) {
     "(instrument, side, price) do update set quantity = excluded.quantity",
   )
 
-  if totals.removed.is_empty() { return }
-  tx.execute("""
-    delete from {LevelRow.rows()} where instrument = {instrument} and {is_one_of(totals.removed)}
-    """)
+  delete_totals(edit tx, instrument, totals.removed)
 }
 
 fn save_orders(edit tx: Tx, instrument: Str, orders: Patch<OrderId, Order>) {
@@ -211,18 +199,57 @@ fn save_orders(edit tx: Tx, instrument: Str, orders: Patch<OrderId, Order>) {
     set side = excluded.side, price = excluded.price, quantity = excluded.quantity
     """)
 
-  if orders.removed.is_empty() { return }
-  tx.execute("""
-    delete from {OrderRow.rows()}
-    where instrument = {instrument} and order_id = any({orders.removed})
+  delete_orders(edit tx, instrument, orders.removed)
+}
+
+// ## Rows by their keys
+// Given a list of keys or a join, Postgres reads all of a book that it takes to be small, as it
+// does any that's newer than its statistics. So these look up each key in a subquery of its own,
+// which the `limit` keeps from being made into a join. A delete has no such form, so it's given the
+// rows' places, which can't change while their book is locked.
+
+fn find_orders(edit tx: Tx, instrument: Str, ids: [OrderId]) -> List<RestingOrder> {
+  tx.all<RestingOrder>("""
+    select found.* from unnest({Set.of(ids).keys()}::bigint[]) wanted (id), lateral (
+      select order_id, side, price, quantity from {OrderRow.rows()}
+      where instrument = {instrument} and order_id = wanted.id limit 1) found
     """)
 }
 
-// This isn't a join, which Postgres may plan as a nested loop while it takes a book to be small.
-fn is_one_of(levels: [Level]) -> sql.Fragment<Level> {
-  bids = levels.filter(level => level.side is :bid).map(level => level.price)
-  asks = levels.filter(level => level.side is :ask).map(level => level.price)
-  "(side = 'bid' and price = any({bids}) or side = 'ask' and price = any({asks}))"
+fn delete_orders(edit tx: Tx, instrument: Str, ids: [OrderId]) {
+  if ids.is_empty() { return }
+  tx.execute("""
+    delete from {OrderRow.rows()} where ctid = any(array(
+      select found.place from unnest({ids}::bigint[]) wanted (id), lateral (
+        select place from order_place
+        where instrument = {instrument} and order_id = wanted.id limit 1) found))
+    """)
+}
+
+fn find_totals(edit tx: Tx, instrument: Str, levels: [Level]) -> Map<Level, Quantity> {
+  (sides, prices) = columns_of(Set.of(levels).keys())
+  rows = tx.all<LevelRow>("""
+    select found.* from unnest({sides}::text[], {prices}::bigint[]) wanted (side, price), lateral (
+      select * from {LevelRow.rows()}
+      where instrument = {instrument} and side = wanted.side and price = wanted.price limit 1) found
+    """)
+
+  Map.of(rows, row => (Level { side: row.side, price: row.price }, row.quantity))
+}
+
+fn delete_totals(edit tx: Tx, instrument: Str, levels: [Level]) {
+  if levels.is_empty() { return }
+  (sides, prices) = columns_of(levels)
+  tx.execute("""
+    delete from {LevelRow.rows()} where ctid = any(array(
+      select found.place from unnest({sides}::text[], {prices}::bigint[]) wanted (side, price), lateral (
+        select place from level_place
+        where instrument = {instrument} and side = wanted.side and price = wanted.price limit 1) found))
+    """)
+}
+
+fn columns_of(levels: [Level]) -> (List<Side>, List<Price>) {
+  (levels.map(level => level.side), levels.map(level => level.price))
 }
 
 // ## Buffers
