@@ -24,14 +24,15 @@ shared type RecoveryServer {
   snapshots: Map<Text, Text> = Map(),
   fetched_at: List<Moment> = [],
   served: Int = 0,
-  delay_ms: Int = 0,  // How long it holds back each reply, once it has chosen it.
+  delay_ms: Int = 0,                  // How long it holds back each reply, once it has chosen it.
+  delays_ms: Map<Text, Int> = Map(),  // For the instruments that have their own.
 }
 
 RecoveryServer is Peers {
   fn respond(edit self, request: PeerRequest) -> FakeResponse {
     @fetched_at.push(request.at)
     ["GET", "snapshots", instrument] = request.route else return FakeResponse { status: 404 }
-    delay_ms = @delay_ms
+    delay_ms = @delays_ms.get(instrument) else @delay_ms
     body = @snapshots.get(instrument) else return FakeResponse { status: 503, delay_ms }
     @served += 1
     FakeResponse { body, delay_ms }
@@ -2007,6 +2008,62 @@ test "a new session that can't delete its book is refused after 30 seconds, and 
     for number in 0..5 {
       expect await_depth("BIG{number}") == "2: bids 5 at 100; asks 8 at 101"
       expect send_in(8, [adding(1, next_bid)], "BIG{number}") == "live at 1 in 8"
+    }
+  })
+}
+
+// ## Waiting for a fetch
+
+// A new instrument loses message 2, and the recovery server answers for it in half a second.
+fn expect_quick_resync(instrument: Str) {
+  offer(3, 7, instrument)
+  Peers.delays_ms[instrument] = 500
+  expect send([add(1, 1, 5)], instrument) == "live at 1"
+  expect send([modify(3, 1, 1)], instrument) == "resyncing at 1"
+  expect await_depth(instrument, within: 1_500ms) == "3: bids 7 at 10; asks"
+}
+
+// Each is the number of failures of a book whose name begins with STUCK.
+fn stuck_failures() -> List<Int> {
+  stored("select failed_fetches from book where instrument like 'STUCK%' order by instrument")
+    .map(count => count.to_int() else panic("it's a number"))
+}
+
+fn await_stuck_failures(within: Duration) {
+  deadline = Clock.now() + within
+  while stuck_failures().has(0) {
+    expect Clock.now() < deadline
+    wait(1s)
+  }
+}
+
+test "sixty books whose fetches hang hold up no first fetch, and aren't starved or forgotten" {
+  set_time_limit(3m)
+  with_server(() => {
+    Peers.delay_ms = 12_000
+    for number in 0..60 { _ = send([modify(3, 1, 1)], "STUCK{number}") }
+    await_stuck_failures(within: 90s)
+    for number in 0..3 { expect_quick_resync("REAL{number}") }
+
+    // Another book loses a message every quarter of a second.
+    before = stuck_failures()
+    _ = tasks.map_index(4 * 100, number => {
+      wait(250ms * number)
+      offer(3, 7, "MORE{number}")
+      Peers.delays_ms["MORE{number}"] = 500
+      send([add(1, 1, 5), modify(3, 1, 1)], "MORE{number}")
+    })
+
+    for at, failures in stuck_failures() { expect failures > before[at] }
+
+    kill()
+    start([])
+    Peers.delay_ms = 0
+    for number in 0..60 { offer(3, 7, "STUCK{number}") }
+    wait(1m)
+    expect listed("instrument").is_empty()
+    for number in 0..60 {
+      expect await_depth("STUCK{number}") == "3: bids 7 at 10; asks"
     }
   })
 }
