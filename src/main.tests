@@ -2068,6 +2068,69 @@ test "sixty books whose fetches hang hold up no first fetch, and aren't starved 
   })
 }
 
+// What keeps the tries of the books named STUCK from ending.
+type Trouble = call_hangs | book_is_locked | save_is_slow
+
+// Runs `scene` while their next tries meet this trouble, which lasts for twelve seconds.
+fn with_trouble(trouble: Trouble, books: Int, scene: concurrent fn()) {
+  match trouble {
+    :call_hangs => {
+      Peers.delay_ms = 12_000
+      scene()
+    }
+    :book_is_locked => {
+      while_locked(
+        "select instrument from book where instrument like 'STUCK%' for update",
+        12s,
+        scene,
+      )
+    }
+    :save_is_slow => {
+      while_locked(
+        "select instrument from resting_order where order_id = 9 for update",
+        12s,
+        () => {
+          for number in 0..books { offer(3, 7, "STUCK{number}") }
+          scene()
+        },
+      )
+    }
+  }
+}
+
+test "wherever retries are held up, and however many, a first fetch isn't and other books are served" {
+  set_time_limit(3m)
+  (trouble, books) = (each(Trouble.all), each(8, 30))
+  with_server(() => {
+    _ = send([add(1, 1, 1)], "LIVE")
+    for number in 0..books { _ = send([add(1, 9, 1), modify(3, 1, 1)], "STUCK{number}") }
+    await_stuck_failures(within: 2s)
+    with_trouble(trouble, books, () => {
+      wait(4s)
+      expect_others_served()
+      _ = tasks.map_index(4, number => expect_quick_resync("REAL{number}"))
+    })
+
+    Peers.delay_ms = 0
+    for number in 0..books { offer(3, 7, "STUCK{number}") }
+    expect becomes_true(1m, () => listed("instrument").is_empty())
+  })
+}
+
+test "however many first fetches are waiting, a retry keeps to its backoff" {
+  with_server(() => {
+    _ = send(numbered([2]), "STUCK")
+    _ = await_failures(1)
+    Peers.delays_ms["STUCK"] = 0
+    Peers.delay_ms = 12_000
+    for number in 0..40 { _ = send(numbered([2]), "NEW{number}") }
+
+    // The tries are 1, 3, 7 and 15 seconds after the first, or a little more.
+    wait(20s)
+    expect stuck_failures() == [5]
+  })
+}
+
 // ## What a batch costs
 // A statement takes none of a test's time, so these count what Postgres reads instead. The scripts
 // in slow/ time the same things at full size.
