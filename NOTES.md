@@ -17,6 +17,7 @@
 11. A book that late messages have made live has the levels that it would have had if they had come in order.
 12. Nothing fetched for a resync that has ended ever changes the book.
 13. A batch takes about as long however new its instrument is, and however many orders have come and gone at its price. Nobody has to tend the database for that.
+14. No retry holds up a first fetch for more than a second, and first fetches never starve retries.
 
 ## Other rules
 - Each instrument is sequenced by itself, from 1 in each session. The service never guesses that a sequence or a session is wrong, or that the numbers have started again.
@@ -39,11 +40,12 @@
 - Bids and asks may cross. The service mirrors the feed, and matches nothing.
 - A snapshot is used whole or not at all. It's a failed fetch if it's of another session or older than the book, if the messages above it have a gap or one that doesn't fit, if there are over 500,000 of them, or if with them it falls short of the highest `last_sequence` that the book was given. So is one that's over 32 MiB, takes over 10 seconds to arrive, is malformed or can't be saved.
 - The buffer has no limit, and is kept until its resync ends or its book is removed or replaced.
-- The first fetch starts at once. The waits after failures double from 1 second to 30, and never end. A replica makes up to eight fetches at once.
+- The first fetch starts at once, unless each replica is making eight other first fetches. It only waits to save if four or more others are saving. The waits after failures double from 1 second to 30, and never end. A retry that's due then waits its turn among the retries.
+- A resync's fetch is its first until a failure has been counted. So one that a crash cut short is made again as a first fetch.
 - Failures are counted for each resync, from 0. A try also fails if it runs out of memory, or takes over ten minutes or a minute of CPU time. One that a crash cuts short isn't counted, and is made again about 20 seconds later. Nor is one counted while the database is down.
 - A removal takes a book, live or resyncing, with its orders, levels, buffer and failures. A batch that races it lands wholly before or wholly after it, and a trader sees the whole old book, a 404 or the new book.
 - A replica deletes up to four books at once, for removals and new sessions together, so that they can't use up its connections. A fifth waits, within its 30 seconds. One that's waiting for a busy book isn't counted.
-- A fetch isn't retried once its resync has ended, or its book has been removed or replaced. One that's under way gives no book its snapshot or a failure. It still counts among its replica's eight, but otherwise the next resync's first fetch doesn't wait for it.
+- A fetch isn't retried once its resync has ended, or its book has been removed or replaced. One that's under way gives no book its snapshot or a failure. It keeps its place among its replica's fetches, but otherwise the next resync's first fetch doesn't wait for it.
 - A book is heard from when a batch has a message newly applied or buffered, or a `last_sequence` at or above the book's sequence. Nothing else counts, not even a snapshot. Its age runs from when that batch was saved, by the database's clock.
 - A live book is stale once its `age_ms` is over the limit, and not at it. Each replica goes by its own `STALE_AFTER_SECONDS`, and won't start if that's set but empty.
 - Stale books of the same `age_ms` are listed by the bytes of their names, so Z comes before a.

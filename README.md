@@ -50,6 +50,8 @@ The recovery server has to answer `GET $RECOVERY_URL/snapshots/ACME` with the or
 
 A snapshot of another session than its book's is a failed fetch. A snapshot may have 32 MiB at most, which is about 500,000 orders. A larger one is a failed fetch, so after a gap, such a book stays resyncing until it shrinks.
 
+A replica makes up to 16 fetches at once: eight that are a resync's first, and eight retries. Neither kind waits for the other's places. Up to eight of the 16 save at once, and at most four of those are retries. Sixteen of the largest snapshots, each with the longest replay, took 3.4 GB of memory, so allow a replica 4 GB.
+
 The log has a line, with the instrument, for each `resync started`, `snapshot fetch failed`, `resync finished`, `session started` and `book removed`. A new session's has the `session` and the `previous_session`, and a removal's has the book's sequence and the caller's name.
 
 ## A late message
@@ -88,8 +90,10 @@ If it's above the book once the batch is applied, that's a gap, and the resync o
 
 `age_ms` is the time since a batch had a new message for the book, or a `last_sequence` at or above its sequence. A live book whose age is over `STALE_AFTER_SECONDS` is stale, and `/resyncs` lists its `instrument`, `session`, `sequence` and `age_ms`. It keeps its orders and fetches nothing, its receipts still say live, and it's shown again once it's heard from. So with a limit, the feed has to send heartbeats for quiet instruments.
 
-## Upgrading from before sessions
-Books that are already saved are in session 0, and count as heard from at the upgrade. Stop every older replica before the feed sends a `session` or a `last_sequence`, or you set a limit. Those replicas ignore sessions, show stale books and don't record that a book was heard from. Once the database is upgraded, an older build won't start on it.
+## Upgrading
+Stop every replica that has just one queue of fetches before you start this build, since it would neither run nor drop a first fetch that this one queues. The fetches that it leaves are taken as retries. Once the database is upgraded, an older build won't start on it.
+
+Books from before sessions are in session 0, and count as heard from at the upgrade.
 
 ## Recovering a ruined book
 The service can't tell a wrong sequence, a wrong session or restarted numbers by itself, and it doesn't guess.
@@ -102,7 +106,7 @@ Put the feed or the recovery server right, and then remove the book:
 
     curl -X DELETE 127.0.0.1:8080/books/ACME -H "Authorization: Bearer [REDACTED]"
 
-Traders get 404 until the instrument's next message or heartbeat, which begins a new book from sequence 0, in any session. Unless that's message 1 or a heartbeat of 0, the new book resyncs from a snapshot. A feed that starts its numbers again without a new session should remove each book first, and wait for the reply. A removal takes whichever book has the name, so one that's sent again can take the new book. Don't remove a book while a replica from before this route is running, since its fetches don't check for removals.
+Traders get 404 until the instrument's next message or heartbeat, which begins a new book from sequence 0, in any session. Unless that's message 1 or a heartbeat of 0, the new book resyncs from a snapshot. A feed that starts its numbers again without a new session should remove each book first, and wait for the reply. A removal takes whichever book has the name, so one that's sent again can take the new book.
 
 A vast buffer can take too long to remove. A removal or a new session has 30 seconds, which cover the deleting, and otherwise gets 503 and changes nothing. 500,000 orders and 5 million buffered messages took about 4 seconds, so a buffer of some 35 million would get 503 every time. Don't leave a busy book resyncing for that long.
 
@@ -127,7 +131,7 @@ A vast buffer can take too long to remove. A removal or a new session has 30 sec
 - A batch leaves nothing in a live book's buffer. A buffer is only cleared when its book goes live after a replay, or is removed or replaced.
 - Nothing fetched for a resync that has ended changes a book. A fetch only saves a snapshot or a failure if it finds, with the book locked, that it hasn't been dropped.
 - A fetch only counts as done once it has made its book live, or has found that its resync is over.
-- Only a removal or a later session deletes a book. Each locks it first, drops its fetches and no other instrument's, and writes a line for the log. A later session adds its new book in the same transaction. Nothing else drops a fetch, except the end of a resync.
+- Only a removal or a later session deletes a book. Each locks it first, drops its fetches and no other instrument's, and writes a line for the log. A later session adds its new book in the same transaction. Nothing else drops a fetch, except the end of a resync, and a first fetch's failure, which queues that book's retry in its place.
 - Traders' levels are only read from a book that's live and within the limit on its age, as of that same read. That the limit is the setting's, and the age is right, is only tested.
 
 The proofs stop at the SQL. They know which queries are called, and with what, but not what those do or how long they take. They trust the libraries' transactions, locks and job queue. That the book which is locked or fetched is the one that was meant is only tested.
@@ -135,11 +139,12 @@ The proofs stop at the SQL. They know which queries are called, and with what, b
 **Only tested:**
 - The SQL: that each statement reads or writes the right rows of the right instrument, that the buffer takes just the messages above the book and keeps and counts the first copy of each, and that traders get the best levels first. Three books that share ids and prices are compared with a model, table by table, through a feed that loses, repeats, reorders and garbles messages, and through removals, new sessions, heartbeats, late messages and silences. So it's only tested that a removal or a new session leaves nothing for a later book, and changes no other.
 - Reading the feed's and the recovery server's formats, and turning each message into a change. Fetching, backoff, never giving up, counting failures, the operators' lists, the log, the upgrade and who may call each route.
+- That retries hold up no first fetch, whether they hang, wait for a lock or are slow to save, and that first fetches starve no retry.
 - That a batch's cost goes by its messages alone. A test counts the rows and pages that Postgres reads, at a crowded price, at one where orders have come and gone, and in a book that's newer than its statistics. slow/busy_price.py, slow/new_instrument.py and slow/vast_levels.py run those at full size.
 - That a book which is locked for long, or is slow to delete, holds up no other, and that its waiting batches and removals keep their order. The exception is a removal or a new session that comes while four books are being deleted, which waits its turn. test/sessions.py changes 300 books' session at once.
 - Races. A read and a batch are each stepped past every statement of another batch, and a message past those that end a resync. The simulator also tries a dozen or so orders of the last two. A batch and a read are stepped past a removal and a new session, and each of those, a heartbeat and a late message past the end of a fetch. Two replicas' late messages are stepped past each other, and test/late.py shuffles a feed between two real ones. test/removal.py removes a book that another real replica is fetching for, and test/stale.py has two agree on which book is stale.
 - That crashes and lost replies neither lose an acknowledged message, apply it twice, remove or replace part of a book nor end part of a resync, by simulating about half of the possible single faults, and by killing one of two real replicas in test/replicas.py.
-- The largest inputs, in test/largest.py, test/late.py and slow/longest_replay.py. A first snapshot of 500,000 orders loads in 5 to 12 seconds, and that instrument's feed waits meanwhile. Removing or replacing it takes about a second. Eight at once, each with the longest replay, take about 3 GB of memory. test/short_of_memory.py runs a replica that has too little. That receipts are as quick with a million buffered messages as with a hundred was only measured by hand.
+- The largest inputs, in test/largest.py, test/late.py and slow/longest_replay.py. A first snapshot of 500,000 orders loads in 5 to 12 seconds, and that instrument's feed waits meanwhile. Removing or replacing it takes about a second. The memory for 16 at once was only measured by hand. test/short_of_memory.py runs a replica that has too little. That receipts are as quick with a million buffered messages as with a hundred was only measured by hand.
 
 **Checked as it runs:** Postgres checks, at each write, that a book's sequence never falls, that a live book isn't behind its `last_sequence` and that quantities are positive. Nothing checks the stored levels against the stored orders, so another program that wrote to those tables could put them wrong unnoticed.
 

@@ -86,5 +86,7 @@ pub Migrations is db.Schema {
         create view level_place as select instrument, side, price, ctid as place from price_level
         """,
     ).ignorable(),
+    // An older build would never run the jobs in this new queue.
+    db.step("queue_first_fetches", "select 1 as queue_first_fetches").block_rollback(),
   ]
 }

@@ -29,7 +29,8 @@ fn add_routes(edit router: http.Router<Text>) {
   feed.add_routes(edit router)
   traders.add_routes(edit router)
   operators.add_routes(edit router)
-  router.background(() => resync.run(Given<Recovery>.get()))
+  router.background(() => resync.run_first_fetches(Given<Recovery>.get()))
+  router.background(() => resync.run_retries(Given<Recovery>.get()))
   router.health("/healthz", () => true)
 }
 
@@ -214,13 +215,18 @@ claim never uses store.remove_book except [operators.try_remove, feed.start_sess
 claim never uses operators.try_remove except [operators.remove]
 claim never uses feed.start_session except [feed.take_in]
 
-// A fetch is only dropped along with its own book, or that book's buffer.
-claim never uses jobs_sql.Queue.remove_for except [resync.cancel]
+// A fetch is only dropped along with its own book or that book's buffer, or for a retry.
+claim never uses jobs_sql.Queue.remove_for except [resync.cancel, resync.queue_retry]
 claim before jobs_sql.Queue.cancel { false }
 claim before jobs_sql.any_cancel { false }
 
 claim before resync.cancel(_, row) inside db.change, db.transaction {
   (store.remove_book(_, row) returned _) or store.clear_buffer(_, row.instrument) returned _
+}
+
+// A resync that has ended gets no retry.
+claim before resync.queue_retry(_, row) inside db.change, db.transaction {
+  was_locked(row) and not row.is_live()
 }
 
 // A buffer only goes as its resync ends. These two callers claim that they then save the book as

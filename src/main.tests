@@ -6,6 +6,7 @@ import sim
 import sql
 import tasks
 import server/db { Schema }
+import server/jobs_sql
 import server/scenarios {
   Checkpoint, FakeResponse, PeerRequest, Peers, Reply, TestClient, anonymous, as_user, becomes_true,
   checkpoint, day, kill, move_clock, peer_address, set_peer, start, wait,
@@ -465,7 +466,7 @@ test "a fetch whose replica dies just after it has ended a resync has no part in
   })
 }
 
-test "a replica makes eight fetches at once, and books that keep failing hold up no other" {
+test "a replica makes eight first fetches at once, and books that keep failing hold up no other" {
   with_server(() => {
     set_peer("recovery", :stall)
     since = checkpoint()
@@ -1321,6 +1322,16 @@ test "a limit that isn't from 1 to 86,400 seconds stops the service from startin
   })
 }
 
+// Older builds had just this queue.
+data OldFetches {}
+OldFetches is jobs_sql.Queue<Text> { name = "snapshot_fetches" }
+
+fn queue_as_older_build(instrument: Text) {
+  with db.Pool = db.new_pool(), db.Db = test_db.of_scene() {
+    db.transaction(tx => OldFetches {}.add(edit tx, instrument, instrument))
+  }
+}
+
 test "books from before sessions are in session 0, and count as heard from at the upgrade" {
   old_rows: [Sql] = [
     "insert into book values ('KEPT', 2, null), ('WAIT', 0, now())",
@@ -1340,12 +1351,7 @@ test "books from before sessions are in session 0, and count as heard from at th
     settings: usual_settings(),
     inserts: old_rows,
     () => {
-      // The job is as the old program queued it.
-      with db.Pool = db.new_pool(), db.Db = test_db.of_scene() {
-        waiting = BookRow { instrument: "WAIT", session: 0, sequence: 0, last_sequence: 0 }
-        _ = db.transaction(tx => resync.start(edit tx, waiting, :gap))
-      }
-
+      queue_as_older_build("WAIT")
       offer_orders(1, [], "WAIT")
       wait(1m)
       start(two_seconds)
@@ -2128,6 +2134,61 @@ test "however many first fetches are waiting, a retry keeps to its backoff" {
     // The tries are 1, 3, 7 and 15 seconds after the first, or a little more.
     wait(20s)
     expect stuck_failures() == [5]
+  })
+}
+
+test "an older build's fetches hold up no first fetch, and end with their resyncs" {
+  with_server(() => {
+    Peers.delay_ms = 12_000
+    for number in 0..20 {
+      name: Text = "STUCK{number}"
+      run_sql("insert into book (instrument, resyncing_since) values ({name}, now())")
+      queue_as_older_build(name)
+    }
+
+    wait(1s)
+    expect Peers.fetched_at.size == 8
+    expect_quick_resync("REAL")
+
+    expect remove("STUCK0") == 204
+    expect stored("select count(*) from st_jobs") == ["19"]
+    Peers.delay_ms = 0
+    for number in 1..20 { offer(1, 5, "STUCK{number}") }
+    expect becomes_true(1m, () => listed("instrument").is_empty())
+  })
+}
+
+test "whatever fails as a first failure is counted, the resync is left with one fetch" {
+  set_time_limit(5m)
+  with_server(() => {
+    Peers.delay_ms = 500
+    _ = send(numbered([2]))
+    wait(400ms)
+    simulate(() => wait(300ms))
+    expect stored("select owner from st_jobs") == ["ACME"]
+    offer(1, 1)
+    expect_live(2, 101, within: 2m)
+  })
+}
+
+test "a replica makes eight first fetches and eight retries at once, and still serves other books" {
+  with_server(() => {
+    _ = send([add(1, 1, 1)], "LIVE")
+    for number in 0..12 { _ = send([add(1, 9, 1), modify(3, 1, 1)], "STUCK{number}") }
+    await_stuck_failures(within: 2s)
+    for number in 0..12 { _ = send([add(1, 9, 1)], "NEW{number}") }
+    with_trouble(:save_is_slow, 12, () => {
+      for number in 0..12 {
+        offer(3, 7, "NEW{number}")
+        _ = send([modify(3, 1, 1)], "NEW{number}")
+      }
+
+      wait(4s)
+      expect Peers.served == 16
+      expect_others_served()
+    })
+
+    expect becomes_true(1m, () => listed("instrument").is_empty())
   })
 }
 

@@ -5,6 +5,7 @@ import tasks
 import server/db { Tx }
 import server/jobs
 import server/jobs_sql
+import server/slots
 import ./events
 import ./recovery { Recovery }
 import ./sequencing { Image, Obstacle, Refusal, Sequence }
@@ -18,21 +19,32 @@ const max_replayed = 500_000
 const max_try_time = 10m
 const max_try_cpu = 1m
 
-const max_fetches = 8
+// A resync has one job, which becomes a retry when its first failure is counted. Each kind has a
+// queue and places of its own, so neither can keep the other from starting.
+type Kind = first | retry
+
+const max_fetches_of_a_kind = 8
 
 // Each job's owner and value are its instrument.
-data Fetches {}
-Fetches is jobs_sql.Queue<Text> { name = "snapshot_fetches" }
+data FirstFetches {}
+FirstFetches is jobs_sql.Queue<Text> { name = "first_fetches" }
+
+// Older builds left all of their jobs under this name.
+data Retries {}
+Retries is jobs_sql.Queue<Text> { name = "snapshot_fetches" }
+
+const first_wait = 1s
+const longest_wait = 30s
 
 type Fetch = jobs.Job<Text>
 
 // Queues a fetch for a live book that has met an obstacle, and returns the row to save with it.
 pub fn start(edit tx: Tx, row: BookRow, obstacle: Obstacle) -> BookRow {
   claim if succeeds {
-    jobs_sql.Queue.add<Fetches, Text>(owner: result.instrument) returned _
+    jobs_sql.Queue.add<FirstFetches, Text>(owner: result.instrument) returned _
   }
 
-  Fetches {}.add(edit tx, row.instrument, row.instrument)
+  FirstFetches {}.add(edit tx, row.instrument, row.instrument)
   events.resync_started(edit tx, row, obstacle)
   BookRow { ..copy row, resyncing_since: Clock.now() }
 }
@@ -50,31 +62,59 @@ pub fn finish(edit tx: Tx, row: BookRow, sequence: Sequence) -> BookRow {
 // Ends the fetches of a book that's going live, or being removed or replaced. A try that has begun
 // goes on, but finds that its job has gone.
 pub fn cancel(edit tx: Tx, row: BookRow) {
-  claim jobs_sql.Queue.remove_for<Fetches, Text>(owner: row.instrument) returned _
-  claim before jobs_sql.Queue.remove_for<Fetches, Text>(_, _, owner) { owner == row.instrument }
+  claim jobs_sql.Queue.remove_for<FirstFetches, Text>(owner: row.instrument) returned _
+  claim jobs_sql.Queue.remove_for<Retries, Text>(owner: row.instrument) returned _
+  claim before jobs_sql.Queue.remove_for<FirstFetches, Text>(_, _, owner) {
+    owner == row.instrument
+  }
 
-  Fetches {}.remove_for(edit tx, row.instrument)
+  claim before jobs_sql.Queue.remove_for<Retries, Text>(_, _, owner) { owner == row.instrument }
+
+  FirstFetches {}.remove_for(edit tx, row.instrument)
+  Retries {}.remove_for(edit tx, row.instrument)
 }
 
-pub fn run(server: Recovery) {
-  options = jobs.Options {
-    waits: jobs.doubling(1s, 30s),
+// Swaps a locked book's first fetch for a retry, which is due after the first wait.
+fn queue_retry(edit tx: Tx, row: BookRow) {
+  claim jobs_sql.Queue.add<Retries, Text>(owner: row.instrument) returned _
+  claim jobs_sql.Queue.remove_for<Retries, Text> never called
+  claim before jobs_sql.Queue.remove_for<FirstFetches, Text>(_, _, owner) {
+    owner == row.instrument
+  }
+
+  FirstFetches {}.remove_for(edit tx, row.instrument)
+  Retries {}.add(edit tx, row.instrument, row.instrument, at: Clock.now() + first_wait)
+}
+
+// A try saves its own snapshot. A queue's `save` step gets only 30 seconds, which may be too few to
+// load a large book and clear the buffer of a long outage.
+pub fn run_first_fetches(server: Recovery) {
+  // One only stays in this queue if its failure couldn't be counted.
+  options = options_from(first_wait)
+  FirstFetches {}.run_calls(:exact, (_: Text, job: Fetch) => attempt(server, job, :first), options)
+}
+
+pub fn run_retries(server: Recovery) {
+  options = options_from(first_wait * 2)
+  Retries {}.run_calls(:exact, (_: Text, job: Fetch) => attempt(server, job, :retry), options)
+}
+
+// `wait` follows a job's first failure in its queue.
+fn options_from(wait: Duration) -> jobs.Options {
+  jobs.Options {
+    waits: jobs.doubling(wait, longest_wait),
     give_up: :not_ever,
-    max_concurrent: max_fetches,
+    max_concurrent: max_fetches_of_a_kind,
     // A book gets no less room for having the name of removed ones whose tries are still going.
-    max_concurrent_per_owner: max_fetches,
+    max_concurrent_per_owner: max_fetches_of_a_kind,
     // A try sets its own limits, so that it's still there to count the failure when it meets one.
     try_timeout: max_try_time + 1m,
     limits: tasks.Limits { cpu: :total(forever) },
   }
-
-  // A try saves its own snapshot. A queue's `save` step gets only 30 seconds, which may be too few
-  // to load a large book and clear the buffer of a long outage.
-  Fetches {}.run_calls(:exact, (_: Text, job: Fetch) => attempt(server, job), options)
 }
 
 // It only succeeds, and so ends the job, once it has found its resync over, or has ended it.
-fn attempt(server: Recovery, job: Fetch) {
+fn attempt(server: Recovery, job: Fetch, kind: Kind) {
   claim if succeeds { restore(job: job) returned none }
 
   // It only restores what the recovery server sent, as the session that it was sent as.
@@ -87,31 +127,51 @@ fn attempt(server: Recovery, job: Fetch) {
   claim before store.lock_book(_, instrument) { instrument == job.value }
   claim store.try_lock_book never called and store.try_add_book never called
 
-  reason = try_within_limits(server, job) else return
-  db.transaction(tx => count_failure(edit tx, job, reason))
+  reason = try_within_limits(server, job, kind) else return
+  in_turn(kind, () => db.transaction(tx => count_failure(edit tx, job, kind, reason)))
   fail error.unavailable("the book has no usable snapshot yet")
 }
 
 // Returns why it failed, even if it panicked or ran out of time or memory.
-fn try_within_limits(server: Recovery, job: Fetch) -> Text? {
+fn try_within_limits(server: Recovery, job: Fetch, kind: Kind) -> Text? {
   limits = tasks.Limits { cpu: :total(max_try_cpu) }
   tasks.isolated(limits: limits, () => {
-    tasks.limit_waits(max_try_time, () => fetch_and_restore(server, job))
+    tasks.limit_waits(max_try_time, () => fetch_and_restore(server, job, kind))
   }) catch tasks.StopReport(report) {
     "the try was stopped: {report}"
   }
 }
 
 // Returns why it failed, or none if the job's resync is now over.
-fn fetch_and_restore(server: Recovery, job: Fetch) -> Text? {
+fn fetch_and_restore(server: Recovery, job: Fetch, kind: Kind) -> Text? {
   match server.fetch(job.value) {
     :snapshot(session, snapshot) => {
-      db.transaction(tx => restore(edit tx, job, session, snapshot)) catch e {
+      in_turn(kind, () => db.transaction(tx => restore(edit tx, job, session, snapshot))) catch e {
         "the snapshot couldn't be saved: {e.operator_message()}"
       }
     }
     :failed(reason) => reason
   }
+}
+
+// A try's transaction may hold a connection for many seconds, so waiting.stet counts on this limit.
+const max_transactions = 8
+
+// The rest are kept for first fetches, so one only waits if that many others have a transaction.
+const max_retry_transactions = 4
+
+fn in_turn<R>(kind: Kind, transaction: fn() -> R fails error.Error) -> R {
+  if kind is :first { return in_slot("fetches", max_transactions, transaction) }
+  in_slot(
+    "retries",
+    max_retry_transactions,
+    () => in_slot("fetches", max_transactions, transaction),
+  )
+}
+
+fn in_slot<R>(name: Str, count: Int, work: fn() -> R fails error.Error) -> R {
+  slots.run_when_free(name, () => count, max_try_time, work)
+    else fail error.unavailable("other fetches took too long")
 }
 
 // Returns none if the job's resync is over, even if a later one or a later book has its name.
@@ -194,11 +254,12 @@ fn explain(refusal: Refusal, snapshot: Image, row: BookRow) -> Text {
   "the snapshot at {snapshot.sequence} {why}"
 }
 
-fn count_failure(edit tx: Tx, job: Fetch, reason: Str) {
+fn count_failure(edit tx: Tx, job: Fetch, kind: Kind, reason: Str) {
   row = lock_own_book(edit tx, job) else return
   if row.is_live() { return }
 
   failed_fetches = row.failed_fetches + 1
   store.save_book(edit tx, row, BookRow { ..copy row, failed_fetches, last_failure: reason })
   events.fetch_failed(edit tx, row.instrument, reason, failed_fetches)
+  if kind is :first { queue_retry(edit tx, row) }
 }
