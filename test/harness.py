@@ -26,7 +26,8 @@ def recovery_server(snapshot_of):
     class Handler(http.server.BaseHTTPRequestHandler):
         def do_GET(self):
             snapshot = snapshot_of(self.path.removeprefix("/snapshots/"))
-            body = json.dumps(snapshot, separators=(",", ":")).encode()
+            is_encoded = isinstance(snapshot, bytes)
+            body = snapshot if is_encoded else json.dumps(snapshot, separators=(",", ":")).encode()
             with contextlib.suppress(ConnectionError):  # The caller may have been killed.
                 self.send_response(503 if snapshot is None else 200)
                 self.send_header("content-length", str(len(body)))
