@@ -22,16 +22,19 @@ import ./staleness { AgeLimit }
 import ./store { BookRow }
 import ./traders
 
-fn add_routes(edit router: http.Router<Text>) {
+fn add_routes(edit router: http.Router<Text>, core: Int, core_count: Int) {
   // A message's sequence already makes it safe to send again.
   router.ignore_idempotency_keys()
 
   feed.add_routes(edit router)
   traders.add_routes(edit router)
   operators.add_routes(edit router)
-  router.background(() => resync.run_first_fetches(Given<Recovery>.get()))
-  router.background(() => resync.run_retries(Given<Recovery>.get()))
   router.health("/healthz", () => true)
+
+  // A large snapshot keeps its core busy, so retries don't share the first fetches' if there's
+  // another.
+  router.background(() => if core == 0 { resync.run_first_fetches(Given<Recovery>.get()) })
+  router.background(() => if core == core_count - 1 { resync.run_retries(Given<Recovery>.get()) })
 }
 
 pub fn main() {
@@ -41,7 +44,8 @@ pub fn main() {
   tokens = access.tokens_from_settings()
   recovery_server = recovery.from_settings()
   age_limit = staleness.from_settings()
-  http_config = http.Config { max_body: 65_536 }
+  http_config = http.Config { max_body: 65_536, background_per_core: true }
+  core_count = config.core_count(port)
 
   // Check the settings first, since a migration can't be undone.
   http_config.validate(host)
@@ -52,7 +56,7 @@ pub fn main() {
   with Given<Recovery> = settings.give(recovery_server),
       Given<AgeLimit> = settings.give(age_limit),
       Slots = SlotTable.new() {
-    cores.each(config.core_count(port), _ => {
+    cores.each(core_count, core => {
       with Db = opened, Http = client.new_pool() {
         http.serve(
           host,
@@ -60,7 +64,7 @@ pub fn main() {
           http_config,
           request => access.sign_in(request, tokens),
           http.json_errors,
-          add_routes,
+          router => add_routes(edit router, core, core_count),
         )
       }
     })
