@@ -2192,6 +2192,24 @@ test "a replica makes eight first fetches and eight retries at once, and still s
   })
 }
 
+test "the fetches of ten resyncs that late messages ended hold up no first fetch" {
+  with_server(() => {
+    Peers.delay_ms = 11_000
+    _ = send([add(1, 1, 5)], "STALL")
+    for pair in 1..=10 {
+      for sequence in [2 * pair + 1, 2 * pair] {
+        _ = send([modify(sequence, 1, 1)], "STALL")
+        wait(50ms)
+      }
+    }
+
+    expect await_depth("STALL") == "21: bids 25 at 10; asks"
+    expect_quick_resync("REAL")
+    wait(15s)
+    expect await_depth("STALL") == "21: bids 25 at 10; asks" and listed("instrument").is_empty()
+  })
+}
+
 // ## What a batch costs
 // A statement takes none of a test's time, so these count what Postgres reads instead. The scripts
 // in slow/ time the same things at full size.
