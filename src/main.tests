@@ -2210,6 +2210,77 @@ test "the fetches of ten resyncs that late messages ended hold up no first fetch
   })
 }
 
+type Ending = late_message | removal | new_session
+
+// Ends the resync of a book that's missing message 2, and leaves a live book of that name.
+fn end_resync(instrument: Instrument, ending: Ending, is_one_replica: Bool) {
+  if ending is :removal {
+    if is_one_replica {
+      expect remove(instrument) == 204
+    } else {
+      remove_by_another_replica(instrument)
+    }
+  }
+
+  (messages, session) =
+    ([add(1, 1, 5), modify(2, 1, 1)], if ending is :new_session { 8 } else { 0 })
+  if is_one_replica {
+    expect send_in(session, messages, instrument).starts_with("live")
+  } else {
+    send_by_another_replica(messages, instrument, session)
+  }
+}
+
+test "however a resync ends, and wherever its fetch is held up, that holds up no first fetch" {
+  set_time_limit(3m)
+  (ending, is_one_replica) = (each(Ending.all), each(true, false))
+
+  // Each call hangs, or else its snapshot or its failure comes once its book is locked again.
+  (delay_ms, has_snapshot) = each((11_000, false), (600, true), (600, false))
+  with_server(() => {
+    Peers.delay_ms = delay_ms
+    names = List.filled_by(8, number => "STUCK{number}")
+    for name in names {
+      if has_snapshot { offer(3, 77, name) }
+      _ = send([add(1, 1, 5), modify(3, 1, 1)], name)
+    }
+
+    wait(500ms)
+    expect Peers.fetched_at.size == 8
+    for name in names { end_resync(name, ending, is_one_replica) }
+    ended = everything_stored()
+    while_locked("select instrument from book for update", 3s, 1ms, () => {
+      _ = tasks.map_index(8, number => expect_quick_resync("REAL{number}"))
+    })
+
+    for number in 0..8 { expect remove("REAL{number}") == 204 }
+    wait(15s)
+    expect everything_stored() == ended and Peers.fetched_at.size == 16
+    expect not Checkpoint {}.was_logged("snapshot fetch failed")
+  })
+}
+
+test "a steady run of resyncs that late messages end holds up no first fetch" {
+  set_time_limit(2m)
+  with_server(() => {
+    Peers.delay_ms = 11_000
+    _ = tasks.map_index(21, number => {
+      if number == 20 {
+        wait(1s)
+        return expect_quick_resync("REAL")
+      }
+
+      _ = send([add(1, 1, 5)], "SWAP{number}")
+      for pair in 1..=15 {
+        for sequence in [2 * pair + 1, 2 * pair] {
+          _ = send([modify(sequence, 1, 1)], "SWAP{number}")
+          wait(100ms)
+        }
+      }
+    })
+  })
+}
+
 // ## What a batch costs
 // A statement takes none of a test's time, so these count what Postgres reads instead. The scripts
 // in slow/ time the same things at full size.
