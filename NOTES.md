@@ -17,7 +17,7 @@
 11. A book that late messages have made live has the levels that it would have had if they had come in order.
 12. Nothing fetched for a resync that has ended ever changes the book.
 13. A batch takes about as long however new its instrument is, and however many orders have come and gone at its price. Nobody has to tend the database for that.
-14. No retry holds up a first fetch for more than a second, and first fetches never starve retries.
+14. No retry, and no fetch whose resync has ended, holds up a first fetch for more than a second. First fetches never starve retries.
 
 ## Other rules
 - Each instrument is sequenced by itself, from 1 in each session. The service never guesses that a sequence or a session is wrong, or that the numbers have started again.
@@ -45,7 +45,7 @@
 - Failures are counted for each resync, from 0. A try also fails if it runs out of memory, or takes over ten minutes or a minute of CPU time. One that a crash cuts short isn't counted, and is made again about 20 seconds later. Nor is one counted while the database is down.
 - A removal takes a book, live or resyncing, with its orders, levels, buffer and failures. A batch that races it lands wholly before or wholly after it, and a trader sees the whole old book, a 404 or the new book.
 - A replica deletes up to four books at once, for removals and new sessions together, so that they can't use up its connections. A fifth waits, within its 30 seconds. One that's waiting for a busy book isn't counted.
-- A fetch isn't retried once its resync has ended, or its book has been removed or replaced. One that's under way gives no book its snapshot or a failure. It keeps its place among its replica's fetches, but otherwise the next resync's first fetch doesn't wait for it.
+- A fetch isn't retried once its resync has ended, or its book has been removed or replaced. One that's under way gives no book its snapshot or a failure. Its replica looks for that four times a second, and then hangs up on the recovery server and frees its place.
 - A book is heard from when a batch has a message newly applied or buffered, or a `last_sequence` at or above the book's sequence. Nothing else counts, not even a snapshot. Its age runs from when that batch was saved, by the database's clock.
 - A live book is stale once its `age_ms` is over the limit, and not at it. Each replica goes by its own `STALE_AFTER_SECONDS`, and won't start if that's set but empty.
 - Stale books of the same `age_ms` are listed by the bytes of their names, so Z comes before a.

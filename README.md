@@ -50,7 +50,7 @@ The recovery server has to answer `GET $RECOVERY_URL/snapshots/ACME` with the or
 
 A snapshot of another session than its book's is a failed fetch. A snapshot may have 32 MiB at most, which is about 500,000 orders. A larger one is a failed fetch, so after a gap, such a book stays resyncing until it shrinks.
 
-A replica makes up to 16 fetches at once: eight that are a resync's first, and eight retries. Neither kind waits for the other's places. Up to eight of the 16 save at once, and at most four of those are retries. Sixteen of the largest snapshots, each with the longest replay, took 3.4 GB of memory, so allow a replica 4 GB. Give it two cores or more, so that retries have a different one from first fetches. With one, the largest retries can keep a first fetch waiting for over a second.
+A replica makes up to 16 fetches at once: eight that are a resync's first, and eight retries. Neither kind waits for the other's places, and a fetch whose resync has ended gives up its place within a second. Up to eight of the 16 save at once, and at most four of those are retries. Sixteen of the largest snapshots, each with the longest replay, took 3.4 GB of memory, so allow a replica 4 GB. Give it two cores or more, so that retries have a different one from first fetches. With one, the largest retries can keep a first fetch waiting for over a second.
 
 The log has a line, with the instrument, for each `resync started`, `snapshot fetch failed`, `resync finished`, `session started` and `book removed`. A new session's has the `session` and the `previous_session`, and a removal's has the book's sequence and the caller's name.
 
@@ -61,7 +61,7 @@ If the missing messages turn up, the resync ends with no snapshot. Above, ACME g
       {"sequence": 4, "type": "delete", "order_id": 1}]}'
     # {"status":"live","session":0,"sequence":5}
 
-The batch that brings the last missing message applies all that were waiting, in order. The log gets `resync finished`, with a `replayed` of 2 here and no `snapshot_sequence`. The fetch isn't retried, and the reply to one that's under way is ignored. A batch that a heartbeat overtook ends its resync in the same way.
+The batch that brings the last missing message applies all that were waiting, in order. The log gets `resync finished`, with a `replayed` of 2 here and no `snapshot_sequence`. The fetch isn't retried, and one that's under way is stopped. A batch that a heartbeat overtook ends its resync in the same way.
 
 Up to 10,000 messages can be waiting, counting the buffer and the batch's new ones. With more, or if one of them doesn't fit, none is applied, and the book waits for a snapshot. It doesn't matter how many orders their levels hold.
 
@@ -139,7 +139,7 @@ The proofs stop at the SQL. They know which queries are called, and with what, b
 **Only tested:**
 - The SQL: that each statement reads or writes the right rows of the right instrument, that the buffer takes just the messages above the book and keeps and counts the first copy of each, and that traders get the best levels first. Three books that share ids and prices are compared with a model, table by table, through a feed that loses, repeats, reorders and garbles messages, and through removals, new sessions, heartbeats, late messages and silences. So it's only tested that a removal or a new session leaves nothing for a later book, and changes no other.
 - Reading the feed's and the recovery server's formats, and turning each message into a change. Fetching, backoff, never giving up, counting failures, the operators' lists, the log, the upgrade and who may call each route.
-- That retries hold up no first fetch, whether they hang, wait for a lock or are slow to save, and that first fetches starve no retry. slow/heavy_retries.py times first fetches beside the largest retries.
+- That retries hold up no first fetch, whether they hang, wait for a lock or are slow to save, and that first fetches starve no retry. That a fetch whose resync has ended holds up none either, whichever replica ended it and how. slow/stalled_fetches.py runs both in real time, and slow/heavy_retries.py times first fetches beside the largest retries.
 - That a batch's cost goes by its messages alone. A test counts the rows and pages that Postgres reads, at a crowded price, at one where orders have come and gone, and in a book that's newer than its statistics. slow/busy_price.py, slow/new_instrument.py and slow/vast_levels.py run those at full size.
 - That a book which is locked for long, or is slow to delete, holds up no other, and that its waiting batches and removals keep their order. The exception is a removal or a new session that comes while four books are being deleted, which waits its turn. test/sessions.py changes 300 books' session at once.
 - Races. A read and a batch are each stepped past every statement of another batch, and a message past those that end a resync. The simulator also tries a dozen or so orders of the last two. A batch and a read are stepped past a removal and a new session, and each of those, a heartbeat and a late message past the end of a fetch. Two replicas' late messages are stepped past each other, and test/late.py shuffles a feed between two real ones. test/removal.py removes a book that another real replica is fetching for, and test/stale.py has two agree on which book is stale.

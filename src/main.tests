@@ -2236,18 +2236,17 @@ test "however a resync ends, and wherever its fetch is held up, that holds up no
   (ending, is_one_replica) = (each(Ending.all), each(true, false))
 
   // Each call hangs, or else its snapshot or its failure comes once its book is locked again.
-  (delay_ms, has_snapshot) = each((11_000, false), (600, true), (600, false))
+  (delay_ms, has_snapshot) = each((11_000, false), (700, true), (700, false))
   with_server(() => {
     Peers.delay_ms = delay_ms
     names = List.filled_by(8, number => "STUCK{number}")
-    for name in names {
+    _ = tasks.map(names, name => {
       if has_snapshot { offer(3, 77, name) }
       _ = send([add(1, 1, 5), modify(3, 1, 1)], name)
-    }
+      wait(500ms)
+      end_resync(name, ending, is_one_replica)
+    })
 
-    wait(500ms)
-    expect Peers.fetched_at.size == 8
-    for name in names { end_resync(name, ending, is_one_replica) }
     ended = everything_stored()
     while_locked("select instrument from book for update", 3s, 1ms, () => {
       _ = tasks.map_index(8, number => expect_quick_resync("REAL{number}"))
@@ -2256,7 +2255,7 @@ test "however a resync ends, and wherever its fetch is held up, that holds up no
     for number in 0..8 { expect remove("REAL{number}") == 204 }
     wait(15s)
     expect everything_stored() == ended and Peers.fetched_at.size == 16
-    expect not Checkpoint {}.was_logged("snapshot fetch failed")
+    expect not Checkpoint {}.was_logged("failed,") and not Checkpoint {}.was_logged("fetch failed")
   })
 }
 

@@ -36,6 +36,8 @@ Retries is jobs_sql.Queue<Text> { name = "snapshot_fetches" }
 const first_wait = 1s
 const longest_wait = 30s
 
+const drop_check_interval = 250ms
+
 type Fetch = jobs.Job<Text>
 
 // Queues a fetch for a live book that has met an obstacle, and returns the row to save with it.
@@ -60,7 +62,7 @@ pub fn finish(edit tx: Tx, row: BookRow, sequence: Sequence) -> BookRow {
 }
 
 // Ends the fetches of a book that's going live, or being removed or replaced. A try that has begun
-// goes on, but finds that its job has gone.
+// soon finds that its job has gone.
 pub fn cancel(edit tx: Tx, row: BookRow) {
   claim jobs_sql.Queue.remove_for<FirstFetches, Text>(owner: row.instrument) returned _
   claim jobs_sql.Queue.remove_for<Retries, Text>(owner: row.instrument) returned _
@@ -91,12 +93,20 @@ fn queue_retry(edit tx: Tx, row: BookRow) {
 pub fn run_first_fetches(server: Recovery) {
   // One only stays in this queue if its failure couldn't be counted.
   options = options_from(first_wait)
-  FirstFetches {}.run_calls(:exact, (_: Text, job: Fetch) => attempt(server, job, :first), options)
+  FirstFetches {}.run_calls(
+    :exact,
+    (_: Text, job: Fetch) => attempt_while_needed(server, job, :first),
+    options,
+  )
 }
 
 pub fn run_retries(server: Recovery) {
   options = options_from(first_wait * 2)
-  Retries {}.run_calls(:exact, (_: Text, job: Fetch) => attempt(server, job, :retry), options)
+  Retries {}.run_calls(
+    :exact,
+    (_: Text, job: Fetch) => attempt_while_needed(server, job, :retry),
+    options,
+  )
 }
 
 // `wait` follows a job's first failure in its queue.
@@ -110,6 +120,27 @@ fn options_from(wait: Duration) -> jobs.Options {
     // A try sets its own limits, so that it's still there to count the failure when it meets one.
     try_timeout: max_try_time + 1m,
     limits: tasks.Limits { cpu: :total(forever) },
+  }
+}
+
+// A try gives up its place once its job has gone, whatever it's waiting for.
+fn attempt_while_needed(server: Recovery, job: Fetch, kind: Kind) {
+  claim if succeeds {
+    (attempt(job: job) returned _) or store.is_job_queued(job.idempotency_key) returned false
+  }
+
+  tasks.cancel_when(() => attempt(server, job, kind), () => wait_until_dropped(job)) catch e {
+    // The queue would log that a job which has gone is to be retried.
+    if store.is_job_queued(job.idempotency_key) { fail e }
+  }
+}
+
+// It has to keep asking, since any replica may end the resync.
+fn wait_until_dropped(job: Fetch) {
+  while tasks.sleep(drop_check_interval) is :woke {
+    // The try goes on while there's no telling. It asks again before it saves anything.
+    is_queued = store.is_job_queued(job.idempotency_key) catch _ { continue }
+    if not is_queued { return }
   }
 }
 

@@ -94,9 +94,12 @@ pub fn resyncing_books(edit tx: Tx) -> List<BookRow> {
 }
 
 // Whether the job is still in its queue, waiting or running.
-pub fn has_job(edit tx: Tx, id: Str) -> Bool {
-  tx.one<Text>("select id from st_jobs where id = {id}") is not none
-}
+pub fn has_job(edit tx: Tx, id: Str) -> Bool { tx.one<Text>(job_with(id)) is not none }
+
+// The same outside a transaction, so it doesn't wait for the connections that those hold.
+pub fn is_job_queued(id: Str) -> Bool { db.one<Text>(job_with(id)) is not none }
+
+fn job_with(id: Str) -> sql.Statement<Text> { "select id from st_jobs where id = {id}" }
 
 // ## Ages
 // These go by the database's clock, since the replicas' may differ. They don't use `now()`, which
