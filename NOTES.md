@@ -1,7 +1,7 @@
 # Notes
 
 ## Open questions
-- **What if the last missing message turns up, but one of the waiting messages doesn't fit?** The ticket would apply them as if they had come on time, but rule 4 keeps that book from going live. Assumed that none is applied: the same resync goes on, with its sequence, wait and failures, until a snapshot ends it. The other choice is to move the book up to the message that doesn't fit, which would only make it refuse more snapshots.
+None.
 
 ## Rules that must always hold
 1. After a resync, every buffered message above the snapshot's sequence has been applied exactly once, and none at or below it. If there was no snapshot, they all have.
@@ -36,6 +36,7 @@
 - A modify of an unknown order, an add of an id that's resting, and a change that takes a level past 10^15 also send the book to resync.
 - A gap only shows when a later message or a higher `last_sequence` comes. A resyncing book is missing each message that it hasn't got, up to the highest that's buffered or that a `last_sequence` has told of.
 - The batch that brings the last missing message ends the resync with no snapshot, if at most 10,000 messages are then waiting and each fits. Repeats aren't counted. Its own messages and `last_sequence` can show that more are missing. Until then the book's sequence stands still.
+- If a waiting message doesn't fit, none is applied. The same resync goes on, with its sequence, wait and failures, until a snapshot ends it.
 - A batch that brings no missing message ends no resync. So a book whose late messages all came under an older build still waits for its snapshot.
 - Bids and asks may cross. The service mirrors the feed, and matches nothing.
 - A snapshot is used whole or not at all. It's a failed fetch if it's of another session or older than the book, if the messages above it have a gap or one that doesn't fit, if there are over 500,000 of them, or if with them it falls short of the highest `last_sequence` that the book was given. So is one that's over 32 MiB, takes over 10 seconds to arrive, is malformed or can't be saved.

@@ -108,6 +108,8 @@ Put the feed or the recovery server right, and then remove the book:
 
 Traders get 404 until the instrument's next message or heartbeat, which begins a new book from sequence 0, in any session. Unless that's message 1 or a heartbeat of 0, the new book resyncs from a snapshot. A feed that starts its numbers again without a new session should remove each book first, and wait for the reply. A removal takes whichever book has the name, so one that's sent again can take the new book.
 
+**A removal forgets the book's session.** So a late batch of an earlier session isn't refused, and can begin a book that traders are shown as live, until the feed's next batch replaces it.
+
 A vast buffer can take too long to remove. A removal or a new session has 30 seconds, which cover the deleting, and otherwise gets 503 and changes nothing. 500,000 orders and 5 million buffered messages took about 4 seconds, so a buffer of some 35 million would get 503 every time. Don't leave a busy book resyncing for that long.
 
 ## What's proved, and what's tested
@@ -149,4 +151,4 @@ The proofs stop at the SQL. They know which queries are called, and with what, b
 **Checked as it runs:** Postgres checks, at each write, that a book's sequence never falls, that a live book isn't behind its `last_sequence` and that quantities are positive. Nothing checks the stored levels against the stored orders, so another program that wrote to those tables could put them wrong unnoticed.
 
 ## The code
-In src/, book.stet and sequencing.stet are the proved core, and wire.stet has the feed's formats. affected.stet and patch.stet work out which rows a batch loads and saves. feed.stet, traders.stet and operators.stet have the routes, access.stet the roles, waiting.stet the wait for a busy book, and staleness.stet the limit on a book's age. resync.stet is the job, recovery.stet its client and events.stet its log. late.stet ends a resync with no snapshot. store.stet has the queries, and database.stet the tables. main.stet ends with the claims about every transaction. NOTES.md has the rules and the open questions.
+In src/, book.stet and sequencing.stet are the proved core, and wire.stet has the feed's formats. affected.stet and patch.stet work out which rows a batch loads and saves. feed.stet, traders.stet and operators.stet have the routes, access.stet the roles, waiting.stet the wait for a busy book, and staleness.stet the limit on a book's age. resync.stet is the job, recovery.stet its client and events.stet its log. late.stet ends a resync with no snapshot. store.stet has the queries, and database.stet the tables. main.stet ends with the claims about every transaction. NOTES.md has the rules.

@@ -868,6 +868,16 @@ test "a batch that's empty or malformed starts no session, and a removal forgets
   })
 }
 
+test "after a removal, an earlier session's late batch is shown until the feed's next batch" {
+  with_server(() => {
+    expect send_in(8, [adding(1, next_bid)]) == "live at 1 in 8" and remove() == 204
+    expect send_in(7, [adding(1, first_bid)]) == "live at 1 in 7"
+    expect await_depth() == "1: bids 5 at 100; asks"
+    expect send_in(8, [modify(2, 1, 1)]) == "resyncing at 0 in 8"
+    expect outcome(ask_for("best")) == "409 resyncing"
+  })
+}
+
 test "the log has each change of session, once" {
   with_server(() => {
     since = checkpoint()
