@@ -95,7 +95,6 @@ pub proof fn part_is_enough(part: Image, whole: Image, messages: Messages, level
   spec ids = named_by(messages).ids
   spec part_end = caught_up(part, messages).image
   spec whole_end = caught_up(whole, messages).image
-  prove covers(ids, levels, whole.book, messages)
   stops_alike(part, whole, messages, ids, levels, part_end, whole_end)
   replays_agree(part, whole, messages, ids, levels, part_end.sequence)
 }
