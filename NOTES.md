@@ -41,7 +41,7 @@ None.
 - Bids and asks may cross. The service mirrors the feed, and matches nothing.
 - A snapshot is used whole or not at all. It's a failed fetch if it's of another session or older than the book, if the messages above it have a gap or one that doesn't fit, if there are over 500,000 of them, or if with them it falls short of the highest `last_sequence` that the book was given. So is one that's over 32 MiB, takes over 10 seconds to arrive, is malformed or can't be saved.
 - The buffer has no limit, and is kept until its resync ends or its book is removed or replaced.
-- The first fetch starts at once, unless each replica is making eight other first fetches. It only waits to save if four or more others are saving. The waits after failures double from 1 second to 30, and never end. A retry that's due then waits its turn among the retries.
+- The first fetch starts at once, unless each replica is making eight other first fetches. It only waits to save if four or more other first fetches are saving. The waits after failures double from 1 second to 30, and never end. A retry that's due then waits its turn among the retries.
 - A resync's fetch is its first until a failure has been counted. So one that a crash cut short is made again as a first fetch.
 - Failures are counted for each resync, from 0. A try also fails if it runs out of memory, or takes over ten minutes or a minute of CPU time. One that a crash cuts short isn't counted, and is made again about 20 seconds later. Nor is one counted while the database is down.
 - A removal takes a book, live or resyncing, with its orders, levels, buffer and failures. A batch that races it lands wholly before or wholly after it, and a trader sees the whole old book, a 404 or the new book.

@@ -133,7 +133,7 @@ A vast buffer can take too long to remove. A removal or a new session has 30 sec
 - A batch leaves nothing in a live book's buffer. A buffer is only cleared when its book goes live after a replay, or is removed or replaced.
 - Nothing fetched for a resync that has ended changes a book. A fetch only saves a snapshot or a failure if it finds, with the book locked, that it hasn't been dropped.
 - A fetch only counts as done once it has made its book live, or has found that its resync is over.
-- Only a removal or a later session deletes a book. Each locks it first, drops its fetches and no other instrument's, and writes a line for the log. A later session adds its new book in the same transaction. Nothing else drops a fetch, except the end of a resync, and a first fetch's failure, which queues that book's retry in its place.
+- Only a removal or a later session deletes a book. Each locks it first, drops its fetches and no other instrument's, and writes a line for the log. A later session adds its new book in the same transaction. Nothing else drops a fetch, except the end of a resync, and the swap of a resyncing book's first fetch for its retry.
 - Traders' levels are only read from a book that's live and within the limit on its age, as of that same read. That the limit is the setting's, and the age is right, is only tested.
 
 The proofs stop at the SQL. They know which queries are called, and with what, but not what those do or how long they take. They trust the libraries' transactions, locks and job queue. That the book which is locked or fetched is the one that was meant is only tested.
@@ -142,7 +142,7 @@ The proofs stop at the SQL. They know which queries are called, and with what, b
 - The SQL: that each statement reads or writes the right rows of the right instrument, that the buffer takes just the messages above the book and keeps and counts the first copy of each, and that traders get the best levels first. Three books that share ids and prices are compared with a model, table by table, through a feed that loses, repeats, reorders and garbles messages, and through removals, new sessions, heartbeats, late messages and silences. So it's only tested that a removal or a new session leaves nothing for a later book, and changes no other.
 - Reading the feed's and the recovery server's formats, and turning each message into a change. Fetching, backoff, never giving up, counting failures, the operators' lists, the log, the upgrade and who may call each route.
 - That retries hold up no first fetch, whether they hang, wait for a lock or are slow to save, and that first fetches starve no retry. That a fetch whose resync has ended holds up none either, whichever replica ended it and how. slow/stalled_fetches.py runs both in real time, and slow/heavy_retries.py times first fetches beside the largest retries.
-- That a batch's cost goes by its messages alone. A test counts the rows and pages that Postgres reads, at a crowded price, at one where orders have come and gone, and in a book that's newer than its statistics. slow/busy_price.py, slow/new_instrument.py and slow/vast_levels.py run those at full size.
+- That a batch reads just a few rows for each message that it applies. A test counts the rows and pages that Postgres reads, at a crowded price, at one where orders have come and gone, and in a book that's newer than its statistics. slow/busy_price.py, slow/new_instrument.py and slow/vast_levels.py run those at full size.
 - That a book which is locked for long, or is slow to delete, holds up no other, and that its waiting batches and removals keep their order. The exception is a removal or a new session that comes while four books are being deleted, which waits its turn. test/sessions.py changes 300 books' session at once.
 - Races. A read and a batch are each stepped past every statement of another batch, and a message past those that end a resync. The simulator also tries a dozen or so orders of the last two. A batch and a read are stepped past a removal and a new session, and each of those, a heartbeat and a late message past the end of a fetch. Two replicas' late messages are stepped past each other, and test/late.py shuffles a feed between two real ones. test/removal.py removes a book that another real replica is fetching for, and test/stale.py has two agree on which book is stale.
 - That crashes and lost replies neither lose an acknowledged message, apply it twice, remove or replace part of a book nor end part of a resync, by simulating about half of the possible single faults, and by killing one of two real replicas in test/replicas.py.
