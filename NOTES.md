@@ -4,20 +4,17 @@
 None.
 
 ## Rules that must always hold
-1. After a resync, every buffered message above the snapshot's sequence has been applied exactly once, and none at or below it. If there was no snapshot, they all have.
+1. After a resync, every buffered message above the snapshot's sequence has been applied exactly once, and none at or below it. If late messages ended it with no snapshot, they all have, and the book has the levels that it would have had if they had come in order.
 2. A book that's reported as live has applied a contiguous run of sequences, with no gap.
 3. Each price level's quantity equals the sum of the resting orders at that price.
 4. A modify that would make a quantity negative, or a delete of an unknown order, sends the book to resync. It's never silently ignored.
 5. Until it's removed or a later session replaces it, a resyncing book is never forgotten: its fetch is retried with backoff until it works or late messages end the resync, even if a replica restarts.
 6. Until its book is removed or replaced, a message that the service has acknowledged is never lost, one that's sent again is never applied twice, and the book's sequence never falls.
-7. Nothing of a removed or replaced book, whether an order, a level, a buffered message or a snapshot fetched for it, ever reaches a later book of that name.
+7. Nothing outlives what it belongs to. No order, level, buffered message, heartbeat or snapshot of one session, or of a removed or replaced book, ever reaches a book of another session or a later book of that name. Nothing fetched for a resync that has ended ever changes a book.
 8. Removing or replacing a book changes no other book.
-9. Nothing of one session, whether an order, a buffered message, a heartbeat or a snapshot, ever reaches a book of another.
-10. Traders never get levels from a book that's stale, or behind a `last_sequence` that it was given.
-11. A book that late messages have made live has the levels that it would have had if they had come in order.
-12. Nothing fetched for a resync that has ended ever changes the book.
-13. A batch takes about as long however new its instrument is, and however many orders have come and gone at its price. Nobody has to tend the database for that.
-14. No retry, and no fetch whose resync has ended, holds up a first fetch for more than a second. First fetches never starve retries.
+9. Traders never get levels from a book that's stale, or behind a `last_sequence` that it was given.
+10. A batch takes about as long however new its instrument is, and however many orders have come and gone at its price. Nobody has to tend the database for that.
+11. On a replica with two cores or more, no retry, and no fetch whose resync has ended, holds up a first fetch for more than a second. First fetches never starve retries.
 
 ## Other rules
 - Each instrument is sequenced by itself, from 1 in each session. The service never guesses that a sequence or a session is wrong, or that the numbers have started again.
