@@ -77,15 +77,42 @@ fn delete(sequence: MessageSequence, order_id: OrderId) -> Message {
   :delete(Delete { sequence, order_id })
 }
 
-fn post(messages: [Message], instrument: Str = "ACME") -> Reply {
-  body = json.object().put("messages", messages).finish()
-  client("feed").post("/books/{instrument}/messages", body)
+fn post(
+  messages: [Message],
+  instrument: Str = "ACME",
+  session: Int? = none,
+  last_sequence: Int? = none,
+) -> Reply {
+  var body = json.object().put("messages", messages)
+  if session is some(number) { body = body.put("session", number) }
+  if last_sequence is some(last) { body = body.put("last_sequence", last) }
+  client("feed").post("/books/{instrument}/messages", body.finish())
 }
 
-// Returns the book's status and sequence, as in "live at 3".
-fn send(messages: [Message], instrument: Str = "ACME") -> Text {
-  reply = post(messages, instrument)
-  "{reply.text_at("status")} at {reply.int_at("sequence")}"
+// A refusal, as in "409 old_session", or a receipt, as in "live at 3 in 7". A receipt of session 0
+// is just "live at 3".
+fn outcome(reply: Reply) -> Text {
+  match reply.status() {
+    200 => {
+      session = reply.int_at("session")
+      in_session = if session == 0 { "" } else { " in {session}" }
+      "{reply.text_at("status")} at {reply.int_at("sequence")}{in_session}"
+    }
+    409 => "409 {reply.text_at("code")}"
+    else => "{reply.status()}"
+  }
+}
+
+// Posts a batch that has to be taken, and returns its `outcome`.
+fn send(
+  messages: [Message],
+  instrument: Str = "ACME",
+  session: Int? = none,
+  last_sequence: Int? = none,
+) -> Text {
+  reply = post(messages, instrument, session, last_sequence)
+  expect reply.status() == 200
+  outcome(reply)
 }
 
 fn stored(query: Sql) -> List<Text> {
@@ -269,15 +296,16 @@ fn numbered(sequences: [MessageSequence]) -> List<Message> {
   sequences.map(sequence => modify(sequence, 1, 10.pow(sequence)))
 }
 
-// Offers a snapshot whose only order is number 1.
-fn offer(sequence: Int, quantity: Quantity, instrument: Str = "ACME") {
-  order = RestingOrder { order_id: 1, side: :bid, price: 10, quantity }
-  offer_orders(sequence, [order], instrument)
+// Order 1, as a bid at 10.
+fn bid(quantity: Quantity) -> RestingOrder {
+  RestingOrder { order_id: 1, side: :bid, price: 10, quantity }
 }
 
-fn offer_orders(sequence: Int, orders: [RestingOrder], instrument: Str = "ACME") {
-  snapshot = json.object().put("instrument", instrument).put("sequence", sequence)
-  Peers.snapshots[instrument] = snapshot.put("orders", orders).finish()
+// Has the recovery server answer with this snapshot from now on.
+fn offer(sequence: Int, orders: [RestingOrder], instrument: Str = "ACME", session: Int? = none) {
+  var snapshot = json.object().put("instrument", instrument)
+  if session is some(number) { snapshot = snapshot.put("session", number) }
+  Peers.snapshots[instrument] = snapshot.put("sequence", sequence).put("orders", orders).finish()
 }
 
 fn expect_live(sequence: Int, quantity: Int, within: Duration = 1m) {
@@ -303,7 +331,7 @@ fn await_failures(count: Int) -> Text {
 test "a snapshot replaces the book, and only the messages above it are replayed" {
   (sequence, end, quantity) = each((2, 5, 111_007), (4, 5, 100_007), (5, 5, 7), (6, 6, 7))
   with_server(() => {
-    offer(sequence, 7)
+    offer(sequence, [bid(7)])
     expect send([add(1, 8, 3, :ask, 12)] + numbered([3, 4, 5])) == "resyncing at 1"
     expect_live(end, quantity, within: 2s)
     expect send([modify(end, 1, 1), modify(end + 1, 1, 1)]) == "live at {end + 1}"
@@ -314,7 +342,7 @@ test "a snapshot replaces the book, and only the messages above it are replayed"
 
 test "messages that come during a fetch are replayed too" {
   with_server(() => {
-    offer(2, 1)
+    offer(2, [bid(1)])
     set_peer("recovery", :slow(5s))
     _ = send(numbered([2]))
     wait(2s)
@@ -328,14 +356,14 @@ test "a resync neither reads nor changes another book's orders, levels or buffer
     _ = send([add(1, 2, 3, :ask, 12), add(2, 1, 4)], "LIVE")
     _ = send([add(1, 2, 3, :ask, 12)] + numbered([4, 5]), "WAITING")
     _ = send([add(1, 2, 3, :ask, 12)] + numbered([3]))
-    offer(2, 7)
+    offer(2, [bid(7)])
     expect becomes_true(1m, () => ask_for("best").status() == 200)
     expect stored_levels()
       == ["ACME bid 10 1007", "LIVE ask 12 3", "LIVE bid 10 4", "WAITING ask 12 3"]
     expect send([delete(3, 2)], "LIVE") == "live at 3"
 
     // This snapshot has an order just like one of LIVE's, and it has to be saved all the same.
-    offer(5, 4, "WAITING")
+    offer(5, [bid(4)], "WAITING")
     expect buffered() == ["4", "5"]
     expect becomes_true(1m, () => ask_for("best", "WAITING").status() == 200)
     expect stored_levels() == ["ACME bid 10 1007", "LIVE bid 10 4", "WAITING bid 10 4"]
@@ -347,7 +375,7 @@ test "of a buffered sequence's copies, the first is replayed" {
     expect send([modify(2, 1, 100), modify(2, 1, 200)]) == "resyncing at 0"
     _ = send([modify(3, 1, 1_000), modify(2, 1, 300), modify(3, 1, 2_000)])
     _ = send([delete(3, 1)])
-    offer(1, 1)
+    offer(1, [bid(1)])
     expect_live(3, 1_101)
   })
 }
@@ -366,7 +394,7 @@ test "operators see the longest wait first, and each book's own failures" {
     expect listed("failed_fetches") == ["5", "4", "3"] and listed("sequence") == ["1", "1", "1"]
 
     // A book that resyncs again goes to the back.
-    offer(3, 1, "B")
+    offer(3, [bid(1)], "B")
     expect becomes_true(1m, () => listed("instrument") == [`"C"`, `"A"`])
     _ = send(numbered([5]), "B")
     expect listed("instrument") == [`"C"`, `"A"`, `"B"`]
@@ -375,15 +403,15 @@ test "operators see the longest wait first, and each book's own failures" {
 
 test "a snapshot that doesn't join up with the buffer is fetched again" {
   with_server(() => {
-    offer(0, 1)
+    offer(0, [bid(1)])
     _ = send([add(1, 1, 1), delete(4, 9)] + numbered([3, 5]))
     expect await_failures(1) == "the snapshot at 0 is older than the book"
-    offer(1, 1)
+    offer(1, [bid(1)])
     expect await_failures(2) == "the snapshot at 1 needs message 2, which is missing"
-    offer(2, 1)
+    offer(2, [bid(1)])
     expect await_failures(3) == "the snapshot at 2 doesn't fit message 4: unknown_order"
     expect buffered() == ["3", "4", "5"]
-    offer(4, 1)
+    offer(4, [bid(1)])
     expect_live(5, 100_001)
   })
 }
@@ -400,13 +428,13 @@ test "failed fetches back off, operators see them, and the next resync starts af
 
     expect await_failures(8) == "the recovery server answered 503"
     expect 100_000 <= resyncs().int_at("books.0.waiting_ms") < 101_000
-    offer(1, 1)
+    offer(1, [bid(1)])
     expect_live(2, 101)
 
     _ = send(numbered([4]))
     expect resyncs().int_at("books.0.waiting_ms") < 1_000
     _ = await_failures(1)
-    offer(3, 1)
+    offer(3, [bid(1)])
     expect_live(4, 10_001, within: 3s)
   })
 }
@@ -416,7 +444,7 @@ test "the log has each resync's cause, failures and duration" {
     since = checkpoint()
     _ = send([add(1, 1, 1)] + numbered([3, 4]))
     _ = await_failures(1)
-    offer(3, 1)
+    offer(3, [bid(1)])
     expect_live(4, 10_001)
     set_peer("recovery", :stall)  // So the next resync logs only its start.
     _ = send([delete(5, 9)])
@@ -442,14 +470,14 @@ test "a fetch outlasts a kill" {
     start([])
     expect resyncs().int_at("books.0.waiting_ms") >= 2_000
     set_peer("recovery", :ok)
-    offer(2, 1)
+    offer(2, [bid(1)])
     expect_live(3, 1_001)
   })
 }
 
 test "a fetch whose replica dies just after it has ended a resync has no part in the next" {
   with_server(() => {
-    offer(1, 1)
+    offer(1, [bid(1)])
     Peers.delay_ms = 1_000
     _ = send(numbered([2]))
     set_peer("sql", :slow(500ms))
@@ -475,7 +503,7 @@ test "a replica makes eight first fetches at once, and books that keep failing h
     expect since.outgoing_calls("GET /snapshots").size == 8
 
     set_peer("recovery", :ok)
-    offer(1, 1)
+    offer(1, [bid(1)])
     _ = send(numbered([2]))
     expect becomes_true(10s, () => ask_for("best").status() == 200)
     expect listed("instrument").size == 12
@@ -488,7 +516,7 @@ test "a fetch is never given up" {
     _ = await_failures(1)
     move_clock(day * 100)
     _ = await_failures(3)
-    offer(1, 1)
+    offer(1, [bid(1)])
     expect_live(2, 101)
   })
 }
@@ -497,7 +525,7 @@ test "a snapshot that can't be saved counts as a failure, and loses nothing" {
   with_server(() => {
     with db.Pool = db.new_pool(), db.Db = test_db.of_scene() {
       _ = db.execute("alter table price_level add constraint broken check (quantity < 100)")
-      offer(1, 1)
+      offer(1, [bid(1)])
       _ = send(numbered([2]))
       expect await_failures(1).starts_with("the snapshot couldn't be saved") and buffered() == ["2"]
       _ = db.execute("alter table price_level drop constraint broken")
@@ -510,7 +538,7 @@ test "a snapshot that can't be saved counts as a failure, and loses nothing" {
 test "whatever the recovery server sends, operators get a short reason" {
   side = each("\\u0000", "x".repeat(5_000))
   with_server(() => {
-    offer(1, 1)
+    offer(1, [bid(1)])
     snapshot = Peers.snapshots["ACME"].replace("bid", side)
     Peers.snapshots["ACME"] = snapshot
     _ = send(numbered([2]))
@@ -521,7 +549,7 @@ test "whatever the recovery server sends, operators get a short reason" {
 
 test "a message that races the end of a resync is applied once" {
   with_server(() => {
-    offer(1, 1)
+    offer(1, [bid(1)])
     _ = send(numbered([2]))
     simulate(only: [], () => {
       _ = tasks.map_index(2, _ => {
@@ -538,7 +566,7 @@ test "a message that races the end of a resync is applied once" {
 test "whatever fails, a resync ends with each acknowledged message applied once" {
   set_time_limit(5m)
   with_server(() => {
-    offer(3, 7)
+    offer(3, [bid(7)])
     batches = [[add(1, 1, 1)] + numbered([3, 4]), numbered([5])].map(batch => copy batch)
     unanswered = simulate(() => {
       left = batches.filter(batch => post(batch).end is not :status(200))
@@ -587,7 +615,7 @@ fn await_depth(instrument: Str = "ACME", within: Duration = 1s) -> Text {
 
 test "a book that a wrong snapshot has ruined is put right by a removal" {
   with_server(() => {
-    offer_orders(999_999, [first_bid])
+    offer(999_999, [first_bid])
     _ = send([adding(1, first_bid), adding(3, first_ask)])
     expect await_depth() == "999999: bids 5 at 100; asks"
 
@@ -595,7 +623,7 @@ test "a book that a wrong snapshot has ruined is put right by a removal" {
     expect ask_for("best").status() == 404 and ask_for("depth").status() == 404
     expect remove() == 404
 
-    offer_orders(3, [first_bid, first_ask])
+    offer(3, [first_bid, first_ask])
     expect send([delete(4, 1)]) == "resyncing at 0"
     expect await_depth() == "4: bids; asks 8 at 101"
   })
@@ -603,7 +631,7 @@ test "a book that a wrong snapshot has ruined is put right by a removal" {
 
 test "a book that a wrong message holds in resync is put right by a removal" {
   with_server(() => {
-    offer_orders(1, [first_bid], "WILD")
+    offer(1, [first_bid], "WILD")
     _ = send([adding(1, first_bid)], "WILD")
     _ = send([modify(999_999, 1, 1)], "WILD")
     _ = await_failures(2)
@@ -616,9 +644,7 @@ test "a book that a wrong message holds in resync is put right by a removal" {
 
 test "the feed removes a book to start its numbers again" {
   with_server(() => {
-    for instrument in ["DAY", "OTHER"] {
-      _ = send([adding(1, first_bid), adding(2, first_ask)], instrument)
-    }
+    for instrument in ["DAY", "OTHER"] { _ = send(usual_orders(), instrument) }
 
     expect remove("DAY", caller: "feed") == 204
     expect send([add(1, 1, 4, :bid, 90)], "DAY") == "live at 1"
@@ -661,13 +687,13 @@ test "a book that's removed between two tries isn't fetched again, even after a 
 test "a removed book's fetch gives a later book neither its snapshot nor its failure" {
   (first_fails, first_delay_ms) = (each(false, true), each(1_000, 8_000))
   with_server(() => {
-    if not first_fails { offer(500, 77, "OLD") }
+    if not first_fails { offer(500, [bid(77)], "OLD") }
     Peers.delay_ms = first_delay_ms
     _ = send(numbered([3]), "OLD")
     wait(100ms)
     expect Peers.fetched_at.size == 1 and remove("OLD") == 204
 
-    offer_orders(1, [first_bid], "OLD")
+    offer(1, [first_bid], "OLD")
     Peers.delay_ms = 9_000
     expect send([adding(2, first_ask)], "OLD") == "resyncing at 0"
     wait(100ms)
@@ -685,7 +711,7 @@ test "a removed book's fetch gives a later book neither its snapshot nor its fai
 test "a removed book's fetch doesn't bring it back or touch a live one, and isn't retried" {
   (fetch_fails, has_later_book) = (each(false, true), each(false, true))
   with_server(() => {
-    if not fetch_fails { offer(500, 77) }
+    if not fetch_fails { offer(500, [bid(77)]) }
     Peers.delay_ms = 1_000
     _ = send(numbered([3]))
     wait(100ms)
@@ -746,53 +772,18 @@ test "whatever fails, a removal takes all of its book or none of it" {
 
 // ## Sessions
 
-fn offer_in(session: Int, sequence: Int, orders: [RestingOrder], instrument: Str = "ACME") {
-  snapshot = json.object().put("instrument", instrument).put("session", session)
-  Peers.snapshots[instrument] = snapshot.put("sequence", sequence).put("orders", orders).finish()
-}
-
-fn post_in(
-  session: Int?,
-  messages: [Message],
-  instrument: Str = "ACME",
-  last_sequence: Int? = none,
-) -> Reply {
-  var body = json.object().put("messages", messages)
-  if session is some(number) { body = body.put("session", number) }
-  if last_sequence is some(last) { body = body.put("last_sequence", last) }
-  client("feed").post("/books/{instrument}/messages", body.finish())
-}
-
-// A receipt, as in "live at 3 in 7", or a refusal, as in "409 old_session".
-fn outcome(reply: Reply) -> Text {
-  match reply.status() {
-    200 => "{reply.text_at("status")} at {reply.int_at("sequence")} in {reply.int_at("session")}"
-    409 => "409 {reply.text_at("code")}"
-    else => "{reply.status()}"
-  }
-}
-
-fn send_in(
-  session: Int?,
-  messages: [Message],
-  instrument: Str = "ACME",
-  last_sequence: Int? = none,
-) -> Text {
-  outcome(post_in(session, messages, instrument, last_sequence))
-}
-
 fn usual_orders() -> List<Message> { [adding(1, first_bid), adding(2, first_ask)] }
 
 const next_bid = RestingOrder { order_id: 1, side: :bid, price: 90, quantity: 4 }
 
 test "a book is in session 0 unless it's told otherwise, and takes no other session's snapshot" {
   with_server(() => {
-    offer_in(7, 1, [first_bid])
+    offer(1, [first_bid], session: 7)
     expect post([adding(2, first_ask)]).int_at("session") == 0 and listed("session") == ["0"]
     expect await_failures(1) == "the snapshot is of session 7, but the book is in session 0"
     expect stored_levels().is_empty() and buffered() == ["2"]
 
-    offer_in(0, 1, [first_bid])
+    offer(1, [first_bid], session: 0)
     expect await_depth(within: 3s) == "2: bids 5 at 100; asks 8 at 101"
     expect ask_for("best").int_at("session") == 0 and ask_for("depth").int_at("session") == 0
   })
@@ -801,14 +792,14 @@ test "a book is in session 0 unless it's told otherwise, and takes no other sess
 test "a later session replaces its book, and an earlier one is refused" {
   with_server(() => {
     for instrument in ["DAY", "OTHER"] {
-      expect send_in(7, usual_orders(), instrument) == "live at 2 in 7"
+      expect send(usual_orders(), instrument, session: 7) == "live at 2 in 7"
     }
 
     for _ in 0..2 {
-      expect send_in(8, [adding(1, next_bid)], "DAY") == "live at 1 in 8"
+      expect send([adding(1, next_bid)], "DAY", session: 8) == "live at 1 in 8"
     }
 
-    expect send_in(7, [delete(3, 1)], "DAY") == "409 old_session"
+    expect outcome(post([delete(3, 1)], "DAY", session: 7)) == "409 old_session"
     expect outcome(post([delete(3, 1)], "DAY")) == "409 old_session"
     wait(2s)
     expect Peers.fetched_at.is_empty() and buffered().is_empty()
@@ -823,15 +814,15 @@ test "a later session replaces its book, and an earlier one is refused" {
 
 test "a session that's joined midway waits for a snapshot of its own" {
   with_server(() => {
-    _ = send_in(7, usual_orders(), "LATE")
-    offer_in(7, 1_001, [first_bid, first_ask], "LATE")
-    expect send_in(8, [add(2, 2, 1, :ask, 91)], "LATE") == "resyncing at 0 in 8"
+    _ = send(usual_orders(), "LATE", session: 7)
+    offer(1_001, [first_bid, first_ask], "LATE", session: 7)
+    expect send([add(2, 2, 1, :ask, 91)], "LATE", session: 8) == "resyncing at 0 in 8"
     expect await_failures(1) == "the snapshot is of session 7, but the book is in session 8"
-    offer_in(9, 1, [next_bid], "LATE")
+    offer(1, [next_bid], "LATE", session: 9)
     expect await_failures(2) == "the snapshot is of session 9, but the book is in session 8"
     expect listed("session") == ["8"]
 
-    offer_in(8, 1, [next_bid], "LATE")
+    offer(1, [next_bid], "LATE", session: 8)
     expect await_depth("LATE", within: 4s) == "2: bids 4 at 90; asks 1 at 91"
     expect ask_for("best", "LATE").int_at("session") == 8
   })
@@ -839,11 +830,11 @@ test "a session that's joined midway waits for a snapshot of its own" {
 
 test "a new session's resync has none of the old one's buffer, failures or backoff" {
   with_server(() => {
-    _ = send_in(7, [add(1, 9, 1)] + numbered([3, 4]))
+    _ = send([add(1, 9, 1)] + numbered([3, 4]), session: 7)
     _ = await_failures(5)
     Peers.delay_ms = 500
-    offer_in(8, 1, [next_bid])
-    expect send_in(8, numbered([2])) == "resyncing at 0 in 8"
+    offer(1, [next_bid], session: 8)
+    expect send(numbered([2]), session: 8) == "resyncing at 0 in 8"
     expect everything_stored() == ["book 0", "buffered 2", "fetch 1"]
     expect listed("failed_fetches") == ["0"] and resyncs().int_at("books.0.waiting_ms") < 100
     expect await_depth() == "2: bids 104 at 90; asks"
@@ -854,8 +845,8 @@ test "a new session's resync has none of the old one's buffer, failures or backo
 
 test "a batch that's empty or malformed starts no session, and a removal forgets the session" {
   with_server(() => {
-    _ = send_in(8, usual_orders())
-    expect [7, 8, 9].map(session => send_in(session, []))
+    _ = send(usual_orders(), session: 8)
+    expect [7, 8, 9].map(session => outcome(post([], session: session)))
       == ["409 old_session", "live at 2 in 8", "404"]
     for session in ["-1", "1000000000000001", "9.5", "null", `"9"`] {
       body = "\{\"session\":{session},\"messages\":[{json.encode(add(1, 1, 5))}]}"
@@ -863,17 +854,17 @@ test "a batch that's empty or malformed starts no session, and a removal forgets
     }
 
     expect await_depth() == "2: bids 5 at 100; asks 8 at 101"
-    expect send_in(book.max_amount, [add(1, 1, 5)]) == "live at 1 in {book.max_amount}"
-    expect remove() == 204 and send_in(3, [add(1, 1, 5)]) == "live at 1 in 3"
+    expect send([add(1, 1, 5)], session: book.max_amount) == "live at 1 in {book.max_amount}"
+    expect remove() == 204 and send([add(1, 1, 5)], session: 3) == "live at 1 in 3"
   })
 }
 
 test "after a removal, an earlier session's late batch is shown until the feed's next batch" {
   with_server(() => {
-    expect send_in(8, [adding(1, next_bid)]) == "live at 1 in 8" and remove() == 204
-    expect send_in(7, [adding(1, first_bid)]) == "live at 1 in 7"
+    expect send([adding(1, next_bid)], session: 8) == "live at 1 in 8" and remove() == 204
+    expect send([adding(1, first_bid)], session: 7) == "live at 1 in 7"
     expect await_depth() == "1: bids 5 at 100; asks"
-    expect send_in(8, [modify(2, 1, 1)]) == "resyncing at 0 in 8"
+    expect send([modify(2, 1, 1)], session: 8) == "resyncing at 0 in 8"
     expect outcome(ask_for("best")) == "409 resyncing"
   })
 }
@@ -881,7 +872,7 @@ test "after a removal, an earlier session's late batch is shown until the feed's
 test "the log has each change of session, once" {
   with_server(() => {
     since = checkpoint()
-    for session in [7, 9, 9, 8] { _ = send_in(session, usual_orders()) }
+    for session in [7, 9, 9, 8] { _ = post(usual_orders(), session: session) }
     lines = since.log_lines().filter(line => line.contains(`instrument="ACME"`))
     expect lines.size == 1
     expect lines[0].ends_with(`session started instrument="ACME" session=9 previous_session=7`)
@@ -891,9 +882,9 @@ test "the log has each change of session, once" {
 test "whatever fails, a new session takes all of the old book's place or none of it" {
   set_time_limit(5m)
   with_server(() => {
-    _ = send_in(7, [add(1, 1, 5), add(3, 3, 1)])
+    _ = send([add(1, 1, 5), add(3, 3, 1)], session: 7)
     _ = await_failures(1)
-    reply = simulate(() => post_in(8, usual_orders()))
+    reply = simulate(() => post(usual_orders(), session: 8))
     if stored("select session from book") == ["7"] {
       expect reply.end is not :status(200)
       expect everything_stored() == ["book 1", "buffered 3", "fetch 1", "level 5", "order 5"]
@@ -906,15 +897,15 @@ test "whatever fails, a new session takes all of the old book's place or none of
 // ## Heartbeats
 
 fn beat(last_sequence: Int, instrument: Str = "ACME", session: Int? = none) -> Text {
-  send_in(session, [], instrument, last_sequence)
+  send([], instrument, session, last_sequence)
 }
 
 test "a heartbeat shows a lost last message, and the resync has to reach the highest one" {
   with_server(() => {
     _ = send(usual_orders(), "TAIL")
-    offer_orders(3, [first_bid, first_ask], "TAIL")
-    for last in [2, 1] { expect beat(last, "TAIL") == "live at 2 in 0" }
-    for last in [4, 3] { expect beat(last, "TAIL") == "resyncing at 2 in 0" }
+    offer(3, [first_bid, first_ask], "TAIL")
+    for last in [2, 1] { expect beat(last, "TAIL") == "live at 2" }
+    for last in [4, 3] { expect beat(last, "TAIL") == "resyncing at 2" }
     expect Checkpoint {}.was_logged(`resync started instrument="TAIL" cause="gap" at_sequence=3`)
     expect await_failures(2)
       == "the snapshot at 3 only takes the book to 3, but the feed has sent 4"
@@ -927,12 +918,12 @@ test "a heartbeat shows a lost last message, and the resync has to reach the hig
 
 test "a batch is applied before its last_sequence is compared" {
   with_server(() => {
-    expect send_in(0, usual_orders(), last_sequence: 2) == "live at 2 in 0"
-    expect send_in(0, [delete(3, 1)], last_sequence: 4) == "resyncing at 3 in 0"
+    expect send(usual_orders(), session: 0, last_sequence: 2) == "live at 2"
+    expect send([delete(3, 1)], session: 0, last_sequence: 4) == "resyncing at 3"
     expect everything_stored() == ["book 3", "fetch 1", "level 8", "order 8"]
 
     // A message that doesn't fit is still the cause, and there's still one fetch.
-    expect send_in(1, [delete(1, 1)], last_sequence: 5) == "resyncing at 0 in 1"
+    expect send([delete(1, 1)], session: 1, last_sequence: 5) == "resyncing at 0 in 1"
     expect everything_stored() == ["book 0", "buffered 1", "fetch 1"]
     expect Checkpoint {}.was_logged(`cause="unknown_order" at_sequence=1`)
   })
@@ -940,16 +931,16 @@ test "a batch is applied before its last_sequence is compared" {
 
 test "a heartbeat that comes during a fetch, or before a kill, still has to be reached" {
   with_server(() => {
-    offer(1, 1)
+    offer(1, [bid(1)])
     Peers.delay_ms = 500
     _ = send(numbered([2]))
     wait(100ms)
-    expect beat(3) == "resyncing at 0 in 0"
+    expect beat(3) == "resyncing at 0"
     expect await_failures(1).ends_with("only takes the book to 2, but the feed has sent 3")
     kill()
     start([])
     _ = await_failures(2)
-    offer(3, 7)
+    offer(3, [bid(7)])
     expect_live(3, 7)
   })
 }
@@ -961,12 +952,12 @@ test "a heartbeat can begin a book or a session" {
     expect best.json_at("bid") == "null" and best.json_at("ask") == "null"
     expect beat(40, "MID", session: 8) == "resyncing at 0 in 8"
 
-    expect send_in(9, [], "QUIET") == "404"
-    expect send_in(-1, [add(1, 1, 5)], "QUIET") == "400"
-    expect send_in(9, [add(2, 1, 5)], "QUIET", last_sequence: 1) == "400"
-    expect beat(5, "QUIET", session: 7) == "409 old_session"
-    expect send_in(8, [], "QUIET") == "live at 0 in 8"
-    expect remove("QUIET") == 204 and send_in(3, [add(1, 1, 5)], "QUIET") == "live at 1 in 3"
+    expect outcome(post([], "QUIET", session: 9)) == "404"
+    expect outcome(post([add(1, 1, 5)], "QUIET", session: -1)) == "400"
+    expect outcome(post([add(2, 1, 5)], "QUIET", session: 9, last_sequence: 1)) == "400"
+    expect outcome(post([], "QUIET", session: 7, last_sequence: 5)) == "409 old_session"
+    expect send([], "QUIET", session: 8) == "live at 0 in 8"
+    expect remove("QUIET") == 204 and send([add(1, 1, 5)], "QUIET", session: 3) == "live at 1 in 3"
 
     expect beat(1, "QUIET", session: 4) == "resyncing at 0 in 4" and stored_levels().is_empty()
     expect beat(0, "MID", session: 9) == "live at 0 in 9" and listed("instrument") == [`"QUIET"`]
@@ -980,27 +971,28 @@ test "a last_sequence has to be in range, and at or above each of its batch's me
       expect client("feed").post("/books/ACME/messages", body).status() == 400
     }
 
-    expect send_in(0, [add(1, 1, 5), add(3, 3, 5), add(2, 2, 5)], last_sequence: 2) == "400"
+    expect outcome(post([add(1, 1, 5), add(3, 3, 5), add(2, 2, 5)], session: 0, last_sequence: 2))
+      == "400"
     expect everything_stored().is_empty()
 
     // One that's wrongly high is put right by a removal.
-    expect beat(book.max_amount) == "resyncing at 0 in 0" and remove() == 204
+    expect beat(book.max_amount) == "resyncing at 0" and remove() == 204
     expect send(usual_orders()) == "live at 2"
   })
 }
 
 test "a new session gets neither the old one's buffer, its heartbeat nor its fetch" {
   with_server(() => {
-    offer_in(8, 50, [first_ask], "HELD")
+    offer(50, [first_ask], "HELD", session: 8)
     Peers.delay_ms = 2_000
-    expect send_in(7, [delete(5, 1)], "HELD", last_sequence: 9) == "resyncing at 0 in 7"
+    expect send([delete(5, 1)], "HELD", session: 7, last_sequence: 9) == "resyncing at 0 in 7"
     wait(100ms)
-    expect send_in(8, [adding(1, next_bid)], "HELD") == "live at 1 in 8"
+    expect send([adding(1, next_bid)], "HELD", session: 8) == "live at 1 in 8"
     wait(5s)
     expect Peers.served == 1 and await_depth("HELD") == "1: bids 4 at 90; asks"
 
-    offer_in(8, 2, [RestingOrder { ..next_bid, quantity: 6 }], "HELD")
-    expect send_in(8, [modify(3, 1, -1)], "HELD") == "resyncing at 1 in 8"
+    offer(2, [RestingOrder { ..next_bid, quantity: 6 }], "HELD", session: 8)
+    expect send([modify(3, 1, -1)], "HELD", session: 8) == "resyncing at 1 in 8"
     expect await_depth("HELD", within: 3s) == "3: bids 5 at 90; asks"
   })
 }
@@ -1065,7 +1057,7 @@ test "a book stands still until its last missing message comes, even across a re
 test "a batch that a heartbeat overtook ends the resync, and is shown at once" {
   with_server(two_seconds, () => {
     begin_with_bid("BEAT")
-    expect beat(2, "BEAT") == "resyncing at 1 in 0"
+    expect beat(2, "BEAT") == "resyncing at 1"
     wait(each(0s, 5s))
     expect send([adding(2, first_ask)], "BEAT") == "live at 2"
     expect describe(ask_for("depth", "BEAT")) == "2: bids 5 at 100; asks 8 at 101"
@@ -1074,9 +1066,9 @@ test "a batch that a heartbeat overtook ends the resync, and is shown at once" {
 
 test "a new book's first message may come late" {
   with_server(() => {
-    expect send_in(8, [adding(2, first_ask)], "NEW") == "resyncing at 0 in 8"
-    expect send_in(7, [adding(1, first_bid)], "NEW") == "409 old_session"
-    expect send_in(8, [adding(1, next_bid)], "NEW") == "live at 2 in 8"
+    expect send([adding(2, first_ask)], "NEW", session: 8) == "resyncing at 0 in 8"
+    expect outcome(post([adding(1, first_bid)], "NEW", session: 7)) == "409 old_session"
+    expect send([adding(1, next_bid)], "NEW", session: 8) == "live at 2 in 8"
     expect describe(ask_for("depth", "NEW")) == "2: bids 4 at 90; asks 8 at 101"
   })
 }
@@ -1085,14 +1077,14 @@ test "an ended resync's fetch gives the next one neither its snapshot nor its fa
   first_fails = each(false, true)
   with_server(() => {
     begin_with_bid("HELD")
-    if not first_fails { offer_orders(50, [], "HELD") }
+    if not first_fails { offer(50, [], "HELD") }
     Peers.delay_ms = 2_000
     _ = send([modify(3, 2, -3)], "HELD")
     wait(1s)
     expect Peers.fetched_at.size == 1 and send([adding(2, first_ask)], "HELD") == "live at 3"
 
     orders = [RestingOrder { ..first_bid, quantity: 6 }, RestingOrder { ..first_ask, quantity: 5 }]
-    offer_orders(4, orders, "HELD")
+    offer(4, orders, "HELD")
     Peers.delay_ms = 5_000
     expect send([delete(5, 1)], "HELD") == "resyncing at 3"
     wait(100ms)
@@ -1124,7 +1116,7 @@ test "up to 10,000 messages can wait for a late one, and more need a snapshot" {
     expect describe(ask_for("depth", "FULL")) == "10001: bids 10005 at 100; asks"
 
     expect send_ones(2, 2, "OVER") == "resyncing at 1"
-    offer_orders(1, [first_bid], "OVER")
+    offer(1, [first_bid], "OVER")
     expect await_depth("OVER", within: 1m) == "10002: bids 10006 at 100; asks"
 
     // Repeats aren't counted, whether they were applied or buffered.
@@ -1141,7 +1133,7 @@ test "a late batch that shows more to be missing doesn't end the resync" {
 
   with_server(() => {
     _ = send([add(1, 1, 1)] + numbered([3]))
-    expect send_in(0, messages, last_sequence: last_sequence) == "resyncing at 1 in 0"
+    expect send(messages, session: 0, last_sequence: last_sequence) == "resyncing at 1"
     expect stored_levels() == ["ACME bid 10 1"]
 
     // Of a buffered sequence's copies, the first still counts.
@@ -1164,7 +1156,7 @@ test "if a waiting message doesn't fit, none is applied, and the resync goes on"
     expect send(late) == "resyncing at 1" and send(numbered([3, 4, 5])) == "resyncing at 1"
     expect stored_levels() == ["ACME bid 10 1"] and buffered() == ["2", "3", "4", "5"]
     expect listed("failed_fetches") == ["2"] and finished_lines().is_empty()
-    offer(4, 7)
+    offer(4, [bid(7)])
     expect_live(5, 100_007)
   })
 }
@@ -1193,20 +1185,22 @@ fn age_in_seconds(instrument: Str = "ACME", view: Str = "best") -> Int {
 
 test "a live book is heard from by a new message or an up-to-date heartbeat, and nothing else" {
   with_server(() => {
-    _ = send_in(7, usual_orders(), "OTHER")
-    _ = send_in(7, usual_orders())
+    _ = send(usual_orders(), "OTHER", session: 7)
+    _ = send(usual_orders(), session: 7)
     wait(3s)
-    expect send_in(7, usual_orders()) == "live at 2 in 7" and send_in(7, []) == "live at 2 in 7"
-    expect send_in(7, [adding(1, first_bid)], last_sequence: 1) == "live at 2 in 7"
-    expect beat(9, session: 6) == "409 old_session" and send_in(8, []) == "404"
+    expect send(usual_orders(), session: 7) == "live at 2 in 7"
+      and send([], session: 7) == "live at 2 in 7"
+    expect send([adding(1, first_bid)], session: 7, last_sequence: 1) == "live at 2 in 7"
+    expect outcome(post([], session: 6, last_sequence: 9)) == "409 old_session"
+    expect outcome(post([], session: 8)) == "404"
     kill()
     start([])
     expect age_in_seconds() == 3 and age_in_seconds(view: "depth") == 3
 
     _ = match each(0..4) {
-      0 => send_in(7, [delete(3, 1)])
+      0 => send([delete(3, 1)], session: 7)
       1 => beat(2, session: 7)
-      2 => send_in(7, usual_orders(), last_sequence: 2)
+      2 => send(usual_orders(), session: 7, last_sequence: 2)
       else => beat(0, session: 8)
     }
 
@@ -1225,18 +1219,18 @@ test "a resyncing book is heard from in the same ways, and not by its snapshot" 
   )
 
   with_server(() => {
-    offer(5, 1)
+    offer(5, [bid(1)])
     Peers.delay_ms = 5_000
     _ = send(usual_orders() + numbered([5]))
     wait(4_500ms)
-    expect send_in(0, messages, last_sequence: last_sequence) == "resyncing at 2 in 0"
+    expect send(messages, session: 0, last_sequence: last_sequence) == "resyncing at 2"
     expect await_depth() == "5: bids 1 at 10; asks" and age_in_seconds() == age
   })
 }
 
 test "a book's age runs from when its batch was saved, however long that took" {
   with_server(() => {
-    _ = send_in(7, usual_orders())
+    _ = send(usual_orders(), session: 7)
     while_locked("select instrument from price_level for update", 3s, () => {
       expect beat(0, session: 8) == "live at 0 in 8" and age_in_seconds() == 0
     })
@@ -1251,7 +1245,7 @@ test "a book that only gets repeats goes stale, until it's heard from" {
     for instrument in ["IDLE", "BEAT"] { _ = send([adding(1, first_bid)], instrument) }
     for _ in 0..6 {
       wait(500ms)
-      expect beat(1, "BEAT") == "live at 1 in 0" and beat(0, "IDLE") == "live at 1 in 0"
+      expect beat(1, "BEAT") == "live at 1" and beat(0, "IDLE") == "live at 1"
       expect send([adding(1, first_bid)], "IDLE") == "live at 1" and send([], "IDLE") == "live at 1"
     }
 
@@ -1272,7 +1266,7 @@ test "a book that only gets repeats goes stale, until it's heard from" {
 
 test "a resyncing book is never stale, but may be as soon as it's live" {
   with_server(two_seconds, () => {
-    offer_orders(1, [first_bid], "SLOW")
+    offer(1, [first_bid], "SLOW")
     Peers.delay_ms = 4_000
     _ = send([adding(2, first_ask)], "SLOW")
     wait(3s)
@@ -1281,7 +1275,7 @@ test "a resyncing book is never stale, but may be as soon as it's live" {
 
     expect becomes_true(2s, () => listed("instrument").is_empty())
     expect outcome(ask_for("best", "SLOW")) == "409 stale"
-    expect beat(2, "SLOW") == "live at 2 in 0"
+    expect beat(2, "SLOW") == "live at 2"
     expect describe(ask_for("depth", "SLOW")) == "2: bids 5 at 100; asks 8 at 101"
   })
 }
@@ -1289,7 +1283,7 @@ test "a resyncing book is never stale, but may be as soon as it's live" {
 test "operators see the oldest stale book first, and then go by name" {
   with_server(two_seconds, () => {
     for at, instrument in ["M", "b", "a", "Z"] {
-      _ = send_in(at, usual_orders()[..1 + at % 2], instrument)
+      _ = send(usual_orders()[..1 + at % 2], instrument, session: at)
       wait(1s)
     }
 
@@ -1362,13 +1356,13 @@ test "books from before sessions are in session 0, and count as heard from at th
     inserts: old_rows,
     () => {
       queue_as_older_build("WAIT")
-      offer_orders(1, [], "WAIT")
+      offer(1, [], "WAIT")
       wait(1m)
       start(two_seconds)
       expect becomes_true(1s, () => anonymous().get("/healthz").end is :status(200))
       expect describe(ask_for("depth", "KEPT")) == "2: bids 5 at 100; asks 8 at 101"
       expect ask_for("depth", "KEPT").int_at("session") == 0
-      expect outcome(post([delete(3, 1)], "KEPT")) == "live at 3 in 0"
+      expect send([delete(3, 1)], "KEPT") == "live at 3"
       expect await_depth("WAIT") == "2: bids; asks 8 at 101"
       wait(2s)
       expect outcome(ask_for("best", "WAIT")) == "409 stale"
@@ -1453,7 +1447,7 @@ test "however two batches overlap, each message is applied once" {
     var receipts = List<Text>()
     for turn in 0..turns {
       name = "T{turn}"
-      offer(1, 1, name)
+      offer(1, [bid(1)], name)
       _ = send([add(1, 1, 1)], name)
       (receipt, _) = overlap(
         turn,
@@ -1481,7 +1475,7 @@ test "wherever a message lands in the end of a resync, it's applied once" {
     var receipts = List<Text>()
     for turn in 0..turns {
       name = "T{turn}"
-      offer(1, 1, name)
+      offer(1, [bid(1)], name)
       _ = send(numbered([2]), name)
 
       // The fixed call is the job's, once its snapshot arrives.
@@ -1502,14 +1496,14 @@ test "wherever a heartbeat lands in the end of a resync, the book isn't left beh
     var receipts = Set<Text>()
     for turn in 0..turns {
       name = "T{turn}"
-      offer(1, 1, name)
+      offer(1, [bid(1)], name)
       _ = send(numbered([2]), name)
       (_, receipt) = overlap(turn, () => wait(trip * turns / 4), () => beat(3, name))
       receipts.add(receipt)
       expect outcome(ask_for("best", name)) == "409 resyncing" and remove(name) == 204
     }
 
-    expect receipts.keys() == ["resyncing at 0 in 0", "resyncing at 2 in 0"]
+    expect receipts.keys() == ["resyncing at 0", "resyncing at 2"]
   })
 }
 
@@ -1570,7 +1564,7 @@ test "a trader whose read races a removal gets the whole old book, a 404 or the 
     var seen = Set<Text>()
     for turn in 0..turns {
       name = "T{turn}"
-      _ = send([adding(1, first_bid), adding(2, first_ask)], name)
+      _ = send(usual_orders(), name)
       (_, reply) = overlap(
         turn,
         () => {
@@ -1596,13 +1590,13 @@ test "wherever a removal lands in the end of a resync, the next book gets nothin
   with_server(() => {
     for turn in 0..turns {
       name = "T{turn}"
-      if not fetch_fails { offer(500, 77, name) }
+      if not fetch_fails { offer(500, [bid(77)], name) }
       Peers.delay_ms = (trip * turns / 4).ms()
       _ = send(numbered([3]), name)
       expect becomes_true(1s, () => Peers.fetched_at.size == 2 * turn + 1)
 
       // The fixed call is the first job's, once its reply arrives. The next book's comes later.
-      offer(1, 1, name)
+      offer(1, [bid(1)], name)
       Peers.delay_ms = 1_000
       _ = overlap(
         turn,
@@ -1630,10 +1624,10 @@ test "a trader whose read races a new session gets the whole old book or the new
     var seen = Set<Text>()
     for turn in 0..turns {
       name = "T{turn}"
-      _ = send_in(7, usual_orders(), name)
+      _ = send(usual_orders(), name, session: 7)
       (_, reply) = overlap(
         turn,
-        () => send_in(8, [add(1, 1, 4, :ask, 90)], name),
+        () => send([add(1, 1, 4, :ask, 90)], name, session: 8),
         () => {
           wait(trip * turns / 8)  // A new session takes more trips than another batch does.
           ask_for("depth", name)
@@ -1661,13 +1655,13 @@ test "however a batch overlaps another replica's new session, only the latest se
     var outcomes = List<Text>()
     for turn in 0..turns {
       name = "T{turn}"
-      _ = send_in(7, [add(1, 1, 7)], name)
+      _ = send([add(1, 1, 7)], name, session: 7)
       (_, moved) = overlap(
         turn,
         () => send_by_another_replica([add(1, 1, 1), modify(2, 1, 100)], name, session: 8) catch e {
           expect session == 9 and e.status == 409
         },
-        () => send_in(session, [add(1, 1, quantity), modify(2, 1, 100)], name),
+        () => outcome(post([add(1, 1, quantity), modify(2, 1, 100)], name, session)),
       )
 
       outcomes.push(moved)
@@ -1688,15 +1682,15 @@ test "wherever a new session lands in the end of a resync, its book gets nothing
   with_server(() => {
     for turn in 0..turns {
       name = "T{turn}"
-      offer_in(fetched_session, 500, [first_ask], name)
+      offer(500, [first_ask], name, session: fetched_session)
       Peers.delay_ms = (trip * turns / 4).ms()
-      _ = send_in(7, numbered([3]), name)
+      _ = send(numbered([3]), name, session: 7)
       expect becomes_true(1s, () => Peers.fetched_at.size == 2 * turn + 1)
 
       // The fixed call is the first job's, once its reply arrives. The next book's comes later.
-      offer_in(8, 1, [next_bid], name)
+      offer(1, [next_bid], name, session: 8)
       Peers.delay_ms = 1_000
-      _ = overlap(turn, () => wait(trip * turns / 4), () => send_in(8, numbered([2]), name))
+      _ = overlap(turn, () => wait(trip * turns / 4), () => send(numbered([2]), name, session: 8))
 
       wait(500ms)
       expect listed("sequence") == ["0"] and listed("failed_fetches") == ["0"]
@@ -1741,14 +1735,14 @@ test "wherever a late message lands in the end of a fetch, the next resync gets 
       name = "T{turn}"
 
       // The first snapshot has an ask that no message added, which shows whether it was used.
-      stray = [RestingOrder { order_id: 1, side: :bid, price: 10, quantity: 101 }, first_ask]
-      if not fetch_fails { offer_orders(2, stray, name) }
+      stray = [bid(101), first_ask]
+      if not fetch_fails { offer(2, stray, name) }
       Peers.delay_ms = (trip * turns / 4).ms()
       _ = send([add(1, 1, 1)] + numbered([3]), name)
       expect becomes_true(1s, () => Peers.fetched_at.size == 2 * turn + 1)
 
       // The fixed call is the first job's, once its reply arrives. The next resync's comes later.
-      offer(4, 7, name)
+      offer(4, [bid(7)], name)
       Peers.delay_ms = 1_000
       _ = overlap(
         turn,
@@ -1820,7 +1814,7 @@ test "while eight snapshots are being saved, other books are served" {
     _ = send([add(1, 1, 1)], "LIVE")
     for number in 0..8 {
       _ = send([add(1, 9, 1)], "BIG{number}")
-      offer(2, 1, "BIG{number}")
+      offer(2, [bid(1)], "BIG{number}")
     }
 
     while_locked("select instrument from resting_order where order_id = 9 for update", 8s, () => {
@@ -1853,7 +1847,7 @@ test "however many batches wait for resyncs, they keep their order and hold up n
     _ = send([add(1, 1, 1)], "LIVE")
     set_peer("recovery", :slow(1s))
     for book_number in 0..books {
-      offer(2, 1, "BIG{book_number}")
+      offer(2, [bid(1)], "BIG{book_number}")
       _ = send([add(1, 9, 1), modify(3, 1, 1)], "BIG{book_number}")
     }
 
@@ -1984,14 +1978,14 @@ test "however many new sessions wait or take long, they keep their order and oth
 
   with_server(() => {
     _ = send([add(1, 1, 1)], "LIVE")
-    for number in 0..books { _ = send_in(7, [add(1, 9, 1)], "BIG{number}") }
+    for number in 0..books { _ = send([add(1, 9, 1)], "BIG{number}", session: 7) }
     while_locked(locking, 5s, () => {
       _ = tasks.all(
         // Each book's second batch doesn't wait for the first one's receipt.
         () => tasks.map_index(books * 2, at => {
           sequence = 1 + at / books
           wait(500ms * (sequence - 1))
-          expect send_in(8, [add(sequence, sequence, 2)], "BIG{at % books}")
+          expect send([add(sequence, sequence, 2)], "BIG{at % books}", session: 8)
             == "live at {sequence} in 8"
         }),
         () => {
@@ -2014,16 +2008,19 @@ test "a new session that can't delete its book is refused after 30 seconds, and 
   set_time_limit(2m)
   with_server(() => {
     // Four are stopped partway, and the fifth never gets its turn.
-    for number in 0..5 { _ = send_in(7, usual_orders(), "BIG{number}") }
+    for number in 0..5 { _ = send(usual_orders(), "BIG{number}", session: 7) }
     while_locked("select instrument from price_level for update", 33s, 100ms, () => {
       began = Clock.now()
-      outcomes = tasks.map_index(5, number => send_in(8, [adding(1, next_bid)], "BIG{number}"))
+      outcomes = tasks.map_index(5, number => {
+        outcome(post([adding(1, next_bid)], "BIG{number}", session: 8))
+      })
+
       expect outcomes.all(refusal => refusal == "503") and 30s <= Clock.now() - began < 31s
     })
 
     for number in 0..5 {
       expect await_depth("BIG{number}") == "2: bids 5 at 100; asks 8 at 101"
-      expect send_in(8, [adding(1, next_bid)], "BIG{number}") == "live at 1 in 8"
+      expect send([adding(1, next_bid)], "BIG{number}", session: 8) == "live at 1 in 8"
     }
   })
 }
@@ -2032,7 +2029,7 @@ test "a new session that can't delete its book is refused after 30 seconds, and 
 
 // A new instrument loses message 2, and the recovery server answers for it in half a second.
 fn expect_quick_resync(instrument: Str) {
-  offer(3, 7, instrument)
+  offer(3, [bid(7)], instrument)
   Peers.delays_ms[instrument] = 500
   expect send([add(1, 1, 5)], instrument) == "live at 1"
   expect send([modify(3, 1, 1)], instrument) == "resyncing at 1"
@@ -2065,7 +2062,7 @@ test "sixty books whose fetches hang hold up no first fetch, and aren't starved 
     before = stuck_failures()
     _ = tasks.map_index(4 * 100, number => {
       wait(250ms * number)
-      offer(3, 7, "MORE{number}")
+      offer(3, [bid(7)], "MORE{number}")
       Peers.delays_ms["MORE{number}"] = 500
       send([add(1, 1, 5), modify(3, 1, 1)], "MORE{number}")
     })
@@ -2075,7 +2072,7 @@ test "sixty books whose fetches hang hold up no first fetch, and aren't starved 
     kill()
     start([])
     Peers.delay_ms = 0
-    for number in 0..60 { offer(3, 7, "STUCK{number}") }
+    for number in 0..60 { offer(3, [bid(7)], "STUCK{number}") }
     wait(1m)
     expect listed("instrument").is_empty()
     for number in 0..60 {
@@ -2106,7 +2103,7 @@ fn with_trouble(trouble: Trouble, books: Int, scene: concurrent fn()) {
         "select instrument from resting_order where order_id = 9 for update",
         12s,
         () => {
-          for number in 0..books { offer(3, 7, "STUCK{number}") }
+          for number in 0..books { offer(3, [bid(7)], "STUCK{number}") }
           scene()
         },
       )
@@ -2128,7 +2125,7 @@ test "wherever retries are held up, and however many, a first fetch isn't and ot
     })
 
     Peers.delay_ms = 0
-    for number in 0..books { offer(3, 7, "STUCK{number}") }
+    for number in 0..books { offer(3, [bid(7)], "STUCK{number}") }
     expect becomes_true(1m, () => listed("instrument").is_empty())
   })
 }
@@ -2163,7 +2160,7 @@ test "an older build's fetches hold up no first fetch, and end with their resync
     expect remove("STUCK0") == 204
     expect stored("select count(*) from st_jobs") == ["19"]
     Peers.delay_ms = 0
-    for number in 1..20 { offer(1, 5, "STUCK{number}") }
+    for number in 1..20 { offer(1, [bid(5)], "STUCK{number}") }
     expect becomes_true(1m, () => listed("instrument").is_empty())
   })
 }
@@ -2176,7 +2173,7 @@ test "whatever fails as a first failure is counted, the resync is left with one 
     wait(400ms)
     simulate(() => wait(300ms))
     expect stored("select owner from st_jobs") == ["ACME"]
-    offer(1, 1)
+    offer(1, [bid(1)])
     expect_live(2, 101, within: 2m)
   })
 }
@@ -2189,7 +2186,7 @@ test "a replica makes eight first fetches and eight retries at once, and still s
     for number in 0..12 { _ = send([add(1, 9, 1)], "NEW{number}") }
     with_trouble(:save_is_slow, 12, () => {
       for number in 0..12 {
-        offer(3, 7, "NEW{number}")
+        offer(3, [bid(7)], "NEW{number}")
         _ = send([modify(3, 1, 1)], "NEW{number}")
       }
 
@@ -2235,7 +2232,7 @@ fn end_resync(instrument: Instrument, ending: Ending, is_one_replica: Bool) {
   (messages, session) =
     ([add(1, 1, 5), modify(2, 1, 1)], if ending is :new_session { 8 } else { 0 })
   if is_one_replica {
-    expect send_in(session, messages, instrument).starts_with("live")
+    expect send(messages, instrument, session: session).starts_with("live")
   } else {
     send_by_another_replica(messages, instrument, session)
   }
@@ -2251,7 +2248,7 @@ test "however a resync ends, and wherever its fetch is held up, that holds up no
     Peers.delay_ms = delay_ms
     names = List.filled_by(8, number => "STUCK{number}")
     _ = tasks.map(names, name => {
-      if has_snapshot { offer(3, 77, name) }
+      if has_snapshot { offer(3, [bid(77)], name) }
       _ = send([add(1, 1, 5), modify(3, 1, 1)], name)
       wait(500ms)
       end_resync(name, ending, is_one_replica)
@@ -2413,7 +2410,7 @@ test "a try that panics is counted as a failure" {
       _ = db.execute("insert into resting_order values ('ACME', 8, 'bid', 10, {book.max_amount})")
     }
 
-    offer(2, 1)
+    offer(2, [bid(1)])
     _ = send([add(3, 3, 1, :ask, 12)])
     expect_failure_counted("panic")
   })
@@ -2423,7 +2420,7 @@ test "a try that runs out of time is counted as a failure" {
   set_time_limit(2m)
   with_server(() => {
     _ = send([add(1, 9, 1)])
-    offer(2, 1)
+    offer(2, [bid(1)])
     while_locked("select instrument from resting_order for update", 11m, 500ms, () => {
       _ = send(numbered([3]))
       wait(10m)
@@ -2499,7 +2496,7 @@ test "a live book is the exchange's, though messages are lost or repeated and sn
       _ = send(batch)
 
       lagging = max(exchange.messages.size - rng.below(8), 0)
-      offer_orders(lagging, exchange.history[lagging])
+      offer(lagging, exchange.history[lagging])
       wait(500ms)
       expect_levels_add_up()
 
@@ -2511,7 +2508,7 @@ test "a live book is the exchange's, though messages are lost or repeated and sn
     }
 
     last = exchange.messages.size
-    offer_orders(last, exchange.history[last])
+    offer(last, exchange.history[last])
     _ = send(exchange.messages[last - 1..])
     expect becomes_true(1m, () => ask_for("depth").status() == 200)
     expect ask_for("depth").int_at("sequence") == last
@@ -2578,7 +2575,7 @@ fn Mirror.feed(edit self, edit rng: random.Rng, tells_last: Bool = false) {
 // Sends a batch of messages, each with whether it's garbled.
 fn Mirror.deliver(edit self, copies: [(Message, Bool)], last_sequence: Int?) {
   if copies.is_empty() and last_sequence is none and not @has_book {
-    expect send_in(@session, [], @instrument) == "404"
+    expect outcome(post([], @instrument, session: @session)) == "404"
     return
   }
 
@@ -2603,16 +2600,17 @@ fn Mirror.deliver(edit self, copies: [(Message, Bool)], last_sequence: Int?) {
   @is_live = @is_live and @is_garbled.is_empty() and @sequence >= @last_sequence
 
   status = if @is_live { "live" } else { "resyncing" }
+  in_session = if @session == 0 { "" } else { " in {@session}" }
   began = Clock.now()
-  expect send_in(@session, copies.map(sent => sent.0), @instrument, last_sequence)
-    == "{status} at {@sequence} in {@session}"
+  expect send(copies.map(sent => sent.0), @instrument, @session, last_sequence)
+    == "{status} at {@sequence}{in_session}"
   if is_heard { @heard_between = (began, Clock.now()) }
 }
 
 // Lets one fetch have the snapshot at this sequence, which says that it's of this session.
 fn Mirror.recover(edit self, snapshot: Int, session: Int = 0) {
   served = Peers.served
-  offer_in(session, snapshot, @exchange.history[snapshot], @instrument)
+  offer(snapshot, @exchange.history[snapshot], @instrument, session: session)
   expect becomes_true(1m, () => Peers.served > served)
   Peers.snapshots.clear()
   wait(100ms)
@@ -2739,7 +2737,9 @@ test "books follow their own exchanges through new sessions, heartbeats, late ba
         }
         3 => if mirror.has_book and mirror.session > 0 {
           late = [add(mirror.sequence + 1, 7, 1)]
-          expect send_in(mirror.session - 1, late, mirror.instrument, 999) == "409 old_session"
+          expect outcome(
+            post(late, mirror.instrument, session: mirror.session - 1, last_sequence: 999)
+          ) == "409 old_session"
         }
         4 | 5 => {
           wait(1s)
@@ -2831,7 +2831,7 @@ test "each route needs its role" {
 
 test "traders and strangers can't remove a book" {
   with_server(() => {
-    _ = send([adding(1, first_bid), adding(2, first_ask)], "OTHER")
+    _ = send(usual_orders(), "OTHER")
     expect remove("OTHER", caller: "trader") == 403 and remove("OTHER", caller: "stranger") == 401
     expect anonymous().delete("/books/OTHER").status() == 401
     expect await_depth("OTHER") == "2: bids 5 at 100; asks 8 at 101"
