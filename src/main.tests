@@ -42,6 +42,14 @@ RecoveryServer is Peers {
 
 with Peers = RecoveryServer {}
 
+// A test's own statements go to its scene's database.
+with db.Pool = db.new_pool(), db.Db = test_db.of_scene()
+
+// The server gets a pool of its own, or else those statements would use up its connections.
+fn replica() -> u8 {
+  with db.Pool = db.new_pool() { main() }
+}
+
 fn usual_settings() -> List<Text> {
   [
     "RECOVERY_URL={peer_address("recovery")}",
@@ -52,7 +60,7 @@ fn usual_settings() -> List<Text> {
 }
 
 fn with_server(more_settings: [Text] = [], scene: fn()) {
-  test_db.run(main, database.Migrations.steps, settings: usual_settings() + more_settings, scene)
+  test_db.run(replica, database.Migrations.steps, settings: usual_settings() + more_settings, scene)
 }
 
 fn client(name: Str) -> TestClient {
@@ -114,6 +122,8 @@ fn send(
   expect reply.status() == 200
   outcome(reply)
 }
+
+fn run_sql(statement: sql.Statement) { _ = db.execute(statement) }
 
 fn stored(query: Sql) -> List<Text> {
   test_db.rows(query).map(row => row.map(cell => cell else "null").join(" "))
@@ -233,10 +243,8 @@ test "a batch that several connections send at once is applied once" {
 test "the database refuses a sequence that falls" {
   with_server(() => {
     _ = send([add(1, 1, 5), add(2, 2, 7)])
-    with db.Pool = db.new_pool(), db.Db = test_db.of_scene() {
-      expect db.execute("update book set sequence = 1") fails _
-      _ = db.execute("update book set sequence = 3")
-    }
+    expect run_sql("update book set sequence = 1") fails _
+    run_sql("update book set sequence = 3")
   })
 }
 
@@ -523,13 +531,11 @@ test "a fetch is never given up" {
 
 test "a snapshot that can't be saved counts as a failure, and loses nothing" {
   with_server(() => {
-    with db.Pool = db.new_pool(), db.Db = test_db.of_scene() {
-      _ = db.execute("alter table price_level add constraint broken check (quantity < 100)")
-      offer(1, [bid(1)])
-      _ = send(numbered([2]))
-      expect await_failures(1).starts_with("the snapshot couldn't be saved") and buffered() == ["2"]
-      _ = db.execute("alter table price_level drop constraint broken")
-    }
+    run_sql("alter table price_level add constraint broken check (quantity < 100)")
+    offer(1, [bid(1)])
+    _ = send(numbered([2]))
+    expect await_failures(1).starts_with("the snapshot couldn't be saved") and buffered() == ["2"]
+    run_sql("alter table price_level drop constraint broken")
 
     expect_live(2, 101)
   })
@@ -1000,10 +1006,8 @@ test "a new session gets neither the old one's buffer, its heartbeat nor its fet
 test "the database refuses a live book that's behind its last_sequence" {
   with_server(() => {
     _ = beat(3)
-    with db.Pool = db.new_pool(), db.Db = test_db.of_scene() {
-      expect db.execute("update book set sequence = 2, resyncing_since = null") fails _
-      _ = db.execute("update book set sequence = 3, resyncing_since = null")
-    }
+    expect run_sql("update book set sequence = 2, resyncing_since = null") fails _
+    run_sql("update book set sequence = 3, resyncing_since = null")
   })
 }
 
@@ -1287,9 +1291,7 @@ test "operators see the oldest stale book first, and then go by name" {
       wait(1s)
     }
 
-    with db.Pool = db.new_pool(), db.Db = test_db.of_scene() {
-      _ = db.execute("update book set heard_at = now() - {2500ms} where instrument <> 'M'")
-    }
+    run_sql("update book set heard_at = now() - {2500ms} where instrument <> 'M'")
 
     _ = send(usual_orders(), "FRESH")
     expect listed("instrument", "stale") == [`"M"`, `"Z"`, `"a"`, `"b"`]
@@ -1331,9 +1333,7 @@ data OldFetches {}
 OldFetches is jobs_sql.Queue<Text> { name = "snapshot_fetches" }
 
 fn queue_as_older_build(instrument: Text) {
-  with db.Pool = db.new_pool(), db.Db = test_db.of_scene() {
-    db.transaction(tx => OldFetches {}.add(edit tx, instrument, instrument))
-  }
+  db.transaction(tx => OldFetches {}.add(edit tx, instrument, instrument))
 }
 
 test "books from before sessions are in session 0, and count as heard from at the upgrade" {
@@ -1349,7 +1349,7 @@ test "books from before sessions are in session 0, and count as heard from at th
 
   old_steps = database.Migrations.steps[..5]
   test_db.run(
-    main,
+    replica,
     old_steps,
     autostart: false,
     settings: usual_settings(),
@@ -1431,11 +1431,9 @@ test "a reply's sequence, bids and asks are of one moment" {
 // A replica has a book's batches take turns, so only another's can race them in the database.
 fn send_by_another_replica(messages: [Message], instrument: Instrument, session: Session = 0) {
   batch = feed.Batch { messages: copy messages, session }
-  with db.Pool = db.new_pool(), db.Db = test_db.of_scene() {
-    while db.read_committed(tx => feed.take_in(edit tx, instrument, batch, may_remove: true))
-        is :busy {
-      wait(trip)
-    }
+  while db.read_committed(tx => feed.take_in(edit tx, instrument, batch, may_remove: true))
+      is :busy {
+    wait(trip)
   }
 }
 
@@ -1508,10 +1506,8 @@ test "wherever a heartbeat lands in the end of a resync, the book isn't left beh
 }
 
 fn remove_by_another_replica(instrument: Instrument) {
-  with db.Pool = db.new_pool(), db.Db = test_db.of_scene() {
-    while db.read_committed(tx => operators.try_remove(edit tx, instrument, "other")) is none {
-      wait(trip)
-    }
+  while db.read_committed(tx => operators.try_remove(edit tx, instrument, "other")) is none {
+    wait(trip)
   }
 }
 
@@ -1784,12 +1780,10 @@ fn while_locked(
   until = Clock.now() + time
   _ = tasks.all(
     () => {
-      with db.Pool = db.new_pool(), db.Db = test_db.of_scene() {
-        db.transaction(tx => {
-          _ = tx.all<Text>(locking)
-          while Clock.now() < until { _ = tx.one<Int>("select 1") }
-        })
-      }
+      db.transaction(tx => {
+        _ = tx.all<Text>(locking)
+        while Clock.now() < until { _ = tx.one<Int>("select 1") }
+      })
     },
     () => {
       wait(trip_time * 20)
@@ -2306,21 +2300,16 @@ fn reads_so_far(edit tx: db.Tx) -> Reads {
 // Sends ACME a batch that takes it through this many messages, and leaves it live.
 fn expect_cheap(messages: [Message], applied: Int) {
   batch = feed.Batch { messages: copy messages }
-  with db.Pool = db.new_pool(), db.Db = test_db.of_scene() {
-    (before, intake, after) = db.read_committed(tx => {
-      before = reads_so_far(edit tx)
-      intake = feed.take_in(edit tx, "ACME", batch, may_remove: false)
-      (before, intake, reads_so_far(edit tx))
-    })
+  (before, intake, after) = db.read_committed(tx => {
+    tx.execute("set local plan_cache_mode = force_custom_plan")  // As database.open has it.
+    before = reads_so_far(edit tx)
+    intake = feed.take_in(edit tx, "ACME", batch, may_remove: false)
+    (before, intake, reads_so_far(edit tx))
+  })
 
-    expect intake is :taken(receipt) and receipt.status is :live
-    expect after.rows - before.rows <= 20 + 6 * applied
-    expect after.pages - before.pages <= 50 + 25 * applied
-  }
-}
-
-fn run_sql(statement: sql.Statement) {
-  with db.Pool = db.new_pool(), db.Db = test_db.of_scene() { _ = db.execute(statement) }
+  expect intake is :taken(receipt) and receipt.status is :live
+  expect after.rows - before.rows <= 20 + 6 * applied
+  expect after.pages - before.pages <= 50 + 25 * applied
 }
 
 // A live book at sequence 1, whose orders from 1 up are bids of 5. Prices go down from 10.
@@ -2406,9 +2395,7 @@ test "a try that panics is counted as a failure" {
     _ = send([add(1, 9, 1)])
 
     // This leaves a level too large, which the job takes for a bug of its own.
-    with db.Pool = db.new_pool(), db.Db = test_db.of_scene() {
-      _ = db.execute("insert into resting_order values ('ACME', 8, 'bid', 10, {book.max_amount})")
-    }
+    run_sql("insert into resting_order values ('ACME', 8, 'bid', 10, {book.max_amount})")
 
     offer(2, [bid(1)])
     _ = send([add(3, 3, 1, :ask, 12)])
