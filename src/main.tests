@@ -123,6 +123,11 @@ fn send(
   outcome(reply)
 }
 
+// The lines of the log so far that have these words.
+fn logged(words: Str) -> List<Text> {
+  Checkpoint {}.log_lines().filter(line => line.contains(words))
+}
+
 fn run_sql(statement: sql.Statement) { _ = db.execute(statement) }
 
 fn stored(query: Sql) -> List<Text> {
@@ -449,7 +454,6 @@ test "failed fetches back off, operators see them, and the next resync starts af
 
 test "the log has each resync's cause, failures and duration" {
   with_server(() => {
-    since = checkpoint()
     _ = send([add(1, 1, 1)] + numbered([3, 4]))
     _ = await_failures(1)
     offer(3, [bid(1)])
@@ -457,7 +461,7 @@ test "the log has each resync's cause, failures and duration" {
     set_peer("recovery", :stall)  // So the next resync logs only its start.
     _ = send([delete(5, 9)])
 
-    lines = since.log_lines().filter(line => line.contains(`instrument="ACME"`))
+    lines = logged(`instrument="ACME"`)
     expect lines.size == 4
     expect lines[0].ends_with(`resync started instrument="ACME" cause="gap" at_sequence=2`)
     expect lines[1].ends_with(`reason="the recovery server answered 503" failed_fetches=1`)
@@ -665,9 +669,8 @@ test "the log says who removed a book, and at which sequence" {
   caller = each("operator", "feed")
   with_server(() => {
     _ = send([add(1, 1, 5), add(2, 2, 7)])
-    since = checkpoint()
     expect remove(caller: caller) == 204 and remove(caller: caller) == 404
-    lines = since.log_lines().filter(line => line.contains("book removed"))
+    lines = logged("book removed")
     expect lines.size == 1
     expect lines[0].ends_with("book removed instrument=\"ACME\" sequence=2 caller=\"{caller}\"")
   })
@@ -710,7 +713,7 @@ test "a removed book's fetch gives a later book neither its snapshot nor its fai
     expect await_depth("OLD") == "2: bids 5 at 100; asks 8 at 101"
     wait(1m)
     expect Peers.fetched_at.size == 2
-    expect not Checkpoint {}.log_lines().any(line => line.contains("snapshot fetch failed"))
+    expect logged("snapshot fetch failed").is_empty()
   })
 }
 
@@ -877,9 +880,8 @@ test "after a removal, an earlier session's late batch is shown until the feed's
 
 test "the log has each change of session, once" {
   with_server(() => {
-    since = checkpoint()
     for session in [7, 9, 9, 8] { _ = post(usual_orders(), session: session) }
-    lines = since.log_lines().filter(line => line.contains(`instrument="ACME"`))
+    lines = logged(`instrument="ACME"`)
     expect lines.size == 1
     expect lines[0].ends_with(`session started instrument="ACME" session=9 previous_session=7`)
   })
@@ -912,7 +914,7 @@ test "a heartbeat shows a lost last message, and the resync has to reach the hig
     offer(3, [first_bid, first_ask], "TAIL")
     for last in [2, 1] { expect beat(last, "TAIL") == "live at 2" }
     for last in [4, 3] { expect beat(last, "TAIL") == "resyncing at 2" }
-    expect Checkpoint {}.was_logged(`resync started instrument="TAIL" cause="gap" at_sequence=3`)
+    expect not logged(`resync started instrument="TAIL" cause="gap" at_sequence=3`).is_empty()
     expect await_failures(2)
       == "the snapshot at 3 only takes the book to 3, but the feed has sent 4"
     expect outcome(ask_for("best", "TAIL")) == "409 resyncing"
@@ -931,7 +933,7 @@ test "a batch is applied before its last_sequence is compared" {
     // A message that doesn't fit is still the cause, and there's still one fetch.
     expect send([delete(1, 1)], session: 1, last_sequence: 5) == "resyncing at 0 in 1"
     expect everything_stored() == ["book 0", "buffered 1", "fetch 1"]
-    expect Checkpoint {}.was_logged(`cause="unknown_order" at_sequence=1`)
+    expect not logged(`cause="unknown_order" at_sequence=1`).is_empty()
   })
 }
 
@@ -1017,10 +1019,6 @@ fn begin_with_bid(instrument: Str = "ACME") {
   expect send([adding(1, first_bid)], instrument) == "live at 1"
 }
 
-fn finished_lines() -> List<Text> {
-  Checkpoint {}.log_lines().filter(line => line.contains("resync finished"))
-}
-
 test "a late message ends its resync with no snapshot, and the fetch isn't tried again" {
   with_server(() => {
     begin_with_bid("SWAP")
@@ -1039,7 +1037,7 @@ test "a late message ends its resync with no snapshot, and the fetch isn't tried
     start([])
     wait(1m)
     expect Peers.fetched_at.size == 1
-    expect finished_lines() is [line]
+    expect logged("resync finished") is [line]
       and line.contains(`resync finished instrument="SWAP" duration_ms=`)
       and line.ends_with("failed_fetches=1 replayed=2")
   })
@@ -1053,7 +1051,7 @@ test "a book stands still until its last missing message comes, even across a re
     kill()
     start([])
     expect send([add(5, 3, 2, :bid, 99), modify(3, 2, 1)], "TWO") == "live at 5"
-    expect finished_lines() is [line] and line.ends_with(" replayed=4")
+    expect logged("resync finished") is [line] and line.ends_with(" replayed=4")
     expect describe(ask_for("depth", "TWO")) == "5: bids 2 at 99; asks 9 at 101"
   })
 }
@@ -1098,7 +1096,7 @@ test "an ended resync's fetch gives the next one neither its snapshot nor its fa
     expect listed("sequence") == ["3"] and listed("failed_fetches") == ["0"]
     expect await_depth("HELD") == "5: bids; asks 5 at 101"
     wait(1m)
-    expect Peers.fetched_at.size == 2 and not Checkpoint {}.was_logged("snapshot fetch failed")
+    expect Peers.fetched_at.size == 2 and logged("snapshot fetch failed").is_empty()
   })
 }
 
@@ -1159,7 +1157,7 @@ test "if a waiting message doesn't fit, none is applied, and the resync goes on"
     _ = await_failures(2)
     expect send(late) == "resyncing at 1" and send(numbered([3, 4, 5])) == "resyncing at 1"
     expect stored_levels() == ["ACME bid 10 1"] and buffered() == ["2", "3", "4", "5"]
-    expect listed("failed_fetches") == ["2"] and finished_lines().is_empty()
+    expect listed("failed_fetches") == ["2"] and logged("resync finished").is_empty()
     offer(4, [bid(7)])
     expect_live(5, 100_007)
   })
@@ -1580,41 +1578,6 @@ test "a trader whose read races a removal gets the whole old book, a 404 or the 
   })
 }
 
-test "wherever a removal lands in the end of a resync, the next book gets nothing of it" {
-  set_time_limit(2m)
-  fetch_fails = each(false, true)
-  with_server(() => {
-    for turn in 0..turns {
-      name = "T{turn}"
-      if not fetch_fails { offer(500, [bid(77)], name) }
-      Peers.delay_ms = (trip * turns / 4).ms()
-      _ = send(numbered([3]), name)
-      expect becomes_true(1s, () => Peers.fetched_at.size == 2 * turn + 1)
-
-      // The fixed call is the first job's, once its reply arrives. The next book's comes later.
-      offer(1, [bid(1)], name)
-      Peers.delay_ms = 1_000
-      _ = overlap(
-        turn,
-        () => wait(trip * turns / 4),
-        () => {
-          expect remove(name) == 204
-          send(numbered([2]), name)
-        },
-      )
-
-      wait(500ms)
-      expect listed("sequence") == ["0"] and listed("failed_fetches") == ["0"]
-      expect await_depth(name) == "2: bids 101 at 10; asks"
-    }
-
-    // Some of the first jobs ended before their removal, and some didn't.
-    ending = if fetch_fails { "snapshot fetch failed" } else { "snapshot_sequence=500" }
-    expect 0 < Checkpoint {}.log_lines().count(line => line.contains(ending)) < turns
-    expect_each_turn_live(2, 101)
-  })
-}
-
 test "a trader whose read races a new session gets the whole old book or the new one" {
   with_server(() => {
     var seen = Set<Text>()
@@ -1670,35 +1633,6 @@ test "however a batch overlaps another replica's new session, only the latest se
   })
 }
 
-test "wherever a new session lands in the end of a resync, its book gets nothing of that" {
-  set_time_limit(2m)
-
-  // The old book's fetch brings its own session's snapshot, or one that's only right for the next.
-  fetched_session = each(7, 8)
-  with_server(() => {
-    for turn in 0..turns {
-      name = "T{turn}"
-      offer(500, [first_ask], name, session: fetched_session)
-      Peers.delay_ms = (trip * turns / 4).ms()
-      _ = send(numbered([3]), name, session: 7)
-      expect becomes_true(1s, () => Peers.fetched_at.size == 2 * turn + 1)
-
-      // The fixed call is the first job's, once its reply arrives. The next book's comes later.
-      offer(1, [next_bid], name, session: 8)
-      Peers.delay_ms = 1_000
-      _ = overlap(turn, () => wait(trip * turns / 4), () => send(numbered([2]), name, session: 8))
-
-      wait(500ms)
-      expect listed("sequence") == ["0"] and listed("failed_fetches") == ["0"]
-      expect await_depth(name) == "2: bids 104 at 90; asks"
-    }
-
-    ending = if fetched_session == 7 { "snapshot_sequence=500" } else { "snapshot fetch failed" }
-    expect 0 < Checkpoint {}.log_lines().count(line => line.contains(ending)) < turns
-    expect_each_turn_live(2, 104)
-  })
-}
-
 test "however two replicas' late messages overlap, the one that comes last ends the resync" {
   set_time_limit(2m)
   with_server(() => {
@@ -1718,8 +1652,84 @@ test "however two replicas' late messages overlap, the one that comes last ends 
 
     // The other replica's lines aren't in this log.
     expect Set.of(receipts).keys() == ["live at 4", "resyncing at 1"]
-    expect finished_lines().size == receipts.count(receipt => receipt == "live at 4")
+    expect logged("resync finished").size == receipts.count(receipt => receipt == "live at 4")
     expect_each_turn_live(4, 11_101)
+  })
+}
+
+// In each turn, `begin` starts a new instrument's resync. Around when its fetch is answered,
+// `interrupt` ends that resync and starts another. `check` comes while the second one is still
+// waiting for its own snapshot. `first_ending` is logged by a first fetch that got to its end.
+fn interrupt_each_fetch(
+  first_ending: Str,
+  begin: fn(Str),
+  interrupt: concurrent fn(Str),
+  check: fn(Str, Int),
+) {
+  for turn in 0..turns {
+    name = "T{turn}"
+    Peers.delay_ms = (trip * turns / 4).ms()
+    begin(name)
+    expect becomes_true(1s, () => Peers.fetched_at.size == 2 * turn + 1)
+
+    // The fixed call is the first job's, once its reply arrives.
+    Peers.delay_ms = 1_000
+    _ = overlap(turn, () => wait(trip * turns / 4), () => interrupt(name))
+    wait(500ms)
+    expect listed("failed_fetches") == ["0"]
+    check(name, turn)
+  }
+
+  // Some of the first jobs ended before they were interrupted, and some didn't.
+  expect 0 < logged(first_ending).size < turns
+}
+
+test "wherever a removal lands in the end of a resync, the next book gets nothing of it" {
+  set_time_limit(2m)
+  fetch_fails = each(false, true)
+  with_server(() => {
+    interrupt_each_fetch(
+      first_ending: if fetch_fails { "snapshot fetch failed" } else { "snapshot_sequence=500" },
+      begin: name => {
+        if not fetch_fails { offer(500, [bid(77)], name) }
+        _ = send(numbered([3]), name)
+      },
+      interrupt: name => {
+        offer(1, [bid(1)], name)
+        expect remove(name) == 204
+        _ = send(numbered([2]), name)
+      },
+      check: (name, _) => {
+        expect listed("sequence") == ["0"] and await_depth(name) == "2: bids 101 at 10; asks"
+      },
+    )
+
+    expect_each_turn_live(2, 101)
+  })
+}
+
+test "wherever a new session lands in the end of a resync, its book gets nothing of that" {
+  set_time_limit(2m)
+
+  // The old book's fetch brings its own session's snapshot, or one that's only right for the next.
+  (fetched_session, first_ending) = each((7, "snapshot_sequence=500"), (8, "snapshot fetch failed"))
+  with_server(() => {
+    interrupt_each_fetch(
+      first_ending,
+      begin: name => {
+        offer(500, [first_ask], name, session: fetched_session)
+        _ = send(numbered([3]), name, session: 7)
+      },
+      interrupt: name => {
+        offer(1, [next_bid], name, session: 8)
+        _ = send(numbered([2]), name, session: 8)
+      },
+      check: (name, _) => {
+        expect listed("sequence") == ["0"] and await_depth(name) == "2: bids 104 at 90; asks"
+      },
+    )
+
+    expect_each_turn_live(2, 104)
   })
 }
 
@@ -1727,39 +1737,26 @@ test "wherever a late message lands in the end of a fetch, the next resync gets 
   set_time_limit(2m)
   fetch_fails = each(false, true)
   with_server(() => {
-    for turn in 0..turns {
-      name = "T{turn}"
+    interrupt_each_fetch(
+      first_ending: if fetch_fails { "snapshot fetch failed" } else { "snapshot_sequence=2" },
+      begin: name => {
+        // The first snapshot has an ask that no message added, which shows whether it was used.
+        if not fetch_fails { offer(2, [bid(101), first_ask], name) }
+        _ = send([add(1, 1, 1)] + numbered([3]), name)
+      },
+      interrupt: name => {
+        offer(4, [bid(7)], name)
+        expect send(numbered([2]), name) == "live at 3"
+        expect send(numbered([5]), name) == "resyncing at 3"
+      },
+      check: (name, turn) => {
+        expect listed("sequence") == ["3"] and logged("resync finished").size == 2 * turn + 1
+        was_restored = logged("resync finished")[2 * turn].contains("snapshot_sequence=2")
+        expect stored_levels().has("{name} ask 101 8") == was_restored
+        expect await_depth(name) == "5: bids 100007 at 10; asks"
+      },
+    )
 
-      // The first snapshot has an ask that no message added, which shows whether it was used.
-      stray = [bid(101), first_ask]
-      if not fetch_fails { offer(2, stray, name) }
-      Peers.delay_ms = (trip * turns / 4).ms()
-      _ = send([add(1, 1, 1)] + numbered([3]), name)
-      expect becomes_true(1s, () => Peers.fetched_at.size == 2 * turn + 1)
-
-      // The fixed call is the first job's, once its reply arrives. The next resync's comes later.
-      offer(4, [bid(7)], name)
-      Peers.delay_ms = 1_000
-      _ = overlap(
-        turn,
-        () => wait(trip * turns / 4),
-        () => {
-          expect send(numbered([2]), name) == "live at 3"
-          expect send(numbered([5]), name) == "resyncing at 3"
-        },
-      )
-
-      wait(500ms)
-      expect listed("sequence") == ["3"] and listed("failed_fetches") == ["0"]
-      expect finished_lines().size == 2 * turn + 1
-      was_restored = finished_lines()[2 * turn].contains("snapshot_sequence=2")
-      expect stored_levels().has("{name} ask 101 8") == was_restored
-      expect await_depth(name) == "5: bids 100007 at 10; asks"
-    }
-
-    // Some of the first jobs ended before the late message, and some didn't.
-    ending = if fetch_fails { "snapshot fetch failed" } else { "snapshot_sequence=2" }
-    expect 0 < Checkpoint {}.log_lines().count(line => line.contains(ending)) < turns
     expect_each_turn_live(5, 100_007)
   })
 }
@@ -2256,7 +2253,7 @@ test "however a resync ends, and wherever its fetch is held up, that holds up no
     for number in 0..8 { expect remove("REAL{number}") == 204 }
     wait(15s)
     expect everything_stored() == ended and Peers.fetched_at.size == 16
-    expect not Checkpoint {}.was_logged("failed,") and not Checkpoint {}.was_logged("fetch failed")
+    expect logged("failed,").is_empty() and logged("fetch failed").is_empty()
   })
 }
 
@@ -2386,7 +2383,7 @@ test "a batch reads a few rows for each message, whatever its book holds or has 
 
 fn expect_failure_counted(reason: Str) {
   expect await_failures(1).contains(reason)
-  expect Checkpoint {}.log_lines().any(line => line.contains(`fetch failed instrument="ACME"`))
+  expect not logged(`fetch failed instrument="ACME"`).is_empty()
 }
 
 test "a try that panics is counted as a failure" {
@@ -2747,7 +2744,7 @@ test "books follow their own exchanges through new sessions, heartbeats, late ba
 
     expect replies.size == 4 and replaced.has(200) and replaced.has(409)
     for words in ["is of session", "but the feed has sent", "resync finished"] {
-      expect Checkpoint {}.was_logged(words)
+      expect not logged(words).is_empty()
     }
   })
 }
