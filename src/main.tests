@@ -1,6 +1,4 @@
-// These tests run the real server beside an empty database, on a simulated network and clock.
 import json
-import keys { FakeKeys }
 import random
 import sim
 import sql
@@ -8,137 +6,20 @@ import tasks
 import server/db { Schema }
 import server/jobs_sql
 import server/scenarios {
-  Checkpoint, FakeResponse, PeerRequest, Peers, Reply, TestClient, anonymous, as_user, becomes_true,
-  checkpoint, day, kill, move_clock, peer_address, set_peer, start, wait,
+  Peers, Reply, anonymous, becomes_true, checkpoint, day, kill, move_clock, set_peer, start, wait,
 }
 import server/test_db
-import ./book { Delta, OrderId, Price, Quantity, Side }
-import ./wire { Add, Delete, Instrument, Message, MessageSequence, Modify, RestingOrder, Session }
-
-with scenarios
-
-// The test database accepts any client, so its password is empty.
-with Keys, KeyChecks = FakeKeys.with_keys([("DATABASE_URL", "".bytes)])
-
-// It answers 503 for an instrument until a test gives it a snapshot.
-shared type RecoveryServer {
-  snapshots: Map<Text, Text> = Map(),
-  fetched_at: List<Moment> = [],
-  served: Int = 0,
-  delay_ms: Int = 0,                  // How long it holds back each reply, once it has chosen it.
-  delays_ms: Map<Text, Int> = Map(),  // For the instruments that have their own.
+import ./scenes/helpers {
+  add, adding, ask_for, await_depth, await_failures, beat, bid, buffered, client, delete, describe,
+  everything_stored, expect_levels_add_up, expect_live, expect_others_served, expect_quick_resync,
+  first_ask, first_bid, listed, logged, modify, next_bid, numbered, offer, outcome, post, remove,
+  remove_by_another_replica, resyncs, run_sql, send, send_by_another_replica, stored, stored_levels,
+  trip, usual_orders, while_locked,
 }
+import ./book { Side }
+import ./wire { Instrument, Message, RestingOrder }
 
-RecoveryServer is Peers {
-  fn respond(edit self, request: PeerRequest) -> FakeResponse {
-    @fetched_at.push(request.at)
-    ["GET", "snapshots", instrument] = request.route else return FakeResponse { status: 404 }
-    delay_ms = @delays_ms.get(instrument) else @delay_ms
-    body = @snapshots.get(instrument) else return FakeResponse { status: 503, delay_ms }
-    @served += 1
-    FakeResponse { body, delay_ms }
-  }
-}
-
-with Peers = RecoveryServer {}
-
-// A test's own statements go to its scene's database.
-with db.Pool = db.new_pool(), db.Db = test_db.of_scene()
-
-// The server gets a pool of its own, or else those statements would use up its connections.
-fn replica() -> u8 {
-  with db.Pool = db.new_pool() { main() }
-}
-
-fn usual_settings() -> List<Text> {
-  [
-    "RECOVERY_URL={peer_address("recovery")}",
-    "TRADER_TOKENS=trader:test-token-of-trader",
-    "OPERATOR_TOKENS=operator:test-token-of-operator",
-    "FEED_TOKENS=feed:test-token-of-feed",
-  ]
-}
-
-fn with_server(more_settings: [Text] = [], scene: fn()) {
-  test_db.run(replica, database.Migrations.steps, settings: usual_settings() + more_settings, scene)
-}
-
-fn client(name: Str) -> TestClient {
-  as_user(name).with_header("authorization", "Bearer test-token-of-{name}")
-}
-
-fn add(
-  sequence: MessageSequence,
-  order_id: OrderId,
-  quantity: Quantity,
-  side: Side = :bid,
-  price: Price = 10,
-) -> Message {
-  :add(Add { sequence, order_id, side, price, quantity })
-}
-
-fn modify(sequence: MessageSequence, order_id: OrderId, quantity_change: Delta) -> Message {
-  :modify(Modify { sequence, order_id, quantity_change })
-}
-
-fn delete(sequence: MessageSequence, order_id: OrderId) -> Message {
-  :delete(Delete { sequence, order_id })
-}
-
-fn post(
-  messages: [Message],
-  instrument: Str = "ACME",
-  session: Int? = none,
-  last_sequence: Int? = none,
-) -> Reply {
-  var body = json.object().put("messages", messages)
-  if session is some(number) { body = body.put("session", number) }
-  if last_sequence is some(last) { body = body.put("last_sequence", last) }
-  client("feed").post("/books/{instrument}/messages", body.finish())
-}
-
-// A refusal, as in "409 old_session", or a receipt, as in "live at 3 in 7". A receipt of session 0
-// is just "live at 3".
-fn outcome(reply: Reply) -> Text {
-  match reply.status() {
-    200 => {
-      session = reply.int_at("session")
-      in_session = if session == 0 { "" } else { " in {session}" }
-      "{reply.text_at("status")} at {reply.int_at("sequence")}{in_session}"
-    }
-    409 => "409 {reply.text_at("code")}"
-    else => "{reply.status()}"
-  }
-}
-
-// Posts a batch that has to be taken, and returns its `outcome`.
-fn send(
-  messages: [Message],
-  instrument: Str = "ACME",
-  session: Int? = none,
-  last_sequence: Int? = none,
-) -> Text {
-  reply = post(messages, instrument, session, last_sequence)
-  expect reply.status() == 200
-  outcome(reply)
-}
-
-// The lines of the log so far that have these words.
-fn logged(words: Str) -> List<Text> {
-  Checkpoint {}.log_lines().filter(line => line.contains(words))
-}
-
-fn run_sql(statement: sql.Statement) { _ = db.execute(statement) }
-
-fn stored(query: Sql) -> List<Text> {
-  test_db.rows(query).map(row => row.map(cell => cell else "null").join(" "))
-}
-
-fn stored_levels() -> List<Text> {
-  stored("select instrument, side, price, quantity from price_level order by 1, 2, 3")
-}
-
-fn buffered() -> List<Text> { stored("select sequence from buffered_message order by 1") }
+with main
 
 // ## The feed
 
@@ -255,10 +136,6 @@ test "the database refuses a sequence that falls" {
 
 // ## Traders
 
-fn ask_for(view: Str, instrument: Str = "ACME") -> Reply {
-  client("trader").get("/books/{instrument}/{view}")
-}
-
 test "traders get the best levels first" {
   with_server(() => {
     began = Clock.now()
@@ -302,44 +179,6 @@ test "traders get no levels for a book that's unknown or resyncing" {
 }
 
 // ## Resyncs
-// In these, message n adds 10^n to order 1, so the digits of the best bid's quantity count how
-// often each message was applied.
-
-fn numbered(sequences: [MessageSequence]) -> List<Message> {
-  sequences.map(sequence => modify(sequence, 1, 10.pow(sequence)))
-}
-
-// Order 1, as a bid at 10.
-fn bid(quantity: Quantity) -> RestingOrder {
-  RestingOrder { order_id: 1, side: :bid, price: 10, quantity }
-}
-
-// Has the recovery server answer with this snapshot from now on.
-fn offer(sequence: Int, orders: [RestingOrder], instrument: Str = "ACME", session: Int? = none) {
-  var snapshot = json.object().put("instrument", instrument)
-  if session is some(number) { snapshot = snapshot.put("session", number) }
-  Peers.snapshots[instrument] = snapshot.put("sequence", sequence).put("orders", orders).finish()
-}
-
-fn expect_live(sequence: Int, quantity: Int, within: Duration = 1m) {
-  expect becomes_true(within, () => ask_for("best").status() == 200)
-  expect ask_for("best").int_at("sequence") == sequence
-  expect stored_levels() == ["ACME bid 10 {quantity}"] and buffered().is_empty()
-  expect resyncs().int_at("books.size") == 0
-}
-
-fn resyncs() -> Reply { client("operator").get("/resyncs") }
-
-// One field of each book in the operators' list, as JSON.
-fn listed(field: Str, list: Str = "books") -> List<Text> {
-  reply = resyncs()
-  List.filled_by(reply.int_at("{list}.size"), at => reply.json_at("{list}.{at}.{field}"))
-}
-
-fn await_failures(count: Int) -> Text {
-  expect becomes_true(1m, () => resyncs().int_at("books.0.failed_fetches") == count)
-  resyncs().text_at("books.0.last_failure")
-}
 
 test "a snapshot replaces the book, and only the messages above it are replayed" {
   (sequence, end, quantity) = each((2, 5, 111_007), (4, 5, 100_007), (5, 5, 7), (6, 6, 7))
@@ -594,35 +433,6 @@ test "whatever fails, a resync ends with each acknowledged message applied once"
 
 // ## Removals
 
-fn remove(instrument: Str = "ACME", caller: Str = "operator") -> Int {
-  client(caller).delete("/books/{instrument}").status()
-}
-
-const first_bid = RestingOrder { order_id: 1, side: :bid, price: 100, quantity: 5 }
-const first_ask = RestingOrder { order_id: 2, side: :ask, price: 101, quantity: 8 }
-
-fn adding(sequence: MessageSequence, order: RestingOrder) -> Message {
-  add(sequence, order.order_id, order.quantity, order.side, order.price)
-}
-
-// A live book's depth, as in "2: bids 5 at 100; asks 8 at 101".
-fn describe(depth: Reply) -> Text {
-  sides = ["bids", "asks"].map(side => {
-    levels = List.filled_by(depth.int_at("{side}.size"), at => {
-      " {depth.int_at("{side}.{at}.quantity")} at {depth.int_at("{side}.{at}.price")}"
-    })
-
-    "{side}{levels.join(",")}"
-  })
-
-  "{depth.int_at("sequence")}: {sides.join("; ")}"
-}
-
-fn await_depth(instrument: Str = "ACME", within: Duration = 1s) -> Text {
-  expect becomes_true(within, () => ask_for("depth", instrument).status() == 200)
-  describe(ask_for("depth", instrument))
-}
-
 test "a book that a wrong snapshot has ruined is put right by a removal" {
   with_server(() => {
     offer(999_999, [first_bid])
@@ -747,18 +557,6 @@ test "a later book's first fetch starts at once, while the replica has room for 
   })
 }
 
-// A line for each row of every table, and one that counts the queued fetches, if there are any.
-fn everything_stored() -> List<Text> {
-  stored("""
-    select 'book', sequence from book
-    union all select 'buffered', sequence from buffered_message
-    union all select 'level', quantity from price_level
-    union all select 'order', quantity from resting_order
-    union all select 'fetch', count(*) from st_jobs group by owner
-    order by 1, 2
-    """)
-}
-
 test "of several removals at once, one finds the book" {
   with_server(() => {
     _ = send([add(1, 1, 5), add(3, 3, 1)])
@@ -780,10 +578,6 @@ test "whatever fails, a removal takes all of its book or none of it" {
 }
 
 // ## Sessions
-
-fn usual_orders() -> List<Message> { [adding(1, first_bid), adding(2, first_ask)] }
-
-const next_bid = RestingOrder { order_id: 1, side: :bid, price: 90, quantity: 4 }
 
 test "a book is in session 0 unless it's told otherwise, and takes no other session's snapshot" {
   with_server(() => {
@@ -903,10 +697,6 @@ test "whatever fails, a new session takes all of the old book's place or none of
 }
 
 // ## Heartbeats
-
-fn beat(last_sequence: Int, instrument: Str = "ACME", session: Int? = none) -> Text {
-  send([], instrument, session, last_sequence)
-}
 
 test "a heartbeat shows a lost last message, and the resync has to reach the highest one" {
   with_server(() => {
@@ -1239,8 +1029,6 @@ test "a book's age runs from when its batch was saved, however long that took" {
   })
 }
 
-const two_seconds: List<Text> = ["STALE_AFTER_SECONDS=2"]
-
 test "a book that only gets repeats goes stale, until it's heard from" {
   with_server(two_seconds, () => {
     began = Clock.now()
@@ -1373,7 +1161,6 @@ test "books from before sessions are in session 0, and count as heard from at th
 // database takes the same time, and one call starts half a trip later in each turn. That moves it
 // past each of the other's statements, from wholly before it to wholly after.
 
-const trip = 10ms
 const turns = 80
 
 fn overlap<A: Owned, B: Owned>(
@@ -1424,15 +1211,6 @@ test "a reply's sequence, bids and asks are of one moment" {
 
     expect saw_batch.first() == false and saw_batch.last() == true
   })
-}
-
-// A replica has a book's batches take turns, so only another's can race them in the database.
-fn send_by_another_replica(messages: [Message], instrument: Instrument, session: Session = 0) {
-  batch = feed.Batch { messages: copy messages, session }
-  while db.read_committed(tx => feed.take_in(edit tx, instrument, batch, may_remove: true))
-      is :busy {
-    wait(trip)
-  }
 }
 
 test "however two batches overlap, each message is applied once" {
@@ -1501,12 +1279,6 @@ test "wherever a heartbeat lands in the end of a resync, the book isn't left beh
 
     expect receipts.keys() == ["resyncing at 0", "resyncing at 2"]
   })
-}
-
-fn remove_by_another_replica(instrument: Instrument) {
-  while db.read_committed(tx => operators.try_remove(edit tx, instrument, "other")) is none {
-    wait(trip)
-  }
 }
 
 test "a batch that races a removal lands wholly before it or wholly after" {
@@ -1765,41 +1537,6 @@ test "wherever a late message lands in the end of a fetch, the next resync gets 
 // A large snapshot takes many seconds to save, with its book locked. A statement takes none of a
 // test's time, so these keep a resync waiting for a row instead.
 
-// Runs `scene` while another connection holds the locks that `locking` takes, for `time` in all.
-// A longer `trip_time` makes a long wait cheaper to simulate.
-fn while_locked(
-  locking: sql.Statement<Text>,
-  time: Duration,
-  trip_time: Duration = trip,
-  scene: concurrent fn(),
-) {
-  set_peer("sql", :slow(trip_time))
-  until = Clock.now() + time
-  _ = tasks.all(
-    () => {
-      db.transaction(tx => {
-        _ = tx.all<Text>(locking)
-        while Clock.now() < until { _ = tx.one<Int>("select 1") }
-      })
-    },
-    () => {
-      wait(trip_time * 20)
-      scene()
-    },
-  )
-
-  set_peer("sql", :ok)
-}
-
-// The book LIVE has to be at sequence 1.
-fn expect_others_served() {
-  began = Clock.now()
-  expect send([add(2, 2, 1)], "LIVE") == "live at 2"
-  expect ask_for("best", "LIVE").int_at("sequence") == 2
-  expect resyncs().status() == 200
-  expect Clock.now() - began < 1s
-}
-
 test "while eight snapshots are being saved, other books are served" {
   with_server(() => {
     _ = send([add(1, 1, 1)], "LIVE")
@@ -2017,15 +1754,6 @@ test "a new session that can't delete its book is refused after 30 seconds, and 
 }
 
 // ## Waiting for a fetch
-
-// A new instrument loses message 2, and the recovery server answers for it in half a second.
-fn expect_quick_resync(instrument: Str) {
-  offer(3, [bid(7)], instrument)
-  Peers.delays_ms[instrument] = 500
-  expect send([add(1, 1, 5)], instrument) == "live at 1"
-  expect send([modify(3, 1, 1)], instrument) == "resyncing at 1"
-  expect await_depth(instrument, within: 1_500ms) == "3: bids 7 at 10; asks"
-}
 
 // Each is the number of failures of a book whose name begins with STUCK.
 fn stuck_failures() -> List<Int> {
@@ -2459,13 +2187,6 @@ fn Exchange.expect_shown(self, depth: Reply) {
   sequence = depth.int_at("sequence")
   expect depth.json_at("bids") == @ladder(sequence, :bid, [2, 1, 0])
   expect depth.json_at("asks") == @ladder(sequence, :ask, [0, 1, 2])
-}
-
-fn expect_levels_add_up() {
-  expect stored_levels() == stored("""
-    select instrument, side, price, sum(quantity) from resting_order
-    group by 1, 2, 3 order by 1, 2, 3
-    """)
 }
 
 test "a live book is the exchange's, though messages are lost or repeated and snapshots lag" {
