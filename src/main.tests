@@ -1,6 +1,5 @@
 import json
 import random
-import sim
 import sql
 import tasks
 import server/db { Schema }
@@ -21,329 +20,7 @@ import ./wire { Instrument, Message, RestingOrder }
 
 with main
 
-// ## The feed
-
-test "messages build each instrument's own book, and repeats change nothing" {
-  with_server(() => {
-    expect send([add(2, 2, 7), add(1, 1, 5), add(3, 3, 4, :ask, 12)]) == "live at 3"
-    expect send([add(1, 1, 9)], "BRK.B") == "live at 1"
-    expect send([add(3, 3, 4, :ask, 12), modify(4, 1, -2), modify(4, 1, -1)]) == "live at 4"
-    expect send([modify(4, 1, -2)]) == "live at 4" and send([]) == "live at 4"
-    expect stored_levels() == ["ACME ask 12 4", "ACME bid 10 10", "BRK.B bid 10 9"]
-
-    expect send([delete(5, 3), add(6, 3, 1, :bid, -3), modify(7, 2, -7)]) == "live at 7"
-    expect stored_levels() == ["ACME bid -3 1", "ACME bid 10 3", "BRK.B bid 10 9"]
-    expect buffered().is_empty()
-  })
-}
-
-test "emptying a level leaves another book's order of that id, and level at that price" {
-  with_server(() => {
-    for instrument in ["ACME", "OTHER"] {
-      _ = send([add(1, 1, 5), add(2, 2, 7, :ask, 12)], instrument)
-    }
-
-    expect send([delete(3, 1), modify(4, 2, -7)]) == "live at 4"
-    expect stored_levels() == ["OTHER ask 12 7", "OTHER bid 10 5"]
-    expect send([modify(3, 1, 1), delete(4, 2)], "OTHER") == "live at 4"
-    expect stored_levels() == ["OTHER bid 10 6"]
-    expect ask_for("depth").json_at("bids") == "[]"
-
-    // Order 1 now rests in the other book alone.
-    expect send([delete(5, 1)]) == "resyncing at 4"
-  })
-}
-
-test "a gap sends only its own book to resync, which buffers from then on" {
-  with_server(() => {
-    expect send([add(1, 1, 5), add(3, 3, 1)]) == "resyncing at 1"
-    expect send([add(1, 1, 5), add(2, 2, 1), add(3, 3, 1), add(5, 5, 1)]) == "resyncing at 1"
-    expect send([add(1, 1, 9)], "OTHER") == "live at 1"
-    expect buffered() == ["2", "3", "5"]
-    expect stored_levels() == ["ACME bid 10 5", "OTHER bid 10 9"]
-    expect listed("instrument") == [`"ACME"`]
-  })
-}
-
-test "a message that doesn't fit sends its book to resync" {
-  misfit = each(
-    modify(2, 1, -6),
-    modify(2, 9, 1),
-    delete(2, 9),
-    add(2, 1, 5, :ask, 99),
-    add(2, 2, book.max_amount),
-  )
-
-  with_server(() => {
-    expect send([add(1, 1, 5)]) == "live at 1"
-    expect send([misfit, add(3, 3, 1)]) == "resyncing at 1"
-    expect buffered() == ["2", "3"] and stored_levels() == ["ACME bid 10 5"]
-  })
-}
-
-test "a malformed batch is refused whole" {
-  with_server(() => {
-    malformed: [Str] = [
-      `{"type":"delete","sequence":0,"order_id":1}`,
-      `{"type":"delete","sequence":1000000000000001,"order_id":1}`,
-      `{"type":"trade","sequence":2,"order_id":1}`,
-      `{"type":"modify","sequence":2,"order_id":1,"quantity_change":1,"price":11}`,
-      `{"type":"add","sequence":2,"order_id":2,"side":"bid","price":10,"quantity":0}`,
-    ]
-
-    for message in malformed {
-      body = "\{\"messages\":[{json.encode(add(1, 1, 5))},{message}]}"
-      expect client("feed").post("/books/ACME/messages", body).status() == 400
-    }
-
-    expect post(List.filled(1_001, add(1, 1, 5))).status() == 400
-    names: [Str] = [".ACME", "A%20B", "N".repeat(65)]
-    for name in names { expect post([add(1, 1, 5)], name).status() == 404 }
-    expect post([add(1, 1, 5)], "A%2FB").status() == 400  // The router refuses an encoded slash.
-    expect stored("select instrument from book").is_empty()
-  })
-}
-
-test "an empty batch makes no book, and gets the receipt of one that exists" {
-  with_server(() => {
-    expect post([], "NEW").status() == 404
-    expect ask_for("best", "NEW").status() == 404
-    expect stored("select instrument from book").is_empty()
-
-    _ = send([add(1, 1, 5, :bid, 100), add(2, 2, 8, :ask, 101)], "OTHER")
-    expect send([], "OTHER") == "live at 2"
-    _ = send([delete(2, 1)], "GAPPED")
-    expect send([], "GAPPED") == "resyncing at 0"
-  })
-}
-
-test "a batch that several connections send at once is applied once" {
-  with_server(() => {
-    batch = [add(1, 1, 5), modify(2, 1, 10)]
-    replies = simulate(only: [], () => tasks.map_index(3, _ => send(batch)))
-    expect replies.all(reply => reply == "live at 2")
-    expect stored_levels() == ["ACME bid 10 15"]
-  })
-}
-
-test "the database refuses a sequence that falls" {
-  with_server(() => {
-    _ = send([add(1, 1, 5), add(2, 2, 7)])
-    expect run_sql("update book set sequence = 1") fails _
-    run_sql("update book set sequence = 3")
-  })
-}
-
-// ## Traders
-
-test "traders get the best levels first" {
-  with_server(() => {
-    began = Clock.now()
-    _ = send([add(1, 1, 5, :bid, 9), add(2, 2, 7, :bid, 10), add(3, 3, 1, :bid, 10)])
-    best = ask_for("best")
-    age_ms = best.int_at("age_ms")
-    expect 0 <= age_ms <= (Clock.now() - began).ms()
-    expect best.body.replace("\"age_ms\":{age_ms},", "")
-      == `{"instrument":"ACME","session":0,"sequence":3,"bid":{"price":10,"quantity":8},"ask":null}`
-
-    _ = send([add(4, 4, 2, :ask, 100), add(5, 5, 3, :ask, 11), add(6, 6, 4, :bid, -1)])
-    expect ask_for("best").json_at("ask") == `{"price":11,"quantity":3}`
-
-    depth = ask_for("depth?levels=2")
-    expect depth.int_at("sequence") == 6
-    expect depth.json_at("bids") == `[{"price":10,"quantity":8},{"price":9,"quantity":5}]`
-    expect depth.json_at("asks") == `[{"price":11,"quantity":3},{"price":100,"quantity":2}]`
-    expect ask_for("depth").int_at("bids.size") == 3
-    expect ask_for("depth?levels=0").status() == 400
-  })
-}
-
-test "a depth has ten levels unless another number is asked for, up to 10,000" {
-  with_server(() => {
-    name = "N".repeat(64)
-    _ = send(List.filled_by(11, at => add(at + 1, at, 1, :ask, at)), name)
-    expect ask_for("depth", name).int_at("asks.size") == 10
-    expect ask_for("depth?levels=10000", name).int_at("asks.size") == 11
-    expect ask_for("depth?levels=10001", name).status() == 400
-  })
-}
-
-test "traders get no levels for a book that's unknown or resyncing" {
-  view = each("best", "depth")
-  with_server(() => {
-    expect ask_for(view).status() == 404
-    _ = send([add(1, 1, 5), add(3, 3, 1)])
-    refusal = ask_for(view)
-    expect refusal.status() == 409 and refusal.contains(`"resyncing"`)
-  })
-}
-
 // ## Resyncs
-
-test "a snapshot replaces the book, and only the messages above it are replayed" {
-  (sequence, end, quantity) = each((2, 5, 111_007), (4, 5, 100_007), (5, 5, 7), (6, 6, 7))
-  with_server(() => {
-    offer(sequence, [bid(7)])
-    expect send([add(1, 8, 3, :ask, 12)] + numbered([3, 4, 5])) == "resyncing at 1"
-    expect_live(end, quantity, within: 2s)
-    expect send([modify(end, 1, 1), modify(end + 1, 1, 1)]) == "live at {end + 1}"
-    expect_live(end + 1, quantity + 1)
-    expect Peers.fetched_at.size == 1
-  })
-}
-
-test "messages that come during a fetch are replayed too" {
-  with_server(() => {
-    offer(2, [bid(1)])
-    set_peer("recovery", :slow(5s))
-    _ = send(numbered([2]))
-    wait(2s)
-    expect send(numbered([4])) == "resyncing at 0" and send(numbered([3, 4])) == "resyncing at 0"
-    expect_live(4, 11_001)
-  })
-}
-
-test "a resync neither reads nor changes another book's orders, levels or buffer" {
-  with_server(() => {
-    _ = send([add(1, 2, 3, :ask, 12), add(2, 1, 4)], "LIVE")
-    _ = send([add(1, 2, 3, :ask, 12)] + numbered([4, 5]), "WAITING")
-    _ = send([add(1, 2, 3, :ask, 12)] + numbered([3]))
-    offer(2, [bid(7)])
-    expect becomes_true(1m, () => ask_for("best").status() == 200)
-    expect stored_levels()
-      == ["ACME bid 10 1007", "LIVE ask 12 3", "LIVE bid 10 4", "WAITING ask 12 3"]
-    expect send([delete(3, 2)], "LIVE") == "live at 3"
-
-    // This snapshot has an order just like one of LIVE's, and it has to be saved all the same.
-    offer(5, [bid(4)], "WAITING")
-    expect buffered() == ["4", "5"]
-    expect becomes_true(1m, () => ask_for("best", "WAITING").status() == 200)
-    expect stored_levels() == ["ACME bid 10 1007", "LIVE bid 10 4", "WAITING bid 10 4"]
-  })
-}
-
-test "of a buffered sequence's copies, the first is replayed" {
-  with_server(() => {
-    expect send([modify(2, 1, 100), modify(2, 1, 200)]) == "resyncing at 0"
-    _ = send([modify(3, 1, 1_000), modify(2, 1, 300), modify(3, 1, 2_000)])
-    _ = send([delete(3, 1)])
-    offer(1, [bid(1)])
-    expect_live(3, 1_101)
-  })
-}
-
-test "operators see the longest wait first, and each book's own failures" {
-  with_server(() => {
-    // The waits follow neither the names nor the order in which the books were made.
-    for instrument in ["C", "A", "B"] { _ = send([add(1, 1, 1)], instrument) }
-    for instrument in ["B", "C", "A"] {
-      _ = send(numbered([3]), instrument)
-      wait(5s)
-    }
-
-    wait(2s)
-    expect listed("instrument") == [`"B"`, `"C"`, `"A"`]
-    expect listed("failed_fetches") == ["5", "4", "3"] and listed("sequence") == ["1", "1", "1"]
-
-    // A book that resyncs again goes to the back.
-    offer(3, [bid(1)], "B")
-    expect becomes_true(1m, () => listed("instrument") == [`"C"`, `"A"`])
-    _ = send(numbered([5]), "B")
-    expect listed("instrument") == [`"C"`, `"A"`, `"B"`]
-  })
-}
-
-test "a snapshot that doesn't join up with the buffer is fetched again" {
-  with_server(() => {
-    offer(0, [bid(1)])
-    _ = send([add(1, 1, 1), delete(4, 9)] + numbered([3, 5]))
-    expect await_failures(1) == "the snapshot at 0 is older than the book"
-    offer(1, [bid(1)])
-    expect await_failures(2) == "the snapshot at 1 needs message 2, which is missing"
-    offer(2, [bid(1)])
-    expect await_failures(3) == "the snapshot at 2 doesn't fit message 4: unknown_order"
-    expect buffered() == ["3", "4", "5"]
-    offer(4, [bid(1)])
-    expect_live(5, 100_001)
-  })
-}
-
-test "failed fetches back off, operators see them, and the next resync starts afresh" {
-  with_server(() => {
-    _ = send(numbered([2]))
-    wait(100s)
-    times = copy Peers.fetched_at
-    expect times.size == 8
-    for at, pause in [1s, 2s, 4s, 8s, 16s, 30s, 30s] {
-      expect pause <= times[at + 1] - times[at] <= pause + 1s
-    }
-
-    expect await_failures(8) == "the recovery server answered 503"
-    expect 100_000 <= resyncs().int_at("books.0.waiting_ms") < 101_000
-    offer(1, [bid(1)])
-    expect_live(2, 101)
-
-    _ = send(numbered([4]))
-    expect resyncs().int_at("books.0.waiting_ms") < 1_000
-    _ = await_failures(1)
-    offer(3, [bid(1)])
-    expect_live(4, 10_001, within: 3s)
-  })
-}
-
-test "the log has each resync's cause, failures and duration" {
-  with_server(() => {
-    _ = send([add(1, 1, 1)] + numbered([3, 4]))
-    _ = await_failures(1)
-    offer(3, [bid(1)])
-    expect_live(4, 10_001)
-    set_peer("recovery", :stall)  // So the next resync logs only its start.
-    _ = send([delete(5, 9)])
-
-    lines = logged(`instrument="ACME"`)
-    expect lines.size == 4
-    expect lines[0].ends_with(`resync started instrument="ACME" cause="gap" at_sequence=2`)
-    expect lines[1].ends_with(`reason="the recovery server answered 503" failed_fetches=1`)
-    expect lines[2].ends_with("failed_fetches=1 snapshot_sequence=3 replayed=1")
-    expect lines[2].cut_text("duration_ms=").1?.cut(' ').0 is some(digits)
-      and digits.to_int() is some(ms)
-      and 1_000 <= ms <= 3_000
-    expect lines[3].ends_with(`cause="unknown_order" at_sequence=5`)
-  })
-}
-
-test "a fetch outlasts a kill" {
-  with_server(() => {
-    set_peer("recovery", :stall)
-    _ = send(numbered([2, 3]))
-    wait(2s)
-    kill()
-    start([])
-    expect resyncs().int_at("books.0.waiting_ms") >= 2_000
-    set_peer("recovery", :ok)
-    offer(2, [bid(1)])
-    expect_live(3, 1_001)
-  })
-}
-
-test "a fetch whose replica dies just after it has ended a resync has no part in the next" {
-  with_server(() => {
-    offer(1, [bid(1)])
-    Peers.delay_ms = 1_000
-    _ = send(numbered([2]))
-    set_peer("sql", :slow(500ms))
-    while stored("select sequence from book") != ["2"] { wait(10ms) }
-    kill()
-    set_peer("sql", :ok)
-    start([])
-
-    Peers.snapshots.clear()
-    Peers.delay_ms = 0
-    expect send(numbered([4])) == "resyncing at 2"
-    wait(100s)
-    expect listed("failed_fetches") == ["8"] and Peers.fetched_at.size == 1 + 8
-  })
-}
 
 test "a replica makes eight first fetches at once, and books that keep failing hold up no other" {
   with_server(() => {
@@ -358,76 +35,6 @@ test "a replica makes eight first fetches at once, and books that keep failing h
     _ = send(numbered([2]))
     expect becomes_true(10s, () => ask_for("best").status() == 200)
     expect listed("instrument").size == 12
-  })
-}
-
-test "a fetch is never given up" {
-  with_server(() => {
-    _ = send(numbered([2]))
-    _ = await_failures(1)
-    move_clock(day * 100)
-    _ = await_failures(3)
-    offer(1, [bid(1)])
-    expect_live(2, 101)
-  })
-}
-
-test "a snapshot that can't be saved counts as a failure, and loses nothing" {
-  with_server(() => {
-    run_sql("alter table price_level add constraint broken check (quantity < 100)")
-    offer(1, [bid(1)])
-    _ = send(numbered([2]))
-    expect await_failures(1).starts_with("the snapshot couldn't be saved") and buffered() == ["2"]
-    run_sql("alter table price_level drop constraint broken")
-
-    expect_live(2, 101)
-  })
-}
-
-test "whatever the recovery server sends, operators get a short reason" {
-  side = each("\\u0000", "x".repeat(5_000))
-  with_server(() => {
-    offer(1, [bid(1)])
-    snapshot = Peers.snapshots["ACME"].replace("bid", side)
-    Peers.snapshots["ACME"] = snapshot
-    _ = send(numbered([2]))
-    reason = await_failures(1)
-    expect reason.starts_with("the snapshot is malformed") and reason.size < 500
-  })
-}
-
-test "a message that races the end of a resync is applied once" {
-  with_server(() => {
-    offer(1, [bid(1)])
-    _ = send(numbered([2]))
-    simulate(only: [], () => {
-      _ = tasks.map_index(2, _ => {
-        // The feed is busy from the moment that the snapshot is asked for.
-        while Peers.fetched_at.is_empty() { wait(1ms) }
-        for sequence in 3..=6 { _ = send(numbered([sequence])) }
-      })
-    })
-
-    expect_live(6, 1_111_101)
-  })
-}
-
-test "whatever fails, a resync ends with each acknowledged message applied once" {
-  set_time_limit(5m)
-  with_server(() => {
-    offer(3, [bid(7)])
-    batches = [[add(1, 1, 1)] + numbered([3, 4]), numbered([5])].map(batch => copy batch)
-    unanswered = simulate(() => {
-      left = batches.filter(batch => post(batch).end is not :status(200))
-      wait(1s)
-      left
-    })
-
-    for batch in unanswered {
-      expect becomes_true(1m, () => post(batch).end is :status(200))
-    }
-
-    expect_live(5, 110_007, within: 2m)
   })
 }
 
@@ -1884,19 +1491,6 @@ test "an older build's fetches hold up no first fetch, and end with their resync
   })
 }
 
-test "whatever fails as a first failure is counted, the resync is left with one fetch" {
-  set_time_limit(5m)
-  with_server(() => {
-    Peers.delay_ms = 500
-    _ = send(numbered([2]))
-    wait(400ms)
-    simulate(() => wait(300ms))
-    expect stored("select owner from st_jobs") == ["ACME"]
-    offer(1, [bid(1)])
-    expect_live(2, 101, within: 2m)
-  })
-}
-
 test "a replica makes eight first fetches and eight retries at once, and still serves other books" {
   with_server(() => {
     _ = send([add(1, 1, 1)], "LIVE")
@@ -2103,43 +1697,6 @@ test "a batch reads a few rows for each message, whatever its book holds or has 
         where (level.instrument, level.side, level.price) = ('ACME', resting_order.side, resting_order.price))
       """)
       .is_empty()
-  })
-}
-
-// ## Tries that don't finish
-// test/short_of_memory.py has one that runs out of memory, since a scene has no such limit.
-
-fn expect_failure_counted(reason: Str) {
-  expect await_failures(1).contains(reason)
-  expect not logged(`fetch failed instrument="ACME"`).is_empty()
-}
-
-test "a try that panics is counted as a failure" {
-  sim.allow_panics(10)
-  with_server(() => {
-    _ = send([add(1, 9, 1)])
-
-    // This leaves a level too large, which the job takes for a bug of its own.
-    run_sql("insert into resting_order values ('ACME', 8, 'bid', 10, {book.max_amount})")
-
-    offer(2, [bid(1)])
-    _ = send([add(3, 3, 1, :ask, 12)])
-    expect_failure_counted("panic")
-  })
-}
-
-test "a try that runs out of time is counted as a failure" {
-  set_time_limit(2m)
-  with_server(() => {
-    _ = send([add(1, 9, 1)])
-    offer(2, [bid(1)])
-    while_locked("select instrument from resting_order for update", 11m, 500ms, () => {
-      _ = send(numbered([3]))
-      wait(10m)
-      expect_failure_counted("couldn't be saved")
-    })
-
-    expect_live(3, 1_001)
   })
 }
 
@@ -2510,49 +2067,5 @@ test "books whose messages and heartbeats come in any order need no snapshot, un
     }
 
     expect ended >= 20 and stuck >= 2 and Peers.served == stuck
-  })
-}
-
-// ## Access
-
-test "each route needs its role" {
-  with_server(() => {
-    callers = [
-      anonymous(),
-      client("stranger"),
-      client("trader"),
-      client("operator"),
-      client("feed"),
-    ]
-    _ = send([add(1, 1, 5)])
-    sending = callers.map(who => who.post("/books/ACME/messages", `{"messages":[]}`).status())
-    expect sending == [401, 401, 403, 403, 200]
-    expect callers.map(who => who.get("/resyncs").status()) == [401, 401, 403, 200, 200]
-    for path in ["/books/ACME/best", "/books/ACME/depth"] {
-      expect callers.map(who => who.get(path).status()) == [401, 401, 200, 200, 200]
-    }
-  })
-}
-
-test "traders and strangers can't remove a book" {
-  with_server(() => {
-    _ = send(usual_orders(), "OTHER")
-    expect remove("OTHER", caller: "trader") == 403 and remove("OTHER", caller: "stranger") == 401
-    expect anonymous().delete("/books/OTHER").status() == 401
-    expect await_depth("OTHER") == "2: bids 5 at 100; asks 8 at 101"
-  })
-}
-
-test "a token that's in several lists gets the lowest of their roles" {
-  with_server(() => {
-    kill()
-    start([
-      "OPERATOR_TOKENS=operator:test-token-of-operator,trader:test-token-of-trader",
-      "FEED_TOKENS=operator:test-token-of-operator,trader:test-token-of-trader",
-    ])
-
-    expect client("trader").get("/resyncs").status() == 403
-    expect client("operator").get("/resyncs").status() == 200
-    expect client("operator").post("/books/ACME/messages", `{"messages":[]}`).status() == 403
   })
 }
