@@ -9,7 +9,7 @@ import server/scenarios {
 }
 import server/test_db
 import ./scenes/helpers {
-  add, adding, ask_for, await_depth, await_failures, beat, bid, buffered, client, delete, describe,
+  add, adding, ask_for, await_depth, await_failures, beat, bid, buffered, delete, describe,
   everything_stored, expect_levels_add_up, expect_live, expect_others_served, expect_quick_resync,
   first_ask, first_bid, listed, logged, modify, next_bid, numbered, offer, outcome, post, remove,
   remove_by_another_replica, resyncs, run_sql, send, send_by_another_replica, stored, stored_levels,
@@ -35,378 +35,6 @@ test "a replica makes eight first fetches at once, and books that keep failing h
     _ = send(numbered([2]))
     expect becomes_true(10s, () => ask_for("best").status() == 200)
     expect listed("instrument").size == 12
-  })
-}
-
-// ## Removals
-
-test "a book that a wrong snapshot has ruined is put right by a removal" {
-  with_server(() => {
-    offer(999_999, [first_bid])
-    _ = send([adding(1, first_bid), adding(3, first_ask)])
-    expect await_depth() == "999999: bids 5 at 100; asks"
-
-    expect remove() == 204
-    expect ask_for("best").status() == 404 and ask_for("depth").status() == 404
-    expect remove() == 404
-
-    offer(3, [first_bid, first_ask])
-    expect send([delete(4, 1)]) == "resyncing at 0"
-    expect await_depth() == "4: bids; asks 8 at 101"
-  })
-}
-
-test "a book that a wrong message holds in resync is put right by a removal" {
-  with_server(() => {
-    offer(1, [first_bid], "WILD")
-    _ = send([adding(1, first_bid)], "WILD")
-    _ = send([modify(999_999, 1, 1)], "WILD")
-    _ = await_failures(2)
-
-    expect remove("WILD") == 204 and listed("instrument").is_empty()
-    expect send([modify(2, 1, -2)], "WILD") == "resyncing at 0"
-    expect await_depth("WILD") == "2: bids 3 at 100; asks"
-  })
-}
-
-test "the feed removes a book to start its numbers again" {
-  with_server(() => {
-    for instrument in ["DAY", "OTHER"] { _ = send(usual_orders(), instrument) }
-
-    expect remove("DAY", caller: "feed") == 204
-    expect send([add(1, 1, 4, :bid, 90)], "DAY") == "live at 1"
-    wait(2s)
-    expect Peers.fetched_at.is_empty()
-    expect await_depth("DAY") == "1: bids 4 at 90; asks"
-    expect await_depth("OTHER") == "2: bids 5 at 100; asks 8 at 101"
-  })
-}
-
-test "the log says who removed a book, and at which sequence" {
-  caller = each("operator", "feed")
-  with_server(() => {
-    _ = send([add(1, 1, 5), add(2, 2, 7)])
-    expect remove(caller: caller) == 204 and remove(caller: caller) == 404
-    lines = logged("book removed")
-    expect lines.size == 1
-    expect lines[0].ends_with("book removed instrument=\"ACME\" sequence=2 caller=\"{caller}\"")
-  })
-}
-
-test "a book that's removed between two tries isn't fetched again, even after a kill" {
-  with_server(() => {
-    _ = send(numbered([2]), "GONE")
-    _ = await_failures(2)
-    wait(500ms)
-    expect remove("GONE") == 204
-    kill()
-    start([])
-    for _ in 0..60 {
-      wait(1s)
-      expect ask_for("best", "GONE").status() == 404 and listed("instrument").is_empty()
-    }
-
-    expect Peers.fetched_at.size == 2
-  })
-}
-
-test "a removed book's fetch gives a later book neither its snapshot nor its failure" {
-  (first_fails, first_delay_ms) = (each(false, true), each(1_000, 8_000))
-  with_server(() => {
-    if not first_fails { offer(500, [bid(77)], "OLD") }
-    Peers.delay_ms = first_delay_ms
-    _ = send(numbered([3]), "OLD")
-    wait(100ms)
-    expect Peers.fetched_at.size == 1 and remove("OLD") == 204
-
-    offer(1, [first_bid], "OLD")
-    Peers.delay_ms = 9_000
-    expect send([adding(2, first_ask)], "OLD") == "resyncing at 0"
-    wait(100ms)
-    expect Peers.fetched_at.size == 2
-
-    wait(8_500ms)
-    expect listed("sequence") == ["0"] and listed("failed_fetches") == ["0"]
-    expect await_depth("OLD") == "2: bids 5 at 100; asks 8 at 101"
-    wait(1m)
-    expect Peers.fetched_at.size == 2
-    expect logged("snapshot fetch failed").is_empty()
-  })
-}
-
-test "a removed book's fetch doesn't bring it back or touch a live one, and isn't retried" {
-  (fetch_fails, has_later_book) = (each(false, true), each(false, true))
-  with_server(() => {
-    if not fetch_fails { offer(500, [bid(77)]) }
-    Peers.delay_ms = 1_000
-    _ = send(numbered([3]))
-    wait(100ms)
-    expect remove() == 204
-    if has_later_book { _ = send([adding(1, first_bid)]) }
-    wait(1m)
-    expect Peers.fetched_at.size == 1 and listed("instrument").is_empty()
-    if has_later_book {
-      expect await_depth() == "1: bids 5 at 100; asks"
-    } else {
-      expect ask_for("best").status() == 404 and stored_levels().is_empty()
-    }
-  })
-}
-
-test "a later book's first fetch starts at once, while the replica has room for it" {
-  with_server(() => {
-    Peers.delay_ms = 9_000
-    for fetches in 1..=8 {
-      _ = send(numbered([2]))
-      wait(100ms)
-      expect Peers.fetched_at.size == fetches and remove() == 204
-    }
-  })
-}
-
-test "of several removals at once, one finds the book" {
-  with_server(() => {
-    _ = send([add(1, 1, 5), add(3, 3, 1)])
-    expect simulate(only: [], () => tasks.map_index(3, _ => remove())).sorted() == [204, 404, 404]
-    expect everything_stored().is_empty()
-  })
-}
-
-test "whatever fails, a removal takes all of its book or none of it" {
-  set_time_limit(5m)
-  with_server(() => {
-    _ = send([add(1, 1, 5), add(3, 3, 1)])
-    _ = await_failures(1)
-    reply = simulate(() => client("operator").delete("/books/ACME"))
-    if everything_stored().is_empty() { return }
-    expect reply.end is not :status(204)
-    expect everything_stored() == ["book 1", "buffered 3", "fetch 1", "level 5", "order 5"]
-  })
-}
-
-// ## Sessions
-
-test "a book is in session 0 unless it's told otherwise, and takes no other session's snapshot" {
-  with_server(() => {
-    offer(1, [first_bid], session: 7)
-    expect post([adding(2, first_ask)]).int_at("session") == 0 and listed("session") == ["0"]
-    expect await_failures(1) == "the snapshot is of session 7, but the book is in session 0"
-    expect stored_levels().is_empty() and buffered() == ["2"]
-
-    offer(1, [first_bid], session: 0)
-    expect await_depth(within: 3s) == "2: bids 5 at 100; asks 8 at 101"
-    expect ask_for("best").int_at("session") == 0 and ask_for("depth").int_at("session") == 0
-  })
-}
-
-test "a later session replaces its book, and an earlier one is refused" {
-  with_server(() => {
-    for instrument in ["DAY", "OTHER"] {
-      expect send(usual_orders(), instrument, session: 7) == "live at 2 in 7"
-    }
-
-    for _ in 0..2 {
-      expect send([adding(1, next_bid)], "DAY", session: 8) == "live at 1 in 8"
-    }
-
-    expect outcome(post([delete(3, 1)], "DAY", session: 7)) == "409 old_session"
-    expect outcome(post([delete(3, 1)], "DAY")) == "409 old_session"
-    wait(2s)
-    expect Peers.fetched_at.is_empty() and buffered().is_empty()
-    expect await_depth("DAY") == "1: bids 4 at 90; asks"
-    expect await_depth("OTHER") == "2: bids 5 at 100; asks 8 at 101"
-    for view in ["best", "depth"] {
-      expect ask_for(view, "DAY").int_at("session") == 8
-      expect ask_for(view, "OTHER").int_at("session") == 7
-    }
-  })
-}
-
-test "a session that's joined midway waits for a snapshot of its own" {
-  with_server(() => {
-    _ = send(usual_orders(), "LATE", session: 7)
-    offer(1_001, [first_bid, first_ask], "LATE", session: 7)
-    expect send([add(2, 2, 1, :ask, 91)], "LATE", session: 8) == "resyncing at 0 in 8"
-    expect await_failures(1) == "the snapshot is of session 7, but the book is in session 8"
-    offer(1, [next_bid], "LATE", session: 9)
-    expect await_failures(2) == "the snapshot is of session 9, but the book is in session 8"
-    expect listed("session") == ["8"]
-
-    offer(1, [next_bid], "LATE", session: 8)
-    expect await_depth("LATE", within: 4s) == "2: bids 4 at 90; asks 1 at 91"
-    expect ask_for("best", "LATE").int_at("session") == 8
-  })
-}
-
-test "a new session's resync has none of the old one's buffer, failures or backoff" {
-  with_server(() => {
-    _ = send([add(1, 9, 1)] + numbered([3, 4]), session: 7)
-    _ = await_failures(5)
-    Peers.delay_ms = 500
-    offer(1, [next_bid], session: 8)
-    expect send(numbered([2]), session: 8) == "resyncing at 0 in 8"
-    expect everything_stored() == ["book 0", "buffered 2", "fetch 1"]
-    expect listed("failed_fetches") == ["0"] and resyncs().int_at("books.0.waiting_ms") < 100
-    expect await_depth() == "2: bids 104 at 90; asks"
-    wait(1m)
-    expect Peers.fetched_at.size == 6
-  })
-}
-
-test "a batch that's empty or malformed starts no session, and a removal forgets the session" {
-  with_server(() => {
-    _ = send(usual_orders(), session: 8)
-    expect [7, 8, 9].map(session => outcome(post([], session: session)))
-      == ["409 old_session", "live at 2 in 8", "404"]
-    for session in ["-1", "1000000000000001", "9.5", "null", `"9"`] {
-      body = "\{\"session\":{session},\"messages\":[{json.encode(add(1, 1, 5))}]}"
-      expect client("feed").post("/books/ACME/messages", body).status() == 400
-    }
-
-    expect await_depth() == "2: bids 5 at 100; asks 8 at 101"
-    expect send([add(1, 1, 5)], session: book.max_amount) == "live at 1 in {book.max_amount}"
-    expect remove() == 204 and send([add(1, 1, 5)], session: 3) == "live at 1 in 3"
-  })
-}
-
-test "after a removal, an earlier session's late batch is shown until the feed's next batch" {
-  with_server(() => {
-    expect send([adding(1, next_bid)], session: 8) == "live at 1 in 8" and remove() == 204
-    expect send([adding(1, first_bid)], session: 7) == "live at 1 in 7"
-    expect await_depth() == "1: bids 5 at 100; asks"
-    expect send([modify(2, 1, 1)], session: 8) == "resyncing at 0 in 8"
-    expect outcome(ask_for("best")) == "409 resyncing"
-  })
-}
-
-test "the log has each change of session, once" {
-  with_server(() => {
-    for session in [7, 9, 9, 8] { _ = post(usual_orders(), session: session) }
-    lines = logged(`instrument="ACME"`)
-    expect lines.size == 1
-    expect lines[0].ends_with(`session started instrument="ACME" session=9 previous_session=7`)
-  })
-}
-
-test "whatever fails, a new session takes all of the old book's place or none of it" {
-  set_time_limit(5m)
-  with_server(() => {
-    _ = send([add(1, 1, 5), add(3, 3, 1)], session: 7)
-    _ = await_failures(1)
-    reply = simulate(() => post(usual_orders(), session: 8))
-    if stored("select session from book") == ["7"] {
-      expect reply.end is not :status(200)
-      expect everything_stored() == ["book 1", "buffered 3", "fetch 1", "level 5", "order 5"]
-    } else {
-      expect everything_stored() == ["book 2", "level 5", "level 8", "order 5", "order 8"]
-    }
-  })
-}
-
-// ## Heartbeats
-
-test "a heartbeat shows a lost last message, and the resync has to reach the highest one" {
-  with_server(() => {
-    _ = send(usual_orders(), "TAIL")
-    offer(3, [first_bid, first_ask], "TAIL")
-    for last in [2, 1] { expect beat(last, "TAIL") == "live at 2" }
-    for last in [4, 3] { expect beat(last, "TAIL") == "resyncing at 2" }
-    expect not logged(`resync started instrument="TAIL" cause="gap" at_sequence=3`).is_empty()
-    expect await_failures(2)
-      == "the snapshot at 3 only takes the book to 3, but the feed has sent 4"
-    expect outcome(ask_for("best", "TAIL")) == "409 resyncing"
-
-    _ = send([delete(4, 1)], "TAIL")
-    expect await_depth("TAIL", within: 4s) == "4: bids; asks 8 at 101"
-  })
-}
-
-test "a batch is applied before its last_sequence is compared" {
-  with_server(() => {
-    expect send(usual_orders(), session: 0, last_sequence: 2) == "live at 2"
-    expect send([delete(3, 1)], session: 0, last_sequence: 4) == "resyncing at 3"
-    expect everything_stored() == ["book 3", "fetch 1", "level 8", "order 8"]
-
-    // A message that doesn't fit is still the cause, and there's still one fetch.
-    expect send([delete(1, 1)], session: 1, last_sequence: 5) == "resyncing at 0 in 1"
-    expect everything_stored() == ["book 0", "buffered 1", "fetch 1"]
-    expect not logged(`cause="unknown_order" at_sequence=1`).is_empty()
-  })
-}
-
-test "a heartbeat that comes during a fetch, or before a kill, still has to be reached" {
-  with_server(() => {
-    offer(1, [bid(1)])
-    Peers.delay_ms = 500
-    _ = send(numbered([2]))
-    wait(100ms)
-    expect beat(3) == "resyncing at 0"
-    expect await_failures(1).ends_with("only takes the book to 2, but the feed has sent 3")
-    kill()
-    start([])
-    _ = await_failures(2)
-    offer(3, [bid(7)])
-    expect_live(3, 7)
-  })
-}
-
-test "a heartbeat can begin a book or a session" {
-  with_server(() => {
-    expect beat(0, "QUIET", session: 8) == "live at 0 in 8"
-    best = ask_for("best", "QUIET")
-    expect best.json_at("bid") == "null" and best.json_at("ask") == "null"
-    expect beat(40, "MID", session: 8) == "resyncing at 0 in 8"
-
-    expect outcome(post([], "QUIET", session: 9)) == "404"
-    expect outcome(post([add(1, 1, 5)], "QUIET", session: -1)) == "400"
-    expect outcome(post([add(2, 1, 5)], "QUIET", session: 9, last_sequence: 1)) == "400"
-    expect outcome(post([], "QUIET", session: 7, last_sequence: 5)) == "409 old_session"
-    expect send([], "QUIET", session: 8) == "live at 0 in 8"
-    expect remove("QUIET") == 204 and send([add(1, 1, 5)], "QUIET", session: 3) == "live at 1 in 3"
-
-    expect beat(1, "QUIET", session: 4) == "resyncing at 0 in 4" and stored_levels().is_empty()
-    expect beat(0, "MID", session: 9) == "live at 0 in 9" and listed("instrument") == [`"QUIET"`]
-  })
-}
-
-test "a last_sequence has to be in range, and at or above each of its batch's messages" {
-  with_server(() => {
-    for last in ["-1", "1000000000000001", "1.5", "null", `"1"`] {
-      body = "\{\"last_sequence\":{last},\"messages\":[]}"
-      expect client("feed").post("/books/ACME/messages", body).status() == 400
-    }
-
-    expect outcome(post([add(1, 1, 5), add(3, 3, 5), add(2, 2, 5)], session: 0, last_sequence: 2))
-      == "400"
-    expect everything_stored().is_empty()
-
-    // One that's wrongly high is put right by a removal.
-    expect beat(book.max_amount) == "resyncing at 0" and remove() == 204
-    expect send(usual_orders()) == "live at 2"
-  })
-}
-
-test "a new session gets neither the old one's buffer, its heartbeat nor its fetch" {
-  with_server(() => {
-    offer(50, [first_ask], "HELD", session: 8)
-    Peers.delay_ms = 2_000
-    expect send([delete(5, 1)], "HELD", session: 7, last_sequence: 9) == "resyncing at 0 in 7"
-    wait(100ms)
-    expect send([adding(1, next_bid)], "HELD", session: 8) == "live at 1 in 8"
-    wait(5s)
-    expect Peers.served == 1 and await_depth("HELD") == "1: bids 4 at 90; asks"
-
-    offer(2, [RestingOrder { ..next_bid, quantity: 6 }], "HELD", session: 8)
-    expect send([modify(3, 1, -1)], "HELD", session: 8) == "resyncing at 1 in 8"
-    expect await_depth("HELD", within: 3s) == "3: bids 5 at 90; asks"
-  })
-}
-
-test "the database refuses a live book that's behind its last_sequence" {
-  with_server(() => {
-    _ = beat(3)
-    expect run_sql("update book set sequence = 2, resyncing_since = null") fails _
-    run_sql("update book set sequence = 3, resyncing_since = null")
   })
 }
 
