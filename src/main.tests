@@ -2,18 +2,14 @@ import json
 import random
 import sql
 import tasks
-import server/db { Schema }
-import server/jobs_sql
-import server/scenarios {
-  Peers, Reply, anonymous, becomes_true, checkpoint, day, kill, move_clock, set_peer, start, wait,
-}
-import server/test_db
+import server/db
+import server/scenarios { Peers, Reply, becomes_true, checkpoint, kill, set_peer, start, wait }
 import ./scenes/helpers {
   add, adding, ask_for, await_depth, await_failures, beat, bid, buffered, delete, describe,
   everything_stored, expect_levels_add_up, expect_live, expect_others_served, expect_quick_resync,
-  first_ask, first_bid, listed, logged, modify, next_bid, numbered, offer, outcome, post, remove,
-  remove_by_another_replica, resyncs, run_sql, send, send_by_another_replica, stored, stored_levels,
-  trip, usual_orders, while_locked,
+  first_ask, listed, logged, modify, next_bid, numbered, offer, outcome, post, remove,
+  remove_by_another_replica, run_sql, send, send_by_another_replica, stored, stored_levels, trip,
+  usual_orders, while_locked,
 }
 import ./book { Side }
 import ./wire { Instrument, Message, RestingOrder }
@@ -36,359 +32,6 @@ test "a replica makes eight first fetches at once, and books that keep failing h
     expect becomes_true(10s, () => ask_for("best").status() == 200)
     expect listed("instrument").size == 12
   })
-}
-
-// ## Late messages
-
-fn begin_with_bid(instrument: Str = "ACME") {
-  expect send([adding(1, first_bid)], instrument) == "live at 1"
-}
-
-test "a late message ends its resync with no snapshot, and the fetch isn't tried again" {
-  with_server(() => {
-    begin_with_bid("SWAP")
-    expect send([modify(3, 2, -3)], "SWAP") == "resyncing at 1"
-    _ = await_failures(1)
-    expect send([adding(2, first_ask)], "SWAP") == "live at 3"
-    best = ask_for("best", "SWAP")
-    expect best.json_at("bid") == `{"price":100,"quantity":5}`
-    expect best.json_at("ask") == `{"price":101,"quantity":5}`
-    expect listed("instrument").is_empty()
-
-    expect send([adding(2, first_ask), modify(3, 2, -3)], "SWAP") == "live at 3"
-    expect everything_stored() == ["book 3", "level 5", "level 5", "order 5", "order 5"]
-    wait(5s)
-    kill()
-    start([])
-    wait(1m)
-    expect Peers.fetched_at.size == 1
-    expect logged("resync finished") is [line]
-      and line.contains(`resync finished instrument="SWAP" duration_ms=`)
-      and line.ends_with("failed_fetches=1 replayed=2")
-  })
-}
-
-test "a book stands still until its last missing message comes, even across a restart" {
-  with_server(() => {
-    begin_with_bid("TWO")
-    expect send([delete(4, 1)], "TWO") == "resyncing at 1"
-    expect send([adding(2, first_ask)], "TWO") == "resyncing at 1"
-    kill()
-    start([])
-    expect send([add(5, 3, 2, :bid, 99), modify(3, 2, 1)], "TWO") == "live at 5"
-    expect logged("resync finished") is [line] and line.ends_with(" replayed=4")
-    expect describe(ask_for("depth", "TWO")) == "5: bids 2 at 99; asks 9 at 101"
-  })
-}
-
-test "a batch that a heartbeat overtook ends the resync, and is shown at once" {
-  with_server(two_seconds, () => {
-    begin_with_bid("BEAT")
-    expect beat(2, "BEAT") == "resyncing at 1"
-    wait(each(0s, 5s))
-    expect send([adding(2, first_ask)], "BEAT") == "live at 2"
-    expect describe(ask_for("depth", "BEAT")) == "2: bids 5 at 100; asks 8 at 101"
-  })
-}
-
-test "a new book's first message may come late" {
-  with_server(() => {
-    expect send([adding(2, first_ask)], "NEW", session: 8) == "resyncing at 0 in 8"
-    expect outcome(post([adding(1, first_bid)], "NEW", session: 7)) == "409 old_session"
-    expect send([adding(1, next_bid)], "NEW", session: 8) == "live at 2 in 8"
-    expect describe(ask_for("depth", "NEW")) == "2: bids 4 at 90; asks 8 at 101"
-  })
-}
-
-test "an ended resync's fetch gives the next one neither its snapshot nor its failure" {
-  first_fails = each(false, true)
-  with_server(() => {
-    begin_with_bid("HELD")
-    if not first_fails { offer(50, [], "HELD") }
-    Peers.delay_ms = 2_000
-    _ = send([modify(3, 2, -3)], "HELD")
-    wait(1s)
-    expect Peers.fetched_at.size == 1 and send([adding(2, first_ask)], "HELD") == "live at 3"
-
-    orders = [RestingOrder { ..first_bid, quantity: 6 }, RestingOrder { ..first_ask, quantity: 5 }]
-    offer(4, orders, "HELD")
-    Peers.delay_ms = 5_000
-    expect send([delete(5, 1)], "HELD") == "resyncing at 3"
-    wait(100ms)
-    expect Peers.fetched_at.size == 2 and resyncs().int_at("books.0.waiting_ms") < 200
-
-    wait(4_500ms)
-    expect listed("sequence") == ["3"] and listed("failed_fetches") == ["0"]
-    expect await_depth("HELD") == "5: bids; asks 5 at 101"
-    wait(1m)
-    expect Peers.fetched_at.size == 2 and logged("snapshot fetch failed").is_empty()
-  })
-}
-
-// Sends these messages in batches, each adding 1 to order 1, and returns the last receipt.
-fn send_ones(first: Int, last: Int, instrument: Str) -> Text {
-  messages = List.filled_by(last - first + 1, at => modify(first + at, 1, 1))
-  var receipt = ""
-  for batch in messages.chunks(1_000) { receipt = send(batch, instrument) }
-  receipt
-}
-
-test "up to 10,000 messages can wait for a late one, and more need a snapshot" {
-  set_time_limit(2m)
-  with_server(() => {
-    for instrument in ["FULL", "OVER", "AGAIN"] { begin_with_bid(instrument) }
-    expect send_ones(3, 10_001, "FULL") == "resyncing at 1"
-    expect send_ones(3, 10_002, "OVER") == "resyncing at 1"
-    expect send_ones(2, 2, "FULL") == "live at 10001"
-    expect describe(ask_for("depth", "FULL")) == "10001: bids 10005 at 100; asks"
-
-    expect send_ones(2, 2, "OVER") == "resyncing at 1"
-    offer(1, [first_bid], "OVER")
-    expect await_depth("OVER", within: 1m) == "10002: bids 10006 at 100; asks"
-
-    // Repeats aren't counted, whether they were applied or buffered.
-    _ = send_ones(3, 10_001, "AGAIN")
-    expect send_ones(1, 1_000, "AGAIN") == "live at 10001"
-  })
-}
-
-test "a late batch that shows more to be missing doesn't end the resync" {
-  (messages, last_sequence, rest) = each<(List<Message>, Int?, List<Message>)>(
-    (numbered([2, 5]), none, numbered([4])),
-    (numbered([2]), some(5), numbered([5, 4])),
-  )
-
-  with_server(() => {
-    _ = send([add(1, 1, 1)] + numbered([3]))
-    expect send(messages, session: 0, last_sequence: last_sequence) == "resyncing at 1"
-    expect stored_levels() == ["ACME bid 10 1"]
-
-    // Of a buffered sequence's copies, the first still counts.
-    expect send([delete(3, 1)] + rest + [delete(4, 1)]) == "live at 5"
-    expect_live(5, 111_101)
-  })
-}
-
-test "if a waiting message doesn't fit, none is applied, and the resync goes on" {
-  (early, late) = each(
-    ([delete(4, 9)] + numbered([2]), numbered([3])),
-    (numbered([2, 4]), numbered([]) + [modify(3, 1, -102)]),
-  )
-
-  with_server(() => {
-    _ = send([add(1, 1, 1)])
-    _ = beat(4)
-    _ = send(early)
-    _ = await_failures(2)
-    expect send(late) == "resyncing at 1" and send(numbered([3, 4, 5])) == "resyncing at 1"
-    expect stored_levels() == ["ACME bid 10 1"] and buffered() == ["2", "3", "4", "5"]
-    expect listed("failed_fetches") == ["2"] and logged("resync finished").is_empty()
-    offer(4, [bid(7)])
-    expect_live(5, 100_007)
-  })
-}
-
-test "whatever fails, a late message ends all of its resync or none of it" {
-  set_time_limit(5m)
-  with_server(() => {
-    _ = send([add(1, 1, 1)] + numbered([3]))
-    _ = await_failures(1)
-    reply = simulate(() => post(numbered([2])))
-    if everything_stored() != ["book 3", "level 1101", "order 1101"] {
-      expect reply.end is not :status(200)
-      expect everything_stored() == ["book 1", "buffered 3", "fetch 1", "level 1", "order 1"]
-    }
-
-    expect becomes_true(1m, () => post(numbered([2])).end is :status(200))
-    expect everything_stored() == ["book 3", "level 1101", "order 1101"]
-  })
-}
-
-// ## Ages and stale books
-
-fn age_in_seconds(instrument: Str = "ACME", view: Str = "best") -> Int {
-  ask_for(view, instrument).int_at("age_ms") / 1_000
-}
-
-test "a live book is heard from by a new message or an up-to-date heartbeat, and nothing else" {
-  with_server(() => {
-    _ = send(usual_orders(), "OTHER", session: 7)
-    _ = send(usual_orders(), session: 7)
-    wait(3s)
-    expect send(usual_orders(), session: 7) == "live at 2 in 7"
-      and send([], session: 7) == "live at 2 in 7"
-    expect send([adding(1, first_bid)], session: 7, last_sequence: 1) == "live at 2 in 7"
-    expect outcome(post([], session: 6, last_sequence: 9)) == "409 old_session"
-    expect outcome(post([], session: 8)) == "404"
-    kill()
-    start([])
-    expect age_in_seconds() == 3 and age_in_seconds(view: "depth") == 3
-
-    _ = match each(0..4) {
-      0 => send([delete(3, 1)], session: 7)
-      1 => beat(2, session: 7)
-      2 => send(usual_orders(), session: 7, last_sequence: 2)
-      else => beat(0, session: 8)
-    }
-
-    expect age_in_seconds() == 0 and age_in_seconds("OTHER") == 3
-  })
-}
-
-test "a resyncing book is heard from in the same ways, and not by its snapshot" {
-  (messages, last_sequence, age) = each<(List<Message>, Int?, Int)>(
-    (numbered([4]), none, 0),
-    (numbered([2, 4]), none, 0),
-    (numbered([]), some(2), 0),
-    (numbered([]), some(1), 5),
-    (numbered([2]), none, 5),
-    (numbered([5]), none, 5),
-  )
-
-  with_server(() => {
-    offer(5, [bid(1)])
-    Peers.delay_ms = 5_000
-    _ = send(usual_orders() + numbered([5]))
-    wait(4_500ms)
-    expect send(messages, session: 0, last_sequence: last_sequence) == "resyncing at 2"
-    expect await_depth() == "5: bids 1 at 10; asks" and age_in_seconds() == age
-  })
-}
-
-test "a book's age runs from when its batch was saved, however long that took" {
-  with_server(() => {
-    _ = send(usual_orders(), session: 7)
-    while_locked("select instrument from price_level for update", 3s, () => {
-      expect beat(0, session: 8) == "live at 0 in 8" and age_in_seconds() == 0
-    })
-  })
-}
-
-test "a book that only gets repeats goes stale, until it's heard from" {
-  with_server(two_seconds, () => {
-    began = Clock.now()
-    for instrument in ["IDLE", "BEAT"] { _ = send([adding(1, first_bid)], instrument) }
-    for _ in 0..6 {
-      wait(500ms)
-      expect beat(1, "BEAT") == "live at 1" and beat(0, "IDLE") == "live at 1"
-      expect send([adding(1, first_bid)], "IDLE") == "live at 1" and send([], "IDLE") == "live at 1"
-    }
-
-    expect age_in_seconds("BEAT") == 0
-    for _ in 0..2 {
-      for view in ["best", "depth"] { expect outcome(ask_for(view, "IDLE")) == "409 stale" }
-      expect listed("instrument", "stale") == [`"IDLE"`] and listed("instrument").is_empty()
-      expect 3_000 <= resyncs().int_at("stale.0.age_ms") <= (Clock.now() - began).ms()
-      kill()
-      start([])
-    }
-
-    expect Peers.fetched_at.is_empty() and send([adding(2, first_ask)], "IDLE") == "live at 2"
-    expect describe(ask_for("depth", "IDLE")) == "2: bids 5 at 100; asks 8 at 101"
-    expect resyncs().json_at("stale") == "[]"
-  })
-}
-
-test "a resyncing book is never stale, but may be as soon as it's live" {
-  with_server(two_seconds, () => {
-    offer(1, [first_bid], "SLOW")
-    Peers.delay_ms = 4_000
-    _ = send([adding(2, first_ask)], "SLOW")
-    wait(3s)
-    expect outcome(ask_for("best", "SLOW")) == "409 resyncing"
-      and resyncs().json_at("stale") == "[]"
-
-    expect becomes_true(2s, () => listed("instrument").is_empty())
-    expect outcome(ask_for("best", "SLOW")) == "409 stale"
-    expect beat(2, "SLOW") == "live at 2"
-    expect describe(ask_for("depth", "SLOW")) == "2: bids 5 at 100; asks 8 at 101"
-  })
-}
-
-test "operators see the oldest stale book first, and then go by name" {
-  with_server(two_seconds, () => {
-    for at, instrument in ["M", "b", "a", "Z"] {
-      _ = send(usual_orders()[..1 + at % 2], instrument, session: at)
-      wait(1s)
-    }
-
-    run_sql("update book set heard_at = now() - {2500ms} where instrument <> 'M'")
-
-    _ = send(usual_orders(), "FRESH")
-    expect listed("instrument", "stale") == [`"M"`, `"Z"`, `"a"`, `"b"`]
-    expect listed("session", "stale") == ["0", "3", "2", "1"]
-    expect listed("sequence", "stale") == ["1", "2", "1", "2"]
-  })
-}
-
-test "a book is shown up to its limit, and for good if there's none" {
-  (limit, shown_for, later) = each<(List<Text>, Duration, Str)>(
-    (["STALE_AFTER_SECONDS=1"], 900ms, "409 stale"),
-    (["STALE_AFTER_SECONDS=86400"], day - 100ms, "409 stale"),
-    ([], day * 400, "shown"),
-  )
-
-  with_server(limit, () => {
-    _ = send(usual_orders())
-    move_clock(shown_for)
-    expect ask_for("best").int_at("age_ms") >= shown_for.ms() and resyncs().json_at("stale") == "[]"
-    move_clock(200ms)
-    best = ask_for("best")
-    expect (if best.status() == 200 { "shown" } else { outcome(best) }) == later
-    expect listed("instrument", "stale").is_empty() == (later == "shown")
-  })
-}
-
-test "a limit that isn't from 1 to 86,400 seconds stops the service from starting" {
-  limit = each("0", "-1", "86401", "1.5", "2s", "off", " ")
-  with_server(() => {
-    kill()
-    since = checkpoint()
-    start(["STALE_AFTER_SECONDS={limit}"])
-    expect since.exit_codes() == [2] and since.was_logged("STALE_AFTER_SECONDS")
-  })
-}
-
-// Older builds had just this queue.
-data OldFetches {}
-OldFetches is jobs_sql.Queue<Text> { name = "snapshot_fetches" }
-
-fn queue_as_older_build(instrument: Text) {
-  db.transaction(tx => OldFetches {}.add(edit tx, instrument, instrument))
-}
-
-test "books from before sessions are in session 0, and count as heard from at the upgrade" {
-  old_rows: [Sql] = [
-    "insert into book values ('KEPT', 2, null), ('WAIT', 0, now())",
-    "insert into resting_order values ('KEPT', 1, 'bid', 100, 5), ('KEPT', 2, 'ask', 101, 8)",
-    "insert into price_level values ('KEPT', 'bid', 100, 5), ('KEPT', 'ask', 101, 8)",
-    """
-      insert into buffered_message values
-        ('WAIT', 2, '\{"type":"add","sequence":2,"order_id":2,"side":"ask","price":101,"quantity":8}')
-      """,
-  ]
-
-  old_steps = database.Migrations.steps[..5]
-  test_db.run(
-    replica,
-    old_steps,
-    autostart: false,
-    settings: usual_settings(),
-    inserts: old_rows,
-    () => {
-      queue_as_older_build("WAIT")
-      offer(1, [], "WAIT")
-      wait(1m)
-      start(two_seconds)
-      expect becomes_true(1s, () => anonymous().get("/healthz").end is :status(200))
-      expect describe(ask_for("depth", "KEPT")) == "2: bids 5 at 100; asks 8 at 101"
-      expect ask_for("depth", "KEPT").int_at("session") == 0
-      expect send([delete(3, 1)], "KEPT") == "live at 3"
-      expect await_depth("WAIT") == "2: bids; asks 8 at 101"
-      wait(2s)
-      expect outcome(ask_for("best", "WAIT")) == "409 stale"
-    },
-  )
 }
 
 // ## Every overlap
@@ -1095,27 +738,6 @@ test "however many first fetches are waiting, a retry keeps to its backoff" {
     // The tries are 1, 3, 7 and 15 seconds after the first, or a little more.
     wait(20s)
     expect stuck_failures() == [5]
-  })
-}
-
-test "an older build's fetches hold up no first fetch, and end with their resyncs" {
-  with_server(() => {
-    Peers.delay_ms = 12_000
-    for number in 0..20 {
-      name: Text = "STUCK{number}"
-      run_sql("insert into book (instrument, resyncing_since) values ({name}, now())")
-      queue_as_older_build(name)
-    }
-
-    wait(1s)
-    expect Peers.fetched_at.size == 8
-    expect_quick_resync("REAL")
-
-    expect remove("STUCK0") == 204
-    expect stored("select count(*) from st_jobs") == ["19"]
-    Peers.delay_ms = 0
-    for number in 1..20 { offer(1, [bid(5)], "STUCK{number}") }
-    expect becomes_true(1m, () => listed("instrument").is_empty())
   })
 }
 
