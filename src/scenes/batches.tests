@@ -2,7 +2,7 @@
 import json
 import tasks
 import ./helpers {
-  add, ask_for, buffered, client, delete, listed, modify, post, run_sql, send, stored,
+  add, ask_for, buffered, client, delete, listed, logged, modify, post, run_sql, send, stored,
   stored_levels,
 }
 import ../book
@@ -65,6 +65,17 @@ test "a message that doesn't fit sends its book to resync" {
     expect send([add(1, 1, 5)]) == "live at 1"
     expect send([misfit, add(3, 3, 1)]) == "resyncing at 1"
     expect buffered() == ["2", "3"] and stored_levels() == ["ACME bid 10 5"]
+  })
+}
+
+test "a level may reach 10^15, and a change that takes it further sends its book to resync" {
+  with_server(() => {
+    expect send([add(1, 1, book.max_amount - 1)], "BRIM") == "live at 1"
+    expect send([add(2, 2, 1)], "BRIM") == "live at 2"
+    expect ask_for("best", "BRIM").json_at("bid") == `{"price":10,"quantity":1000000000000000}`
+    expect send([modify(3, 2, 1)], "BRIM") == "resyncing at 2"
+    expect logged("resync started") is [line]
+      and line.ends_with(`instrument="BRIM" cause="level_too_large" at_sequence=3`)
   })
 }
 

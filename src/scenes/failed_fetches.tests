@@ -3,13 +3,20 @@
 import sim
 import server/scenarios { Peers, becomes_true, day, kill, move_clock, set_peer, start, wait }
 import ./helpers {
-  add, await_failures, bid, buffered, expect_live, listed, logged, numbered, offer, resyncs,
+  add, await_failures, bid, buffered, expect_live, listed, logged, modify, numbered, offer, resyncs,
   run_sql, send, stored, while_locked,
 }
 import ../book
 import ../main { with_server }
 
 with main
+
+// These have to be the waits between all of the fetches so far, each with at most a second more.
+fn expect_waits(waits: [Duration]) {
+  times = copy Peers.fetched_at
+  expect times.size == waits.size + 1
+  for at, least in waits { expect least <= times[at + 1] - times[at] <= least + 1s }
+}
 
 test "operators see the longest wait first, and each book's own failures" {
   with_server(() => {
@@ -36,11 +43,7 @@ test "failed fetches back off, operators see them, and the next resync starts af
   with_server(() => {
     _ = send(numbered([2]))
     wait(100s)
-    times = copy Peers.fetched_at
-    expect times.size == 8
-    for at, pause in [1s, 2s, 4s, 8s, 16s, 30s, 30s] {
-      expect pause <= times[at + 1] - times[at] <= pause + 1s
-    }
+    expect_waits([1s, 2s, 4s, 8s, 16s, 30s, 30s])
 
     expect await_failures(8) == "the recovery server answered 503"
     expect 100_000 <= resyncs().int_at("books.0.waiting_ms") < 101_000
@@ -66,6 +69,21 @@ test "a fetch outlasts a kill" {
     set_peer("recovery", :ok)
     offer(2, [bid(1)])
     expect_live(3, 1_001)
+  })
+}
+
+test "the failures and the backoff go on from where they were after a kill" {
+  with_server(() => {
+    _ = send([add(1, 1, 5)], "KEEP")
+    _ = send([modify(3, 1, 1)], "KEEP")
+    _ = await_failures(3)
+    wait(500ms)
+    kill()
+    start([])
+    expect listed("failed_fetches") == ["3"]
+
+    _ = await_failures(5)
+    expect_waits([1s, 2s, 4s, 8s])
   })
 }
 

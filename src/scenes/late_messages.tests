@@ -173,3 +173,30 @@ test "whatever fails, a late message ends all of its resync or none of it" {
     expect everything_stored() == ["book 3", "level 1101", "order 1101"]
   })
 }
+
+test "an id that a late message frees can be used by the waiting one, on the other side" {
+  with_server(() => {
+    expect send([add(1, 1, 5)], "FLIP") == "live at 1"
+      and send([add(2, 2, 7)], "FLIP") == "live at 2"
+    expect send([add(4, 1, 4, :ask, 12)], "FLIP") == "resyncing at 2"
+    expect send([delete(3, 1)], "FLIP") == "live at 4"
+    expect describe(ask_for("depth", "FLIP")) == "4: bids 7 at 10; asks 4 at 12"
+    expect send([delete(5, 1)], "FLIP") == "live at 5"
+    expect describe(ask_for("depth", "FLIP")) == "5: bids 7 at 10; asks"
+  })
+}
+
+test "a late message ends a resync whose retry hangs, and that retry isn't counted or followed" {
+  with_server(() => {
+    _ = send([add(1, 1, 5)], "HANG")
+    _ = send([modify(3, 1, 1)], "HANG")
+    _ = await_failures(1)
+    Peers.delay_ms = 60_000
+    expect becomes_true(2s, () => Peers.fetched_at.size == 2)
+    expect send([modify(2, 1, 1)], "HANG") == "live at 3"
+
+    wait(13s)
+    expect Peers.fetched_at.size == 2 and logged("snapshot fetch failed").size == 1
+    expect ask_for("best", "HANG").json_at("bid") == `{"price":10,"quantity":7}`
+  })
+}

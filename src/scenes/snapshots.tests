@@ -1,9 +1,10 @@
 // How a snapshot and the buffer above it end a resync.
+import json
 import tasks
 import server/scenarios { Peers, becomes_true, set_peer, wait }
 import ./helpers {
-  add, ask_for, await_failures, bid, buffered, delete, expect_live, logged, modify, numbered, offer,
-  post, send, stored_levels,
+  add, ask_for, await_depth, await_failures, beat, bid, buffered, client, delete, describe,
+  expect_live, logged, modify, numbered, offer, post, send, stored_levels,
 }
 import ../main { with_server }
 
@@ -129,5 +130,21 @@ test "whatever fails, a resync ends with each acknowledged message applied once"
     }
 
     expect_live(5, 110_007, within: 2m)
+  })
+}
+
+test "a snapshot may be empty, and may have a field that would get a batch refused" {
+  with_server(() => {
+    _ = send([add(1, 1, 5)], "BARE")
+    _ = send([add(2, 2, 8, :ask, 12)], "BARE")
+    Peers.snapshots["BARE"] = `{"instrument":"BARE","sequence":3,"orders":[],"venue":"X"}`
+    expect beat(3, "BARE") == "resyncing at 2"
+    expect await_depth("BARE", within: 2s) == "3: bids; asks"
+    best = ask_for("best", "BARE")
+    expect best.json_at("bid") == "null" and best.json_at("ask") == "null"
+
+    body = json.object().put("messages", [add(4, 1, 5)]).put("venue", "X").finish()
+    expect client("feed").post("/books/BARE/messages", body).status() == 400
+    expect describe(ask_for("depth", "BARE")) == "3: bids; asks"
   })
 }

@@ -1,5 +1,6 @@
 // What traders are shown.
-import ./helpers { add, ask_for, send }
+import ./helpers { add, ask_for, describe, send }
+import ../book
 import ../main { with_server }
 
 with main
@@ -43,5 +44,15 @@ test "traders get no levels for a book that's unknown or resyncing" {
     _ = send([add(1, 1, 5), add(3, 3, 1)])
     refusal = ask_for(view)
     expect refusal.status() == 409 and refusal.contains(`"resyncing"`)
+  })
+}
+
+test "bids and asks may cross, even at the furthest prices, and nothing is matched" {
+  with_server(() => {
+    far = book.max_amount
+    expect send([add(1, 1, 5, :bid, far)], "CROSS") == "live at 1"
+    expect send([add(2, 2, 3, :ask, -far)], "CROSS") == "live at 2"
+    expect send([add(3, 3, 2, :ask, 0)], "CROSS") == "live at 3"
+    expect describe(ask_for("depth", "CROSS")) == "3: bids 5 at {far}; asks 3 at {-far}, 2 at 0"
   })
 }
