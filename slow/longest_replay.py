@@ -1,31 +1,18 @@
 #!/usr/bin/env python3
-"""Replays the most messages that a resync allows. It needs PROGRAM, PORT and an empty DATABASE_URL."""
-import pathlib
-import sys
-
-sys.path.insert(0, str(pathlib.Path(__file__).resolve().parent.parent / "test"))
-from harness import Replica, recovery_server, wait_for
+"""Replays the most messages that a resync allows."""
+from harness import RecoveryServer, Replica, wait_for
+from wire import level, modify, order, snapshot
 
 MAX_REPLAYED = 500_000
-snapshots = {}
+ORDERS = [order(1, 7, price=5)]
+messages = [modify(sequence, 1, 1) for sequence in range(2, MAX_REPLAYED + 3)]
 
-
-def offer(sequence):
-    order = {"order_id": 1, "side": "bid", "price": 5, "quantity": 7}
-    snapshots["LONG"] = {"instrument": "LONG", "sequence": sequence, "orders": [order]}
-
-
-messages = [
-    {"type": "modify", "sequence": sequence, "order_id": 1, "quantity_change": 1}
-    for sequence in range(2, MAX_REPLAYED + 3)
-]
-
-with recovery_server(snapshots.get) as url, Replica(0, url) as replica:
+with RecoveryServer() as recovery, Replica(0, recovery) as replica:
     for at in range(0, len(messages), 1_000):
         replica.send("LONG", messages[at : at + 1_000])
 
-    offer(1)
+    recovery.offer(snapshot("LONG", 1, ORDERS))
     wait_for("a refusal", lambda: "too many messages" in replica.resyncs()[0]["last_failure"])
-    offer(2)
+    recovery.offer(snapshot("LONG", 2, ORDERS))
     wait_for("the replay", lambda: not replica.resyncs())
-    assert replica.depth("LONG")[1]["bids"] == [{"price": 5, "quantity": 7 + MAX_REPLAYED}]
+    assert replica.depth("LONG")[1]["bids"] == [level(7 + MAX_REPLAYED, price=5)]

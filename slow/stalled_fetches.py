@@ -4,10 +4,10 @@ import itertools
 import threading
 import time
 
-from timing import Replica, recovery_server, wait_for
+from harness import RecoveryServer, Replica, wait_for
+from wire import add, level, modify, order, snapshot
 
 STUCK = [f"STUCK{number}" for number in range(60)]
-ORDER = {"order_id": 1, "side": "bid", "price": 10}
 recovered = threading.Event()
 healthy = (f"REAL{number}" for number in itertools.count())
 
@@ -15,13 +15,11 @@ healthy = (f"REAL{number}" for number in itertools.count())
 def snapshot_of(instrument):
     if not recovered.is_set():
         time.sleep(0.5 if instrument.startswith("REAL") else 12)
-    return {"instrument": instrument, "sequence": 3, "orders": [{**ORDER, "quantity": 7}]}
+    return snapshot(instrument, 3, [order(1, 7)])
 
 
 def send_one(replica, instrument, sequence):
-    add = {"type": "add", **ORDER, "quantity": 5}
-    modify = {"type": "modify", "order_id": 1, "quantity_change": 1}
-    replica.send(instrument, [{**(add if sequence == 1 else modify), "sequence": sequence}])
+    replica.send(instrument, [add(1, order(1, 5)) if sequence == 1 else modify(sequence, 1, 1)])
 
 
 def lose_message(replica):
@@ -34,7 +32,7 @@ def lose_message(replica):
 def expect_live(replica, instrument, sequence, quantity):
     wait_for(instrument, lambda: replica.depth(instrument)[0] == 200, seconds=2)
     depth = replica.depth(instrument)[1]
-    assert (depth["sequence"], depth["bids"]) == (sequence, [{"price": 10, "quantity": quantity}]), depth
+    assert (depth["sequence"], depth["bids"]) == (sequence, [level(quantity)]), depth
 
 
 def failures(replica):
@@ -42,8 +40,8 @@ def failures(replica):
     return [listed[instrument] for instrument in STUCK]
 
 
-with recovery_server(snapshot_of) as url:
-    with Replica(0, url) as replica:
+with RecoveryServer(snapshot_of) as recovery:
+    with Replica(0, recovery) as replica:
         for sequence in [1, *(n for pair in range(2, 21, 2) for n in [pair + 1, pair])]:
             send_one(replica, "STALL", sequence)
             time.sleep(0.05)
@@ -65,7 +63,7 @@ with recovery_server(snapshot_of) as url:
             time.sleep(0.25)
 
     recovered.set()
-    with Replica(0, url) as restarted:
+    with Replica(0, recovery) as restarted:
         time.sleep(40)  # Both queues have to run with no request to wake the replica.
         assert not restarted.resyncs()
         for instrument in STUCK:

@@ -1,10 +1,8 @@
-"""What the scripts that time batches share. Each needs PROGRAM, PORT and an empty DATABASE_URL."""
-import pathlib
-import sys
+"""What the scripts that time batches share."""
 import time
 
-sys.path.insert(0, str(pathlib.Path(__file__).resolve().parent.parent / "test"))
-from harness import Replica, recovery_server, wait_for
+from harness import wait_for
+from wire import modify, order, receipt, snapshot
 
 BEST = 1_000_000
 sizes = {}
@@ -12,11 +10,8 @@ sizes = {}
 
 def snapshot_of(instrument):
     """Orders 1 to 50 are at the best bid, the next 50 are one tick below, and so on."""
-    orders = [
-        {"order_id": at + 1, "side": "bid", "price": BEST - at // 50, "quantity": 5}
-        for at in range(sizes[instrument])
-    ]
-    return {"instrument": instrument, "sequence": 1, "orders": orders}
+    orders = [order(at + 1, 5, price=BEST - at // 50) for at in range(sizes[instrument])]
+    return snapshot(instrument, 1, orders)
 
 
 def load(replica, instruments, orders):
@@ -30,19 +25,10 @@ def let_autovacuum_run():
     time.sleep(120)
 
 
-def send_next(replica, instrument, sequence, changes):
-    """Numbers the changes on from `sequence`, and returns the book's new one."""
-    messages = [{**change, "sequence": sequence + 1 + at} for at, change in enumerate(changes)]
-    reached = sequence + len(messages)
-    assert replica.send(instrument, messages) == {"status": "live", "session": 0, "sequence": reached}
-    return reached
-
-
 def time_run(replica, instrument, order_id):
     """Returns the seconds that 1,000 batches take, each of which adds 1 to this order."""
-    sequence = replica.send(instrument, [])["sequence"]
-    change = {"type": "modify", "order_id": order_id, "quantity_change": 1}
+    first = replica.send(instrument, [])["sequence"] + 1
     began = time.monotonic()
-    for _ in range(1_000):
-        sequence = send_next(replica, instrument, sequence, [change])
+    for sequence in range(first, first + 1_000):
+        assert replica.send(instrument, [modify(sequence, order_id, 1)]) == receipt("live", sequence)
     return time.monotonic() - began

@@ -19,35 +19,60 @@ def wait_for(what, condition, seconds=90):
         time.sleep(0.05)
 
 
-@contextlib.contextmanager
-def recovery_server(snapshot_of):
-    """Serves snapshot_of(instrument), or 503 if that's None. Yields its URL."""
+def encode(snapshot):
+    return json.dumps(snapshot, separators=(",", ":")).encode()
 
-    class Handler(http.server.BaseHTTPRequestHandler):
-        def do_GET(self):
-            snapshot = snapshot_of(self.path.removeprefix("/snapshots/"))
-            is_encoded = isinstance(snapshot, bytes)
-            body = snapshot if is_encoded else json.dumps(snapshot, separators=(",", ":")).encode()
-            with contextlib.suppress(ConnectionError):  # The caller may have been killed.
-                self.send_response(503 if snapshot is None else 200)
-                self.send_header("content-length", str(len(body)))
-                self.end_headers()
-                self.wfile.write(body)
 
-        def log_message(self, *_):
-            pass
+class RecoveryServer(http.server.ThreadingHTTPServer):
+    """Answers with the snapshot that was offered, or else 503.
 
-    with http.server.ThreadingHTTPServer(("127.0.0.1", 0), Handler) as server:
-        threading.Thread(target=server.serve_forever, daemon=True).start()
-        yield f"http://127.0.0.1:{server.server_port}"
-        server.shutdown()
+    A script that has to choose or delay each answer passes `snapshot_of`, which takes the
+    instrument. `asked` has the instrument of each fetch so far.
+    """
+
+    def __init__(self, snapshot_of=None):
+        super().__init__(("127.0.0.1", 0), Fetch)
+        self.url = f"http://127.0.0.1:{self.server_port}"
+        self.snapshot_of = snapshot_of
+        self.offered = {}
+        self.asked = []
+
+    def __enter__(self):
+        threading.Thread(target=self.serve_forever, daemon=True).start()
+        return self
+
+    def __exit__(self, *_):
+        self.shutdown()
+        self.server_close()
+
+    def offer(self, *snapshots):
+        """They're encoded now, since doing that for a large one would hold up other fetches."""
+        self.offered.update({snapshot["instrument"]: encode(snapshot) for snapshot in snapshots})
+
+
+class Fetch(http.server.BaseHTTPRequestHandler):
+    def do_GET(self):
+        server, instrument = self.server, self.path.removeprefix("/snapshots/")
+        server.asked.append(instrument)
+        if server.snapshot_of:
+            body = encode(server.snapshot_of(instrument))
+        else:
+            body = server.offered.get(instrument, b"")
+        with contextlib.suppress(ConnectionError):  # The caller may have been killed.
+            self.send_response(200 if body else 503)
+            self.send_header("content-length", str(len(body)))
+            self.end_headers()
+            self.wfile.write(body)
+
+    def log_message(self, *_):
+        pass
 
 
 class Replica:
-    def __init__(self, number, recovery_url):
+    def __init__(self, number, recovery):
         self.port = int(os.environ["PORT"]) + number
         self.log = f"replica{number}.log"
-        settings = dict(os.environ, PORT=str(self.port), RECOVERY_URL=recovery_url)
+        settings = dict(os.environ, PORT=str(self.port), RECOVERY_URL=recovery.url)
         for role in ["trader", "operator", "feed"]:
             settings[f"{role.upper()}_TOKENS"] = f"{role}:{TOKEN}{role}"
         with open(self.log, "a") as log:

@@ -2,25 +2,14 @@
 """Runs the largest snapshot, batch, depth, removal and change of session through the built program."""
 import time
 
-from harness import Replica, recovery_server, wait_for
+from harness import RecoveryServer, Replica, wait_for
+from wire import add, ladder, level, modify, order, receipt, snapshot
 
 ORDERS = 500_000  # This snapshot is just under 32 MiB.
-snapshots = {}
-
-
-def offer(instrument, sequence, prices):
-    orders = [
-        {"order_id": order_id, "side": "bid", "price": price, "quantity": 1}
-        for order_id, price in enumerate(prices)
-    ]
-    snapshots[instrument] = {"instrument": instrument, "sequence": sequence, "orders": orders}
 
 
 def batch(first):
-    return [
-        {"type": "modify", "sequence": first + at, "order_id": at, "quantity_change": 1}
-        for at in range(1_000)
-    ]
+    return [modify(first + at, at, 1) for at in range(1_000)]
 
 
 def await_live(replica, what):
@@ -29,33 +18,32 @@ def await_live(replica, what):
     print(f"{what}: {time.monotonic() - began:.1f} s")
 
 
-with recovery_server(snapshots.get) as url, Replica(0, url) as replica:
-    offer("BIG", 1, range(ORDERS))
+with RecoveryServer() as recovery, Replica(0, recovery) as replica:
+    recovery.offer(snapshot("BIG", 1, ladder(ORDERS)))
     replica.send("BIG", batch(2))
     await_live(replica, "a level for each order")
-    assert replica.send("BIG", batch(1_002)) == {"status": "live", "session": 0, "sequence": 2_001}
+    assert replica.send("BIG", batch(1_002)) == receipt("live", 2_001)
     bids = replica.depth("BIG", 10_000)[1]["bids"]
-    assert bids == [{"price": ORDERS - 1 - at, "quantity": 1} for at in range(10_000)]
+    assert bids == [level(1, price=ORDERS - 1 - at) for at in range(10_000)]
 
-    offer("BIG", 2_002, [-1] * ORDERS)
+    recovery.offer(snapshot("BIG", 2_002, [order(n, 1, price=-1) for n in range(ORDERS)]))
     replica.send("BIG", batch(2_003))
     await_live(replica, "every order moved to one level")
-    assert replica.send("BIG", batch(3_003)) == {"status": "live", "session": 0, "sequence": 4_002}
-    assert replica.depth("BIG")[1]["bids"] == [{"price": -1, "quantity": ORDERS + 2_000}]
+    assert replica.send("BIG", batch(3_003)) == receipt("live", 4_002)
+    assert replica.depth("BIG")[1]["bids"] == [level(ORDERS + 2_000, price=-1)]
 
     began = time.monotonic()
     assert replica.remove("BIG") == 204
     print(f"the removal: {time.monotonic() - began:.1f} s")
-    add = {"type": "add", "sequence": 1, "order_id": 0, "side": "bid", "price": -1, "quantity": 3}
-    assert replica.send("BIG", [add]) == {"status": "live", "session": 0, "sequence": 1}
-    assert replica.depth("BIG")[1]["bids"] == [{"price": -1, "quantity": 3}]
+    assert replica.send("BIG", [add(1, order(0, 3, price=-1))]) == receipt("live", 1)
+    assert replica.depth("BIG")[1]["bids"] == [level(3, price=-1)]
 
-    offer("BIG", 2, range(ORDERS))
+    recovery.offer(snapshot("BIG", 2, ladder(ORDERS)))
     replica.send("BIG", [], last_sequence=2)
     await_live(replica, "a resync after a heartbeat")
     began = time.monotonic()
-    adds = [{**add, "sequence": at + 1, "order_id": at} for at in range(1_000)]
-    receipt = replica.send("BIG", adds, session=10**15, last_sequence=1_000)
+    adds = [add(at + 1, order(at, 3, price=-1)) for at in range(1_000)]
+    replaced = replica.send("BIG", adds, session=10**15, last_sequence=1_000)
     print(f"the new session: {time.monotonic() - began:.1f} s")
-    assert receipt == {"status": "live", "session": 10**15, "sequence": 1_000}
-    assert replica.depth("BIG")[1]["bids"] == [{"price": -1, "quantity": 3_000}]
+    assert replaced == receipt("live", 1_000, session=10**15)
+    assert replica.depth("BIG")[1]["bids"] == [level(3_000, price=-1)]

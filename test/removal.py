@@ -3,29 +3,27 @@
 import queue
 import time
 
-from harness import Replica, recovery_server, wait_for
+from harness import RecoveryServer, Replica, wait_for
+from wire import ASK, BID, add, delete, level, receipt, snapshot
 
 fetches = queue.Queue()  # Each is a queue of its own, which waits for that fetch's snapshot.
-BID = {"order_id": 1, "side": "bid", "price": 100, "quantity": 5}
-ASK = {"order_id": 2, "side": "ask", "price": 101, "quantity": 8}
 
 
 def snapshot_of(instrument):
     answer = queue.Queue()
     fetches.put(answer)
     sequence, orders = answer.get(timeout=60)
-    return {"instrument": instrument, "sequence": sequence, "orders": orders}
+    return snapshot(instrument, sequence, orders)
 
 
-with recovery_server(snapshot_of) as url, Replica(0, url) as first:
-    first.send("OLD", [{"type": "delete", "sequence": 3, "order_id": 1}])
+with RecoveryServer(snapshot_of) as recovery, Replica(0, recovery) as first:
+    first.send("OLD", [delete(3, 1)])
     old_fetch = fetches.get(timeout=60)
-    with Replica(1, url) as second:
+    with Replica(1, recovery) as second:
         assert second.remove("OLD") == 204
         assert first.depth("OLD")[0] == 404 and not first.resyncs()
 
-        receipt = second.send("OLD", [{"type": "add", "sequence": 2, **ASK}])
-        assert receipt == {"status": "resyncing", "session": 0, "sequence": 0}
+        assert second.send("OLD", [add(2, ASK)]) == receipt("resyncing", 0)
         new_fetch = fetches.get(timeout=60)
         old_fetch.put((500, []))
         time.sleep(1)
@@ -39,6 +37,6 @@ with recovery_server(snapshot_of) as url, Replica(0, url) as first:
             "instrument": "OLD",
             "session": 0,
             "sequence": 2,
-            "bids": [{"price": 100, "quantity": 5}],
-            "asks": [{"price": 101, "quantity": 8}],
+            "bids": [level(5, price=100)],
+            "asks": [level(8, price=101)],
         }

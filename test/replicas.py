@@ -3,25 +3,21 @@
 import threading
 from concurrent.futures import ThreadPoolExecutor
 
-from harness import Replica, recovery_server, wait_for
+from harness import RecoveryServer, Replica, wait_for
+from wire import level, modify, order, snapshot
 
 INSTRUMENTS = [f"I{number}" for number in range(300)]
 may_answer = threading.Event()
-asked = []
 
 
 def snapshot_of(instrument):
-    asked.append(instrument)
     may_answer.wait(60)
-    order = {"order_id": 1, "side": "bid", "price": 10, "quantity": 7}
-    return {"instrument": instrument, "sequence": 3, "orders": [order]}
+    return snapshot(instrument, 3, [order(1, 7)])
 
 
 def numbered(*sequences):
     """Message n adds 10^n, so the quantity's digits count how often each was applied."""
-    return [
-        {"type": "modify", "sequence": n, "order_id": 1, "quantity_change": 10**n} for n in sequences
-    ]
+    return [modify(n, 1, 10**n) for n in sequences]
 
 
 def send_to_all(replicas, messages):
@@ -31,10 +27,10 @@ def send_to_all(replicas, messages):
             call.result()
 
 
-with recovery_server(snapshot_of) as url, Replica(0, url) as doomed:
+with RecoveryServer(snapshot_of) as recovery, Replica(0, recovery) as doomed:
     doomed.send(INSTRUMENTS[0], numbered(2))
-    wait_for("the first replica's fetch", lambda: asked)
-    with Replica(1, url) as survivor:
+    wait_for("the first replica's fetch", lambda: recovery.asked)
+    with Replica(1, recovery) as survivor:
         send_to_all([doomed, survivor], numbered(2, 3, 4))
         assert len(survivor.resyncs()) == len(INSTRUMENTS)
         doomed.kill()
@@ -44,8 +40,8 @@ with recovery_server(snapshot_of) as url, Replica(0, url) as doomed:
             send_to_all([survivor, survivor], numbered(sequence))
 
         wait_for("every book to be live", lambda: not survivor.resyncs())
-        assert asked.count(INSTRUMENTS[0]) >= 2
+        assert recovery.asked.count(INSTRUMENTS[0]) >= 2
         for name in INSTRUMENTS:
             status, depth = survivor.depth(name)
             assert status == 200 and depth["sequence"] == 9, depth
-            assert depth["bids"] == [{"price": 10, "quantity": 1_111_110_007}], depth
+            assert depth["bids"] == [level(1_111_110_007)], depth

@@ -2,7 +2,8 @@
 """300 books change session at once, on two replicas, while a trader reads them."""
 from concurrent.futures import ThreadPoolExecutor
 
-from harness import Replica, recovery_server
+from harness import RecoveryServer, Replica
+from wire import add, level, order, receipt
 
 INSTRUMENTS = [f"I{number}" for number in range(300)]
 ORDERS = 100
@@ -10,18 +11,17 @@ ORDERS = 100
 
 def orders_of(session):
     """Both sessions use the same ids and price, so any mixture shows in the quantity."""
-    order = {"type": "add", "side": "bid", "price": 10, "quantity": session}
-    return [{**order, "sequence": n, "order_id": n} for n in range(1, ORDERS + 1)]
+    return [add(n, order(n, quantity=session)) for n in range(1, ORDERS + 1)]
 
 
 def session_shown(replica, instrument):
     status, depth = replica.depth(instrument)
     assert status == 200, depth
-    assert depth["bids"] == [{"price": 10, "quantity": ORDERS * depth["session"]}], depth
+    assert depth["bids"] == [level(ORDERS * depth["session"])], depth
     return depth["session"]
 
 
-with recovery_server(lambda _: None) as url, Replica(0, url) as first, Replica(1, url) as second:
+with RecoveryServer() as recovery, Replica(0, recovery) as first, Replica(1, recovery) as second:
     for name in INSTRUMENTS:
         first.send(name, orders_of(7), session=7)
 
@@ -34,6 +34,6 @@ with recovery_server(lambda _: None) as url, Replica(0, url) as first, Replica(1
         for name in reversed(INSTRUMENTS):
             assert session_shown(second, name) in (7, 8)
         for call in calls:
-            assert call.result() == {"status": "live", "session": 8, "sequence": ORDERS}
+            assert call.result() == receipt("live", ORDERS, session=8)
 
     assert all(session_shown(first, name) == 8 for name in INSTRUMENTS)

@@ -3,11 +3,8 @@
 import os
 import time
 
-from harness import Replica, recovery_server
-
-BID = {"type": "add", "sequence": 1, "order_id": 1, "side": "bid", "price": 100, "quantity": 5}
-ASK = {"type": "add", "sequence": 2, "order_id": 2, "side": "ask", "price": 101, "quantity": 8}
-fetched = []
+from harness import RecoveryServer, Replica
+from wire import ASK, BID, add, level
 
 
 def expect_idle_stale(replica):
@@ -19,13 +16,13 @@ def expect_idle_stale(replica):
 
 
 os.environ["STALE_AFTER_SECONDS"] = "2"
-with recovery_server(fetched.append) as url, Replica(0, url) as first:
-    with Replica(1, url) as second:
-        first.send("IDLE", [BID])
-        first.send("BEAT", [BID])
+with RecoveryServer() as recovery, Replica(0, recovery) as first:
+    with Replica(1, recovery) as second:
+        first.send("IDLE", [add(1, BID)])
+        first.send("BEAT", [add(1, BID)])
         for replica in [first, second] * 3:
             time.sleep(0.5)
-            replica.send("IDLE", [BID])
+            replica.send("IDLE", [add(1, BID)])
             replica.send("IDLE", [])
             replica.send("IDLE", [], last_sequence=0)
             replica.send("BEAT", [], last_sequence=1)
@@ -34,10 +31,10 @@ with recovery_server(fetched.append) as url, Replica(0, url) as first:
         expect_idle_stale(first)
         expect_idle_stale(second)
 
-    with Replica(1, url) as restarted:
+    with Replica(1, recovery) as restarted:
         expect_idle_stale(restarted)
-        first.send("IDLE", [ASK])
+        first.send("IDLE", [add(2, ASK)])
         depth = restarted.depth("IDLE")[1]
-        assert depth["bids"] == [{"price": 100, "quantity": 5}], depth
-        assert depth["asks"] == [{"price": 101, "quantity": 8}], depth
-        assert not fetched
+        assert depth["bids"] == [level(5, price=100)], depth
+        assert depth["asks"] == [level(8, price=101)], depth
+        assert not recovery.asked
