@@ -27,7 +27,8 @@ class RecoveryServer(http.server.ThreadingHTTPServer):
     """Answers with the snapshot that was offered, or else 503.
 
     A script that has to choose or delay each answer passes `snapshot_of`, which takes the
-    instrument. `asked` has the instrument of each fetch so far.
+    instrument. `asked` has the instrument of each fetch so far. While `hangs` is true, a fetch gets
+    no answer, and `hung_up` is set once its caller closes the connection.
     """
 
     def __init__(self, snapshot_of=None):
@@ -36,6 +37,8 @@ class RecoveryServer(http.server.ThreadingHTTPServer):
         self.snapshot_of = snapshot_of
         self.offered = {}
         self.asked = []
+        self.hangs = False
+        self.hung_up = threading.Event()
 
     def __enter__(self):
         threading.Thread(target=self.serve_forever, daemon=True).start()
@@ -54,6 +57,12 @@ class Fetch(http.server.BaseHTTPRequestHandler):
     def do_GET(self):
         server, instrument = self.server, self.path.removeprefix("/snapshots/")
         server.asked.append(instrument)
+        if server.hangs:
+            with contextlib.suppress(ConnectionError):
+                self.rfile.read()
+            server.hung_up.set()
+            return
+
         if server.snapshot_of:
             body = encode(server.snapshot_of(instrument))
         else:
