@@ -27,8 +27,8 @@ pub fn named_by(messages: Messages) -> Named {
   Named { ids, levels }
 }
 
-// What store.load_affected_levels has to return: `part` has just the named orders and the totals of
-// `levels`, and those include each level that's named or where a named order rests.
+// What store.load_affected_contents has to return: `part` has just the named orders and the totals
+// of `levels`, and those include each level that's named or where a named order rests.
 spec fn is_loaded(part: Book, whole: Book, named: Named, levels: [Level]) -> Bool {
   has_just(part, whole, named.ids, levels)
     and (every level in named.levels { levels.has(level) })

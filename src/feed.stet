@@ -224,10 +224,10 @@ fn apply(edit tx: Tx, row: BookRow, batch: [Message]) -> BookRow {
   }
 
   messages = wire.by_sequence(batch)
-  loaded = store.load_affected_levels(edit tx, row.instrument, messages)
+  loaded = store.load_affected_contents(edit tx, row.instrument, messages)
   start = Image { book: loaded, sequence: row.sequence }
   outcome = affected.caught_up(start, messages)
-  store.save_levels(edit tx, row.instrument, start.book, outcome.image.book)
+  store.save_contents(edit tx, row.instrument, start.book, outcome.image.book)
 
   advanced = BookRow { ..copy row, sequence: outcome.image.sequence }
   if outcome.obstacle is some(obstacle) { return resync.start(edit tx, advanced, obstacle) }

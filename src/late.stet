@@ -39,7 +39,7 @@ pub fn catch_up(edit tx: Tx, row: BookRow) -> BookRow {
 
   claim if succeeds {
     (resync.finish returned result and events.resync_finished(_, row, none) returned _)
-      or (result == row and store.save_levels never called and resync.finish never called)
+      or (result == row and store.save_contents never called and resync.finish never called)
   }
 
   // No message that was waiting is left out, nor any that the feed has told of.
@@ -58,12 +58,12 @@ pub fn catch_up(edit tx: Tx, row: BookRow) -> BookRow {
   waiting = store.buffered_above(edit tx, row.instrument, row.sequence, max_waiting)
     else panic("no message is buffered above the highest")
 
-  loaded = store.load_affected_levels(edit tx, row.instrument, waiting)
+  loaded = store.load_affected_contents(edit tx, row.instrument, waiting)
   start = Image { book: loaded, sequence: row.sequence }
   outcome = affected.caught_up(start, waiting)
   if outcome.obstacle is not none or outcome.image.sequence < last { return row }
 
-  store.save_levels(edit tx, row.instrument, start.book, outcome.image.book)
+  store.save_contents(edit tx, row.instrument, start.book, outcome.image.book)
   events.resync_finished(edit tx, row, snapshot_sequence: none, replayed: waiting.size)
   resync.finish(edit tx, row, outcome.image.sequence)
 }

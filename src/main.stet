@@ -98,10 +98,10 @@ claim before store.save_book(_, before, after) inside db.change, db.transaction 
   if before.is_live() {
     any affected.caught_up(start, messages) returned outcome {
       start.sequence == before.sequence
-        and store.load_affected_levels(_, before.instrument, messages) returned start.book
+        and store.load_affected_contents(_, before.instrument, messages) returned start.book
         and after.sequence == outcome.image.sequence
         and after.is_live() == (outcome.obstacle is none and after.sequence >= after.last_sequence)
-        and store.save_levels(_, before.instrument, start.book, outcome.image.book) returned _
+        and store.save_contents(_, before.instrument, start.book, outcome.image.book) returned _
     }
   }
 }
@@ -152,9 +152,9 @@ spec fn is_restored(before: BookRow, after: BookRow) -> Bool {
       and after.sequence == image.sequence
       and store.buffered_above(_, before.instrument, snapshot.sequence) returned some(buffered)
       and store.clear_buffer(_, before.instrument) returned _
-      and any store.load_all_levels(_, instrument) returned loaded {
+      and any store.load_all_contents(_, instrument) returned loaded {
         instrument == before.instrument
-          and store.save_levels(_, instrument, loaded, image.book) returned _
+          and store.save_contents(_, instrument, loaded, image.book) returned _
       }
   }
 }
@@ -164,10 +164,10 @@ spec fn is_caught_up(before: BookRow, after: BookRow) -> Bool {
   any affected.caught_up(start, waiting) returned outcome {
     start.sequence == before.sequence
       and store.buffered_above(_, before.instrument, before.sequence) returned some(waiting)
-      and store.load_affected_levels(_, before.instrument, waiting) returned start.book
+      and store.load_affected_contents(_, before.instrument, waiting) returned start.book
       and outcome.obstacle is none
       and after.sequence == outcome.image.sequence
-      and store.save_levels(_, before.instrument, start.book, outcome.image.book) returned _
+      and store.save_contents(_, before.instrument, start.book, outcome.image.book) returned _
       and store.clear_buffer(_, before.instrument) returned _
   }
 }
@@ -187,11 +187,11 @@ claim before store.clear_buffer(_, instrument) inside db.change, db.transaction 
 }
 
 // What a write depends on is read under its book's lock.
-claim before store.load_affected_levels(_, instrument) inside db.change, db.transaction {
+claim before store.load_affected_contents(_, instrument) inside db.change, db.transaction {
   is_locked(instrument)
 }
 
-claim before store.load_all_levels(_, instrument) inside db.change, db.transaction {
+claim before store.load_all_contents(_, instrument) inside db.change, db.transaction {
   is_locked(instrument)
 }
 
@@ -207,10 +207,10 @@ spec fn is_locked(instrument: Str) -> Bool {
     or any store.try_add_book returned some(row) { row.instrument == instrument }
 }
 
-// Levels are saved as a difference from those that were loaded.
-claim before store.save_levels(_, instrument, loaded) inside db.change, db.transaction {
-  (store.load_affected_levels(_, instrument) returned loaded)
-    or store.load_all_levels(_, instrument) returned loaded
+// Contents are saved as a difference from those that were loaded.
+claim before store.save_contents(_, instrument, loaded) inside db.change, db.transaction {
+  (store.load_affected_contents(_, instrument) returned loaded)
+    or store.load_all_contents(_, instrument) returned loaded
 }
 
 // A book is only removed under its lock, and by the route for that or by a later session.
@@ -251,7 +251,7 @@ claim never uses Db.write except [
   store.try_add_book,
   store.lock_book,
   store.save_book,
-  store.save_levels,
+  store.save_contents,
   store.buffer,
   store.mark_heard,
   store.clear_buffer,

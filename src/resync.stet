@@ -126,12 +126,13 @@ fn options_from(wait: Duration) -> jobs.Options {
 // A try gives up its place once its job has gone, whatever it's waiting for.
 fn attempt_while_needed(server: Recovery, job: Fetch, kind: Kind) {
   claim if succeeds {
-    (attempt(job: job) returned _) or store.is_job_queued(job.idempotency_key) returned false
+    (attempt(job: job) returned _)
+      or store.has_job_outside_transaction(job.idempotency_key) returned false
   }
 
   tasks.cancel_when(() => attempt(server, job, kind), () => wait_until_dropped(job)) catch e {
     // The queue would log that a job which has gone is to be retried.
-    if store.is_job_queued(job.idempotency_key) { fail e }
+    if store.has_job_outside_transaction(job.idempotency_key) { fail e }
   }
 }
 
@@ -139,7 +140,7 @@ fn attempt_while_needed(server: Recovery, job: Fetch, kind: Kind) {
 fn wait_until_dropped(job: Fetch) {
   while tasks.sleep(drop_check_interval) is :woke {
     // The try goes on while there's no telling. It asks again before it saves anything.
-    is_queued = store.is_job_queued(job.idempotency_key) catch _ { continue }
+    is_queued = store.has_job_outside_transaction(job.idempotency_key) catch _ { continue }
     if not is_queued { return }
   }
 }
@@ -237,7 +238,7 @@ fn restore(edit tx: Tx, job: Fetch, session: Session, snapshot: Image) -> Text? 
   }
 
   claim if succeeds and result is not none {
-    store.save_levels never called
+    store.save_contents never called
       and store.clear_buffer never called
       and store.save_book never called
   }
@@ -265,8 +266,8 @@ fn restore(edit tx: Tx, job: Fetch, session: Session, snapshot: Image) -> Text? 
   }
 
   // Most orders outlast a gap, so writing only the difference holds the feed up for less time.
-  loaded = store.load_all_levels(edit tx, row.instrument)
-  store.save_levels(edit tx, row.instrument, loaded, image.book)
+  loaded = store.load_all_contents(edit tx, row.instrument)
+  store.save_contents(edit tx, row.instrument, loaded, image.book)
   live = finish(edit tx, row, image.sequence)
   store.save_book(edit tx, row, live)
   events.resync_finished(edit tx, row, snapshot.sequence, replayed: buffered.size)

@@ -1,4 +1,4 @@
-// All of the service's SQL. Lock a book's row before you change its orders, levels or buffer.
+// All of the service's SQL. Lock a book's row before you change its contents or its buffer.
 import json
 import sql { Row }
 import server/db { Tx }
@@ -77,11 +77,11 @@ pub fn save_book(edit tx: Tx, before: BookRow, after: BookRow) {
   tx.save(BookRow.rows(), before, after)
 }
 
-// Its orders, levels and buffer go with it.
+// Its contents and its buffer go with it.
 pub fn remove_book(edit tx: Tx, row: BookRow) {
   tx.execute("delete from {OrderRow.rows()} where instrument = {row.instrument}")
   tx.execute("delete from {LevelRow.rows()} where instrument = {row.instrument}")
-  tx.execute("delete from {BufferRow.rows()} where instrument = {row.instrument}")
+  delete_buffer(edit tx, row.instrument)
   tx.delete(BookRow.rows(), row)
 }
 
@@ -92,14 +92,6 @@ pub fn resyncing_books(edit tx: Tx) -> List<BookRow> {
     order by resyncing_since, instrument
     """)
 }
-
-// Whether the job is still in its queue, waiting or running.
-pub fn has_job(edit tx: Tx, id: Str) -> Bool { tx.one<Text>(job_with(id)) is not none }
-
-// The same outside a transaction, so it doesn't wait for the connections that those hold.
-pub fn is_job_queued(id: Str) -> Bool { db.one<Text>(job_with(id)) is not none }
-
-fn job_with(id: Str) -> sql.Statement<Text> { "select id from st_jobs where id = {id}" }
 
 // ## Ages
 // These go by the database's clock, since the replicas' may differ. They don't use `now()`, which
@@ -126,7 +118,8 @@ pub fn aged_books(edit tx: Tx) -> List<AgedBook> {
   tx.all<AgedBook>("select *, (select clock_timestamp()) - heard_at as age from {BookRow.rows()}")
 }
 
-// ## Orders and levels
+// ## Contents
+// A book's contents are its orders and its levels, which are only ever saved together.
 
 data OrderRow is Row { instrument: Text, order: RestingOrder }
 OrderRow is tables.Shared { name = "resting_order" }
@@ -152,14 +145,14 @@ pub fn best_levels(edit tx: Tx, instrument: Str, side: Side, count: Int) -> List
 // Loads the part of a book that these messages can affect: the orders that they name, and the
 // totals of those orders' levels and of any that they add to. So a batch's cost doesn't grow with
 // the rest of the book. affected.part_is_enough assumes that it does, as `is_loaded` there says.
-pub fn load_affected_levels(edit tx: Tx, instrument: Str, messages: Messages) -> Book {
+pub fn load_affected_contents(edit tx: Tx, instrument: Str, messages: Messages) -> Book {
   named = affected.named_by(messages)
   orders = stored_book(find_orders(edit tx, instrument, named.ids))
-  totals = find_totals(edit tx, instrument, named.levels + orders.levels.keys())
-  book.part_of(orders, totals) else panic("a stored level is less than its orders")
+  levels = find_levels(edit tx, instrument, named.levels + orders.levels.keys())
+  book.part_of(orders, levels) else panic("a stored level is less than its orders")
 }
 
-pub fn load_all_levels(edit tx: Tx, instrument: Str) -> Book {
+pub fn load_all_contents(edit tx: Tx, instrument: Str) -> Book {
   stored_book(tx.all<RestingOrder>("""
     select order_id, side, price, quantity from {OrderRow.rows()} where instrument = {instrument}
     """))
@@ -169,15 +162,15 @@ fn stored_book(orders: [RestingOrder]) -> Book {
   wire.book_of(orders) catch fault { panic("the stored orders don't make a book: {fault}") }
 }
 
-// Writes what differs between the levels as they were loaded and as they are now.
-pub fn save_levels(edit tx: Tx, instrument: Str, before: Book, after: Book) {
+// Writes what differs between the contents as they were loaded and as they are now.
+pub fn save_contents(edit tx: Tx, instrument: Str, before: Book, after: Book) {
   writes = affected.writes_between(before, after)
   save_orders(edit tx, instrument, writes.orders)
-  save_totals(edit tx, instrument, writes.levels)
+  save_levels(edit tx, instrument, writes.levels)
 }
 
-fn save_totals(edit tx: Tx, instrument: Str, totals: Patch<Level, Quantity>) {
-  rows = totals.written.map((level, quantity) => {
+fn save_levels(edit tx: Tx, instrument: Str, levels: Patch<Level, Quantity>) {
+  rows = levels.written.map((level, quantity) => {
     LevelRow { instrument, side: level.side, price: level.price, quantity }
   })
 
@@ -187,7 +180,7 @@ fn save_totals(edit tx: Tx, instrument: Str, totals: Patch<Level, Quantity>) {
     "(instrument, side, price) do update set quantity = excluded.quantity",
   )
 
-  delete_totals(edit tx, instrument, totals.removed)
+  delete_levels(edit tx, instrument, levels.removed)
 }
 
 fn save_orders(edit tx: Tx, instrument: Str, orders: Patch<OrderId, Order>) {
@@ -229,7 +222,7 @@ fn delete_orders(edit tx: Tx, instrument: Str, ids: [OrderId]) {
     """)
 }
 
-fn find_totals(edit tx: Tx, instrument: Str, levels: [Level]) -> Map<Level, Quantity> {
+fn find_levels(edit tx: Tx, instrument: Str, levels: [Level]) -> Map<Level, Quantity> {
   (sides, prices) = columns_of(Set.of(levels).keys())
   rows = tx.all<LevelRow>("""
     select found.* from unnest({sides}::text[], {prices}::bigint[]) wanted (side, price), lateral (
@@ -240,7 +233,7 @@ fn find_totals(edit tx: Tx, instrument: Str, levels: [Level]) -> Map<Level, Quan
   Map.of(rows, row => (Level { side: row.side, price: row.price }, row.quantity))
 }
 
-fn delete_totals(edit tx: Tx, instrument: Str, levels: [Level]) {
+fn delete_levels(edit tx: Tx, instrument: Str, levels: [Level]) {
   if levels.is_empty() { return }
   (sides, prices) = columns_of(levels)
   tx.execute("""
@@ -295,6 +288,20 @@ pub fn buffered_above(edit tx: Tx, instrument: Str, sequence: Sequence, most: In
   wire.by_sequence(rows.map(message => message.value))
 }
 
-pub fn clear_buffer(edit tx: Tx, instrument: Str) {
+// For a buffer that has been replayed, as main.stet claims of each call. A removal's hasn't been,
+// so `remove_book` doesn't come through here.
+pub fn clear_buffer(edit tx: Tx, instrument: Str) { delete_buffer(edit tx, instrument) }
+
+fn delete_buffer(edit tx: Tx, instrument: Str) {
   tx.execute("delete from {BufferRow.rows()} where instrument = {instrument}")
 }
+
+// ## Jobs
+
+// Whether the job is still in its queue, waiting or running.
+pub fn has_job(edit tx: Tx, id: Str) -> Bool { tx.one<Text>(job_with(id)) is not none }
+
+// It doesn't wait for the connections that transactions hold.
+pub fn has_job_outside_transaction(id: Str) -> Bool { db.one<Text>(job_with(id)) is not none }
+
+fn job_with(id: Str) -> sql.Statement<Text> { "select id from st_jobs where id = {id}" }
