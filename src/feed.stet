@@ -6,8 +6,8 @@ import server/http
 import server/verbs { Verbs }
 import ./access { Feed }
 import ./affected
-import ./events
 import ./late
+import ./removal
 import ./resync
 import ./sequencing { Image, Sequence }
 import ./store { BookRow }
@@ -89,7 +89,7 @@ pub fn take_in(edit tx: Tx, instrument: Instrument, batch: Batch, may_remove: Bo
   // The batch only reaches a book of its own session.
   claim before apply(_, row, _) { is_of_session(row.session, batch) }
   claim before store.save_book(_, _, saved) { is_of_session(saved.session, batch) }
-  claim before start_session(_, row, session) {
+  claim before removal.start_session(_, row, session) {
     may_remove and session == batch.session and session > row.session
   }
 
@@ -155,7 +155,7 @@ pub fn take_in(edit tx: Tx, instrument: Instrument, batch: Batch, may_remove: Bo
     :missing | :held(_) if not batch.can_begin_book() => fail error.not_found()
     :missing => store.try_add_book(edit tx, instrument, batch.session) else return :busy
     :held(_) if not may_remove => return :needs_removal
-    :held(row) => start_session(edit tx, row, batch.session)
+    :held(row) => removal.start_session(edit tx, row, batch.session)
   }
 
   last_sequence = max(before.last_sequence, batch.last_sequence else 0)
@@ -190,23 +190,6 @@ spec fn is_of_session(session: Session, batch: Batch) -> Bool {
   session == batch.session or any store.try_add_book(_, _, asked) returned some(added) {
     asked == batch.session and added.session == session
   }
-}
-
-// Replaces a locked book with an empty one of this session, and returns that.
-pub fn start_session(edit tx: Tx, row: BookRow, session: Session) -> BookRow {
-  // A book is never replaced without its fetches, or unlogged.
-  claim if succeeds {
-    store.remove_book(_, row) returned _
-      and resync.cancel(_, row) returned _
-      and events.session_started(_, row, session) returned _
-      and store.try_add_book(_, row.instrument, session) returned some(result)
-  }
-
-  store.remove_book(edit tx, row)
-  resync.cancel(edit tx, row)
-  events.session_started(edit tx, row, session)
-  store.try_add_book(edit tx, row.instrument, session)
-    else panic("nobody else can take the name until the removal is committed")
 }
 
 // Applies what it can to a live book, and returns the book's new row.

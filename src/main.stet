@@ -16,6 +16,7 @@ import ./database
 import ./feed
 import ./operators
 import ./recovery { Recovery }
+import ./removal
 import ./resync
 import ./sequencing
 import ./staleness { AgeLimit }
@@ -215,9 +216,9 @@ claim before store.save_contents(_, instrument, loaded) inside db.change, db.tra
 
 // A book is only removed under its lock, and by the route for that or by a later session.
 claim before store.remove_book(_, row) inside db.change, db.transaction { was_locked(row) }
-claim never uses store.remove_book except [operators.try_remove, feed.start_session]
-claim never uses operators.try_remove except [operators.remove]
-claim never uses feed.start_session except [feed.take_in]
+claim never uses store.remove_book except [removal.try_remove, removal.start_session]
+claim never uses removal.try_remove except [operators.remove]
+claim never uses removal.start_session except [feed.take_in]
 
 // A fetch is only dropped along with its own book or that book's buffer, or for a retry.
 claim never uses jobs_sql.Queue.remove_for except [resync.cancel, resync.queue_retry]

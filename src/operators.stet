@@ -1,13 +1,11 @@
 // What operators see, and how they remove a book.
-import error
 import json { Json }
 import settings { Given }
 import server/db { Tx }
 import server/http
 import server/verbs { Verbs }
 import ./access { Operator }
-import ./events
-import ./resync
+import ./removal
 import ./staleness { AgeLimit }
 import ./store { BookRow }
 import ./waiting { time_limit }
@@ -72,37 +70,12 @@ fn describe(row: BookRow, now: Moment) -> Resync {
 // The instrument is then like one that was never seen.
 fn remove(operator: Operator, instrument: Instrument) {
   claim if succeeds {
-    try_remove(_, instrument, operator.caller.id) returned some(_)
+    removal.try_remove(_, instrument, operator.caller.id) returned some(_)
   }
 
   _ = waiting.when_free(instrument, () => {
     waiting.for_room_to_remove(() => {
-      db.transaction(tx => try_remove(edit tx, instrument, operator.caller.id))
+      db.transaction(tx => removal.try_remove(edit tx, instrument, operator.caller.id))
     })
   })
-}
-
-// Returns the book as it was. Returns none, and changes nothing, if someone else has it locked.
-pub fn try_remove(edit tx: Tx, instrument: Instrument, caller: Str) -> BookRow? {
-  // A book never goes without its fetches, or unlogged.
-  claim if succeeds and result is some(removed) {
-    store.try_lock_book(_, instrument) returned :held(removed)
-      and store.remove_book(_, removed) returned _
-      and resync.cancel(_, removed) returned _
-      and events.book_removed(_, removed, caller) returned _
-  }
-
-  claim if succeeds and result is none { store.remove_book never called }
-
-  row = match store.try_lock_book(edit tx, instrument) {
-    :held(locked) => locked
-    :busy => return none
-    :missing => fail error.not_found()
-  }
-
-  // The jobs go last, so that the queue's rows aren't locked while a large book is deleted.
-  store.remove_book(edit tx, row)
-  resync.cancel(edit tx, row)
-  events.book_removed(edit tx, row, caller)
-  row
 }

@@ -10,7 +10,7 @@ import server/test_db
 import ../book { Delta, OrderId, Price, Quantity, Side }
 import ../feed
 import ../main
-import ../operators
+import ../removal
 import ../wire { Add, Delete, Instrument, Message, MessageSequence, Modify, RestingOrder, Session }
 
 with main
@@ -174,7 +174,7 @@ pub fn remove(instrument: Str = "ACME", caller: Str = "operator") -> Int {
 }
 
 pub fn remove_by_another_replica(instrument: Instrument) {
-  while db.read_committed(tx => operators.try_remove(edit tx, instrument, "other")) is none {
+  while db.read_committed(tx => removal.try_remove(edit tx, instrument, "other")) is none {
     wait(trip)
   }
 }
