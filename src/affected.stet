@@ -70,7 +70,8 @@ spec fn turns_into(stored: Book, writes: Writes, wanted: Book) -> Bool {
 
 pub data Outcome { image: Image, obstacle: Obstacle? }
 
-pub fn caught_up(start: Image, messages: Messages) -> Outcome {
+// Where `Image.catch_up` takes a copy of `start`, as a value that claims can name.
+pub fn outcome_of(start: Image, messages: Messages) -> Outcome {
   var image = copy start
   obstacle = image.catch_up(messages)
   Outcome { image, obstacle }
@@ -82,19 +83,19 @@ pub proof fn part_is_enough(part: Image, whole: Image, messages: Messages, level
   require part.sequence == whole.sequence
   require is_loaded(part.book, whole.book, named_by(messages), levels)
 
-  claim caught_up(part, messages).image.sequence == caught_up(whole, messages).image.sequence
-  claim caught_up(part, messages).obstacle == caught_up(whole, messages).obstacle
+  claim outcome_of(part, messages).image.sequence == outcome_of(whole, messages).image.sequence
+  claim outcome_of(part, messages).obstacle == outcome_of(whole, messages).obstacle
   claim turns_into(
     whole.book,
-    writes_between(part.book, caught_up(part, messages).image.book),
-    caught_up(whole, messages).image.book,
+    writes_between(part.book, outcome_of(part, messages).image.book),
+    outcome_of(whole, messages).image.book,
   )
 
-  claim if whole.book.is_whole() { caught_up(whole, messages).image.book.is_whole() }
+  claim if whole.book.is_whole() { outcome_of(whole, messages).image.book.is_whole() }
 
   spec ids = named_by(messages).ids
-  spec part_end = caught_up(part, messages).image
-  spec whole_end = caught_up(whole, messages).image
+  spec part_end = outcome_of(part, messages).image
+  spec whole_end = outcome_of(whole, messages).image
   stops_alike(part, whole, messages, ids, levels, part_end, whole_end)
   replays_agree(part, whole, messages, ids, levels, part_end.sequence)
 }

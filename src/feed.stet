@@ -6,10 +6,11 @@ import server/http
 import server/verbs { Verbs }
 import ./access { Feed }
 import ./affected
+import ./draft { Draft }
 import ./late
 import ./removal
 import ./resync
-import ./sequencing { Image, Sequence }
+import ./sequencing { Sequence }
 import ./store { BookRow }
 import ./waiting { time_limit }
 import ./wire { Instrument, Message, Session }
@@ -117,7 +118,7 @@ pub fn take_in(edit tx: Tx, instrument: Instrument, batch: Batch, may_remove: Bo
   }
 
   // It's this batch that's applied, and what lies above the book is buffered.
-  claim before affected.caught_up(start, messages) {
+  claim before affected.outcome_of(start, messages) {
     (wire.by_sequence(batch.messages) returned messages and store.buffer never called)
       or (store.buffer(_, _, batch.messages, start.sequence) returned _
         and store.buffered_above(_, _, start.sequence) returned some(messages))
@@ -171,7 +172,7 @@ pub fn take_in(edit tx: Tx, instrument: Instrument, batch: Batch, may_remove: Bo
 
   // Only a late message can end a resync here, so no other batch pays for a look at the buffer.
   has_late = known_before is some(known) and late.fills_gap(batch.messages, known, newly_buffered)
-  after = if has_late { late.catch_up(edit tx, applied) } else { applied }
+  after = if has_late { late.try_end_resync(edit tx, applied) } else { applied }
   store.save_book(edit tx, before, after)
   prove after.sequence >= before.sequence
 
@@ -206,14 +207,11 @@ fn apply(edit tx: Tx, row: BookRow, batch: [Message]) -> BookRow {
     every message in batch { message.sequence() <= result.sequence }
   }
 
-  messages = wire.by_sequence(batch)
-  loaded = store.load_affected_contents(edit tx, row.instrument, messages)
-  start = Image { book: loaded, sequence: row.sequence }
-  outcome = affected.caught_up(start, messages)
-  store.save_contents(edit tx, row.instrument, start.book, outcome.image.book)
+  draft = Draft(edit tx, row, wire.by_sequence(batch))
+  draft.save(edit tx)
 
-  advanced = BookRow { ..copy row, sequence: outcome.image.sequence }
-  if outcome.obstacle is some(obstacle) { return resync.start(edit tx, advanced, obstacle) }
+  advanced = BookRow { ..copy row, sequence: draft.image.sequence }
+  if draft.obstacle is some(obstacle) { return resync.start(edit tx, advanced, obstacle) }
   if advanced.sequence < advanced.last_sequence { return resync.start(edit tx, advanced, :gap) }
   advanced
 }

@@ -1,9 +1,9 @@
 // Ends a resync with no snapshot, once the messages that its book was missing have all turned up.
 import server/db { Tx }
-import ./affected
+import ./draft { Draft }
 import ./events
 import ./resync
-import ./sequencing { Image, Sequence }
+import ./sequencing { Sequence }
 import ./store { BookRow }
 import ./wire { Message }
 
@@ -24,7 +24,7 @@ pub fn fills_gap(batch: [Message], known: Sequence, newly_buffered: Int) -> Bool
 
 // Applies a resyncing book's buffer, and returns the live row to save with it. It changes nothing
 // if a message is still missing or doesn't fit, or too many are waiting.
-pub fn catch_up(edit tx: Tx, row: BookRow) -> BookRow {
+pub fn try_end_resync(edit tx: Tx, row: BookRow) -> BookRow {
   proved require not row.is_live()
 
   claim if succeeds {
@@ -58,12 +58,10 @@ pub fn catch_up(edit tx: Tx, row: BookRow) -> BookRow {
   waiting = store.buffered_above(edit tx, row.instrument, row.sequence, max_waiting)
     else panic("no message is buffered above the highest")
 
-  loaded = store.load_affected_contents(edit tx, row.instrument, waiting)
-  start = Image { book: loaded, sequence: row.sequence }
-  outcome = affected.caught_up(start, waiting)
-  if outcome.obstacle is not none or outcome.image.sequence < last { return row }
+  draft = Draft(edit tx, row, waiting)
+  if draft.obstacle is not none or draft.image.sequence < last { return row }
 
-  store.save_contents(edit tx, row.instrument, start.book, outcome.image.book)
+  draft.save(edit tx)
   events.resync_finished(edit tx, row, snapshot_sequence: none, replayed: waiting.size)
-  resync.finish(edit tx, row, outcome.image.sequence)
+  resync.finish(edit tx, row, draft.image.sequence)
 }

@@ -97,7 +97,7 @@ claim before store.has_job(_, _) inside db.change, db.transaction {
 // the feed has told of no more.
 claim before store.save_book(_, before, after) inside db.change, db.transaction {
   if before.is_live() {
-    any affected.caught_up(start, messages) returned outcome {
+    any affected.outcome_of(start, messages) returned outcome {
       start.sequence == before.sequence
         and store.load_affected_contents(_, before.instrument, messages) returned start.book
         and after.sequence == outcome.image.sequence
@@ -133,7 +133,7 @@ claim before store.save_book(_, before, after) inside db.change, db.transaction 
 claim before store.save_book(_, before, after) inside db.change, db.transaction {
   if not before.is_live() {
     if after.is_live() {
-      is_restored(before, after) or is_caught_up(before, after)
+      is_restored(before, after) or is_ended_by_late_messages(before, after)
     } else {
       after.sequence == before.sequence
     }
@@ -161,8 +161,8 @@ spec fn is_restored(before: BookRow, after: BookRow) -> Bool {
 }
 
 // The whole buffer was applied just as a live book's batch is, so in order and with none left over.
-spec fn is_caught_up(before: BookRow, after: BookRow) -> Bool {
-  any affected.caught_up(start, waiting) returned outcome {
+spec fn is_ended_by_late_messages(before: BookRow, after: BookRow) -> Bool {
+  any affected.outcome_of(start, waiting) returned outcome {
     start.sequence == before.sequence
       and store.buffered_above(_, before.instrument, before.sequence) returned some(waiting)
       and store.load_affected_contents(_, before.instrument, waiting) returned start.book
@@ -181,7 +181,7 @@ claim before store.clear_buffer(_, instrument) inside db.change, db.transaction 
   (any sequencing.resync(snapshot, _, buffered, _) returned _ {
     store.buffered_above(_, instrument, snapshot.sequence) returned some(buffered)
   })
-    or any affected.caught_up(start, waiting) returned outcome {
+    or any affected.outcome_of(start, waiting) returned outcome {
       outcome.obstacle is none
         and store.buffered_above(_, instrument, start.sequence) returned some(waiting)
     }
