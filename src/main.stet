@@ -14,6 +14,7 @@ import ./access
 import ./affected
 import ./database
 import ./feed
+import ./intake
 import ./operators
 import ./recovery { Recovery }
 import ./removal
@@ -115,14 +116,14 @@ claim before store.save_book(_, before, after) inside db.change, db.transaction 
 }
 
 // Only a batch counts as hearing from a book, and only once it has been saved.
-claim never uses store.mark_heard except [feed.take_in]
+claim never uses store.mark_heard except [intake.take_in]
 
 claim before store.mark_heard(_, instrument) inside db.change, db.transaction {
   last store.save_book(_, _, saved) returned _ and saved.instrument == instrument
 }
 
-// Only a batch adds a book, so feed.take_in's claims cover every new one.
-claim never uses store.try_add_book except [feed.take_in]
+// Only a batch adds a book, so intake.take_in's claims cover every new one.
+claim never uses store.try_add_book except [intake.take_in]
 
 // A book is never sent to resync without a fetch for it.
 claim before store.save_book(_, before, after) inside db.change, db.transaction {
@@ -173,8 +174,8 @@ spec fn is_ended_by_late_messages(before: BookRow, after: BookRow) -> Bool {
   }
 }
 
-// Only a batch adds to a buffer, so feed.take_in's claims say what's left in one.
-claim never uses store.buffer except [feed.take_in]
+// Only a batch adds to a buffer, so intake.stet's claims say what's left in one.
+claim never uses store.buffer except [intake.take_in]
 
 // A buffer is kept until it has been replayed.
 claim before store.clear_buffer(_, instrument) inside db.change, db.transaction {
@@ -218,7 +219,7 @@ claim before store.save_contents(_, instrument, loaded) inside db.change, db.tra
 claim before store.remove_book(_, row) inside db.change, db.transaction { was_locked(row) }
 claim never uses store.remove_book except [removal.try_remove, removal.start_session]
 claim never uses removal.try_remove except [operators.remove]
-claim never uses removal.start_session except [feed.take_in]
+claim never uses removal.start_session except [intake.take_in]
 
 // A fetch is only dropped along with its own book or that book's buffer, or for a retry.
 claim never uses jobs_sql.Queue.remove_for except [resync.cancel, resync.queue_retry]
@@ -237,7 +238,7 @@ claim before resync.queue_retry(_, row) inside db.change, db.transaction {
 // A buffer only goes as its resync ends. These two callers claim that they then save the book as
 // live.
 claim never uses store.clear_buffer except [resync.finish]
-claim never uses resync.finish except [resync.restore, feed.take_in]
+claim never uses resync.finish except [resync.restore, intake.take_in]
 
 // Levels are only shown of a book that's live, and not stale, in the same snapshot of the database.
 claim before store.best_levels(_, instrument) inside db.snapshot {

@@ -72,6 +72,18 @@ pub fn by_sequence(messages: [Message]) -> Messages {
   changes
 }
 
+pub type Batched = List<Message> where it.size <= 1_000
+
+// `last_sequence` is the highest that the feed has sent so far, for this instrument and session.
+pub data Batch { messages: Batched, session: Session = 0, last_sequence: Sequence? = none }
+  where last_sequence is not some(last) or messages.all(message => message.sequence() <= last),
+    "can't have a message above its last_sequence"
+
+pub Batch is Json { null_is_none = false }
+
+pub type Status = live | resyncing
+pub data Receipt is Json { status: Status, session: Session, sequence: Sequence }
+
 // An order as a snapshot lists it, and as the database keeps it.
 pub data RestingOrder is Json, Row {
   order_id: OrderId,

@@ -6,9 +6,9 @@ import sql
 import server/db
 import server/scenarios { set_peer }
 import ./helpers { add, delete, modify, remove, run_sql, send, stored }
-import ../feed
+import ../intake
 import ../main { with_server }
-import ../wire { Message }
+import ../wire { Batch, Message }
 
 with main
 
@@ -26,15 +26,15 @@ fn reads_so_far(edit tx: db.Tx) -> Reads {
 
 // Sends ACME a batch that takes it through this many messages, and leaves it live.
 fn expect_cheap(messages: [Message], applied: Int) {
-  batch = feed.Batch { messages: copy messages }
-  (before, intake, after) = db.read_committed(tx => {
+  batch = Batch { messages: copy messages }
+  (before, taken, after) = db.read_committed(tx => {
     tx.execute("set local plan_cache_mode = force_custom_plan")  // As database.open has it.
     before = reads_so_far(edit tx)
-    intake = feed.take_in(edit tx, "ACME", batch, may_remove: false)
-    (before, intake, reads_so_far(edit tx))
+    taken = intake.take_in(edit tx, "ACME", batch, earlier_book: :leave)
+    (before, taken, reads_so_far(edit tx))
   })
 
-  expect intake is :taken(receipt) and receipt.status is :live
+  expect taken is :taken(receipt) and receipt.status is :live
   expect after.rows - before.rows <= 20 + 6 * applied
   expect after.pages - before.pages <= 50 + 25 * applied
 }

@@ -8,10 +8,12 @@ import server/scenarios {
 }
 import server/test_db
 import ../book { Delta, OrderId, Price, Quantity, Side }
-import ../feed
+import ../intake
 import ../main
 import ../removal
-import ../wire { Add, Delete, Instrument, Message, MessageSequence, Modify, RestingOrder, Session }
+import ../wire {
+  Add, Batch, Delete, Instrument, Message, MessageSequence, Modify, RestingOrder, Session,
+}
 
 with main
 
@@ -107,8 +109,8 @@ pub fn beat(last_sequence: Int, instrument: Str = "ACME", session: Int? = none) 
 
 // A replica has a book's batches take turns, so only another's can race them in the database.
 pub fn send_by_another_replica(messages: [Message], instrument: Instrument, session: Session = 0) {
-  batch = feed.Batch { messages: copy messages, session }
-  while db.read_committed(tx => feed.take_in(edit tx, instrument, batch, may_remove: true))
+  batch = Batch { messages: copy messages, session }
+  while db.read_committed(tx => intake.take_in(edit tx, instrument, batch, earlier_book: :replace))
       is :busy {
     wait(trip)
   }
