@@ -3,6 +3,7 @@ import server/db
 import server/http
 import server/verbs { Verbs }
 import ./access { Feed }
+import ./connections
 import ./intake { take_in }
 import ./waiting { time_limit }
 import ./wire { Batch, Instrument, Receipt }
@@ -30,7 +31,7 @@ fn receive(_: Feed, instrument: Instrument, batch: Batch) -> Receipt {
 // Hundreds of books may change session at once, so each takes its turn among the removals. Returns
 // none if the book is busy by then.
 fn replace_in_turn(instrument: Instrument, batch: Batch) -> Receipt? {
-  waiting.for_room_to_remove(() => {
+  connections.for_removal(time_limit, () => {
     replaced = db.transaction(tx => take_in(edit tx, instrument, batch, earlier_book: :replace))
     if replaced is :taken(receipt) { receipt } else { none }
   })

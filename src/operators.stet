@@ -5,6 +5,7 @@ import server/db { Tx }
 import server/http
 import server/verbs { Verbs }
 import ./access { Operator }
+import ./connections
 import ./removal
 import ./staleness { AgeLimit }
 import ./store { BookRow }
@@ -74,7 +75,7 @@ fn remove(operator: Operator, instrument: Instrument) {
   }
 
   _ = waiting.when_free(instrument, () => {
-    waiting.for_room_to_remove(() => {
+    connections.for_removal(time_limit, () => {
       db.transaction(tx => removal.try_remove(edit tx, instrument, operator.caller.id))
     })
   })

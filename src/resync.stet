@@ -5,7 +5,7 @@ import tasks
 import server/db { Tx }
 import server/jobs
 import server/jobs_sql
-import server/slots
+import ./connections
 import ./events
 import ./recovery { Recovery }
 import ./sequencing { Image, Obstacle, Refusal, Sequence }
@@ -21,7 +21,7 @@ const max_try_cpu = 1m
 
 // A resync has one job, which becomes a retry when its first failure is counted. Each kind has a
 // queue and places of its own, so neither can keep the other from starting.
-type Kind = first | retry
+pub type Kind = first | retry
 
 const max_fetches_of_a_kind = 8
 
@@ -160,7 +160,11 @@ fn attempt(server: Recovery, job: Fetch, kind: Kind) {
   claim store.try_lock_book never called and store.try_add_book never called
 
   reason = try_within_limits(server, job, kind) else return
-  in_turn(kind, () => db.transaction(tx => count_failure(edit tx, job, kind, reason)))
+  connections.for_fetch(
+    kind,
+    max_try_time,
+    () => db.transaction(tx => count_failure(edit tx, job, kind, reason)),
+  )
   fail error.unavailable("the book has no usable snapshot yet")
 }
 
@@ -178,32 +182,16 @@ fn try_within_limits(server: Recovery, job: Fetch, kind: Kind) -> Text? {
 fn fetch_and_restore(server: Recovery, job: Fetch, kind: Kind) -> Text? {
   match server.fetch(job.value) {
     :snapshot(session, snapshot) => {
-      in_turn(kind, () => db.transaction(tx => restore(edit tx, job, session, snapshot))) catch e {
+      connections.for_fetch(
+        kind,
+        max_try_time,
+        () => db.transaction(tx => restore(edit tx, job, session, snapshot)),
+      ) catch e {
         "the snapshot couldn't be saved: {e.operator_message()}"
       }
     }
     :failed(reason) => reason
   }
-}
-
-// A try's transaction may hold a connection for many seconds, so waiting.stet counts on this limit.
-const max_transactions = 8
-
-// The rest are kept for first fetches, so one only waits if that many others have a transaction.
-const max_retry_transactions = 4
-
-fn in_turn<R>(kind: Kind, transaction: fn() -> R fails error.Error) -> R {
-  if kind is :first { return in_slot("fetches", max_transactions, transaction) }
-  in_slot(
-    "retries",
-    max_retry_transactions,
-    () => in_slot("fetches", max_transactions, transaction),
-  )
-}
-
-fn in_slot<R>(name: Str, count: Int, work: fn() -> R fails error.Error) -> R {
-  slots.run_when_free(name, () => count, max_try_time, work)
-    else fail error.unavailable("other fetches took too long")
 }
 
 // Returns none if the job's resync is over, even if a later one or a later book has its name.

@@ -1,4 +1,4 @@
-// How a route waits for a book that's busy, or for its turn to delete one.
+// How a route waits for a book that's busy.
 import error
 import tasks
 import server/slots
@@ -24,14 +24,4 @@ fn keep_trying<R>(attempt: fn() -> R? fails error.Error) -> R {
     if tasks.sleep(delay) is not :woke { fail error.unavailable("the book stayed locked") }
     delay = min(delay * 2, 100ms)
   }
-}
-
-// A large book takes a second or more to delete, with a connection held. Of the 14 that a replica
-// has for transactions, fetches may hold eight, so this leaves some for everyone else.
-const max_removals = 4
-
-// Makes one of `when_free`'s attempts, if that may delete a book.
-pub fn for_room_to_remove<R>(attempt: fn() -> R? fails error.Error) -> R? {
-  slots.run_when_free("removals", () => max_removals, time_limit, attempt)
-    else fail error.unavailable("other removals took too long")
 }
