@@ -4,7 +4,8 @@
 // operators.
 import error
 import server/slots
-import ./resync { Kind }
+import ./fetch_queues { Kind, max_try_time }
+import ./waiting
 
 const max_fetches = 8
 
@@ -14,34 +15,18 @@ const max_retries = 4
 const max_removals = 4
 
 // Runs a try's transaction, once it has its turn.
-pub fn for_fetch<R>(
-  kind: Kind,
-  time_limit: Duration,
-  transaction: fn() -> R fails error.Error,
-) -> R {
-  match kind {
-    :first => in_fetch_slot("fetches", max_fetches, time_limit, transaction)
-    :retry => in_fetch_slot(
-      "retries",
-      max_retries,
-      time_limit,
-      () => in_fetch_slot("fetches", max_fetches, time_limit, transaction),
-    )
-  }
+pub fn for_fetch<R>(kind: Kind, transaction: fn() -> R fails error.Error) -> R {
+  if kind is :first { return in_slot("fetches", max_fetches, transaction) }
+  in_slot("retries", max_retries, () => in_slot("fetches", max_fetches, transaction))
 }
 
-fn in_fetch_slot<R>(
-  name: Str,
-  count: Int,
-  time_limit: Duration,
-  work: fn() -> R fails error.Error,
-) -> R {
-  slots.run_when_free(name, () => count, time_limit, work)
+fn in_slot<R>(name: Str, count: Int, work: fn() -> R fails error.Error) -> R {
+  slots.run_when_free(name, () => count, max_try_time, work)
     else fail error.unavailable("other fetches took too long")
 }
 
-// Runs a transaction that may delete a book, once it has its turn.
-pub fn for_removal<R>(time_limit: Duration, transaction: fn() -> R? fails error.Error) -> R? {
-  slots.run_when_free("removals", () => max_removals, time_limit, transaction)
+// Runs one of `waiting.when_free`'s attempts that may delete a book, once it has its turn.
+pub fn for_removal<R>(attempt: fn() -> R? fails error.Error) -> R? {
+  slots.run_when_free("removals", () => max_removals, waiting.time_limit, attempt)
     else fail error.unavailable("other removals took too long")
 }

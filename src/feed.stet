@@ -31,7 +31,7 @@ fn receive(_: Feed, instrument: Instrument, batch: Batch) -> Receipt {
 // Hundreds of books may change session at once, so each takes its turn among the removals. Returns
 // none if the book is busy by then.
 fn replace_in_turn(instrument: Instrument, batch: Batch) -> Receipt? {
-  connections.for_removal(time_limit, () => {
+  connections.for_removal(() => {
     replaced = db.transaction(tx => take_in(edit tx, instrument, batch, earlier_book: :replace))
     if replaced is :taken(receipt) { receipt } else { none }
   })

@@ -14,6 +14,7 @@ import ./access
 import ./affected
 import ./database
 import ./feed
+import ./fetch_queues
 import ./intake
 import ./operators
 import ./recovery { Recovery }
@@ -35,8 +36,8 @@ fn add_routes(edit router: http.Router<Text>, core: Int, core_count: Int) {
 
   // A large snapshot keeps its core busy, so retries don't share the first fetches' if there's
   // another.
-  router.background(() => if core == 0 { resync.run_first_fetches(Given<Recovery>.get()) })
-  router.background(() => if core == core_count - 1 { resync.run_retries(Given<Recovery>.get()) })
+  router.background(() => if core == 0 { resync.run(Given<Recovery>.get(), :first) })
+  router.background(() => if core == core_count - 1 { resync.run(Given<Recovery>.get(), :retry) })
 }
 
 pub fn main() {
@@ -144,7 +145,7 @@ claim before store.save_book(_, before, after) inside db.change, db.transaction 
 // A resync never ends without its fetch being dropped, so no later one can get anything from that.
 claim before store.save_book(_, before, after) inside db.change, db.transaction {
   if not before.is_live() and after.is_live() {
-    any resync.cancel(_, row) returned _ { row.instrument == before.instrument }
+    any fetch_queues.cancel(_, row) returned _ { row.instrument == before.instrument }
   }
 }
 
@@ -222,16 +223,16 @@ claim never uses removal.try_remove except [operators.remove]
 claim never uses removal.start_session except [intake.take_in]
 
 // A fetch is only dropped along with its own book or that book's buffer, or for a retry.
-claim never uses jobs_sql.Queue.remove_for except [resync.cancel, resync.queue_retry]
+claim never uses jobs_sql.Queue.remove_for except [fetch_queues.cancel, fetch_queues.swap_for_retry]
 claim before jobs_sql.Queue.cancel { false }
 claim before jobs_sql.any_cancel { false }
 
-claim before resync.cancel(_, row) inside db.change, db.transaction {
+claim before fetch_queues.cancel(_, row) inside db.change, db.transaction {
   (store.remove_book(_, row) returned _) or store.clear_buffer(_, row.instrument) returned _
 }
 
 // A resync that has ended gets no retry.
-claim before resync.queue_retry(_, row) inside db.change, db.transaction {
+claim before fetch_queues.swap_for_retry(_, row) inside db.change, db.transaction {
   was_locked(row) and not row.is_live()
 }
 

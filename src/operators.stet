@@ -75,7 +75,7 @@ fn remove(operator: Operator, instrument: Instrument) {
   }
 
   _ = waiting.when_free(instrument, () => {
-    connections.for_removal(time_limit, () => {
+    connections.for_removal(() => {
       db.transaction(tx => removal.try_remove(edit tx, instrument, operator.caller.id))
     })
   })

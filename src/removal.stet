@@ -2,7 +2,7 @@
 import error
 import server/db { Tx }
 import ./events
-import ./resync
+import ./fetch_queues
 import ./store { BookRow }
 import ./wire { Instrument, Session }
 
@@ -12,7 +12,7 @@ pub fn try_remove(edit tx: Tx, instrument: Instrument, caller: Str) -> BookRow? 
   claim if succeeds and result is some(removed) {
     store.try_lock_book(_, instrument) returned :held(removed)
       and store.remove_book(_, removed) returned _
-      and resync.cancel(_, removed) returned _
+      and fetch_queues.cancel(_, removed) returned _
       and events.book_removed(_, removed, caller) returned _
   }
 
@@ -34,7 +34,7 @@ pub fn start_session(edit tx: Tx, row: BookRow, session: Session) -> BookRow {
   // A book is never replaced without its fetches, or unlogged.
   claim if succeeds {
     store.remove_book(_, row) returned _
-      and resync.cancel(_, row) returned _
+      and fetch_queues.cancel(_, row) returned _
       and events.session_started(_, row, session) returned _
       and store.try_add_book(_, row.instrument, session) returned some(result)
   }
@@ -48,5 +48,5 @@ pub fn start_session(edit tx: Tx, row: BookRow, session: Session) -> BookRow {
 fn remove_with_fetch(edit tx: Tx, row: BookRow) {
   // The job goes last, so that the queue's rows aren't locked while a large book is deleted.
   store.remove_book(edit tx, row)
-  resync.cancel(edit tx, row)
+  fetch_queues.cancel(edit tx, row)
 }

@@ -3,10 +3,9 @@
 import error
 import tasks
 import server/db { Tx }
-import server/jobs
-import server/jobs_sql
 import ./connections
 import ./events
+import ./fetch_queues { Job, Kind, max_try_cpu, max_try_time }
 import ./recovery { Recovery }
 import ./sequencing { Image, Obstacle, Refusal, Sequence }
 import ./store { BookRow }
@@ -15,38 +14,13 @@ import ./wire { Session }
 // A replay is done in memory. A snapshot that's further behind than this has to be fetched again.
 const max_replayed = 500_000
 
-// These leave plenty of room for the largest snapshot, and to clear the buffer of a long outage.
-const max_try_time = 10m
-const max_try_cpu = 1m
-
-// A resync has one job, which becomes a retry when its first failure is counted. Each kind has a
-// queue and places of its own, so neither can keep the other from starting.
-pub type Kind = first | retry
-
-const max_fetches_of_a_kind = 8
-
-// Each job's owner and value are its instrument.
-data FirstFetches {}
-FirstFetches is jobs_sql.Queue<Text> { name = "first_fetches" }
-
-// Older builds left all of their jobs under this name.
-data Retries {}
-Retries is jobs_sql.Queue<Text> { name = "snapshot_fetches" }
-
-const first_wait = 1s
-const longest_wait = 30s
-
 const drop_check_interval = 250ms
-
-type Fetch = jobs.Job<Text>
 
 // Queues a fetch for a live book that has met an obstacle, and returns the row to save with it.
 pub fn start(edit tx: Tx, row: BookRow, obstacle: Obstacle) -> BookRow {
-  claim if succeeds {
-    jobs_sql.Queue.add<FirstFetches, Text>(owner: result.instrument) returned _
-  }
+  claim if succeeds { fetch_queues.add_first(_, result.instrument) returned _ }
 
-  FirstFetches {}.add(edit tx, row.instrument, row.instrument)
+  fetch_queues.add_first(edit tx, row.instrument)
   events.resync_started(edit tx, row, obstacle)
   BookRow { ..copy row, resyncing_since: Clock.now() }
 }
@@ -57,74 +31,16 @@ pub fn finish(edit tx: Tx, row: BookRow, sequence: Sequence) -> BookRow {
   claim if succeeds { result.is_live() and result.instrument == row.instrument }
 
   store.clear_buffer(edit tx, row.instrument)
-  cancel(edit tx, row)
+  fetch_queues.cancel(edit tx, row)
   row.live_at(sequence)
 }
 
-// Ends the fetches of a book that's going live, or being removed or replaced. A try that has begun
-// soon finds that its job has gone.
-pub fn cancel(edit tx: Tx, row: BookRow) {
-  claim jobs_sql.Queue.remove_for<FirstFetches, Text>(owner: row.instrument) returned _
-  claim jobs_sql.Queue.remove_for<Retries, Text>(owner: row.instrument) returned _
-  claim before jobs_sql.Queue.remove_for<FirstFetches, Text>(_, _, owner) {
-    owner == row.instrument
-  }
-
-  claim before jobs_sql.Queue.remove_for<Retries, Text>(_, _, owner) { owner == row.instrument }
-
-  FirstFetches {}.remove_for(edit tx, row.instrument)
-  Retries {}.remove_for(edit tx, row.instrument)
-}
-
-// Swaps a locked book's first fetch for a retry, which is due after the first wait.
-fn queue_retry(edit tx: Tx, row: BookRow) {
-  claim jobs_sql.Queue.add<Retries, Text>(owner: row.instrument) returned _
-  claim jobs_sql.Queue.remove_for<Retries, Text> never called
-  claim before jobs_sql.Queue.remove_for<FirstFetches, Text>(_, _, owner) {
-    owner == row.instrument
-  }
-
-  FirstFetches {}.remove_for(edit tx, row.instrument)
-  Retries {}.add(edit tx, row.instrument, row.instrument, at: Clock.now() + first_wait)
-}
-
-// A try saves its own snapshot. A queue's `save` step gets only 30 seconds, which may be too few to
-// load a large book and clear the buffer of a long outage.
-pub fn run_first_fetches(server: Recovery) {
-  // One only stays in this queue if its failure couldn't be counted.
-  options = options_from(first_wait)
-  FirstFetches {}.run_calls(
-    :exact,
-    (_: Text, job: Fetch) => attempt_while_needed(server, job, :first),
-    options,
-  )
-}
-
-pub fn run_retries(server: Recovery) {
-  options = options_from(first_wait * 2)
-  Retries {}.run_calls(
-    :exact,
-    (_: Text, job: Fetch) => attempt_while_needed(server, job, :retry),
-    options,
-  )
-}
-
-// `wait` follows a job's first failure in its queue.
-fn options_from(wait: Duration) -> jobs.Options {
-  jobs.Options {
-    waits: jobs.doubling(wait, longest_wait),
-    give_up: :not_ever,
-    max_concurrent: max_fetches_of_a_kind,
-    // A book gets no less room for having the name of removed ones whose tries are still going.
-    max_concurrent_per_owner: max_fetches_of_a_kind,
-    // A try sets its own limits, so that it's still there to count the failure when it meets one.
-    try_timeout: max_try_time + 1m,
-    limits: tasks.Limits { cpu: :total(forever) },
-  }
+pub fn run(server: Recovery, kind: Kind) {
+  fetch_queues.run(kind, job => attempt_while_needed(server, job, kind))
 }
 
 // A try gives up its place once its job has gone, whatever it's waiting for.
-fn attempt_while_needed(server: Recovery, job: Fetch, kind: Kind) {
+fn attempt_while_needed(server: Recovery, job: Job, kind: Kind) {
   claim if succeeds {
     (attempt(job: job) returned _)
       or store.has_job_outside_transaction(job.idempotency_key) returned false
@@ -137,7 +53,7 @@ fn attempt_while_needed(server: Recovery, job: Fetch, kind: Kind) {
 }
 
 // It has to keep asking, since any replica may end the resync.
-fn wait_until_dropped(job: Fetch) {
+fn wait_until_dropped(job: Job) {
   while tasks.sleep(drop_check_interval) is :woke {
     // The try goes on while there's no telling. It asks again before it saves anything.
     is_queued = store.has_job_outside_transaction(job.idempotency_key) catch _ { continue }
@@ -146,7 +62,7 @@ fn wait_until_dropped(job: Fetch) {
 }
 
 // It only succeeds, and so ends the job, once it has found its resync over, or has ended it.
-fn attempt(server: Recovery, job: Fetch, kind: Kind) {
+fn attempt(server: Recovery, job: Job, kind: Kind) {
   claim if succeeds { restore(job: job) returned none }
 
   // It only restores what the recovery server sent, as the session that it was sent as.
@@ -160,16 +76,12 @@ fn attempt(server: Recovery, job: Fetch, kind: Kind) {
   claim store.try_lock_book never called and store.try_add_book never called
 
   reason = try_within_limits(server, job, kind) else return
-  connections.for_fetch(
-    kind,
-    max_try_time,
-    () => db.transaction(tx => count_failure(edit tx, job, kind, reason)),
-  )
+  connections.for_fetch(kind, () => db.transaction(tx => count_failure(edit tx, job, kind, reason)))
   fail error.unavailable("the book has no usable snapshot yet")
 }
 
 // Returns why it failed, even if it panicked or ran out of time or memory.
-fn try_within_limits(server: Recovery, job: Fetch, kind: Kind) -> Text? {
+fn try_within_limits(server: Recovery, job: Job, kind: Kind) -> Text? {
   limits = tasks.Limits { cpu: :total(max_try_cpu) }
   tasks.isolated(limits: limits, () => {
     tasks.limit_waits(max_try_time, () => fetch_and_restore(server, job, kind))
@@ -179,12 +91,11 @@ fn try_within_limits(server: Recovery, job: Fetch, kind: Kind) -> Text? {
 }
 
 // Returns why it failed, or none if the job's resync is now over.
-fn fetch_and_restore(server: Recovery, job: Fetch, kind: Kind) -> Text? {
+fn fetch_and_restore(server: Recovery, job: Job, kind: Kind) -> Text? {
   match server.fetch(job.value) {
     :snapshot(session, snapshot) => {
       connections.for_fetch(
         kind,
-        max_try_time,
         () => db.transaction(tx => restore(edit tx, job, session, snapshot)),
       ) catch e {
         "the snapshot couldn't be saved: {e.operator_message()}"
@@ -197,14 +108,14 @@ fn fetch_and_restore(server: Recovery, job: Fetch, kind: Kind) -> Text? {
 // Returns none if the job's resync is over, even if a later one or a later book has its name.
 // Whatever ends a resync takes its job while it holds the lock, so a job that's still there after
 // that is this resync's.
-fn lock_own_book(edit tx: Tx, job: Fetch) -> BookRow? {
+fn lock_own_book(edit tx: Tx, job: Job) -> BookRow? {
   row = try store.lock_book(edit tx, job.value)
   if store.has_job(edit tx, job.idempotency_key) { row } else { none }
 }
 
 // Returns why the snapshot can't be used, or none if the job's resync is now over. The row is
 // locked, so no message can arrive between reading the buffer and going live.
-fn restore(edit tx: Tx, job: Fetch, session: Session, snapshot: Image) -> Text? {
+fn restore(edit tx: Tx, job: Job, session: Session, snapshot: Image) -> Text? {
   claim if succeeds and result is none {
     (store.lock_book returned none)
       or (store.has_job returned false)
@@ -274,12 +185,12 @@ fn explain(refusal: Refusal, snapshot: Image, row: BookRow) -> Text {
   "the snapshot at {snapshot.sequence} {why}"
 }
 
-fn count_failure(edit tx: Tx, job: Fetch, kind: Kind, reason: Str) {
+fn count_failure(edit tx: Tx, job: Job, kind: Kind, reason: Str) {
   row = lock_own_book(edit tx, job) else return
   if row.is_live() { return }
 
   failed_fetches = row.failed_fetches + 1
   store.save_book(edit tx, row, BookRow { ..copy row, failed_fetches, last_failure: reason })
   events.fetch_failed(edit tx, row.instrument, reason, failed_fetches)
-  if kind is :first { queue_retry(edit tx, row) }
+  if kind is :first { fetch_queues.swap_for_retry(edit tx, row) }
 }
