@@ -14,6 +14,7 @@ import ./access
 import ./affected
 import ./database
 import ./feed
+import ./fetch
 import ./fetch_queues
 import ./intake
 import ./operators
@@ -36,8 +37,10 @@ fn add_routes(edit router: http.Router<Text>, core: Int, core_count: Int) {
 
   // A large snapshot keeps its core busy, so retries don't share the first fetches' if there's
   // another.
-  router.background(() => if core == 0 { resync.run(Given<Recovery>.get(), :first) })
-  router.background(() => if core == core_count - 1 { resync.run(Given<Recovery>.get(), :retry) })
+  router.background(() => if core == 0 { fetch.run_queue(Given<Recovery>.get(), :first) })
+  router.background(() => if core == core_count - 1 {
+    fetch.run_queue(Given<Recovery>.get(), :retry)
+  })
 }
 
 pub fn main() {
@@ -135,7 +138,7 @@ claim before store.save_book(_, before, after) inside db.change, db.transaction 
 claim before store.save_book(_, before, after) inside db.change, db.transaction {
   if not before.is_live() {
     if after.is_live() {
-      is_restored(before, after) or is_ended_by_late_messages(before, after)
+      is_ended_by_snapshot(before, after) or is_ended_by_late_messages(before, after)
     } else {
       after.sequence == before.sequence
     }
@@ -149,7 +152,7 @@ claim before store.save_book(_, before, after) inside db.change, db.transaction 
   }
 }
 
-spec fn is_restored(before: BookRow, after: BookRow) -> Bool {
+spec fn is_ended_by_snapshot(before: BookRow, after: BookRow) -> Bool {
   any sequencing.resync(snapshot, applied, buffered, _) returned image {
     applied == before.sequence
       and after.sequence == image.sequence
@@ -239,7 +242,7 @@ claim before fetch_queues.swap_for_retry(_, row) inside db.change, db.transactio
 // A buffer only goes as its resync ends. These two callers claim that they then save the book as
 // live.
 claim never uses store.clear_buffer except [resync.finish]
-claim never uses resync.finish except [resync.restore, intake.take_in]
+claim never uses resync.finish except [fetch.apply_snapshot, intake.take_in]
 
 // Levels are only shown of a book that's live, and not stale, in the same snapshot of the database.
 claim before store.best_levels(_, instrument) inside db.snapshot {
