@@ -81,22 +81,77 @@ pub fn main() {
 // Each is about one transaction, so what it requires is saved together or not at all. A proof knows
 // which of store.stet's functions were called, and with what, but not what their SQL does.
 
-// A book's row is only saved over the one that was locked.
-claim before store.save_book(_, before, after) inside db.change, db.transaction {
-  was_locked(before) and after.instrument == before.instrument
-}
+// These are the only ways to write, and the rules below say when each may be used.
+claim never uses Db.write except [
+  store.try_lock_book,
+  store.try_add_book,
+  store.lock_book,
+  store.save_book,
+  store.save_contents,
+  store.buffer,
+  store.mark_heard,
+  store.clear_buffer,
+  store.remove_book,
+  database.open,
+]
 
-// A job's lock only counts if the job is still queued, since an ended resync's isn't.
-spec fn was_locked(row: BookRow) -> Bool {
+// ## Locks
+
+// Whether this row is the one that a lock returned. A job's lock only counts if the job is still
+// queued, since an ended resync's isn't.
+spec fn is_locked(row: BookRow) -> Bool {
   (store.lock_book returned some(row) and store.has_job returned true)
     or (store.try_lock_book returned :held(row))
     or store.try_add_book returned some(row)
 }
 
-// That's asked under the lock, so the resync can't end between the answer and what the job saves.
+spec fn is_name_locked(instrument: Str) -> Bool {
+  any row: BookRow { is_locked(row) and row.instrument == instrument }
+}
+
+// A job asks whether it's still queued under the lock, so the resync can't end between the answer
+// and what the job saves.
 claim before store.has_job(_, _) inside db.change, db.transaction {
   store.lock_book returned some(_)
 }
+
+// A book's row is only saved over the one that was locked.
+claim before store.save_book(_, before, after) inside db.change, db.transaction {
+  is_locked(before) and after.instrument == before.instrument
+}
+
+// A book is only removed under its lock.
+claim before store.remove_book(_, row) inside db.change, db.transaction { is_locked(row) }
+
+// What a write depends on is read under its book's lock.
+claim before store.load_affected_contents(_, instrument) inside db.change, db.transaction {
+  is_name_locked(instrument)
+}
+
+claim before store.load_all_contents(_, instrument) inside db.change, db.transaction {
+  is_name_locked(instrument)
+}
+
+claim before store.buffered_above(_, instrument) inside db.change, db.transaction {
+  is_name_locked(instrument)
+}
+
+// ## Every book
+
+// Contents are saved as a difference from those that were loaded.
+claim before store.save_contents(_, instrument, loaded) inside db.change, db.transaction {
+  (store.load_affected_contents(_, instrument) returned loaded)
+    or store.load_all_contents(_, instrument) returned loaded
+}
+
+// A book keeps its session, never forgets a `last_sequence`, and is never live behind one.
+claim before store.save_book(_, before, after) inside db.change, db.transaction {
+  after.session == before.session
+    and after.last_sequence >= before.last_sequence
+    and if after.is_live() { after.sequence >= after.last_sequence }
+}
+
+// ## Live books
 
 // A live book goes as far as its messages took it, and stays live only if none was left over and
 // the feed has told of no more.
@@ -112,27 +167,7 @@ claim before store.save_book(_, before, after) inside db.change, db.transaction 
   }
 }
 
-// A book keeps its session, never forgets a `last_sequence`, and is never live behind one.
-claim before store.save_book(_, before, after) inside db.change, db.transaction {
-  after.session == before.session
-    and after.last_sequence >= before.last_sequence
-    and if after.is_live() { after.sequence >= after.last_sequence }
-}
-
-// Only a batch counts as hearing from a book, and only once it has been saved.
-claim never uses store.mark_heard except [intake.take_in]
-
-claim before store.mark_heard(_, instrument) inside db.change, db.transaction {
-  last store.save_book(_, _, saved) returned _ and saved.instrument == instrument
-}
-
-// Only a batch adds a book, so intake.take_in's claims cover every new one.
-claim never uses store.try_add_book except [intake.take_in]
-
-// A book is never sent to resync without a fetch for it.
-claim before store.save_book(_, before, after) inside db.change, db.transaction {
-  if before.is_live() and not after.is_live() { resync.start returned after }
-}
+// ## Resyncing books
 
 // A resyncing book stands still, until its buffer is replayed on a snapshot or on its own levels.
 claim before store.save_book(_, before, after) inside db.change, db.transaction {
@@ -142,13 +177,6 @@ claim before store.save_book(_, before, after) inside db.change, db.transaction 
     } else {
       after.sequence == before.sequence
     }
-  }
-}
-
-// A resync never ends without its fetch being dropped, so no later one can get anything from that.
-claim before store.save_book(_, before, after) inside db.change, db.transaction {
-  if not before.is_live() and after.is_live() {
-    any fetch_queues.cancel(_, row) returned _ { row.instrument == before.instrument }
   }
 }
 
@@ -178,6 +206,8 @@ spec fn is_ended_by_late_messages(before: BookRow, after: BookRow) -> Bool {
   }
 }
 
+// ## Buffers
+
 // Only a batch adds to a buffer, so intake.stet's claims say what's left in one.
 claim never uses store.buffer except [intake.take_in]
 
@@ -192,38 +222,24 @@ claim before store.clear_buffer(_, instrument) inside db.change, db.transaction 
     }
 }
 
-// What a write depends on is read under its book's lock.
-claim before store.load_affected_contents(_, instrument) inside db.change, db.transaction {
-  is_locked(instrument)
+// A buffer only goes as its resync ends. These two callers claim that they then save the book as
+// live.
+claim never uses store.clear_buffer except [resync.finish]
+claim never uses resync.finish except [fetch.apply_snapshot, intake.take_in]
+
+// ## Fetches
+
+// A book is never sent to resync without a fetch for it.
+claim before store.save_book(_, before, after) inside db.change, db.transaction {
+  if before.is_live() and not after.is_live() { resync.start returned after }
 }
 
-claim before store.load_all_contents(_, instrument) inside db.change, db.transaction {
-  is_locked(instrument)
+// A resync never ends without its fetch being dropped, so no later one can get anything from that.
+claim before store.save_book(_, before, after) inside db.change, db.transaction {
+  if not before.is_live() and after.is_live() {
+    any fetch_queues.cancel(_, row) returned _ { row.instrument == before.instrument }
+  }
 }
-
-claim before store.buffered_above(_, instrument) inside db.change, db.transaction {
-  is_locked(instrument)
-}
-
-spec fn is_locked(instrument: Str) -> Bool {
-  (any store.lock_book returned some(row) {
-    row.instrument == instrument and store.has_job returned true
-  })
-    or (any store.try_lock_book returned :held(row) { row.instrument == instrument })
-    or any store.try_add_book returned some(row) { row.instrument == instrument }
-}
-
-// Contents are saved as a difference from those that were loaded.
-claim before store.save_contents(_, instrument, loaded) inside db.change, db.transaction {
-  (store.load_affected_contents(_, instrument) returned loaded)
-    or store.load_all_contents(_, instrument) returned loaded
-}
-
-// A book is only removed under its lock, and by the route for that or by a later session.
-claim before store.remove_book(_, row) inside db.change, db.transaction { was_locked(row) }
-claim never uses store.remove_book except [removal.try_remove, removal.start_session]
-claim never uses removal.try_remove except [operators.remove]
-claim never uses removal.start_session except [intake.take_in]
 
 // A fetch is only dropped along with its own book or that book's buffer, or for a retry.
 claim never uses jobs_sql.Queue.remove_for except [fetch_queues.cancel, fetch_queues.swap_for_retry]
@@ -236,13 +252,27 @@ claim before fetch_queues.cancel(_, row) inside db.change, db.transaction {
 
 // A resync that has ended gets no retry.
 claim before fetch_queues.swap_for_retry(_, row) inside db.change, db.transaction {
-  was_locked(row) and not row.is_live()
+  is_locked(row) and not row.is_live()
 }
 
-// A buffer only goes as its resync ends. These two callers claim that they then save the book as
-// live.
-claim never uses store.clear_buffer except [resync.finish]
-claim never uses resync.finish except [fetch.apply_snapshot, intake.take_in]
+// ## Adding and removing books
+
+// Only a batch adds a book, so intake.take_in's claims cover every new one.
+claim never uses store.try_add_book except [intake.take_in]
+
+// A book is only removed by the route for that, or by a later session.
+claim never uses store.remove_book except [removal.try_remove, removal.start_session]
+claim never uses removal.try_remove except [operators.remove]
+claim never uses removal.start_session except [intake.take_in]
+
+// ## Ages, and what traders are shown
+
+// Only a batch counts as hearing from a book, and only once it has been saved.
+claim never uses store.mark_heard except [intake.take_in]
+
+claim before store.mark_heard(_, instrument) inside db.change, db.transaction {
+  last store.save_book(_, _, saved) returned _ and saved.instrument == instrument
+}
 
 // Levels are only shown of a book that's live, and not stale, in the same snapshot of the database.
 claim before store.best_levels(_, instrument) inside db.snapshot {
@@ -250,17 +280,3 @@ claim before store.best_levels(_, instrument) inside db.snapshot {
     asked == instrument and found.row.is_live() and AgeLimit.is_stale(_, found) returned false
   }
 }
-
-// There's no other way to write.
-claim never uses Db.write except [
-  store.try_lock_book,
-  store.try_add_book,
-  store.lock_book,
-  store.save_book,
-  store.save_contents,
-  store.buffer,
-  store.mark_heard,
-  store.clear_buffer,
-  store.remove_book,
-  database.open,
-]
