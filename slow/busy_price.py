@@ -2,6 +2,7 @@
 """Times batches at one price, before and after 500,000 orders have come and gone there."""
 import itertools
 
+import find_test
 from harness import RecoveryServer, Replica
 from timing import BEST, let_autovacuum_run, load, snapshot_of, time_run
 from wire import add, delete, level, order, receipt

@@ -4,6 +4,7 @@ import re
 import time
 from concurrent.futures import ThreadPoolExecutor
 
+import find_test
 from harness import RecoveryServer, Replica, wait_for
 from wire import add, ladder, order, snapshot
 

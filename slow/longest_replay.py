@@ -1,5 +1,6 @@
 #!/usr/bin/env python3
 """Replays the most messages that a resync allows."""
+import find_test
 from harness import RecoveryServer, Replica, wait_for
 from wire import level, modify, order, snapshot
 

@@ -1,5 +1,6 @@
 #!/usr/bin/env python3
 """Times batches for an older book, and for one that Postgres has no statistics of yet."""
+import find_test
 from harness import RecoveryServer, Replica
 from timing import let_autovacuum_run, load, snapshot_of, time_run
 from wire import level

@@ -4,6 +4,7 @@ import itertools
 import threading
 import time
 
+import find_test
 from harness import RecoveryServer, Replica, wait_for
 from wire import add, level, modify, order, snapshot
 

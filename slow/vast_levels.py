@@ -2,6 +2,7 @@
 """A late batch ends a resync whose waiting messages' levels hold two million orders."""
 import time
 
+import find_test
 from harness import RecoveryServer, Replica
 from wire import add, level, modify, order, receipt
 
